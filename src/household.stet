@@ -1,0 +1,89 @@
+// What a family tells us: who they are, when they're home, their bottles and their log.
+import ./clock { Day, Length, Minute, Span, day_minutes }
+
+// What one waking of the baby calls for. Either breast or bottle will do for a `feed`.
+pub table Need | word: Str {
+  feed         | "feed"
+  breast_only  | "breast-only"
+  bottle_only  | "bottle-only"
+  settle       | "settle"
+}
+
+pub data Waking { span: Span, need: Need }
+
+// The wakings of one recent night, earliest first.
+pub type Log = List<Waking>
+
+pub type Role = parent | helper
+
+// How an adult can feed the baby.
+pub type Feeds = breast | bottle | both
+
+// A session of `length` is due once `gap` has passed without nursing or pumping.
+pub data Pumping { length: Length, gap: Length } where length > 0, gap > 0
+
+// Hours that come around every week. They begin `start` minutes after the midnight that begins
+// `day`, and may run into the next day.
+pub data WeeklyHours { day: Day, start: Length, length: Length }
+
+// If `until` isn't later in the day than `from`, the hours end on the next day.
+pub fn WeeklyHours.new(day: Day, from: Minute, until: Minute) -> WeeklyHours {
+  start = (from + day_minutes / 2) % day_minutes
+  WeeklyHours { day, start, length: (until - from - 1).floor_mod(day_minutes) + 1 }
+}
+
+fn WeeklyHours.covers(self, night: Day, minute: Minute) -> Bool {
+  since_midnight = (Int(night) - Int(@day)) * day_minutes + day_minutes / 2 + minute
+  (since_midnight - @start).floor_mod(7 * day_minutes) < @length
+}
+
+pub data Person {
+  name: Text,
+  role: Role,
+  feeds: Feeds,
+  // From the earliest bedtime to the latest rising.
+  bed: Span = Span { start: 9 * 60, end: 20 * 60 },
+  falls_asleep_in: Length = 15,
+  longest_nap: Length = 90,
+  pumping: Pumping? = none,
+  work: List<WeeklyHours> = [],
+  visits: List<WeeklyHours> = [],
+}
+
+pub fn Person.is_home(self, night: Day, minute: Minute) -> Bool {
+  is_staying = @role == :parent or @visits.any(visit => visit.covers(night, minute))
+  is_staying and not @work.any(hours => hours.covers(night, minute))
+}
+
+// The times in a night when this person isn't home, earliest first.
+pub fn Person.absences(self, night: Day) -> List<Span> {
+  var absences = List<Span>(), since: Minute = 0
+  for minute in 0..day_minutes {
+    if not @is_home(night, minute) { continue }
+    if since < minute { absences.push(Span { start: since, end: minute }) }
+    since = minute + 1
+  }
+
+  if since < day_minutes { absences.push(Span { start: since, end: day_minutes }) }
+  absences
+}
+
+// Bottles that are ready before the night of `day`.
+pub data Delivery { day: Day, bottles: u32 }
+
+pub data Household {
+  hours: Span,  // The part of each night that's logged and planned.
+  first_day: Day = :monday,
+  people: List<Person>,
+  bottles_on_hand: u32 = 0,
+  deliveries: List<Delivery> = [],
+  logs: List<Log>,
+}
+
+// All the bottles that there have been by a night of the week, where night 0 is the first.
+pub fn Household.bottles_by(self, night: Size) -> Int {
+  arrived =
+    @deliveries.filter(delivery => { (Int(delivery.day) - Int(@first_day)).floor_mod(7) <= night })
+
+  Int(@bottles_on_hand) + arrived.sum(delivery => Int(delivery.bottles))
+}
