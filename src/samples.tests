@@ -1,6 +1,6 @@
 // Short ways to write the values that tests need.
 import ./clock { Day, Minute, Span }
-import ./household { Feeds, Person, WeeklyHours }
+import ./household { Feeds, Need, Person, Waking, WeeklyHours }
 
 pub fn at(time: Str) -> Minute { clock.parse_time(time) else panic("not a time") }
 
@@ -11,3 +11,5 @@ pub fn weekly(day: Day, from: Str, until: Str) -> WeeklyHours {
 }
 
 pub fn parent(name: Str, feeds: Feeds) -> Person { Person { name, role: :parent, feeds } }
+
+pub fn waking(times: Str, need: Need = :feed) -> Waking { Waking { span: span(times), need } }
