@@ -1,0 +1,70 @@
+import ./samples { parent, span, waking, weekly }
+
+const example: [u8] = embed "../example.txt"
+const smallest = "night 8pm-8am\nlog 2am\nparent Ana\nfeeds breast\n"
+
+fn complaint(text: Str) -> Text {
+  _ = parse(text) catch e { return "{e.line else 0}: {e.message}" }
+  "no complaint"
+}
+
+test "the smallest file gets the defaults" {
+  expect parse(smallest) == Household {
+    hours: span("8pm-8am"),
+    people: [parent("Ana", :breast)],
+    logs: [[waking("2am-2:30am")]],
+  }
+}
+
+test "a file from another editor reads the same" {
+  expect parse("\u{feff}" + smallest.replace("\n", "\r\n").replace(" ", "\t")) == parse(smallest)
+}
+
+test "every kind of line in the example is read" {
+  family = parse(example.utf8_lossy().replace("starts Mon", "starts Thu").replace("90m", "1h"))
+  expect family.first_day == :thursday
+  expect family.bottles_by(0) == 6 and family.bottles_by(6) == 12
+  expect family.logs.map(log => log.size) == [4, 5, 5, 5, 4]
+  expect family.people[0] == Person {
+    ..parent("Ana", :both),
+    bed: span("9:30pm-8am"),
+    falls_asleep_in: 20,
+    longest_nap: 60,
+    pumping: Pumping { length: 20, gap: 300 },
+  }
+
+  expect family.people[1].work.size == 5
+  expect family.people[2].name == "Grandma Jo"
+  expect family.people[2].visits == [weekly(:wednesday, "7pm", "8am")]
+}
+
+test "a wrong line is named" {
+  for (line, message) in [
+    ("night 9pm-7am", "an earlier \"night\" line already says this"),
+    ("feeds bottle", "an earlier \"feeds\" line already says this"),
+    ("parent ANA", "there's already someone called ANA"),
+    ("helper", "expected a name, but found \"\""),
+    ("pumps 0m after 3h", "write this line like \"pumps 20m after 5h\""),
+    ("bottles 2 more", "write this line like \"bottles 5\" or \"bottles 2 more Thu\""),
+    ("visits Wed 7pm-8am", "a parent can't have a \"visits\" line"),
+    ("log 8am", "the waking at 8am is outside the night, 8pm-8am"),
+  ] {
+    expect complaint(smallest + line) == "5: {message}"
+  }
+
+  expect complaint("feeds bottle") == "1: this line has to come after a parent or helper line"
+  expect complaint("baby Kit").starts_with("1: expected night, week,")
+}
+
+test "what's missing is asked for" {
+  expect complaint("").starts_with("0: say which hours")
+  expect complaint("night 8pm-8am").starts_with("0: say who the parents")
+  expect complaint(smallest + "parent Ben").starts_with("0: say how Ben can feed")
+  expect complaint(smallest + "helper Jo\nfeeds bottle").starts_with("0: say when Jo is here")
+  expect complaint(smallest.replace("log 2am", "")).starts_with("0: say when the baby woke")
+}
+
+test "a damaged file is read or refused, without a panic" (position: u16, patch: Text) {
+  cut = Int(position) % example.size
+  _ = complaint(concat([example[..cut], patch, example[cut + 1..]]).utf8_lossy())
+}
