@@ -55,10 +55,24 @@ pub fn Person.is_home(self, night: Day, minute: Minute) -> Bool {
   is_staying and not @work.any(hours => hours.covers(night, minute))
 }
 
+pub spec fn are_absences(spans: [Span], person: Person, night: Day) -> Bool {
+  every minute in 0..day_minutes {
+    person.is_home(night, minute) == not spans.any(span => span.covers(minute))
+  }
+}
+
 // The times in a night when this person isn't home, earliest first.
 pub fn Person.absences(self, night: Day) -> List<Span> {
+  claim are_absences(result, self, night)
+
   var absences = List<Span>(), since: Minute = 0
   for minute in 0..day_minutes {
+    invariant since <= minute and every absence in absences { absence.end <= since }
+    invariant every earlier in since..minute { not @is_home(night, earlier) }
+    invariant every earlier in 0..since {
+      @is_home(night, earlier) == not absences.any(span => span.covers(earlier))
+    }
+
     if not @is_home(night, minute) { continue }
     if since < minute { absences.push(Span { start: since, end: minute }) }
     since = minute + 1

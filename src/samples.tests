@@ -1,5 +1,8 @@
 // Short ways to write the values that tests need.
 import ./clock { Day, Minute, Span }
+import ./family_file
+import ./duty { Night }
+import ./rota { Rota }
 import ./household { Feeds, Need, Person, Waking, WeeklyHours }
 
 pub fn at(time: Str) -> Minute { clock.parse_time(time) else panic("not a time") }
@@ -13,3 +16,15 @@ pub fn weekly(day: Day, from: Str, until: Str) -> WeeklyHours {
 pub fn parent(name: Str, feeds: Feeds) -> Person { Person { name, role: :parent, feeds } }
 
 pub fn waking(times: Str, need: Need = :feed) -> Waking { Waking { span: span(times), need } }
+
+// Monday night, from 8pm to 8am, for the family that these lines describe. A ";" ends a line.
+pub fn monday(lines: Str) -> Night {
+  Night(family_file.parse("night 8pm-8am\n" + lines.replace(";", "\n")), :monday)
+}
+
+// A rota from 8pm, given each carer and the time at which they finish.
+pub fn shifts(ends: [(Size, Str)]) -> Rota {
+  var rota = Rota(at("8pm"))
+  for (carer, until) in ends { rota.extend(carer, at(until)) }
+  rota
+}

@@ -1,0 +1,143 @@
+// Decides whether a rota is safe for the baby, and how many bottles it takes.
+import ./clock { Day, Span, day_minutes }
+import ./household { Feeds, Household, Log, Need, Person, Waking }
+import ./rota { Rota, Shift }
+
+// One night of the week that's being planned.
+pub type Night {
+  pub readonly family: Household,
+  pub readonly day: Day,
+  pub readonly absences: List<List<Span>>,  // For each person, worked out once for the search.
+}
+  claim @absences.size == @family.people.size
+  claim every index, person in @family.people {
+    household.are_absences(@absences[index], person, @day)
+  }
+
+pub fn Night.new(take family: Household, day: Day) -> Night {
+  claim result.family == old family and result.day == day
+
+  absences = family.people.map(person => person.absences(day))
+  Night { family, day, absences }
+}
+
+pub type Method = nurse | bottle | soothe
+
+// How an adult answers a waking, or none if they can't. Nursing comes first, to save bottles.
+pub table method(feeds: Feeds, need: Need) -> Method? {
+  _                | :settle               => :soothe
+  :breast or :both | :feed or :breast_only => :nurse
+  :bottle or :both | :feed or :bottle_only => :bottle
+  _                | _                     => none
+}
+
+// The specification, minute by minute. It says nothing of how the functions below work.
+
+spec fn stays_home(person: Person, day: Day, span: Span) -> Bool {
+  every minute in span.start..span.end { person.is_home(day, minute) }
+}
+
+spec fn can_give(person: Person, need: Need) -> Bool {
+  not (need == :breast_only and person.feeds == :bottle)
+    and not (need == :bottle_only and person.feeds == :breast)
+}
+
+spec fn takes_bottle(person: Person, need: Need) -> Bool {
+  need == :bottle_only or (need == :feed and person.feeds == :bottle)
+}
+
+// The adult is home for the whole shift, and for the whole of each waking that starts in it.
+pub spec fn is_safe_shift(family: Household, day: Day, shift: Shift) -> Bool {
+  person = family.people.get(shift.carer) else return false
+  stays_home(person, day, shift.span) and every log in family.logs {
+    every waking in log {
+      if shift.span.covers(waking.span.start) {
+        can_give(person, waking.need) and stays_home(person, day, waking.span)
+      }
+    }
+  }
+}
+
+spec fn is_bottle_fed(people: [Person], shifts: [Shift], waking: Waking) -> Bool {
+  any shift in shifts {
+    shift.span.covers(waking.span.start)
+      and people.get(shift.carer) is some(person)
+      and takes_bottle(person, waking.need)
+  }
+}
+
+// The bottles would do for any logged night, and nobody who can't nurse is on duty without one.
+spec fn are_enough(bottles: Int, family: Household, rota: Rota) -> Bool {
+  covers_logs = every log in family.logs {
+    log.count(waking => is_bottle_fed(family.people, rota.shifts, waking)) <= bottles
+  }
+
+  covers_logs and every shift in rota.shifts {
+    if family.people.get(shift.carer) is some(person) and person.feeds == :bottle { bottles >= 1 }
+  }
+}
+
+pub spec fn is_safe(family: Household, day: Day, rota: Rota, bottles: Int) -> Bool {
+  rota.start == family.hours.start
+    and rota.end == family.hours.end
+    and (every shift in rota.shifts { is_safe_shift(family, day, shift) })
+    and are_enough(bottles, family, rota)
+}
+
+pub fn Night.is_home(self, carer: Size, span: Span) -> Bool {
+  require carer < @family.people.size
+  claim result == stays_home(@family.people[carer], @day, span)
+
+  clash = @absences[carer].first_where(absence => absence.overlaps(span)) else return true
+  prove not @family.people[carer].is_home(@day, max(clash.start, span.start))
+  false
+}
+
+// Whoever starts on a waking sees it through, even past the end of their shift.
+fn Night.can_answer(self, carer: Size, waking: Waking) -> Bool {
+  method(@family.people[carer].feeds, waking.need) is not none and @is_home(carer, waking.span)
+}
+
+pub fn Night.can_take(self, shift: Shift) -> Bool {
+  claim result == is_safe_shift(@family, @day, shift)
+
+  shift.carer < @family.people.size
+    and @is_home(shift.carer, shift.span)
+    and @family.logs.all(log => log.all(waking => {
+      not shift.span.covers(waking.span.start) or @can_answer(shift.carer, waking)
+    }))
+}
+
+fn bottles_used(people: [Person], rota: Rota, log: Log) -> Size {
+  proved require every shift in rota.shifts {
+    shift.carer < people.size and every waking in log {
+      if shift.span.covers(waking.span.start) { can_give(people[shift.carer], waking.need) }
+    }
+  }
+
+  claim result == log.count(waking => is_bottle_fed(people, rota.shifts, waking))
+
+  log.count(waking => rota.shifts.any(shift => {
+    shift.span.covers(waking.span.start)
+      and method(people[shift.carer].feeds, waking.need) == :bottle
+  }))
+}
+
+// The bottles to set aside for this rota, or none if no number of them would make it safe.
+pub fn Night.bottles_needed(self, rota: Rota) -> Size? {
+  claim if result is some(bottles) { is_safe(@family, @day, rota, bottles) }
+
+  // No safe rota is refused, and none is asked for more bottles than it needs.
+  claim every enough: Size {
+    if is_safe(@family, @day, rota, enough) { result is some(bottles) and bottles <= enough }
+  }
+
+  if rota.start != @family.hours.start or rota.end != @family.hours.end { return none }
+  if not rota.shifts.all(shift => @can_take(shift)) { return none }
+
+  // Even if no logged feeding fell in their shift, tonight's might.
+  needs_spare = rota.shifts.any(shift => @family.people[shift.carer].feeds == :bottle)
+  spare: Size = if needs_spare { 1 } else { 0 }
+  counts = @family.logs.map(log => bottles_used(@family.people, rota, log))
+  max(spare, counts.max() else 0)
+}
