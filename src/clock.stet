@@ -18,6 +18,12 @@ pub fn Span.covers(self, minute: Int) -> Bool { @start <= minute < @end }
 
 pub fn Span.overlaps(self, other: Span) -> Bool { @start < other.end and other.start < @end }
 
+// The part of this span that's inside `other`, if any.
+pub fn Span.within(self, other: Span) -> Span? {
+  if not @overlaps(other) { return none }
+  Span { start: max(@start, other.start), end: min(@end, other.end) }
+}
+
 pub fn Span.text(self) -> Text { "{time_text(@start)}-{time_text(@end)}" }
 
 // A night is named for the day on which it begins.
