@@ -42,6 +42,10 @@ pub fn Rota.reassigned(self, span: Span, carer: Size) -> Rota {
   rota
 }
 
+pub fn Rota.spans_of(self, carer: Size) -> List<Span> {
+  @shifts.filter(shift => shift.carer == carer).map(shift => shift.span)
+}
+
 pub fn Rota.carer_at(self, minute: Minute) -> Size {
   require @start <= minute < @end
   claim every shift in @shifts {

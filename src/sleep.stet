@@ -38,11 +38,7 @@ pub fn stretches(bed: Span, ups: [Span], falls_asleep_in: Length) -> List<Span> 
   found
 }
 
-pub data Rest {
-  pumps: List<Span>,
-  ups: List<Span>,        // All the times when they can't sleep: with the baby, pumping or away.
-  stretches: List<Span>,  // In their sleeping hours, so without any nap.
-}
+pub data Rest { pumps: List<Span>, stretches: List<Span> }
 
 pub fn Rest.longest(self) -> Span? {
   claim if result is some(sleep) { @stretches.has(sleep) } else { @stretches.is_empty() }
@@ -55,8 +51,10 @@ pub fn Rest.longest(self) -> Span? {
 
 pub fn Rest.longest_minutes(self) -> Length { @longest()?.length() else 0 }
 
+pub fn Rest.total_minutes(self) -> Int { @stretches.sum(sleep => sleep.length()) }
+
 // Being on duty wakes nobody until the baby does, and whoever is off duty sleeps through.
-pub fn rest(night: Night, rota: Rota, carer: Size, log: Log) -> Rest {
+pub fn rest(night: Night, rota: Rota, carer: Size, nap: Span?, log: Log) -> Rest {
   require carer < night.family.people.size
 
   // No stretch runs through a waking that this person answers, their pumping or their absence.
@@ -80,8 +78,11 @@ pub fn rest(night: Night, rota: Rota, carer: Size, log: Log) -> Rest {
   answered = log.filter(waking => rota.carer_at(waking.span.start) == carer)
   pumps = pumping_times(night, rota, carer, answered)
   ups = answered.map(waking => waking.span) + pumps + night.absences[carer]
-  bed = person.bed.within(hours) else return Rest { pumps, ups, stretches: [] }
-  Rest { pumps, ups, stretches: stretches(bed, ups, person.falls_asleep_in) }
+
+  var slept = List<Span>()
+  if person.bed.within(hours) is some(bed) { slept = stretches(bed, ups, person.falls_asleep_in) }
+  if nap is some(couch) { slept.append(stretches(couch, ups, person.falls_asleep_in)) }
+  Rest { pumps, stretches: slept }
 }
 
 fn pumping_times(night: Night, rota: Rota, carer: Size, answered: Log) -> List<Span> {

@@ -1,0 +1,81 @@
+// How well a rota treats one parent over all the logged nights, and when they should nap.
+import ./clock { Span }
+import ./duty { Night }
+import ./rota { Rota }
+import ./sleep { Rest }
+
+const full_night = 8 * 60
+
+// With less time than this between a nap and bed, the nap would just be an earlier bedtime.
+const nap_margin = 30
+const shortest_nap = 30
+const nap_step = 30
+
+// A nap has to be worth this much weariness a night, which is about 15m of missed sleep.
+const nap_cost = 2_000
+
+// Each shortfall is squared, so that an hour is worth more to the parent who has less. The longest
+// stretch counts for more than the total.
+fn weariness(rest: Rest) -> Int {
+  stretch_short_by = max(full_night - rest.longest_minutes(), 0)
+  total_short_by = max(full_night - rest.total_minutes(), 0)
+  4 * stretch_short_by * stretch_short_by + total_short_by * total_short_by
+}
+
+// `weariness` is a total over the logged nights.
+pub data Outlook { nap: Span?, weariness: Int }
+
+pub spec fn is_free(night: Night, rota: Rota, carer: Size, nap: Span) -> Bool {
+  absences = night.absences.get(carer) else return false
+  (every absence in absences { not absence.overlaps(nap) }) and every shift in rota.shifts {
+    if shift.carer == carer { not shift.span.overlaps(nap) }
+  }
+}
+
+// Tries each nap that the rota leaves room for. Only this person's own shifts affect the answer.
+pub fn best(night: Night, rota: Rota, carer: Size) -> Outlook {
+  require carer < night.family.people.size
+  claim if result.nap is some(nap) { is_free(night, rota, carer, nap) }
+
+  var found = with_nap(night, rota, carer, none)
+  for nap in possible_naps(night, rota, carer) {
+    tried = with_nap(night, rota, carer, nap)
+    if tried.weariness < found.weariness { found = tried }
+  }
+
+  found
+}
+
+fn with_nap(night: Night, rota: Rota, carer: Size, nap: Span?) -> Outlook {
+  bother = if nap is none { 0 } else { nap_cost }
+  total = night.family.logs.sum(log => weariness(sleep.rest(night, rota, carer, nap, log)) + bother)
+  Outlook { nap, weariness: total }
+}
+
+fn possible_naps(night: Night, rota: Rota, carer: Size) -> List<Span> {
+  require carer < night.family.people.size
+  claim every nap in result { is_free(night, rota, carer, nap) }
+
+  person = night.family.people[carer]
+  if person.role == :helper or person.longest_nap == 0 { return [] }
+
+  near_bed = Span {
+    start: max(person.bed.start - nap_margin, 0),
+    end: min(person.bed.end + nap_margin, clock.day_minutes),
+  }
+
+  taken = rota.spans_of(carer) + night.absences[carer] + [near_bed]
+  sleep.stretches(night.family.hours, taken, 0).flat_map(free => naps_in(free, person.longest_nap))
+}
+
+fn naps_in(free: Span, longest: Int) -> List<Span> {
+  require longest > 0
+  claim every nap in result { free.start <= nap.start and nap.end <= free.end }
+
+  var naps = List<Span>()
+  for start in free.start..=free.end - min(shortest_nap, longest) by nap_step {
+    naps.push(Span { start, end: min(start + longest, free.end) })
+  }
+
+  naps
+}

@@ -1,0 +1,36 @@
+import ./samples { monday, shifts, span }
+
+const ana = "parent Ana; feeds breast; sleeps midnight-7am"
+const ben = "parent Ben; feeds bottle"
+
+fn anas_nap(about_ana: Str, rota: Rota) -> Span? {
+  best(monday("{ana}; {about_ana}; {ben}; log 9pm, 2am, 5am"), rota, 0).nap
+}
+
+test "a short night gets a nap while someone else is on duty" {
+  expect anas_nap("", shifts([(0, "10pm"), (1, "1am"), (0, "8am")])) == span("10pm-11:30pm")
+  expect anas_nap("naps 45m", shifts([(1, "1am"), (0, "8am")])) == span("8pm-8:45pm")
+}
+
+test "there's no nap on duty, at work, or for someone who can't nap" {
+  expect anas_nap("", shifts([(0, "8am")])) is none
+  expect anas_nap("works Mon 8pm-11:15pm", shifts([(1, "1am"), (0, "8am")])) is none
+  expect anas_nap("naps none", shifts([(1, "1am"), (0, "8am")])) is none
+}
+
+test "a nap is placed where pumping doesn't break it" {
+  night = monday("parent Ana; feeds breast; sleeps 2am-5am; pumps 20m after 2h; {ben}; log none")
+  expect best(night, shifts([(0, "9pm"), (1, "5am"), (0, "8am")]), 0).nap
+    == span("10:30pm-midnight")
+}
+
+test "someone who gets a full night isn't sent to nap" {
+  night = monday("parent Ana; feeds breast; sleeps 11pm-8am; {ben}; log 2am")
+  expect best(night, shifts([(1, "8am")]), 0) == Outlook { nap: none, weariness: 0 }
+}
+
+test "one long stretch beats the same sleep in two halves" {
+  whole = Rest { pumps: [], stretches: [span("midnight-6am")] }
+  halves = Rest { pumps: [], stretches: [span("10pm-1am"), span("3am-6am")] }
+  expect weariness(whole) < weariness(halves)
+}
