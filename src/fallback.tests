@@ -1,0 +1,20 @@
+import ./samples { monday, shifts }
+
+const ana = "parent Ana; feeds breast"
+const ben = "parent Ben; feeds bottle"
+
+test "the nursing parent has every minute that she's home" {
+  night = monday("{ben}; {ana}; works Mon 11pm-1:10am; log 10:50pm, 3am")
+  expect thriftiest(night)
+    == shifts([(1, "10:50pm"), (0, "10:51pm"), (1, "11pm"), (0, "1:10am"), (1, "8am")])
+}
+
+test "a minute with nobody home is named" {
+  night = monday("{ana}; works Tue 7am-3pm; {ben}; works Tue 6am-3pm; log 2am")
+  expect thriftiest(night) fails Uncovered { minute: 1140, is_anyone_home: false, .. }
+}
+
+test "a feeding that nobody at home can give isn't dropped" {
+  night = monday("{ana}; works Tue 1am-3am; {ben}; log 2am breast-only")
+  expect thriftiest(night) fails Uncovered { minute: 840, is_anyone_home: true, .. }
+}
