@@ -1,0 +1,122 @@
+// Looks for the most restful rotas for one night.
+import ./clock { Minute, Span }
+import ./duty { Night }
+import ./fallback
+import ./outlook
+import ./rota { Rota, Shift }
+
+const handover_step = 30
+
+// What each of these costs a night, in the outlook's units of weariness. A handover has to gain
+// about 10m on a five-hour stretch, and the others mostly settle ties.
+const handover_cost = 15_000
+const odd_time_cost = 3_000
+const bottle_cost = 1_000
+
+// A safe rota. A lower cost is better.
+pub data Choice { rota: Rota, bottles: Size, cost: Int }
+
+type Search {
+  night: read Night,
+  times: List<Minute>,              // When a shift may start or end, in order.
+  best: Map<Size, Choice> = Map(),  // By the number of bottles.
+  unexplored: List<Rota> = [],      // Rotas that were the best of their kind when they were found.
+
+  // Many rotas give a parent the same shifts, and replaying the logs is the slow part.
+  weariness: Map<(Size, List<Span>), Int> = Map(),
+}
+
+// The best rota found for each number of bottles, fewest first. The first takes as few as any can.
+// It tries every rota with up to two handovers, and then improves on the best of them.
+pub fn choices(night: Night) -> List<Choice> {
+  thriftiest = fallback.thriftiest(night)
+  var search = Search { night, times: handover_times(night, thriftiest) }
+  search.consider(thriftiest)
+  search.try_three_shifts()
+  search.improve()
+  search.best.values().sorted_by(choice => choice.bottles)
+}
+
+// Each half hour, and each time that someone comes, goes or has to take over.
+fn handover_times(night: Night, thriftiest: Rota) -> List<Minute> {
+  hours = night.family.hours
+  spans = night.absences.flat_map(absences => absences) + thriftiest.shifts.map(shift => shift.span)
+  var times = List<Minute>()
+  for time in hours.start..=hours.end {
+    if time % handover_step == 0 or spans.any(span => time == span.start or time == span.end) {
+      times.push(time)
+    }
+  }
+
+  times
+}
+
+// Every way to add one safe shift to the end of `rota`, finishing at one of `ends`.
+fn extensions(night: Night, rota: Rota, ends: [Minute]) -> List<Rota> {
+  var found = List<Rota>()
+  for carer in 0..night.family.people.size {
+    if rota.shifts.last()?.carer == carer { continue }
+    for end in ends.filter(end => end > rota.end) {
+      if not night.can_take(Shift { carer, span: Span { start: rota.end, end } }) { break }
+      var longer = copy rota
+      longer.extend(carer, end)
+      found.push(longer)
+    }
+  }
+
+  found
+}
+
+fn Search.try_three_shifts(edit self) {
+  hours = @night.family.hours
+  for one in extensions(@night, Rota(hours.start), @times) {
+    @consider(one)
+    for two in extensions(@night, one, @times) {
+      @consider(two)
+      for three in extensions(@night, two, [hours.end]) { @consider(three) }
+    }
+  }
+}
+
+// Gives each span of a best rota to each person in turn, until that finds nothing better.
+fn Search.improve(edit self) {
+  times = copy @times
+  while @unexplored.pop() is some(rota) {
+    if not @best.any((_, choice) => choice.rota == rota) { continue }
+    for index, start in times {
+      for end in times[index + 1..] {
+        for carer in 0..@night.family.people.size {
+          @consider(rota.reassigned(Span { start, end }, carer))
+        }
+      }
+    }
+  }
+}
+
+// Keeps the rota if it's whole, safe and the best yet for its number of bottles.
+fn Search.consider(edit self, rota: Rota) {
+  bottles = @night.bottles_needed(rota) else return
+  cost = @cost(rota, bottles)
+  if @best.get(bottles) is some(rival) and rival.cost <= cost { return }
+  @best[bottles] = Choice { rota, bottles, cost }
+  @unexplored.push(rota)
+}
+
+// Helpers come in order to lose sleep, so only the parents' counts.
+fn Search.cost(edit self, rota: Rota, bottles: Size) -> Int {
+  handovers = rota.shifts[1..]
+  odd_times = handovers.count(shift => shift.span.start % handover_step != 0)
+  bother = handovers.size * handover_cost + odd_times * odd_time_cost + bottles * bottle_cost
+
+  night = @night
+  var cost = bother * night.family.logs.size
+  for carer, person in night.family.people {
+    if person.role == :helper { continue }
+    cost += @weariness.get_or_insert_by(
+      (carer, rota.spans_of(carer)),
+      () => outlook.best(night, rota, carer).weariness,
+    )
+  }
+
+  cost
+}
