@@ -1,0 +1,42 @@
+import ./duty { Night }
+import ./samples { monday, shifts }
+
+test "two nights, worked out by hand" {
+  ana = "parent Ana; feeds breast; sleeps 11pm-7am; pumps 20m after 4h"
+  others = "parent Ben; feeds bottle; helper Jo; feeds bottle; visits Fri 8pm-8am"
+  first = monday("{ana}; {others}; bottles 2; log 11pm, 4am; log midnight, 5am; log 10pm, 4am")
+  family = first.family
+  week = [
+    NightPlan { night: first, rota: shifts([(1, "3am"), (0, "8am")]), bottles: 1 },
+    NightPlan { night: Night(family, :tuesday), rota: shifts([(0, "8am")]), bottles: 0 },
+  ]
+
+  expect text(family, week) == """
+    WHO HAS THE BABY, 8pm-8am (tried against 3 logged nights)
+
+    Monday night   Ben  ON DUTY 8pm-3am
+    1 bottle       Ana  ON DUTY 3am-8am
+                   Ana  naps 8pm-9:30pm
+                   Ana  pumps around 10:40pm, 3am
+
+    Tuesday night  Ana  ON DUTY 8pm-8am
+    0 bottles      Ana  pumps around 3:30am
+
+    LIKELY LONGEST SLEEP
+                Mon   Tue
+    Ana         3h45  3h45
+      at worst  3h45  3h15
+    Ben         8h15  10h45
+      at worst  7h15  10h45
+    Jo          -     -
+      at worst  -     -
+
+    REMEMBER
+    - Feed the baby when the baby is hungry, whatever this sheet says.
+    - On duty? Sleep when the baby does. Off duty? Sleep out of earshot.
+    - Don't wake anyone just to hand over, and finish any feeding that you start.
+    - Ana: nurse or pump just before 8pm. Pump for 20m after 4h without either.
+    - This plan sets aside 1 of the week's 2 bottles.
+
+    """
+}
