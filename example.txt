@@ -7,14 +7,14 @@ bottles 1 more daily       # ready before each of those nights
 
 parent Ana
   feeds breast, bottle
-  sleeps 9:30pm-8am        # earliest to bed, latest up
+  sleeps 10pm-7am          # earliest to bed, latest up
   falls asleep in 20m
   pumps 20m after 5h       # once 5h pass without nursing or pumping
   naps 90m                 # at most, outside sleeping hours
 
 parent Ben
   feeds bottle
-  sleeps 9pm-8am
+  sleeps 9:30pm-7am
   falls asleep in 10m
   works Mon-Fri 6:30am-5:30pm   # from getting up for work until back home
 

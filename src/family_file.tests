@@ -27,7 +27,7 @@ test "every kind of line in the example is read" {
   expect family.logs.map(log => log.size) == [4, 5, 5, 5, 4]
   expect family.people[0] == Person {
     ..parent("Ana", :both),
-    bed: span("9:30pm-8am"),
+    bed: span("10pm-7am"),
     falls_asleep_in: 20,
     longest_nap: 60,
     pumping: Pumping { length: 20, gap: 300 },

@@ -4,6 +4,7 @@ import ./duty { Night }
 import ./rota { Rota }
 import ./sleep { Rest }
 
+const good_stretch = 6 * 60
 const full_night = 8 * 60
 
 // With less time than this between a nap and bed, the nap would just be an earlier bedtime.
@@ -11,16 +12,20 @@ const nap_margin = 30
 const shortest_nap = 30
 const nap_step = 30
 
-// A nap has to be worth this much weariness a night, which is about 15m of missed sleep.
+// A nap has to be worth this much weariness a night, which is 15m more sleep for someone who gets
+// 7h.
 const nap_cost = 2_000
 
-// Each shortfall is squared, so that an hour is worth more to the parent who has less. The longest
-// stretch counts for more than the total.
+// Reaching a good stretch counts most, then a full night in total, and then a stretch beyond that.
 fn weariness(rest: Rest) -> Int {
-  stretch_short_by = max(full_night - rest.longest_minutes(), 0)
-  total_short_by = max(full_night - rest.total_minutes(), 0)
-  4 * stretch_short_by * stretch_short_by + total_short_by * total_short_by
+  longest = rest.longest_minutes()
+  8 * shortfall(longest, good_stretch)
+    + shortfall(rest.total_minutes(), full_night)
+    + shortfall(longest, full_night) / 4
 }
+
+// It's squared, so that an hour is worth more to the parent who has less.
+fn shortfall(minutes: Int, goal: Int) -> Int { max(goal - minutes, 0).pow(2) }
 
 // `weariness` is a total over the logged nights.
 pub data Outlook { nap: Span?, weariness: Int }

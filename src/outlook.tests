@@ -34,3 +34,13 @@ test "one long stretch beats the same sleep in two halves" {
   halves = Rest { pumps: [], stretches: [span("10pm-1am"), span("3am-6am")] }
   expect weariness(whole) < weariness(halves)
 }
+
+// For someone who also dozes enough to make up a full night.
+fn weariness_with(longest: Str) -> Int {
+  weariness(Rest { pumps: [], stretches: [span(longest), span("7am-11am")] })
+}
+
+test "20m more for the parent who has less beats 2h more for the other" {
+  expect weariness_with("10pm-2:50am") + weariness_with("midnight-6am")
+    < weariness_with("10pm-2:30am") + weariness_with("10pm-6am")
+}

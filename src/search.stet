@@ -8,10 +8,10 @@ import ./rota { Rota, Shift }
 const handover_step = 30
 
 // What each of these costs a night, in the outlook's units of weariness. A handover has to gain
-// about 10m on a five-hour stretch, and the others mostly settle ties.
+// about 15m on a five-hour stretch, and a bottle only settles a tie.
 const handover_cost = 15_000
 const odd_time_cost = 3_000
-const bottle_cost = 1_000
+const bottle_cost = 1
 
 // A safe rota. A lower cost is better.
 pub data Choice { rota: Rota, bottles: Size, cost: Int }

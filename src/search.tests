@@ -19,9 +19,9 @@ test "two parents split the night, rather than taking turns" {
   expect answerers(night, best_choice(night)) is "AABB" | "BBAA"
 }
 
-// Ana gets 7h15 and Ben 5h45, where one handover would give 5h45 and 6h15.
+// Ana gets 6h15 and Ben 5h15, where one handover would give 5h15 and 4h45.
 test "a second handover is used when it lengthens a stretch" {
-  night = monday("{ana}; {ben}; works Tue 5am-5pm; log 10pm, 3am, 6am")
+  night = monday("{ana}; {ben}; works Tue 5am-5pm; log 11:30pm, 2:30am, 6:30am")
   expect answerers(night, best_choice(night)) == "ABA"
 }
 
