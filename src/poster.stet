@@ -25,7 +25,7 @@ pub fn text(family: Household, week: [NightPlan]) -> Text {
   ].join("\n")
 }
 
-// The day and its bottles run down the first column, beside the shifts, naps and pumping.
+// The day and its bottles run down the first column, beside the shifts, sleep and pumping.
 fn night_rows(plan: NightPlan, forecasts: [Forecast?]) -> List<List<Text>> {
   people = plan.night.family.people
   var rows = List<List<Text>>()
@@ -35,7 +35,7 @@ fn night_rows(plan: NightPlan, forecasts: [Forecast?]) -> List<List<Text>> {
 
   for carer, person in people {
     expected = forecasts[carer] else continue
-    if expected.nap is some(nap) { rows.push(["", person.name, "naps {nap.text()}"]) }
+    if person.role == :parent { rows.push(["", person.name, sleep_text(expected)]) }
     pumps = expected.likely.pumps.map(session => clock.time_text(session.start))
     if not pumps.is_empty() {
       rows.push(["", person.name, "pumps around {pumps.join(", ")}"])
@@ -46,6 +46,12 @@ fn night_rows(plan: NightPlan, forecasts: [Forecast?]) -> List<List<Text>> {
   rows[0][0] = "{plan.night.day.title} night"
   rows[1][0] = bottles(plan.bottles)
   rows
+}
+
+fn sleep_text(expected: Forecast) -> Text {
+  nap = expected.nap.map(span => "naps {span.text()}, ") else ""
+  longest = expected.likely.longest() else return "{nap}likely no sleep in these hours"
+  "{nap}best sleep about {longest.text()}"
 }
 
 fn sleep_table(family: Household, week: [NightPlan], forecasts: [List<Forecast?>]) -> Text {

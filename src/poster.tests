@@ -16,11 +16,14 @@ test "two nights, worked out by hand" {
 
     Monday night   Ben  ON DUTY 8pm-3am
     1 bottle       Ana  ON DUTY 3am-8am
-                   Ana  naps 8pm-9:30pm
+                   Ana  naps 8pm-9:30pm, best sleep about 11:15pm-3am
                    Ana  pumps around 10:40pm, 3am
+                   Ben  best sleep about 11:45pm-8am
 
     Tuesday night  Ana  ON DUTY 8pm-8am
-    0 bottles      Ana  pumps around 3:30am
+    0 bottles      Ana  best sleep about 11:45pm-3:30am
+                   Ana  pumps around 3:30am
+                   Ben  best sleep about 9:15pm-8am
 
     LIKELY LONGEST SLEEP
                 Mon   Tue
