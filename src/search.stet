@@ -13,11 +13,15 @@ const handover_cost = 15_000
 const odd_time_cost = 3_000
 const bottle_cost = 1
 
+// A handover at a time such as 2:01am, just to catch one logged feeding, is a last resort.
+const forced_time_cost = 100_000_000
+
 // A safe rota. A lower cost is better.
 pub data Choice { rota: Rota, bottles: Size, cost: Int }
 
 type Search {
   night: read Night,
+  natural_times: List<Minute>,
   times: List<Minute>,              // When a shift may start or end, in order.
   best: Map<Size, Choice> = Map(),  // By the number of bottles.
   unexplored: List<Rota> = [],      // Rotas that were the best of their kind when they were found.
@@ -30,17 +34,21 @@ type Search {
 // It tries every rota with up to two handovers, and then improves on the best of them.
 pub fn choices(night: Night) -> List<Choice> {
   thriftiest = fallback.thriftiest(night)
-  var search = Search { night, times: handover_times(night, thriftiest) }
+  natural = natural_times(night)
+  var times = (natural + thriftiest.shifts.map(shift => shift.span.end)).sorted()
+  times.dedup()
+
+  var search = Search { night, natural_times: natural, times }
   search.consider(thriftiest)
   search.try_three_shifts()
   search.improve()
   search.best.values().sorted_by(choice => choice.bottles)
 }
 
-// Each half hour, and each time that someone comes, goes or has to take over.
-fn handover_times(night: Night, thriftiest: Rota) -> List<Minute> {
+// The ends of the night, each half hour, and each time that someone comes or goes.
+fn natural_times(night: Night) -> List<Minute> {
   hours = night.family.hours
-  spans = night.absences.flat_map(absences => absences) + thriftiest.shifts.map(shift => shift.span)
+  spans = night.absences.flat_map(absences => absences) + [hours]
   var times = List<Minute>()
   for time in hours.start..=hours.end {
     if time % handover_step == 0 or spans.any(span => time == span.start or time == span.end) {
@@ -104,10 +112,8 @@ fn Search.consider(edit self, rota: Rota) {
 
 // Helpers come in order to lose sleep, so only the parents' counts.
 fn Search.cost(edit self, rota: Rota, bottles: Size) -> Int {
-  handovers = rota.shifts[1..]
-  odd_times = handovers.count(shift => shift.span.start % handover_step != 0)
-  bother = handovers.size * handover_cost + odd_times * odd_time_cost + bottles * bottle_cost
-
+  bother =
+    bottles * bottle_cost + rota.shifts[1..].sum(shift => @cost_to_hand_over(shift.span.start))
   night = @night
   var cost = bother * night.family.logs.size
   for carer, person in night.family.people {
@@ -119,4 +125,9 @@ fn Search.cost(edit self, rota: Rota, bottles: Size) -> Int {
   }
 
   cost
+}
+
+fn Search.cost_to_hand_over(self, time: Minute) -> Int {
+  if time % handover_step == 0 { return handover_cost }
+  if @natural_times.has(time) { handover_cost + odd_time_cost } else { forced_time_cost }
 }

@@ -45,3 +45,15 @@ test "more than two handovers are used when the feedings call for them" {
   expect best.rota.shifts.size == 4
   expect best.rota.shifts.all(shift => shift.span.start % 30 == 0)
 }
+
+test "nobody gets a one-minute shift just to start their nap sooner" {
+  short_night = "works Tue 2am-9am; sleeps 1am-2am; naps 8h"
+  night = monday("{ana}; {ben}; {short_night}; log 8pm 5m bottle-only")
+  expect best_choice(night).rota.shifts.all(shift => shift.span.start % 30 == 0)
+}
+
+test "an odd handover time is used if nothing else is safe" {
+  night = monday("{ana}; {ben}; log 2:05am breast-only; log 2:10am bottle-only")
+  expect answerers(night, best_choice(night)) == "A"
+  expect best_choice(night).rota.carer_at(14 * 60 + 10) == 1
+}
