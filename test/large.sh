@@ -1,0 +1,28 @@
+#!/bin/sh
+# Plans for far more than a family would enter: whole days, two months of logs and six adults.
+set -eu
+
+{
+  echo 'night noon-noon'
+  echo 'bottles 25'
+  for name in Ana Bea; do
+    printf 'parent %s\nfeeds breast, bottle\npumps 20m after 4h\nsleeps 10pm-7am\n' "$name"
+  done
+  for name in Cal Dee Eli Fay; do
+    printf 'helper %s\nfeeds bottle\nvisits daily 1pm-11am\n' "$name"
+  done
+  awk 'BEGIN {
+    for (night = 0; night < 60; night++) {
+      line = "log"
+      for (feed = 0; feed < 10; feed++) {
+        minute = (720 + feed * 138 + (night * 37 + feed * 11) % 90) % 1440
+        line = line sprintf(" %02d:%02d 25m,", minute / 60, minute % 60)
+      }
+      print line
+    }
+  }'
+} > large.txt
+
+timeout 120 "$PROGRAM" large.txt > out
+grep -q 'tried against 60 logged nights' out
+grep -q 'Sunday night' out
