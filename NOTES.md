@@ -18,3 +18,29 @@
    takes to fall asleep again isn't counted as sleep.
 5. Nobody is told to nap while on duty or away.
 6. If there's a safe plan, we get one. If there isn't, we're told why, and get no plan.
+
+## Other rules that a user would notice
+- A night is named for the day on which it begins, so "works Tue 6am-2pm" cuts Monday night short.
+- Work and visits repeat weekly, and hours that end no later than they start run into the next day.
+- A waking with no length lasts 30m, or until the next one. One with no kind is a feeding for which
+  breast or bottle will do.
+- Wakings that overlap, start outside the night or run past noon are mistakes in the file, as is a
+  time like "7:30" that could be morning or evening.
+- Each night's plan has to be safe for every logged night, and not just for most.
+- Whoever starts on a waking finishes it, even past a handover, and so can't be about to leave.
+- A handover wakes nobody. Whoever is on duty sleeps until the baby wakes, and the others sleep
+  through.
+- Someone who can nurse does, unless the feeding is bottle-only.
+- A night's bottles are counted as gone, even if a quieter night would leave some over.
+- A parent who pumps is taken to have nursed or pumped just before the night begins. If off duty at
+  bedtime, they pump just before it, unless they did either in the hour before that.
+- A waking that they answer interrupts or puts off their pumping, which is still due afterward
+  unless they nursed.
+- Only sleep inside the night's hours is counted, and only in a person's sleeping hours or nap.
+- A parent gets at most one nap a night, at least 30m from their sleeping hours, and only if it
+  helps. Helpers get none.
+- The aim is six unbroken hours for each parent, and then eight in total, favoring whoever has less.
+  Helpers' sleep is shown, but doesn't affect the plan.
+- Fewer handovers are preferred. One falls at an odd time, to catch a logged feeding, only as a last
+  resort.
+- With an even number of logged nights, the likely one is the worse of the middle two.
