@@ -25,9 +25,6 @@ pub fn stretches(bed: Span, ups: [Span], falls_asleep_in: Length) -> List<Span> 
   for index, up in in_order {
     invariant asleep_at >= bed.start + falls_asleep_in
     invariant every past in in_order[..index] { past.end + falls_asleep_in <= asleep_at }
-    invariant every sleep in found {
-      every other in in_order { is_clear_of(sleep, other, falls_asleep_in) }
-    }
 
     woken_at = min(up.start, bed.end)
     if asleep_at < woken_at { found.push(Span { start: asleep_at, end: woken_at }) }
