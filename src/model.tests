@@ -1,255 +1,351 @@
-// Compares the printed sheet with a slow model, for small made-up families. The model works from
-// the family's own description and calls none of the planner's code. Its night runs from 11pm to
-// 2am, in six half-hour slots, and it counts minutes from 11pm.
+// Compares the printed sheet with a slow model, for made-up families. The model works from the
+// family's own description and calls none of the planner's code. It takes the shifts and the naps
+// from the sheet, checks that they're allowed, and works out everything else a minute at a time.
 import ./fallback { Uncovered }
 import ./family_file
+import ./made_up { Adult, Event, Family, Period, days, time_text }
 import ./poster
 import ./week { TooFewBottles }
 
-const slots = 6
-const minutes = slots * 30
-const days: List<Text> = ["Mon", "Tue", "Wed", "Thu", "Fri", "Sat", "Sun"]
-
-type Slot = Int where 0 <= it < slots
-type DayIndex = Int where 0 <= it < 7
-type Stock = Int where 0 <= it <= 24
-type Skill = breast | bottle | both
-
-table Cry | word: Str {
-  hungry  | ""
-  nursing | "breast-only"
-  formula | "bottle-only"
-  fussy   | "settle"
-}
-
-table Lasting | minutes: Int {
-  short       | 10
-  full        | 30
-  long        | 45
-}
-
-// Whole slots on one night, which are a parent's work or a helper's visit.
-data Trip { day: DayIndex, first: Slot, more: Slot }
-data Adult { skill: Skill, trip: Trip, pumps: Bool, is_slow: Bool, goes_to_bed_late: Bool }
-data Event { slot: Slot, cry: Cry, lasting: Lasting }
-
-data Family {
-  first: Adult,
-  second: Adult,
-  helper: Adult?,
-  logs: [[Event?; 2]; 3],
-  bottles: Stock,
-  more_on_friday: Stock,
-}
-
-fn clock_text(minute: Int) -> Text {
-  "{((23 + minute / 60) % 24).zero_pad(2)}:{(minute % 60).zero_pad(2)}"
-}
-
-fn Event.start(self) -> Int { @slot * 30 }
-fn Event.end(self) -> Int { @start() + @lasting.minutes }
-
-fn Adult.delay(self) -> Int {
-  if @is_slow { 20 } else { 0 }
-}
-
-fn Adult.bedtime(self) -> Int {
-  if @goes_to_bed_late { 90 } else { 0 }
-}
-
-fn Family.adults(self) -> List<Adult> {
-  if @helper is some(helper) { [@first, @second, helper] } else { [@first, @second] }
-}
-
-// The logs, without the wakings that would overlap.
-fn Family.nights(self) -> List<List<Event>> {
-  @logs.map(log => {
-    var events = log.filter_map(event => event).sorted_by(event => event.slot)
-    if events is [a, b] and b.start() < a.end() { events.truncate(1) }
-    events
-  })
-}
-
-fn Family.file(self) -> Text {
-  var text = "night 11pm-2am\nbottles {@bottles}\nbottles {@more_on_friday} more Fri\n"
-  for who, adult in @adults() {
-    Trip { day, first, more } = adult.trip
-    trip_day = days[if first < 2 { day } else { (day + 1) % 7 }]
-    trip = "{trip_day} {clock_text(first * 30)}-{clock_text((first + more + 1) * 30)}"
-    text += if who == 2 { "helper P2\nvisits {trip}\n" } else { "parent P{who}\nworks {trip}\n" }
-    text += "feeds {if adult.skill == :both { "breast, bottle" } else { adult.skill.name }}\n"
-    text += "sleeps {clock_text(adult.bedtime())}-2am\nfalls asleep in {adult.delay()}m\n"
-    if adult.pumps { text += "pumps 15m after 80m\n" }
-  }
-
-  for log in @nights() {
-    events = log.map(each => "{clock_text(each.start())} {each.lasting.minutes}m {each.cry.word}")
-    text += "log {if log.is_empty() { "none" } else { events.join(", ") }}\n"
-  }
-
-  text
-}
-
-fn is_home(who: Int, adult: Adult, day: Int, minute: Int) -> Bool {
-  Trip { first, more, .. } = adult.trip
-  is_on_trip = day == adult.trip.day and first <= minute / 30 <= first + more
-  is_on_trip == (who == 2)
-}
+const longest_night = 10 * 60
 
 fn nurses(adult: Adult, event: Event) -> Bool {
   adult.skill != :bottle and event.cry is :hungry | :nursing
 }
 
-// The bottles that a night takes, given who has each slot, or none if that isn't safe.
-fn bottles_for(adults: [Adult], logs: [List<Event>], day: Int, on_duty: [Int]) -> Int? {
-  if any slot, who in on_duty { not is_home(who, adults[who], day, slot * 30) } { return none }
+fn takes_bottle(adult: Adult, event: Event) -> Bool {
+  event.cry != :fussy and not nurses(adult, event)
+}
 
-  var most = if on_duty.any(who => adults[who].skill == :bottle) { 1 } else { 0 }
-  for log in logs {
-    var used = 0
-    for event in log {
-      who = on_duty[event.slot]
-      if not is_home(who, adults[who], day, event.end() - 1) { return none }
-      if event.cry == :fussy or nurses(adults[who], event) { continue }
-      if event.cry == :nursing or adults[who].skill == :breast { return none }
-      used += 1
-    }
-
-    most = max(most, used)
+fn can_answer(adult: Adult, day: Int, event: Event) -> Bool {
+  if takes_bottle(adult, event) and (event.cry == :nursing or adult.skill == :breast) {
+    return false
   }
 
-  most
+  every minute in event.time.from..event.time.to { adult.is_home(day, minute) }
 }
 
-// Tries every way to give out the slots.
-fn fewest_bottles(adults: [Adult], logs: [List<Event>], day: Int) -> Int? {
-  List
-    .filled_by(adults.size.pow(slots), code => code)
-    .filter_map(code => {
-      on_duty = List.filled_by(slots, slot => code / adults.size.pow(slot) % adults.size)
-      bottles_for(adults, logs, day, on_duty)
-    })
-    .min()
+// The bottles that each logged night would take in one shift, or none if the shift isn't safe.
+fn bottles_in(family: Family, day: Int, adult: Adult, shift: Period) -> List<Int>? {
+  if any minute in shift.from..shift.to { not adult.is_home(day, minute) } { return none }
+
+  var used = List<Int>()
+  for log in family.logs {
+    events = log.filter(event => shift.has(event.time.from))
+    if not events.all(event => can_answer(adult, day, event)) { return none }
+    used.push(events.count(event => takes_bottle(adult, event)))
+  }
+
+  used
 }
 
-// One night as the sheet gives it.
-data Printed { bottles: Int, on_duty: List<Int>, naps: List<(Int, Int)?> }
+// The bottles for the shifts so far: for each logged night, and a spare for whoever can't nurse.
+data Tally { used: List<Int>, spare: Int = 0 }
 
-fn minute_of(time: Str) -> Int {
-  if time == "midnight" { return 60 }
-  (hour, rest) = time[..time.size - 2].cut(':')
-  (number(hour) + 1) % 12 * 60 + number(rest else "0")
+fn Tally.new(family: Family) -> Tally { Tally { used: family.logs.map(_ => 0) } }
+
+fn Tally.plus(self, adult: Adult, more: [Int]) -> Tally {
+  used = List.filled_by(@used.size, log => @used[log] + more[log])
+  Tally { used, spare: if adult.skill == :bottle { 1 } else { @spare } }
+}
+
+fn Tally.bottles(self) -> Int { max(@spare, @used.max() else 0) }
+
+// Tries every way to give out the pieces of a night. Ways that have the same tally are merged.
+fn fewest_bottles(family: Family, day: Int, pieces: [Period]) -> Int? {
+  var tallies = Set.of([Tally(family)])
+  for piece in pieces {
+    var next = Set<Tally>()
+    for adult in family.adults {
+      more = bottles_in(family, day, adult, piece) else continue
+      for tally in tallies { _ = next.add(tally.plus(adult, more)) }
+    }
+
+    tallies = next
+  }
+
+  tallies.map(tally => tally.bottles()).min()
+}
+
+fn comes_or_goes(family: Family, day: Int, minute: Int) -> Bool {
+  family.adults.any(adult => adult.is_home(day, minute) != adult.is_home(day, minute - 1))
+}
+
+fn is_natural(family: Family, day: Int, minute: Int) -> Bool {
+  minute % 30 == 0 or comes_or_goes(family, day, minute)
+}
+
+// The night, cut wherever a handover is allowed. Odd times only matter next to a waking's start.
+fn pieces(family: Family, day: Int, has_odd_times: Bool) -> List<Period> {
+  starts = family.logs.flat_map(log => log.map(event => event.time.from))
+  var found = List<Period>(), from = family.hours.from
+  for to in from + 1..=family.hours.to {
+    is_odd_cut = has_odd_times and (starts.has(to) or starts.has(to - 1))
+    if to == family.hours.to or is_natural(family, day, to) or is_odd_cut {
+      found.push(Period { from, to })
+      from = to
+    }
+  }
+
+  found
+}
+
+type Refusal =
+  | uncovered(day: Int, minute: Int, is_anyone_home: Bool)
+  | too_few_bottles(day: Int, needed: Int, available: Int)
+
+// Why there's no safe week, if there isn't.
+fn refusal(family: Family, has_odd_times: Bool) -> Refusal? {
+  var needed = 0, shortage: Refusal? = none
+  for night in 0..7 {
+    day = family.day_of(night)
+    cut = pieces(family, day, has_odd_times)
+    for piece in cut {
+      if family.adults.all(adult => bottles_in(family, day, adult, piece) is none) {
+        is_anyone_home = family.adults.any(adult => adult.is_home(day, piece.from))
+        return :uncovered(day, piece.from, is_anyone_home)
+      }
+    }
+
+    needed += fewest_bottles(family, day, cut) else panic("somebody can take each piece")
+    if shortage is none and needed > family.bottles_by(night) {
+      shortage = :too_few_bottles(day, needed, family.bottles_by(night))
+    }
+  }
+
+  shortage
+}
+
+// One night as the sheet gives it. `notes` are each adult's lines about sleep and pumping.
+data Printed {
+  day: Int,
+  bottles: Int,
+  shifts: List<(Int, Period)>,
+  naps: List<Period?>,
+  notes: List<List<Text>>,
+}
+
+fn Printed.on_duty(self, minute: Int) -> Int? {
+  @shifts.first_where(((_, time)) => time.has(minute))?.0
 }
 
 fn number(digits: Str) -> Int { digits.to_int() else panic("not a number") }
 
-fn times_after(label: Str, line: Str) -> (Int, Int)? {
-  (from, to) = (try line.cut_text(label).1).cut(',').0.cut('-')
-  (minute_of(from), minute_of(try to))
+fn minute_of(time: Str, noon: Int) -> Int {
+  if time == "noon" { return noon }
+  if time == "midnight" { return 24 * 60 }
+  (hour, rest) = time[..time.size - 2].cut(':')
+  (number(hour) % 12 + if time.ends_with("pm") { 12 } else { 24 }) * 60 + number(rest else "0")
 }
 
-fn read_night(block: Str) -> Printed {
+fn period_after(label: Str, note: Str) -> Period? {
+  (from, to) = (try note.strip_prefix(label)).cut(',').0.cut('-')
+  Period { from: minute_of(from, noon: 12 * 60), to: minute_of(try to, noon: 36 * 60) }
+}
+
+fn read_night(day: Int, block: Str) -> Printed {
   lines = block.lines()
-  var on_duty = List<Int>(), naps = List<(Int, Int)?>.filled(3, none)
+  var shifts = List<(Int, Period)>(), naps = List<Period?>.filled(3, none)
+  var notes = List.filled(3, List<Text>())
   for line in lines {
-    who = number((line.cut_text("  P").1 else continue)[..1])
-    if times_after("naps ", line) is some(nap) { naps[who] = nap }
-    (from, to) = times_after("ON DUTY ", line) else continue
-    if from != on_duty.size * 30 or to % 30 != 0 { panic("a gap, an overlap or an odd time") }
-    on_duty.grow_to(to / 30, who)
+    row = line.cut_text("  P").1 else continue
+    who = number(row[..1])
+    note = row[1..].trim()
+    if period_after("naps ", note) is some(nap) { naps[who] = nap }
+    if period_after("ON DUTY ", note) is some(time) {
+      shifts.push((who, time))
+    } else {
+      notes[who].push(note)
+    }
   }
 
-  Printed { bottles: number(lines[1].cut(' ').0), on_duty, naps }
+  Printed { day, bottles: number(lines[1].cut(' ').0), shifts, naps, notes }
 }
 
-// Lives through a night a minute at a time.
-fn longest_sleep(who: Int, adult: Adult, day: Int, night: Printed, log: [Event]) -> Int {
-  bedtime = adult.bedtime()
-  pumps_before_bed = night.on_duty[bedtime / 30] != who
-  var emptied_at = 0, pumped_for = 0, lain = 0, longest = 0
-  for minute in 0..minutes {
-    task = log.first_where(each => {
-      night.on_duty[each.slot] == who and each.start() <= minute < each.end()
-    })
+// The stretches of one adult's sleep, and when they start each session of pumping.
+data Lived { stretches: List<Period> = [], pumps: List<Int> = [] }
 
-    is_due =
-      minute >= emptied_at + 80 or (pumps_before_bed and minute >= bedtime - 15 >= emptied_at + 60)
-    pumped_for = if adult.pumps and is_due and task is none { pumped_for + 1 } else { 0 }
-    is_up = task is not none or pumped_for > 0 or not is_home(who, adult, day, minute)
-    if pumped_for == 15 or (task is some(event) and nurses(adult, event)) {
+fn Lived.longest(self) -> Int { @stretches.map(sleep => sleep.to - sleep.from).max() else 0 }
+
+// Lives through a night a minute at a time.
+fn live(family: Family, night: Printed, who: Int, log: [Event]) -> Lived {
+  adult = family.adults[who]
+  tasks = log.filter(event => night.on_duty(event.time.from) == who)
+  pumps_before_bed = night.on_duty(adult.bed.from) is some(other) and other != who
+  var lived = Lived {}, emptied_at = family.hours.from, pumped_for = 0, lain = 0
+  for minute in family.hours.from..family.hours.to {
+    task = tasks.first_where(event => event.time.has(minute))
+    is_due = adult.pumping is some(routine)
+      and (minute >= emptied_at + routine.gap
+        or (pumps_before_bed and minute >= adult.bed.from - routine.length >= emptied_at + 60))
+
+    pumped_for = if is_due and task is none { pumped_for + 1 } else { 0 }
+    if pumped_for == 1 { lived.pumps.push(minute) }
+    is_up = task is not none or pumped_for > 0 or not adult.is_home(night.day, minute)
+    if pumped_for == adult.pumping?.length or (task is some(event) and nurses(adult, event)) {
       emptied_at = minute + 1
       pumped_for = 0
     }
 
-    is_napping = night.naps[who] is some((from, to)) and from <= minute < to
-    lain = if (minute >= bedtime or is_napping) and not is_up { lain + 1 } else { 0 }
-    longest = max(longest, lain - adult.delay())
+    is_napping = night.naps[who] is some(nap) and nap.has(minute)
+    lain = if (adult.bed.has(minute) or is_napping) and not is_up { lain + 1 } else { 0 }
+    if lain == adult.delay + 1 { lived.stretches.push(Period { from: minute, to: minute }) }
+    if lain > adult.delay { lived.stretches[lived.stretches.size - 1].to = minute + 1 }
   }
 
-  longest
+  lived
 }
+
+fn period_text(period: Period) -> Text { "{time_text(period.from)}-{time_text(period.to)}" }
 
 fn length_text(length: Int) -> Text {
   if length < 60 { return "{length}m" }
   "{length / 60}h{if length % 60 == 0 { "" } else { (length % 60).zero_pad(2) }}"
 }
 
-fn sheet_for(file: Str) -> Text? {
-  family = family_file.parse(file)
-  planned = week.plan(family) catch e {
-    match e {
-      Uncovered(_) | TooFewBottles(_) => return none
-    }
+// What the sheet may say of an adult whose likely night is this one. If stretches tie for the
+// longest, it may show any of them.
+fn fair_notes(adult: Adult, nap: Period?, lived: Lived) -> List<List<Text>> {
+  naps = nap.map(period => "naps {period_text(period)}, ") else ""
+  best = lived.stretches.filter(sleep => sleep.to - sleep.from == lived.longest())
+  var sleeps = best.map(sleep => "best sleep about {period_text(sleep)}")
+  if sleeps.is_empty() { sleeps.push("likely no sleep in these hours") }
+
+  pumps = lived.pumps.map(start => time_text(start))
+  sleeps.map(sleep => {
+    var notes = List<Text>()
+    if not adult.is_helper { notes.push(naps + sleep) }
+    if not pumps.is_empty() { notes.push("pumps around {pumps.join(", ")}") }
+    notes
+  })
+}
+
+fn check_shifts(family: Family, night: Printed) {
+  var tally = Tally(family), until = family.hours.from
+  for (who, time) in night.shifts {
+    expect time.from == until and time.from < time.to
+    more = bottles_in(family, night.day, family.adults[who], time) else panic("an unsafe shift")
+    tally = tally.plus(family.adults[who], more)
+    until = time.to
   }
 
-  poster.text(family, planned)
+  expect until == family.hours.to
+  expect night.bottles == tally.bottles()
 }
 
-fn Family.bottles_by(self, day: Int) -> Int {
-  @bottles + if day >= 4 { @more_on_friday } else { 0 }
-}
-
-fn Family.has_safe_week(self) -> Bool {
-  var used = 0
-  for day in 0..7 {
-    used += fewest_bottles(@adults(), @nights(), day) else return false
-    if used > @bottles_by(day) { return false }
+fn check_nap(family: Family, night: Printed, who: Int, nap: Period, lives: [Lived]) {
+  adult = family.adults[who]
+  expect not adult.is_helper and nap.to - nap.from <= adult.longest_nap
+  expect nap.to + 30 <= adult.bed.from or adult.bed.to + 30 <= nap.from
+  for minute in nap.from..nap.to {
+    expect night.on_duty(minute) is some(other) and other != who
+    expect adult.is_home(night.day, minute)
   }
 
-  true
+  expect lives.any(lived => lived.stretches.any(sleep => nap.has(sleep.from)))
 }
 
-test "there's a sheet exactly when a safe week exists, and all that it says is so" (
-  family: Family,
-) {
-  set_time_limit(120s)
-  sheet = sheet_for(family.file())
-  expect (sheet is not none) == family.has_safe_week()
+// Returns this night's cells in the table, for the likely sleep and the worst.
+fn check_sleep(family: Family, night: Printed, who: Int) -> (Text, Text) {
+  adult = family.adults[who]
+  if every minute in family.hours.from..family.hours.to { not adult.is_home(night.day, minute) } {
+    expect night.notes[who].is_empty()
+    return ("-", "-")
+  }
 
-  blocks = (sheet else return).split_text("\n\n").list()
-  sleep_rows = blocks[8].lines()[2..].map(line => line.words().list())
-  adults = family.adults()
-  logs = family.nights()
+  lives = family.logs.map(log => live(family, night, who, log))
+  if night.naps[who] is some(nap) { check_nap(family, night, who, nap, lives) }
+
+  lengths = lives.map(lived => lived.longest()).sorted().reversed()
+  likely = lengths[lengths.size / 2]
+  likely_lives = lives.filter(lived => lived.longest() == likely)
+  fair = likely_lives.flat_map(lived => fair_notes(adult, night.naps[who], lived))
+  expect fair.has(night.notes[who])
+  (length_text(likely), length_text(lengths[lengths.size - 1]))
+}
+
+fn check_reminders(family: Family, used: Int, block: Str) {
+  var expected = List<Text>()
+  for who, adult in family.adults {
+    routine = adult.pumping else continue
+    first = "nurse or pump just before {time_text(family.hours.from)}"
+    again = "Pump for {length_text(routine.length)} after {length_text(routine.gap)} without either"
+    expected.push("- P{who}: {first}. {again}.")
+  }
+
+  total = family.bottles_by(6).with_noun("bottle", "bottles")
+  expected.push("- This plan sets aside {used} of the week's {total}.")
+  expect block.lines()[4..].join("\n") == expected.join("\n")
+}
+
+fn check_sheet(family: Family, sheet: Str) -> List<Printed> {
+  blocks = sheet.split_text("\n\n").list()
+  expect blocks.size == 10
+  expect blocks[0].contains(
+    ", {period_text(family.hours)} (tried against {family.logs.size} logged"
+  )
+
+  nights = List.filled_by(7, night => read_night(family.day_of(night), blocks[night + 1]))
   var used = 0
-  for day in 0..7 {
-    expect blocks[day + 1].starts_with(days[day])
-    night = read_night(blocks[day + 1])
-    expect night.on_duty.size == slots
-    expect bottles_for(adults, logs, day, night.on_duty) == night.bottles
+  for index, night in nights {
+    expect blocks[index + 1].starts_with(days[night.day])
+    check_shifts(family, night)
     used += night.bottles
-    expect used <= family.bottles_by(day)
-
-    for who, adult in adults {
-      if night.naps[who] is some((from, to)) {
-        expect every minute in from..to {
-          night.on_duty[minute / 30] != who and is_home(who, adult, day, minute)
-        }
-      }
-
-      is_here = any minute in 0..minutes { is_home(who, adult, day, minute) }
-      lengths = logs.map(log => longest_sleep(who, adult, day, night, log)).sorted()
-      expect sleep_rows[2 * who][day + 1] == if is_here { length_text(lengths[1]) } else { "-" }
-      expect sleep_rows[2 * who + 1][day + 2] == if is_here { length_text(lengths[0]) } else { "-" }
-    }
+    expect used <= family.bottles_by(index)
   }
+
+  var rows: List<Text> = [nights.map(night => days[night.day]).join(" ")]
+  for who in 0..family.adults.size {
+    cells = nights.map(night => check_sleep(family, night, who))
+    rows.push("P{who} " + cells.map(cell => cell.0).join(" "))
+    if family.logs.size > 1 { rows.push("at worst " + cells.map(cell => cell.1).join(" ")) }
+  }
+
+  expect blocks[8].lines()[1..].map(line => line.words().list().join(" ")) == rows
+  check_reminders(family, used, blocks[9])
+  nights
+}
+
+fn has_odd_handover(family: Family, night: Printed) -> Bool {
+  night.shifts[1..].any(((_, time)) => not is_natural(family, night.day, time.from))
+}
+
+// Returns the nights on the sheet, or none if the family was rightly refused.
+fn check(family: Family) -> List<Printed>? {
+  household = family_file.parse(family.file())
+  expected = refusal(family, has_odd_times: true)
+  planned = week.plan(household) catch e {
+    expect expected == match e {
+      Uncovered(gap) => :uncovered(Int(gap.day), 12 * 60 + gap.minute, gap.is_anyone_home)
+      TooFewBottles(lack) => :too_few_bottles(Int(lack.day), lack.needed, lack.available)
+    }
+
+    return none
+  }
+
+  expect expected is none
+  nights = check_sheet(family, poster.text(household, planned))
+
+  // An odd time is a last resort.
+  if nights.any(night => has_odd_handover(family, night)) {
+    expect refusal(family, has_odd_times: false) is not none
+  }
+
+  nights
+}
+
+test "there's a sheet exactly when a safe week exists, and all that it says is so" (seed: u64) {
+  set_time_limit(120s)
+  _ = check(made_up.family(seed, longest_night))
+}
+
+// These run every time, and show that the made-up families reach what the model is there to check.
+test "the made-up families include refusals, handovers, naps and pumping" {
+  set_time_limit(120s)
+  sheets = List.filled_by(200, seed => check(made_up.family(u64(seed), longest_night)))
+  weeks = sheets.filter_map(sheet => sheet)
+  expect 50 <= weeks.size <= 150
+  expect weeks.count(nights => nights.any(night => night.shifts.size > 1)) >= 30
+  expect weeks.count(nights => nights.any(night => night.naps.any(nap => nap is not none))) >= 30
+  expect weeks.count(nights => nights.any(night => night.notes.any(notes => notes.size > 1))) >= 30
 }
