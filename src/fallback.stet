@@ -17,17 +17,12 @@ pub fn thriftiest(night: Night) -> Rota {
     }
   }
 
-  people = night.family.people
   hours = night.family.hours
-  everyone = List.filled_by(people.size, carer => carer)
-
   var rota = Rota(hours.start)
   for minute in hours.start..hours.end {
     span = Span { start: minute, end: minute + 1 }
-    able = everyone.filter(carer => night.can_take(Shift { carer, span }))
-    current = rota.shifts.last()?.carer
-    chosen = able.min_by(carer => (people[carer].feeds == :bottle, current != carer)) else {
-      is_anyone_home = everyone.any(carer => night.is_home(carer, span))
+    chosen = thriftiest_carer(night, span, rota.shifts.last()?.carer) else {
+      is_anyone_home = any carer in 0..night.family.people.size { night.is_home(carer, span) }
       fail Uncovered { day: night.day, minute, is_anyone_home }
     }
 
@@ -35,4 +30,25 @@ pub fn thriftiest(night: Night) -> Rota {
   }
 
   rota
+}
+
+// The same, but with handovers only at `times`, which are in order and end with the night's end.
+// Returns none if no such rota is safe.
+pub fn thriftiest_at(night: Night, times: [Minute]) -> Rota? {
+  var rota = Rota(night.family.hours.start)
+  for end in times {
+    if end <= rota.end { continue }
+    span = Span { start: rota.end, end }
+    rota.extend(try thriftiest_carer(night, span, rota.shifts.last()?.carer), end)
+  }
+
+  rota
+}
+
+// Of those who can take all of `span`, prefers someone who nurses, and then whoever is on duty.
+fn thriftiest_carer(night: Night, span: Span, current: Size?) -> Size? {
+  people = night.family.people
+  everyone = List.filled_by(people.size, carer => carer)
+  able = everyone.filter(carer => night.can_take(Shift { carer, span }))
+  try able.min_by(carer => (people[carer].feeds == :bottle, current != carer))
 }

@@ -150,6 +150,22 @@ pub fn family(seed: u64, longest: Int) -> Family {
   }
 }
 
+// A parent who only nurses and one who only gives bottles, with a baby who often needs one of them
+// in particular. That takes many handovers, and sometimes one at an odd time.
+pub fn demanding_family(seed: u64, longest: Int) -> Family {
+  var dice = Dice { rng: random.new(seed), grain: 5 }
+  hours = Period { from: 20 * 60, to: 20 * 60 + longest }
+  adults =
+    [Skill.breast, :bottle].map(skill => Adult { ..dice.adult(hours, false), skill, work: [] })
+  logs = List.filled_by(dice.pick([2, 3, 4]), _ => {
+    dice.log(hours, 6).map(event => Event { ..event, cry: dice.pick(Cry.all) })
+  })
+
+  nightly = dice.pick([1, 2, 3])
+  deliveries = List.filled_by(7, day => (day, nightly))
+  Family { hours, first_day: 0, adults, logs, bottles: 0, deliveries, writes_24_hours: false }
+}
+
 pub fn time_text(minute: Int) -> Text {
   if minute % whole_day == 0 { return "midnight" }
   if minute % whole_day == noon { return "noon" }

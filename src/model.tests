@@ -349,3 +349,8 @@ test "the made-up families include refusals, handovers, naps and pumping" {
   expect weeks.count(nights => nights.any(night => night.naps.any(nap => nap is not none))) >= 30
   expect weeks.count(nights => nights.any(night => night.notes.any(notes => notes.size > 1))) >= 30
 }
+
+test "the same holds for a baby who often needs one parent in particular" (seed: u64) {
+  set_time_limit(120s)
+  _ = check(made_up.demanding_family(seed, longest_night))
+}

@@ -40,6 +40,9 @@ pub fn choices(night: Night) -> List<Choice> {
 
   var search = Search { night, natural_times: natural, times }
   search.consider(thriftiest)
+
+  // Improving a step at a time doesn't always get rid of an odd time, so start without one too.
+  if fallback.thriftiest_at(night, natural) is some(rota) { search.consider(rota) }
   search.try_three_shifts()
   search.improve()
   search.best.values().sorted_by(choice => choice.bottles)

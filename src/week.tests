@@ -1,3 +1,4 @@
+import ./family_file
 import ./samples { monday, shifts }
 
 const couple = "parent Ana; feeds breast; parent Ben; feeds bottle"
@@ -46,5 +47,30 @@ test "the last check refuses a week that's wrong" {
     var changed = copy week
     changed[6] = NightPlan { night: week[6].night, rota, bottles }
     expect not passes_check(family, changed)
+  }
+}
+
+// The search once handed over at 2:36am here, because no single change led to a better rota.
+test "there's no odd handover time if the bottles allow a week without one" {
+  file = """
+    night 8pm-6am
+    bottles 2 more daily
+    parent Ana
+      feeds breast
+      sleeps 7:25pm-5:25am
+      falls asleep in 1m
+      naps none
+      pumps 15m after 250m
+    parent Ben
+      feeds bottle
+      sleeps 5:10am-9:55am
+      naps 4h
+    log 2:20am 90m settle
+    log 11:55pm bottle-only, 1:20am 10m, 2:35am 90m bottle-only
+    log 2:50am 45m, 3:35am, 4:50am 45m bottle-only, 5:55am 10m
+    """
+
+  for each in plan(family_file.parse(file)) {
+    expect each.rota.shifts.all(shift => shift.span.start % 30 == 0)
   }
 }
