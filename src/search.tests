@@ -1,3 +1,6 @@
+import ./clock { Day }
+import ./family_file
+import ./made_up { Family }
 import ./samples { monday }
 
 const ana = "parent Ana; feeds breast"
@@ -56,4 +59,85 @@ test "an odd handover time is used if nothing else is safe" {
   night = monday("{ana}; {ben}; log 2:05am breast-only; log 2:10am bottle-only")
   expect answerers(night, best_choice(night)) == "A"
   expect best_choice(night).rota.carer_at(14 * 60 + 10) == 1
+}
+
+// The rest of this file tries every rota that README.md says is tried, and scores each one afresh.
+
+fn is_natural(night: Night, time: Minute) -> Bool {
+  time % 30 == 0 or night.family.people.any(person => {
+    person.is_home(night.day, time) != person.is_home(night.day, time - 1)
+  })
+}
+
+fn plain_cost(night: Night, rota: Rota, bottles: Size) -> Int {
+  var each_night = bottles * bottle_cost
+  for shift in rota.shifts[1..] {
+    time = shift.span.start
+    each_night += if not is_natural(night, time) {
+      forced_time_cost
+    } else {
+      handover_cost + if time % 30 == 0 { 0 } else { odd_time_cost }
+    }
+  }
+
+  var cost = each_night * night.family.logs.size
+  for carer, person in night.family.people {
+    if person.role == :parent { cost += outlook.best(night, rota, carer).weariness }
+  }
+
+  cost
+}
+
+fn expect_no_better(night: Night, found: [Choice], rota: Rota) {
+  bottles = night.bottles_needed(rota) else return
+  cost = plain_cost(night, rota, bottles)
+  expect found.any(choice => choice.bottles == bottles and choice.cost <= cost)
+}
+
+// Every span that starts and ends at a natural time, or at an end of the night.
+fn natural_spans(night: Night) -> List<Span> {
+  Span { start: first, end: last } = night.family.hours
+  var times = List<Minute>()
+  for time in first..=last {
+    if time == first or time == last or is_natural(night, time) { times.push(time) }
+  }
+
+  times.flat_map(start => times.filter(end => end > start).map(end => Span { start, end }))
+}
+
+fn compare_with_every_rota(described: Family) {
+  family = family_file.parse(described.file())
+  night = Night(family, Day.all[described.first_day])
+  found = choices(night) catch _ { return }  // The model's test covers nights with no safe rota.
+  for index, choice in found {
+    expect night.bottles_needed(choice.rota) == choice.bottles
+    expect choice.cost == plain_cost(night, choice.rota, choice.bottles)
+    expect index == 0 or found[index - 1].bottles < choice.bottles
+  }
+
+  people = family.people.size
+  for middle in natural_spans(night) {
+    // The first or last shift may be empty, and a carer may repeat, which leaves fewer handovers.
+    for code in 0..people.pow(3) {
+      var rota = Rota(family.hours.start)
+      rota.extend(code % people, middle.start)
+      rota.extend(code / people % people, middle.end)
+      rota.extend(code / people / people, family.hours.end)
+      expect_no_better(night, found, rota)
+    }
+
+    for choice in found {
+      for carer in 0..people {
+        expect_no_better(night, found, choice.rota.reassigned(middle, carer))
+      }
+    }
+  }
+}
+
+test "no rota with up to two handovers is better, and nor is giving one span to someone else" (
+  seed: u64,
+) {
+  set_time_limit(120s)
+  compare_with_every_rota(made_up.family(seed, 7 * 60))
+  compare_with_every_rota(made_up.demanding_family(seed, 5 * 60))
 }

@@ -1,4 +1,5 @@
 import ./family_file
+import ./made_up
 import ./samples { monday, shifts }
 
 const couple = "parent Ana; feeds breast; parent Ben; feeds bottle"
@@ -73,4 +74,67 @@ test "there's no odd handover time if the bottles allow a week without one" {
   for each in plan(family_file.parse(file)) {
     expect each.rota.shifts.all(shift => shift.span.start % 30 == 0)
   }
+}
+
+// The lowest total cost of any pick of one choice a night that never runs out, by trying them all.
+fn lowest_cost(choices: [List<Choice>], available: [Int], used: Int = 0) -> Int? {
+  tonight = choices.first() else return 0
+  tonight
+    .filter(choice => used + choice.bottles <= available[0])
+    .filter_map(choice => {
+      choice.cost + try lowest_cost(choices[1..], available[1..], used + choice.bottles)
+    })
+    .min()
+}
+
+type Few = Int where 0 <= it <= 2
+type Cost = Int where 0 <= it <= 9
+
+// A night's choices, each of which takes more bottles than the one before, and its delivery.
+data Offer { fewest: Few, cost: Cost, others: [(Few, Cost)?; 2], arriving: Few }
+
+fn Offer.choices(self) -> List<Choice> {
+  var found: List<Choice> = [Choice { rota: Rota(0), bottles: @fewest, cost: @cost }]
+  for (skipped, cost) in @others.filter_map(other => other) {
+    found.push(Choice { rota: Rota(0), bottles: found[found.size - 1].bottles + 1 + skipped, cost })
+  }
+
+  found
+}
+
+test "no other way to share the bottles costs less" (offers: [Offer; 7], on_hand: Cost) {
+  deliveries = List.filled_by(7, day => {
+    household.Delivery { day: Day.all[day], bottles: u32(offers[day].arriving) }
+  })
+
+  family = Household { ..monday("{couple}; {log}; bottles {on_hand}").family, deliveries }
+  available = List.filled_by(7, day => on_hand + offers[..=day].sum(offer => offer.arriving))
+  choices = offers.map(offer => offer.choices())
+  lowest = lowest_cost(choices, available) else {
+    expect share_bottles(family, choices) fails TooFewBottles { .. }
+    return
+  }
+
+  chosen = share_bottles(family, choices)
+  expect chosen.size == 7 and chosen.sum(choice => choice.cost) == lowest
+  for day, choice in chosen {
+    expect choices[day].has(choice)
+    expect chosen[..=day].sum(each => each.bottles) <= available[day]
+  }
+}
+
+test "a family's plan is the best week that can be made of its nights' choices" (seed: u64) {
+  set_time_limit(120s)
+  described = made_up.family(seed, 8 * 60)
+  family = family_file.parse(described.file())
+  week = plan(family) catch _ { return }  // The model's test covers families with no safe week.
+  choices = week.map(each => search.choices(each.night))
+
+  var cost = 0
+  for night, each in week {
+    cost += choices[night].first_where(choice => choice.rota == each.rota)?.cost
+      else panic("not one of the night's choices")
+  }
+
+  expect cost == lowest_cost(choices, List.filled_by(7, night => described.bottles_by(night)))
 }
