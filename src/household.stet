@@ -11,8 +11,11 @@ pub table Need | word: Str {
 
 pub data Waking { span: Span, need: Need }
 
-// The wakings of one recent night, earliest first.
+// The wakings of one recent night, each of which is over before the next begins.
 pub type Log = List<Waking>
+  where every later, waking in it {
+    every earlier in 0..later { it[earlier].span.end <= waking.span.start }
+  }
 
 pub type Role = parent | helper
 
@@ -93,6 +96,10 @@ pub data Household {
   deliveries: List<Delivery> = [],
   logs: List<Log>,
 }
+  where logs.size > 0,
+    every log in logs {
+      every waking in log { hours.covers(waking.span.start) }
+    }
 
 // All the bottles that there have been by a night of the week, where night 0 is the first.
 pub fn Household.bottles_by(self, night: Size) -> Int {

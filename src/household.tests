@@ -33,7 +33,7 @@ test "bottles count from the night they arrive, in a week that starts on any day
     people: [],
     bottles_on_hand: 1,
     deliveries: [Delivery { day: :monday, bottles: 2 }, Delivery { day: :friday, bottles: 4 }],
-    logs: [],
+    logs: [[]],
   }
 
   expect List.filled_by(7, night => family.bottles_by(night)) == [1, 1, 3, 3, 3, 3, 7]

@@ -1,7 +1,7 @@
 // How one person would have slept through one logged night, under a rota.
 import ./clock { Length, Span }
 import ./duty { Night }
-import ./household { Log }
+import ./household { Log, Waking }
 import ./pumping { Task }
 import ./rota { Rota }
 
@@ -82,7 +82,7 @@ pub fn rest(night: Night, rota: Rota, carer: Size, nap: Span?, log: Log) -> Rest
   Rest { pumps, stretches: slept }
 }
 
-fn pumping_times(night: Night, rota: Rota, carer: Size, answered: Log) -> List<Span> {
+fn pumping_times(night: Night, rota: Rota, carer: Size, answered: [Waking]) -> List<Span> {
   person = night.family.people[carer]
   hours = night.family.hours
   routine = person.pumping else return []
