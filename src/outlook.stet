@@ -32,9 +32,11 @@ pub data Outlook { nap: Span?, weariness: Int }
 
 pub spec fn is_free(night: Night, rota: Rota, carer: Size, nap: Span) -> Bool {
   absences = night.absences.get(carer) else return false
-  (every absence in absences { not absence.overlaps(nap) }) and every shift in rota.shifts {
-    if shift.carer == carer { not shift.span.overlaps(nap) }
-  }
+  sleep.is_inside(nap, night.family.hours)
+    and (every absence in absences { not absence.overlaps(nap) })
+    and every shift in rota.shifts {
+      if shift.carer == carer { not shift.span.overlaps(nap) }
+    }
 }
 
 // Tries each nap that the rota leaves room for. Only this person's own shifts affect the answer.
@@ -52,6 +54,8 @@ pub fn best(night: Night, rota: Rota, carer: Size) -> Outlook {
 }
 
 fn with_nap(night: Night, rota: Rota, carer: Size, nap: Span?) -> Outlook {
+  proved require if nap is some(couch) { is_free(night, rota, carer, couch) }
+
   bother = if nap is none { 0 } else { nap_cost }
   total = night.family.logs.sum(log => weariness(sleep.rest(night, rota, carer, nap, log)) + bother)
   Outlook { nap, weariness: total }

@@ -2,7 +2,8 @@ import ./samples { at, span }
 
 // From 8pm to 8am, for 20m after 4h.
 fn pumped(tasks: [Task], bedtime: Minute? = none) -> Text {
-  found = sessions(Pumping { length: 20, gap: 240 }, span("8pm-8am"), tasks, bedtime)
+  routine = Pumping { length: 20, gap: 240 }
+  found = sessions(Demands { routine, hours: span("8pm-8am"), tasks, bedtime })
   found.map(session => session.text()).join(" ")
 }
 
