@@ -1,6 +1,7 @@
 // How well a rota treats one parent over all the logged nights, and when they should nap.
 import ./clock { Span }
 import ./duty { Night }
+import ./replay
 import ./rota { Rota }
 import ./sleep { Rest }
 
@@ -30,12 +31,18 @@ fn shortfall(minutes: Int, goal: Int) -> Int { max(goal - minutes, 0).pow(2) }
 // `weariness` is a total over the logged nights.
 pub data Outlook { nap: Span?, weariness: Int }
 
+// A parent's nap lies in the night, at home and off duty. It's no longer than they can take, and is
+// half an hour or more from their sleeping hours.
 pub spec fn is_free(night: Night, rota: Rota, carer: Size, nap: Span) -> Bool {
-  absences = night.absences.get(carer) else return false
-  sleep.is_inside(nap, night.family.hours)
-    and (every absence in absences { not absence.overlaps(nap) })
-    and every shift in rota.shifts {
-      if shift.carer == carer { not shift.span.overlaps(nap) }
+  person = night.family.people.get(carer) else return false
+  person.role == :parent
+    and replay.is_inside(nap, night.family.hours)
+    and nap.end - nap.start <= person.longest_nap
+    and (nap.end + 30 <= person.bed.start or person.bed.end + 30 <= nap.start)
+    and every minute in nap.start..nap.end {
+      person.is_home(night.day, minute) and every shift in rota.shifts {
+        if shift.span.covers(minute) { shift.carer != carer }
+      }
     }
 }
 
@@ -79,7 +86,9 @@ fn possible_naps(night: Night, rota: Rota, carer: Size) -> List<Span> {
 
 fn naps_in(free: Span, longest: Int) -> List<Span> {
   require longest > 0
-  claim every nap in result { free.start <= nap.start and nap.end <= free.end }
+  claim every nap in result {
+    free.start <= nap.start and nap.end <= free.end and nap.length() <= longest
+  }
 
   var naps = List<Span>()
   for start in free.start..=free.end - min(shortest_nap, longest) by nap_step {

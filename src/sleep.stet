@@ -1,17 +1,14 @@
 // How one person would have slept through one logged night, under a rota.
-import ./clock { Length, Minute, Span }
+import ./clock { Length, Span }
 import ./duty { Night }
-import ./household { Log, Person, Pumping, Waking }
+import ./household { Log, Waking }
 import ./pumping { Demands, Task }
+import ./replay { Replay, answers, are_apart, are_separate, is_inside }
 import ./rota { Rota }
 
 // The sleep ends before the person gets up, or begins once they've had time to drop off again.
 spec fn is_clear_of(sleep: Span, up: Span, falls_asleep_in: Int) -> Bool {
   sleep.end <= up.start or up.end + falls_asleep_in <= sleep.start
-}
-
-pub spec fn is_inside(inner: Span, outer: Span) -> Bool {
-  outer.start <= inner.start and inner.end <= outer.end
 }
 
 // The unbroken stretches of sleep of someone who lies down for `bed`, and is up for each of `ups`.
@@ -24,11 +21,23 @@ pub fn stretches(bed: Span, ups: [Span], falls_asleep_in: Length) -> List<Span> 
     every up in ups { is_clear_of(sleep, up, falls_asleep_in) }
   }
 
+  // No sleep goes uncounted.
+  claim are_separate(result)
+  claim every minute in bed.start + falls_asleep_in..bed.end {
+    (any up in ups { up.start <= minute < up.end + falls_asleep_in })
+      or any sleep in result { sleep.covers(minute) }
+  }
+
   in_order = ups.sorted_by(up => up.start)
   var found = List<Span>(), asleep_at = bed.start + falls_asleep_in
   for index, up in in_order {
     invariant asleep_at >= bed.start + falls_asleep_in
     invariant every past in in_order[..index] { past.end + falls_asleep_in <= asleep_at }
+    invariant are_separate(found) and every sleep in found { sleep.end < asleep_at }
+    invariant every minute in bed.start + falls_asleep_in..min(asleep_at, bed.end) {
+      (any past in ups { past.start <= minute < past.end + falls_asleep_in })
+        or any sleep in found { sleep.covers(minute) }
+    }
 
     woken_at = min(up.start, bed.end)
     if asleep_at < woken_at { found.push(Span { start: asleep_at, end: woken_at }) }
@@ -54,56 +63,23 @@ pub fn Rest.longest_minutes(self) -> Length { @longest()?.length() else 0 }
 
 pub fn Rest.total_minutes(self) -> Int { @stretches.sum(sleep => sleep.length()) }
 
-spec fn answers(rota: Rota, carer: Size, waking: Waking) -> Bool {
-  any shift in rota.shifts {
-    shift.carer == carer and shift.span.covers(waking.span.start)
-  }
-}
-
-// Whoever can nurse does, unless the feeding is bottle-only.
-spec fn task_for(person: Person, waking: Waking) -> Task {
-  Task {
-    span: waking.span,
-    is_nursing: person.feeds != :bottle and waking.need is :feed | :breast_only,
-  }
-}
-
-spec fn demands_on(
-  night: Night,
-  rota: Rota,
-  carer: Size,
-  person: Person,
-  routine: Pumping,
-  log: Log,
-) -> Demands {
-  hours = night.family.hours
-  tasks = log.filter(waking => answers(rota, carer, waking)).map(waking => task_for(person, waking))
-  is_off_duty = any shift in rota.shifts {
-    shift.carer != carer and shift.span.covers(person.bed.start)
-  }
-
-  bedtime: Minute? = if hours.covers(person.bed.start) and is_off_duty {
-    person.bed.start
-  } else {
-    none
-  }
-
-  Demands { routine, hours, tasks, bedtime }
-}
-
-// `pumps` are just the sessions that fall due, given the wakings that this person answers.
-spec fn are_pumps(pumps: [Span], night: Night, rota: Rota, carer: Size, log: Log) -> Bool {
-  person = night.family.people.get(carer) else return false
-  routine = person.pumping else return pumps.is_empty()
-  pumping.is_schedule(demands_on(night, rota, carer, person, routine, log), pumps)
-}
-
 // Being on duty wakes nobody until the baby does, and whoever is off duty sleeps through.
 pub fn rest(night: Night, rota: Rota, carer: Size, nap: Span?, log: Log) -> Rest {
   require carer < night.family.people.size
   proved require every waking in log { night.family.hours.covers(waking.span.start) }
-  proved require if nap is some(couch) { is_inside(couch, night.family.hours) }
-  claim are_pumps(result.pumps, night, rota, carer, log)
+  proved require if nap is some(couch) {
+    is_inside(couch, night.family.hours) and are_apart(couch, night.family.people[carer].bed)
+  }
+
+  spec replay = Replay { night, rota, carer, nap, log }
+  claim replay.gives(result)
+
+  // Sleep is counted only in the night, and only in this person's sleeping hours or their nap.
+  claim every sleep in result.stretches {
+    is_inside(sleep, night.family.hours)
+      and (is_inside(sleep, night.family.people[carer].bed)
+        or (nap is some(couch) and is_inside(sleep, couch)))
+  }
 
   // Nobody who pumps is promised a longer sleep than they can go without it.
   claim if night.family.people[carer].pumping is some(routine) {
@@ -129,7 +105,7 @@ pub fn rest(night: Night, rota: Rota, carer: Size, nap: Span?, log: Log) -> Rest
   person = night.family.people[carer]
   hours = night.family.hours
   answered = log.filter(waking => rota.carer_at(waking.span.start) == carer)
-  pumps = pumping_times(night, rota, carer, answered, proof_only(log))
+  pumps = pumping_times(night, rota, carer, answered, proof_only(replay))
   ups = answered.map(waking => waking.span) + pumps + night.absences[carer]
 
   var slept = List<Span>()
@@ -139,7 +115,25 @@ pub fn rest(night: Night, rota: Rota, carer: Size, nap: Span?, log: Log) -> Rest
     if person.pumping is some(routine) { sleep.length() <= routine.gap }
   } by {
     if person.pumping is some(routine) {
-      pumping.breaks_long_sleep(demands_on(night, rota, carer, person, routine, log), pumps, sleep)
+      pumping.breaks_long_sleep(replay.demands(person, routine), pumps, sleep)
+    }
+  }
+
+  // If `minute` wasn't counted, they weren't resting at one of the minutes that are named here.
+  prove every minute in 0..clock.day_minutes {
+    if replay.is_asleep(pumps, minute) {
+      any sleep in slept { sleep.covers(minute) }
+    }
+  } by {
+    spec since = minute - delay
+    prove replay.is_resting(pumps, minute) and replay.is_resting(pumps, since)
+    prove replay.is_resting(pumps, (person.bed.start - 1).clamp(since, minute))
+    if nap is some(couch) {
+      prove replay.is_resting(pumps, (couch.start - 1).clamp(since, minute))
+    }
+
+    prove every up in ups { not (up.start <= minute < up.end + delay) } by {
+      prove replay.is_resting(pumps, (up.end - 1).clamp(since, minute))
     }
   }
 
@@ -151,11 +145,12 @@ fn pumping_times(
   rota: Rota,
   carer: Size,
   answered: [Waking],
-  log: ProofOnly<Log>,
+  replay: ProofOnly<Replay>,
 ) -> List<Span> {
-  proved require every waking in log { night.family.hours.covers(waking.span.start) }
-  proved require answered == log.filter(waking => answers(rota, carer, waking))
-  claim are_pumps(result, night, rota, carer, log)
+  proved require identical((replay.night, replay.rota, replay.carer), (night, rota, carer))
+  proved require every waking in replay.log { night.family.hours.covers(waking.span.start) }
+  proved require answered == replay.log.filter(waking => answers(rota, carer, waking))
+  claim replay.has_pumps(result)
 
   person = night.family.people[carer]
   hours = night.family.hours
