@@ -50,6 +50,13 @@ pub spec fn is_free(night: Night, rota: Rota, carer: Size, nap: Span) -> Bool {
 pub fn best(night: Night, rota: Rota, carer: Size) -> Outlook {
   require carer < night.family.people.size
   claim if result.nap is some(nap) { is_free(night, rota, carer, nap) }
+  claim result == with_nap(night, rota, carer, result.nap)
+
+  // A nap is chosen only if it helps, and none of the others would help more.
+  claim result.nap is none or result.weariness < with_nap(night, rota, carer, none).weariness
+  claim every nap in possible_naps(night, rota, carer) {
+    result.weariness <= with_nap(night, rota, carer, nap).weariness
+  }
 
   var found = with_nap(night, rota, carer, none)
   for nap in possible_naps(night, rota, carer) {

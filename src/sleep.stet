@@ -59,7 +59,12 @@ pub fn Rest.longest(self) -> Span? {
   try @stretches.max_by(sleep => sleep.length())
 }
 
-pub fn Rest.longest_minutes(self) -> Length { @longest()?.length() else 0 }
+pub fn Rest.longest_minutes(self) -> Length {
+  claim every sleep in @stretches { sleep.end - sleep.start <= result }
+  claim result == 0 or any sleep in @stretches { sleep.end - sleep.start == result }
+
+  @longest()?.length() else 0
+}
 
 pub fn Rest.total_minutes(self) -> Int { @stretches.sum(sleep => sleep.length()) }
 
