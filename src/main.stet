@@ -22,6 +22,9 @@ data Options {
 
 Options is cli.Cli { file as "FILE" }
 
+// No sheet is ever made of a week that hasn't passed the check.
+claim before poster.text(family, planned) { week.is_sound(family, planned) }
+
 const no_safe_plan: u8 = 1
 const bad_input: u8 = 2
 const output_lost: u8 = 3

@@ -5,7 +5,15 @@ import ./forecast { Forecast }
 import ./household { Household, Person }
 import ./week { NightPlan }
 
+// One forecast for each person, in order, and each is right for this plan.
+spec fn are_right(forecasts: [Forecast?], plan: NightPlan) -> Bool {
+  forecasts.size == plan.night.family.people.size
+    and every carer, expected in forecasts { forecast.is_right(expected, plan, carer) }
+}
+
 pub fn text(family: Household, week: [NightPlan]) -> Text {
+  proved require every plan in week { plan.night.family == family }
+
   // For each night, and then for each person.
   forecasts =
     week.map(plan => List.filled_by(family.people.size, carer => forecast.of(plan, carer)))
@@ -20,13 +28,39 @@ pub fn text(family: Household, week: [NightPlan]) -> Text {
   [
     "WHO HAS THE BABY, {family.hours.text()} (tried against {logged})\n",
     unicode.format_table(rows, []),
-    "LIKELY LONGEST SLEEP\n" + sleep_table(family, week, forecasts),
+    "LIKELY LONGEST SLEEP\n" + unicode.format_table(sleep_rows(family, week, forecasts), []),
     "REMEMBER\n" + reminders(family, week).map(line => "- {line}\n").join(""),
   ].join("\n")
 }
 
+spec fn says(row: [Text], name: Str, words: Str) -> Bool {
+  row.size == 3 and row[1] == name and row[2] == words
+}
+
+// A parent who is there is told of their own nap and sleep, and anyone who pumps is told when.
+spec fn tells(rows: [List<Text>], person: Person, forecast: Forecast?) -> Bool {
+  expected = forecast else return true
+  (person.role == :helper or any row in rows { says(row, person.name, sleep_text(expected)) })
+    and (expected.likely.pumps.is_empty()
+      or any row in rows { says(row, person.name, pumping_text(expected)) })
+}
+
 // The day and its bottles run down the first column, beside the shifts, sleep and pumping.
 fn night_rows(plan: NightPlan, forecasts: [Forecast?]) -> List<List<Text>> {
+  proved require are_right(forecasts, plan)
+  spec everyone = plan.night.family.people
+  claim result.size >= 2
+    and result[0].first() == "{plan.night.day.title} night"
+    and result[1].first() == bottles(plan.bottles)
+
+  // The shifts come first, each beside its carer's name.
+  claim result.size >= plan.rota.shifts.size and every index, shift in plan.rota.shifts {
+    everyone.get(shift.carer) is some(person)
+      and says(result[index], person.name, "ON DUTY {shift.span.text()}")
+  }
+
+  claim every carer, person in everyone { tells(result, person, forecasts[carer]) }
+
   people = plan.night.family.people
   var rows = List<List<Text>>()
   for shift in plan.rota.shifts {
@@ -34,29 +68,64 @@ fn night_rows(plan: NightPlan, forecasts: [Forecast?]) -> List<List<Text>> {
   }
 
   for carer, person in people {
+    invariant every earlier in 0..carer { tells(rows, people[earlier], forecasts[earlier]) }
+
     expected = forecasts[carer] else continue
     if person.role == :parent { rows.push(["", person.name, sleep_text(expected)]) }
-    pumps = expected.likely.pumps.map(session => clock.time_text(session.start))
-    if not pumps.is_empty() {
-      rows.push(["", person.name, "pumps around {pumps.join(", ")}"])
-    }
+    if not expected.likely.pumps.is_empty() { rows.push(["", person.name, pumping_text(expected)]) }
   }
 
+  spec unlabeled = rows
   rows.grow_to(2, [""])
   rows[0][0] = "{plan.night.day.title} night"
   rows[1][0] = bottles(plan.bottles)
+  prove every index, row in unlabeled { row.size != 3 or says(rows[index], row[1], row[2]) }
   rows
 }
 
+fn pumping_text(expected: Forecast) -> Text {
+  times = expected.likely.pumps.map(session => clock.time_text(session.start))
+  "pumps around {times.join(", ")}"
+}
+
 fn sleep_text(expected: Forecast) -> Text {
+  claim if expected.nap is some(nap) {
+    result.starts_with("naps {nap.text()}, ")
+  } else {
+    not result.starts_with("naps")
+  }
+
+  claim if expected.likely.longest() is some(longest) {
+    result.ends_with("best sleep about {longest.text()}")
+  }
+
   nap = expected.nap.map(span => "naps {span.text()}, ") else ""
   longest = expected.likely.longest() else return "{nap}likely no sleep in these hours"
   "{nap}best sleep about {longest.text()}"
 }
 
-fn sleep_table(family: Household, week: [NightPlan], forecasts: [List<Forecast?>]) -> Text {
+// A column for each night. Each person has a row of likely figures, and with two logs or more, a
+// row of the worst below it.
+fn sleep_rows(
+  family: Household,
+  week: [NightPlan],
+  forecasts: [List<Forecast?>],
+) -> List<List<Text>> {
+  proved require forecasts.size == week.size and every index, plan in week {
+    plan.night.family == family and are_right(forecasts[index], plan)
+  }
+
+  spec rows_each = if family.logs.size > 1 { 2 } else { 1 }
+  claim result.size == 1 + rows_each * family.people.size
+  claim every carer, person in family.people {
+    shows(result[1 + rows_each * carer], person.name, forecasts, carer)
+      and (rows_each == 1 or shows_worst(result[2 + rows_each * carer], forecasts, carer))
+  }
+
   var rows: List<List<Text>> = [[""] + week.map(plan => "{plan.night.day.title[..3]}")]
   for carer, person in family.people {
+    invariant rows.size == 1 + rows_each * carer
+
     nights = forecasts.map(night => night[carer])
     rows.push([person.name] + nights.map(night => cell(night?.likely.longest_minutes())))
     if family.logs.size > 1 {
@@ -64,7 +133,20 @@ fn sleep_table(family: Household, week: [NightPlan], forecasts: [List<Forecast?>
     }
   }
 
-  unicode.format_table(rows, [])
+  rows
+}
+
+spec fn shows(row: [Text], name: Str, forecasts: [List<Forecast?>], carer: Size) -> Bool {
+  row.size == 1 + forecasts.size and row[0] == name and every index, night in forecasts {
+    night.get(carer) is some(expected)
+      and row[1 + index] == cell(expected?.likely.longest_minutes())
+  }
+}
+
+spec fn shows_worst(row: [Text], forecasts: [List<Forecast?>], carer: Size) -> Bool {
+  row.size == 1 + forecasts.size and every index, night in forecasts {
+    night.get(carer) is some(expected) and row[1 + index] == cell(expected?.worst_minutes)
+  }
 }
 
 fn cell(minutes: Length?) -> Text { clock.length_text(minutes else return "-") }
