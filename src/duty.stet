@@ -58,7 +58,7 @@ pub spec fn is_safe_shift(family: Household, day: Day, shift: Shift) -> Bool {
   }
 }
 
-spec fn is_bottle_fed(people: [Person], shifts: [Shift], waking: Waking) -> Bool {
+pub spec fn is_bottle_fed(people: [Person], shifts: [Shift], waking: Waking) -> Bool {
   any shift in shifts {
     shift.span.covers(waking.span.start)
       and people.get(shift.carer) is some(person)
@@ -82,6 +82,17 @@ pub spec fn is_safe(family: Household, day: Day, rota: Rota, bottles: Int) -> Bo
     and rota.end == family.hours.end
     and (every shift in rota.shifts { is_safe_shift(family, day, shift) })
     and are_enough(bottles, family, rota)
+}
+
+pub spec fn Night.allows(self, rota: Rota, bottles: Int) -> Bool {
+  is_safe(@family, @day, rota, bottles)
+}
+
+// The rota is safe if there are plenty of bottles.
+pub spec fn Night.is_covered_by(self, rota: Rota) -> Bool {
+  rota.start == @family.hours.start
+    and rota.end == @family.hours.end
+    and every shift in rota.shifts { is_safe_shift(@family, @day, shift) }
 }
 
 pub fn Night.is_home(self, carer: Size, span: Span) -> Bool {
@@ -125,6 +136,7 @@ fn bottles_used(people: [Person], rota: Rota, log: Log) -> Size {
 
 // The bottles to set aside for this rota, or none if no number of them would make it safe.
 pub fn Night.bottles_needed(self, rota: Rota) -> Size? {
+  claim (result is not none) == @is_covered_by(rota)
   claim if result is some(bottles) { is_safe(@family, @day, rota, bottles) }
 
   // No safe rota is refused, and none is asked for more bottles than it needs.

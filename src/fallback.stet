@@ -1,4 +1,6 @@
 // Finds a safe rota whenever there is one, with no thought for anybody's sleep.
+part proofs/fallback
+
 import ./clock { Day, Minute, Span }
 import ./duty { Night }
 import ./rota { Rota, Shift }
@@ -6,10 +8,25 @@ import ./rota { Rota, Shift }
 // Nobody can be on duty at this minute.
 pub data Uncovered { day: Day, minute: Minute, is_anyone_home: Bool }
 
+pub spec fn has_no_safe_rota(night: Night) -> Bool {
+  every rota: Rota { not night.is_covered_by(rota) }
+}
+
+// The rota is safe with any number of bottles that would do for any other.
+pub spec fn is_thriftiest(night: Night, rota: Rota) -> Bool {
+  night.is_covered_by(rota) and every other: Rota {
+    every bottles: Size {
+      if night.allows(other, bottles) { night.allows(rota, bottles) }
+    }
+  }
+}
+
 // Whether someone may be on duty at one minute doesn't depend on who has the others. So choosing
 // minute by minute finds a rota if there is one, and preferring those who nurse takes the fewest
 // bottles that any rota can.
 pub fn thriftiest(night: Night) -> Rota {
+  claim if succeeds { is_thriftiest(night, result) } else { has_no_safe_rota(night) }
+
   // It gives up only on a minute that nobody could safely take.
   claim if fails Uncovered { minute, .. } {
     night.family.hours.covers(minute) and every carer in 0..night.family.people.size {
@@ -20,15 +37,23 @@ pub fn thriftiest(night: Night) -> Rota {
   hours = night.family.hours
   var rota = Rota(hours.start)
   for minute in hours.start..hours.end {
+    invariant rota.start == hours.start and rota.end == minute and is_all_thrifty(night, rota)
+
     span = Span { start: minute, end: minute + 1 }
     chosen = thriftiest_carer(night, span, rota.shifts.last()?.carer) else {
       is_anyone_home = any carer in 0..night.family.people.size { night.is_home(carer, span) }
+      prove every other: Rota { not night.is_covered_by(other) } by {
+        has_a_carer(night, other, minute)
+      }
+
       fail Uncovered { day: night.day, minute, is_anyone_home }
     }
 
+    prove is_thrifty(night, chosen, minute)
     rota.extend(chosen, span.end)
   }
 
+  proof thrifty_is_thriftiest(night, rota)
   rota
 }
 
@@ -47,6 +72,12 @@ pub fn thriftiest_at(night: Night, times: [Minute]) -> Rota? {
 
 // Of those who can take all of `span`, prefers someone who nurses, and then whoever is on duty.
 fn thriftiest_carer(night: Night, span: Span, current: Size?) -> Size? {
+  claim if result is none {
+    every carer: Size {
+      not duty.is_safe_shift(night.family, night.day, Shift { carer, span })
+    }
+  }
+
   people = night.family.people
   everyone = List.filled_by(people.size, carer => carer)
   able = everyone.filter(carer => night.can_take(Shift { carer, span }))

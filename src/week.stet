@@ -1,4 +1,6 @@
 // Plans seven nights, sharing the bottles among them.
+part proofs/week
+
 import ./clock { Day }
 import ./duty { Night }
 import ./household { Household }
@@ -13,8 +15,20 @@ pub data TooFewBottles { day: Day, needed: Int, available: Int }
 pub fn plan(family: Household) -> List<NightPlan> {
   claim if succeeds { is_sound(family, result) }
 
+  // If there's a safe week, it isn't refused.
+  claim if fails {
+    every other: List<NightPlan> { not is_sound(family, other) }
+  }
+
   nights = List.filled_by(7, index => Night(family, family.first_day.plus(index)))
-  chosen = share_bottles(family, nights.map(night => search.choices(night)))
+  choices = nights.map(night => search.choices(night))
+  prove every other: List<NightPlan> {
+    if is_sound(family, other) { not runs_short(family, choices) }
+  } by {
+    never_runs_short(family, nights, choices, other)
+  }
+
+  chosen = share_bottles(family, choices)
   week = List.filled_by(7, index => NightPlan {
     night: nights[index],
     rota: chosen[index].rota,
@@ -48,11 +62,23 @@ fn passes_check(family: Household, week: [NightPlan]) -> Bool {
   }
 }
 
+// Even with the first of each night's choices, the bottles run out.
+spec fn runs_short(family: Household, choices: [List<Choice>]) -> Bool {
+  any index in 0..choices.size { fewest_in(choices[..index + 1]) > family.bottles_by(index) }
+}
+
+spec fn fewest_in(choices: [List<Choice>]) -> Int {
+  choices.sum(tonight => tonight.first()?.bottles else 0)
+}
+
 // A choice for each of the nights so far.
 data Route { chosen: List<Choice>, cost: Int }
 
 // Picks one of each night's choices, for the lowest total cost that the bottles allow.
 fn share_bottles(family: Household, choices: [List<Choice>]) -> List<Choice> {
+  proved require every tonight in choices { tonight.size > 0 }
+  claim fails == runs_short(family, choices)
+
   // The best route for each number of bottles used.
   var routes = Map.of_pairs([(0, Route { chosen: [], cost: 0 })]), fewest = 0
   for index, tonight in choices {

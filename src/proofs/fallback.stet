@@ -1,0 +1,77 @@
+// Why choosing a minute at a time gives a safe rota, with the fewest bottles.
+part of fallback
+
+spec fn may_have(night: Night, carer: Size, minute: Int) -> Bool {
+  night.family.hours.covers(minute) and duty.is_safe_shift(night.family, night.day, Shift {
+    carer,
+    span: Span { start: minute, end: minute + 1 },
+  })
+}
+
+// `carer` may have this minute, and can nurse unless nobody who may have it can.
+spec fn is_thrifty(night: Night, carer: Size, minute: Int) -> Bool {
+  person = night.family.people.get(carer) else return false
+  may_have(night, carer, minute) and every other, rival in night.family.people {
+    if person.feeds == :bottle and may_have(night, other, minute) { rival.feeds == :bottle }
+  }
+}
+
+spec fn is_all_thrifty(night: Night, rota: Rota) -> Bool {
+  every shift in rota.shifts {
+    every minute in shift.span.start..shift.span.end { is_thrifty(night, shift.carer, minute) }
+  }
+}
+
+proof fn has_a_carer(night: Night, rota: Rota, minute: Minute) {
+  require night.family.hours.covers(minute)
+  claim if night.is_covered_by(rota) {
+    any shift in rota.shifts {
+      shift.span.covers(minute) and may_have(night, shift.carer, minute)
+    }
+  }
+}
+
+// Wherever a thrifty rota takes a bottle, so does any other.
+proof fn takes_no_more(night: Night, rota: Rota, other: Rota, bottles: Size) {
+  require night.is_covered_by(rota) and is_all_thrifty(night, rota)
+  require night.allows(other, bottles)
+  claim night.allows(rota, bottles)
+
+  spec people = night.family.people
+  prove every shift in rota.shifts {
+    if people[shift.carer].feeds == :bottle { bottles >= 1 }
+  } by {
+    has_a_carer(night, other, shift.span.start)
+    prove is_thrifty(night, shift.carer, shift.span.start)
+  }
+
+  prove every log in night.family.logs {
+    log.count(waking => duty.is_bottle_fed(people, rota.shifts, waking)) <= bottles
+  } by {
+    prove every waking in log {
+      if duty.is_bottle_fed(people, rota.shifts, waking) {
+        duty.is_bottle_fed(people, other.shifts, waking)
+      }
+    } by {
+      has_a_carer(night, other, waking.span.start)
+    }
+  }
+}
+
+proof fn thrifty_is_thriftiest(night: Night, rota: Rota) {
+  require rota.start == night.family.hours.start and rota.end == night.family.hours.end
+  require is_all_thrifty(night, rota)
+  claim is_thriftiest(night, rota)
+
+  prove every shift in rota.shifts { duty.is_safe_shift(night.family, night.day, shift) } by {
+    prove is_thrifty(night, shift.carer, shift.span.start)
+  }
+
+  prove every other: Rota {
+    every bottles: Size {
+      if night.allows(other, bottles) { night.allows(rota, bottles) }
+    }
+  } by {
+    takes_no_more(night, rota, other, bottles)
+  }
+}
