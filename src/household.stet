@@ -31,11 +31,24 @@ pub data WeeklyHours { day: Day, start: Length, length: Length }
 
 // If `until` isn't later in the day than `from`, the hours end on the next day.
 pub fn WeeklyHours.new(day: Day, from: Minute, until: Minute) -> WeeklyHours {
+  // They start and end at those times of day, and last for no more than one.
+  claim result.day == day and result.start < day_minutes and result.length > 0
+  claim (result.start + 12 * 60 - from) % day_minutes == 0
+  claim (result.start + result.length + 12 * 60 - until) % day_minutes == 0
+
   start = (from + day_minutes / 2) % day_minutes
   WeeklyHours { day, start, length: (until - from - 1).floor_mod(day_minutes) + 1 }
 }
 
 fn WeeklyHours.covers(self, night: Day, minute: Minute) -> Bool {
+  // The hours may be those of the night's own day, the day before or the day after.
+  claim if minute < day_minutes {
+    result == any shift in -1..=1 {
+      start = shift * day_minutes + @start
+      night.plus(7 + shift) == @day and start <= 12 * 60 + minute < start + @length
+    }
+  }
+
   since_midnight = (Int(night) - Int(@day)) * day_minutes + day_minutes / 2 + minute
   (since_midnight - @start).floor_mod(7 * day_minutes) < @length
 }
@@ -101,10 +114,17 @@ pub data Household {
       every waking in log { hours.covers(waking.span.start) }
     }
 
-// All the bottles that there have been by a night of the week, where night 0 is the first.
-pub fn Household.bottles_by(self, night: Size) -> Int {
-  arrived =
-    @deliveries.filter(delivery => { (Int(delivery.day) - Int(@first_day)).floor_mod(7) <= night })
+// Whether `day` has been one of the week's nights by this one, where night 0 is the first.
+fn Household.has_come(self, day: Day, night: Size) -> Bool {
+  claim result == any earlier in 0..=night { @first_day.plus(earlier) == day }
 
+  first_time = (Int(day) - Int(@first_day)).floor_mod(7)
+  prove @first_day.plus(first_time) == day
+  first_time <= night
+}
+
+// All the bottles that there have been by a night of the week.
+pub fn Household.bottles_by(self, night: Size) -> Int {
+  arrived = @deliveries.filter(delivery => @has_come(delivery.day, night))
   Int(@bottles_on_hand) + arrived.sum(delivery => Int(delivery.bottles))
 }
