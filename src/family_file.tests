@@ -20,6 +20,15 @@ test "a file from another editor reads the same" {
   expect parse("\u{feff}" + smallest.replace("\n", "\r\n").replace(" ", "\t")) == parse(smallest)
 }
 
+test "capitals don't matter, except in a name" {
+  expect parse("Night 8PM-8AM\nLOG 2AM\nParent Ana\nFeeds Breast") == parse(smallest)
+}
+
+test "bottles can arrive on a list of days" {
+  family = parse(smallest + "bottles 2 more Tue, Thu-Fri\nbottles 1 more Tue")
+  expect List.filled_by(7, night => family.bottles_by(night)) == [0, 3, 3, 5, 7, 7, 7]
+}
+
 test "every kind of line in the example is read" {
   family = parse(example.utf8_lossy().replace("starts Mon", "starts Thu").replace("90m", "1h"))
   expect family.first_day == :thursday
@@ -45,6 +54,9 @@ test "a wrong line is named" {
     ("parent ANA", "there's already someone called ANA"),
     ("helper", "expected a name, but found \"\""),
     ("pumps 0m after 3h", "write this line like \"pumps 20m after 5h\""),
+    ("pumps 20m after 0m", "write this line like \"pumps 20m after 5h\""),
+    ("week starts soon", "expected a day such as Mon, but found \"soon\""),
+    ("helper J\u{1b}o", "expected a name, but found \"J\u{1b}o\""),
     ("bottles 2 more", "write this line like \"bottles 5\" or \"bottles 2 more Thu\""),
     ("visits Wed 7pm-8am", "a parent can't have a \"visits\" line"),
     ("log 8am", "the waking at 8am is outside the night, 8pm-8am"),
@@ -59,6 +71,7 @@ test "a wrong line is named" {
 test "what's missing is asked for" {
   expect complaint("").starts_with("0: say which hours")
   expect complaint("night 8pm-8am").starts_with("0: say who the parents")
+  expect complaint(smallest.replace("parent", "helper")).starts_with("0: say who the parents")
   expect complaint(smallest + "parent Ben").starts_with("0: say how Ben can feed")
   expect complaint(smallest + "helper Jo\nfeeds bottle").starts_with("0: say when Jo is here")
   expect complaint(smallest.replace("log 2am", "")).starts_with("0: say when the baby woke")

@@ -354,3 +354,11 @@ test "the same holds for a baby who often needs one parent in particular" (seed:
   set_time_limit(120s)
   _ = check(made_up.demanding_family(seed, longest_night))
 }
+
+test "a whole day, from noon to noon" {
+  set_time_limit(120s)
+  hours = Period { from: 12 * 60, to: 36 * 60 }
+  sheets =
+    List.filled_by(12, seed => check(Family { ..made_up.family(u64(seed), longest_night), hours }))
+  expect sheets.count(sheet => sheet is not none) >= 3
+}

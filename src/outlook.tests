@@ -29,6 +29,21 @@ test "someone who gets a full night isn't sent to nap" {
   expect best(night, shifts([(1, "8am")]), 0) == Outlook { nap: none, weariness: 0 }
 }
 
+test "half an hour is room enough for a nap, but not if it would bring only a few minutes' sleep" {
+  rota = shifts([(1, "8:30pm"), (0, "8am")])
+  expect anas_nap("falls asleep in 0m", rota) == span("8pm-8:30pm")
+  expect anas_nap("falls asleep in 29m", rota) is none
+}
+
+fn weariness_over(logs: Str) -> Int {
+  best(monday("{ana}; naps none; {logs}"), shifts([(0, "8am")]), 0).weariness
+}
+
+test "every logged night counts the same" {
+  expect weariness_over("log 1am; log 3am, 5am; log 4am")
+    == weariness_over("log 1am") + weariness_over("log 3am, 5am") + weariness_over("log 4am")
+}
+
 test "one long stretch beats the same sleep in two halves" {
   whole = Rest { pumps: [], stretches: [span("midnight-6am")] }
   halves = Rest { pumps: [], stretches: [span("10pm-1am"), span("3am-6am")] }

@@ -1,7 +1,7 @@
 import ./clock { Day }
 import ./family_file
 import ./made_up { Family }
-import ./samples { monday }
+import ./samples { monday, shifts }
 
 const ana = "parent Ana; feeds breast"
 const ben = "parent Ben; feeds bottle"
@@ -61,6 +61,14 @@ test "an odd handover time is used if nothing else is safe" {
   expect best_choice(night).rota.carer_at(14 * 60 + 10) == 1
 }
 
+test "a handover may fall as someone arrives, but the half hour is preferred" {
+  helper = "helper Jo; feeds breast; visits Tue 2:15am-8am"
+  expect best_choice(monday("{ana}; {helper}; log 2:20am")).rota
+    == shifts([(0, "2:15am"), (1, "8am")])
+  expect best_choice(monday("{ana}; {helper}; log 2:40am")).rota
+    == shifts([(0, "2:30am"), (1, "8am")])
+}
+
 // The rest of this file tries every rota that README.md says is tried, and scores each one afresh.
 
 fn is_natural(night: Night, time: Minute) -> Bool {
@@ -105,9 +113,11 @@ fn natural_spans(night: Night) -> List<Span> {
   times.flat_map(start => times.filter(end => end > start).map(end => Span { start, end }))
 }
 
+// Takes the night with the most coming and going.
 fn compare_with_every_rota(described: Family) {
   family = family_file.parse(described.file())
-  night = Night(family, Day.all[described.first_day])
+  week = Day.all.map(day => Night(family, day))
+  night = week.max_by(each => natural_spans(each).size) else panic("a week has nights")
   found = choices(night) catch _ { return }  // The model's test covers nights with no safe rota.
   for index, choice in found {
     expect night.bottles_needed(choice.rota) == choice.bottles

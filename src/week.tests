@@ -32,6 +32,12 @@ test "a bottle-fed baby needs enough for every feeding" {
   }
 }
 
+test "a bottle that gains nobody any sleep is left in the refrigerator" {
+  helpers =
+    "helper Jo; feeds bottle; visits daily 8pm-8am; helper Kim; feeds breast; visits daily 8pm-8am"
+  expect set_aside("parent Ana; feeds breast; {helpers}; {log}; bottles 21") == [0; 7]
+}
+
 test "the last check refuses a week that's wrong" {
   family = monday("{couple}; {log}; bottles 1").family
   week = plan(family)

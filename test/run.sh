@@ -35,5 +35,11 @@ expect_text err 'no safe plan'
 expect_exit 2 "$PROGRAM" missing
 expect_text err 'no such file or folder'
 
+# A plan that can't be written out isn't reported as a success.
+if [ -w /dev/full ]; then
+  expect_exit 3 sh -c '"$PROGRAM" family.txt > /dev/full'
+  expect_text err 'the output is incomplete'
+fi
+
 expect_exit 0 "$PROGRAM" --help
 expect_text out usage
