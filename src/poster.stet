@@ -75,11 +75,9 @@ fn night_rows(plan: NightPlan, forecasts: [Forecast?]) -> List<List<Text>> {
     if not expected.likely.pumps.is_empty() { rows.push(["", person.name, pumping_text(expected)]) }
   }
 
-  spec unlabeled = rows
   rows.grow_to(2, [""])
   rows[0][0] = "{plan.night.day.title} night"
   rows[1][0] = bottles(plan.bottles)
-  prove every index, row in unlabeled { row.size != 3 or says(rows[index], row[1], row[2]) }
   rows
 }
 

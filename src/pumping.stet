@@ -73,6 +73,7 @@ pub proof fn breaks_long_sleep(demands: Demands, sessions: [Span], quiet: Span) 
   require every session in sessions { not session.overlaps(quiet) }
   claim quiet.length() <= demands.routine.gap
 
+  // If it were longer, a session would be due in its last minute.
   prove is_right_at(demands, sessions, quiet.end - 1)
 }
 
@@ -97,6 +98,7 @@ pub fn sessions(demands: Demands) -> List<Span> {
 
   var progress = Progress { emptied_at: demands.hours.start, free_at: demands.hours.start }
   for index, task in demands.tasks {
+    // The schedule is right up to the end of the task before.
     invariant is_on_track(progress, demands)
     invariant progress.free_at
       == if index == 0 { demands.hours.start } else { demands.tasks[index - 1].span.end }

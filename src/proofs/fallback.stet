@@ -42,7 +42,6 @@ proof fn takes_no_more(night: Night, rota: Rota, other: Rota, bottles: Size) {
     if people[shift.carer].feeds == :bottle { bottles >= 1 }
   } by {
     has_a_carer(night, other, shift.span.start)
-    prove is_thrifty(night, shift.carer, shift.span.start)
   }
 
   prove every log in night.family.logs {

@@ -17,11 +17,5 @@ proof fn never_runs_short(
 
   claim not runs_short(family, choices)
 
-  prove every index in 0..7 { choices[index][0].bottles <= week[index].bottles } by {
-    prove nights[index].allows(week[index].rota, week[index].bottles)
-  }
-
-  prove every count in 0..=7 {
-    fewest_in(choices[..count]) <= week[..count].sum(each => each.bottles)
-  }
+  prove every index in 0..7 { choices[index][0].bottles <= week[index].bottles }
 }
