@@ -49,24 +49,43 @@ Write times as `7:30pm`, `19:30`, `noon` or `midnight`, and days as `Wed`, `Mon-
 
 ## How sure it is
 
+The proofs start from the family as it was read from the file, and stop at the rows of the sheet,
+before they're lined up and printed. They don't say that a run never crashes, or how long it takes.
+
 **Proved**
 - A rota has exactly one adult on duty at each of its minutes.
-- No stretch of sleep runs through a waking that the person answers, their pumping or their time
-  away, or starts before they've had time to fall asleep again.
-- No nap falls in the napper's own shift or time away.
+- You're told that no plan is safe only if none is, with any handovers and any sharing of bottles.
+- On each logged night, a parent pumps at a minute exactly if it's due, by the rules in NOTES.md,
+  and they aren't answering a waking. None of their stretches of sleep is longer than the time that
+  they can go without pumping.
+- A minute counts as sleep exactly if the person has been lying down for as long as they take to
+  fall asleep: in the night, in their sleeping hours or nap, at home, and neither answering a
+  waking nor pumping. So sleep that's interrupted is never one stretch, and none goes uncounted.
+- A nap is a parent's, lies in the night and at least 30m from their sleeping hours, is no longer
+  than they can take, and isn't in their own shift or time away.
+- The likely and worst figures are the middle and the least of the longest stretches, over all the
+  logged nights, under that night's own rota and the nap that's shown.
+- Each night's rows give its bottles, each shift beside its carer, and the nap and best sleep of
+  each parent who is there. The table has each person's own figures, in the order of the nights.
 
-**Checked on every run,** by a check that's proved to pass only weeks like this:
+**Checked on every run,** before any sheet is made, by a check that's proved to pass only weeks
+like this. If the search ever came up with another, the program would crash and print no plan.
 - Each rota covers the whole night. Whoever is on duty is home, can give what each logged waking
   that starts in their shift needs, and is home until it's over.
 - Each night's bottles would do for any logged night, nobody who can't nurse is on duty without
   one, and no night counts on a bottle that hasn't arrived or that an earlier night was given.
 
-**Only tested,** by examples and against a slow model of small families
-- Reading the file, turning weekly hours and deliveries into who and what is home each night, and
-  printing the sheet.
-- When pumping falls, that no sleep goes uncounted, and which night is the likely one.
-- That a plan is found whenever a safe one exists.
+**Only tested,** by examples and against a slow model. The model's made-up families have up to
+three adults and four logs, with any hours, first day, waking times, pumping routine and naps.
+- Reading the file, and putting its work, visits and deliveries together into who and what is home
+  each night. The proofs and the check take those as given.
+- How times are written, the list of pumping times, the headings and reminders, and lining up and
+  printing the rows.
+- That a run finishes, with a plan whenever a safe one exists, and the reason given when none does.
+- That a handover falls at an odd time only if no safe week can do without.
 
-That the plan is a restful one is tested by examples alone. The search tries every rota with up to
-two handovers, on the half hour or as someone comes or goes, and then improves on the best. It may
-miss a better one with more handovers.
+**How restful the plan is** is only tested. The search tries every rota with up to two handovers, on
+the half hour or as someone comes or goes, and then improves on the best. It may miss a better one
+with more handovers. On made-up families, tests try all of those rotas, and every way to share the
+bottles among the week's best ones, and find nothing that scores better. The score itself, and
+which naps are tried, are tested by examples alone.
