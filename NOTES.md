@@ -41,7 +41,7 @@
   helps. Helpers get none.
 - The aim is six unbroken hours for each parent, and then eight in total, favoring whoever has less.
   Helpers' sleep is shown, but doesn't affect the plan.
-- Fewer handovers are preferred. One falls at an odd time, to catch a logged feeding, only if no safe
-  week can do without.
+- Fewer handovers are preferred. One falls at an odd time, to catch a logged feeding, only if no
+  safe week can do without.
 - Between plans that are otherwise equally good, the one with fewer bottles is chosen.
 - With an even number of logged nights, the likely one is the worse of the middle two.
