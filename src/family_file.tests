@@ -81,3 +81,11 @@ test "a damaged file is read or refused, without a panic" (position: u16, patch:
   cut = Int(position) % example.size
   _ = complaint(concat([example[..cut], patch, example[cut + 1..]]).utf8_lossy())
 }
+
+test "a time from 10:00 to 12:59 isn't guessed to be in the daytime" {
+  unclear = "could be day or night, so add am or pm"
+  expect complaint(smallest + "helper Jo\nfeeds bottle\nvisits Wed 6pm-10:30")
+    == "7: 10:30 {unclear}"
+  expect complaint(smallest + "sleeps 12:30-7am") == "5: 12:30 {unclear}"
+  expect complaint(smallest + "works Mon 11:00-11:30pm") == "5: 11:00 {unclear}"
+}
