@@ -89,3 +89,46 @@ test "a time from 10:00 to 12:59 isn't guessed to be in the daytime" {
   expect complaint(smallest + "sleeps 12:30-7am") == "5: 12:30 {unclear}"
   expect complaint(smallest + "works Mon 11:00-11:30pm") == "5: 11:00 {unclear}"
 }
+
+// How a time is written. `bare` is a 12-hour time whose am or pm was forgotten.
+type Style = suffixed | bare | military
+
+fn written(half_hours: Int, style: Style) -> Text {
+  hour = half_hours / 2
+  past = if half_hours % 2 == 0 { "00" } else { "30" }
+  match style {
+    :suffixed => written(half_hours, :bare) + if hour < 12 { "am" } else { "pm" }
+    :bare => "{(hour + 11) % 12 + 1}:{past}"
+    :military => "{hour.zero_pad(2)}:{past}"
+  }
+}
+
+// Returns none if the file is refused.
+fn read_with(line: Str, first: Str, second: Str) -> Household? {
+  hours = if line.starts_with("night") { "" } else { "night noon-noon\n" }
+  timed = line.replace("FIRST", first).replace("SECOND", second)
+  parse("{hours}log none\nparent Ana\nfeeds breast\n{timed}") catch _ { none }
+}
+
+test "any two times on a line are read as they were meant, or refused if that's in doubt" {
+  line = each(
+    "night FIRST-SECOND",
+    "sleeps FIRST - SECOND",
+    "works Mon-Fri FIRST-SECOND",
+    "helper Jo\nfeeds bottle\nvisits Wed, Sat FIRST-SECOND",
+    "log FIRST 10m settle,SECOND",
+  )
+
+  for first in 0..48 {
+    for second in 0..48 {
+      for (one, other) in [(Style.bare, Style.bare), (:bare, :suffixed), (:suffixed, :bare)] {
+        expect read_with(line, written(first, one), written(second, other)) is none
+      }
+
+      meant = read_with(line, written(first, :suffixed), written(second, :suffixed))
+      is_in_doubt = [first, second].all(time => written(time, :military) == written(time, :bare))
+      expect read_with(line, written(first, :military), written(second, :military))
+        == if is_in_doubt { none } else { meant }
+    }
+  }
+}
