@@ -46,6 +46,8 @@ line, and with 3 if the output couldn't be written.
 | `visits Wed 7pm-8am` | When a helper is here. May be repeated. | required for a helper |
 
 Write times as `7:30pm`, `19:30`, `noon` or `midnight`, and days as `Wed`, `Mon-Fri` or `daily`.
+A time from `10:00` to `12:59` needs its am or pm, unless its line also has a time like `19:30` or
+`06:00`.
 
 ## How sure it is
 

@@ -67,6 +67,15 @@ pub fn parse_time(word: Str) -> Minute? {
   (hour + 12) % 24 * 60 + try parse_two_digits(try minutes, below: 60)
 }
 
+// Whether this is a time such as "10:30", which both the 12-hour and the 24-hour clock have.
+pub fn is_on_both_clocks(word: Str) -> Bool {
+  is_24_hour(word) and word.cut(':').0 is "10" | "11" | "12"
+}
+
+pub fn is_24_hour(word: Str) -> Bool {
+  parse_time(word) is not none and not word.bytes.any(byte => byte.is_letter())
+}
+
 fn parse_twelve_hour(text: Str) -> Minute? {
   (hours, minutes) = text.cut(':')
   hour = try parse_count(hours)

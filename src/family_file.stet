@@ -54,6 +54,7 @@ pub fn parse(text: Str) -> Household {
 }
 
 fn Draft.add_line(edit self, number: Int, keyword: Str, rest: Str) {
+  if keyword is not "parent" | "helper" { wording.check_times(rest) }
   match keyword {
     "parent" => @add_person(rest, :parent)
     "helper" => @add_person(rest, :helper)

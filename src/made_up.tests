@@ -174,12 +174,16 @@ pub fn time_text(minute: Int) -> Text {
   "{if hour % 12 == 0 { 12 } else { hour % 12 }}{past}{if hour < 12 { "am" } else { "pm" }}"
 }
 
-fn Family.time(self, minute: Int) -> Text {
-  if not @writes_24_hours { return time_text(minute) }
-  "{(minute / 60 % 24).zero_pad(2)}:{(minute % 60).zero_pad(2)}"
+// The times on one line. If they're all from 10:00 to 12:59, they need their am or pm.
+fn Family.times(self, minutes: [Int]) -> List<Text> {
+  if not @writes_24_hours or minutes.all(minute => 10 <= minute / 60 % 24 <= 12) {
+    return minutes.map(minute => time_text(minute))
+  }
+
+  minutes.map(minute => "{(minute / 60 % 24).zero_pad(2)}:{(minute % 60).zero_pad(2)}")
 }
 
-fn Family.period(self, period: Period) -> Text { "{@time(period.from)}-{@time(period.to)}" }
+fn Family.period(self, period: Period) -> Text { @times([period.from, period.to]).join("-") }
 
 fn Family.trip(self, trip: Trip) -> Text {
   first = trip.first_day + trip.time.from / whole_day
@@ -213,8 +217,10 @@ pub fn Family.file(self) -> Text {
   }
 
   for log in @logs {
-    events = log.map(event => {
-      "{@time(event.time.from)} {event.time.to - event.time.from}m {event.cry.word}"
+    starts = @times(log.map(event => event.time.from))
+    events = List.filled_by(log.size, index => {
+      Event { time, cry } = log[index]
+      "{starts[index]} {time.to - time.from}m {cry.word}"
     })
 
     text += "log {if log.is_empty() { "none" } else { events.join(", ") }}\n"

@@ -27,6 +27,15 @@ pub fn expected(what: Str, found: Str) -> Mistake {
   Mistake { message: "expected {what}, but found \"{found}\"" }
 }
 
+// "10:30" is taken as a 24-hour time only beside one that can't be anything else, such as "22:00".
+pub fn check_times(phrase: Str) {
+  parts = words(phrase.replace(",", " ").replace("–", " ").replace("-", " "))
+  if parts.any(part => clock.is_24_hour(part) and not clock.is_on_both_clocks(part)) { return }
+  if parts.first_where(part => clock.is_on_both_clocks(part)) is some(unclear) {
+    fail Mistake { message: "{unclear} could be day or night, so add am or pm" }
+  }
+}
+
 pub fn length(word: Str) -> Length {
   clock.parse_length(word) else fail expected("a length of up to 24h, such as 20m or 1h30", word)
 }
