@@ -43,3 +43,18 @@ test "two nights, worked out by hand" {
 
     """
 }
+
+fn sheet(lines: Str) -> Text {
+  family = monday(lines).family
+  text(family, week.plan(family))
+}
+
+// Ben gives both of the night's bottles, and then leaves Jo alone with the baby.
+test "the sheet warns whoever may be on duty with no bottle left in the house" {
+  ben = "parent Ben; feeds bottle; works daily 2am-9am"
+  jo = "helper Jo; feeds bottle; visits daily 2am-9am"
+  family = "{ben}; {jo}; log 9pm, midnight, 4am settle"
+  expect sheet("{family}; bottles 14")
+    .contains("- Jo may run out of bottles on Sun. Keep a spare.\n")
+  expect not sheet("{family}; bottles 15").contains("run out")
+}
