@@ -264,7 +264,40 @@ fn check_sleep(family: Family, night: Printed, who: Int) -> (Text, Text) {
   (length_text(likely), length_text(lengths[lengths.size - 1]))
 }
 
-fn check_reminders(family: Family, used: Int, block: Str) {
+// Follows the bottles in the house through a logged night, a minute at a time.
+fn is_left_without(family: Family, night: Printed, who: Int, log: [Event], stock: Int) -> Bool {
+  var left = stock
+  for minute in family.hours.from..family.hours.to {
+    left -= log.count(event => {
+      event.time.to == minute
+        and night.on_duty(event.time.from) is some(feeder)
+        and takes_bottle(family.adults[feeder], event)
+    })
+
+    if left == 0 and night.on_duty(minute) == who { return true }
+  }
+
+  false
+}
+
+// Nobody who can't nurse is ever on duty with no bottle in the house, unless the sheet warns them.
+fn bottle_warning(family: Family, nights: [Printed], who: Int) -> Text? {
+  if family.adults[who].skill != :bottle { return none }
+  var risky = List<Text>(), gone = 0
+  for index, night in nights {
+    stock = family.bottles_by(index) - gone
+    if family.logs.any(log => is_left_without(family, night, who, log, stock)) {
+      risky.push(days[night.day])
+    }
+
+    gone += night.bottles
+  }
+
+  if risky.is_empty() { return none }
+  "- P{who} may run out of bottles on {risky.join(", ")}. Keep a spare."
+}
+
+fn check_reminders(family: Family, nights: [Printed], block: Str) {
   var expected = List<Text>()
   for who, adult in family.adults {
     routine = adult.pumping else continue
@@ -273,8 +306,13 @@ fn check_reminders(family: Family, used: Int, block: Str) {
     expected.push("- P{who}: {first}. {again}.")
   }
 
+  used = nights.sum(night => night.bottles)
   total = family.bottles_by(6).with_noun("bottle", "bottles")
   expected.push("- This plan sets aside {used} of the week's {total}.")
+  for who in 0..family.adults.size {
+    if bottle_warning(family, nights, who) is some(warning) { expected.push(warning) }
+  }
+
   expect block.lines()[4..].join("\n") == expected.join("\n")
 }
 
@@ -302,7 +340,7 @@ fn check_sheet(family: Family, sheet: Str) -> List<Printed> {
   }
 
   expect blocks[8].lines()[1..].map(line => line.words().list().join(" ")) == rows
-  check_reminders(family, used, blocks[9])
+  check_reminders(family, nights, blocks[9])
   nights
 }
 
