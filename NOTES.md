@@ -1,16 +1,19 @@
 # Notes
 
 ## Open questions for the owner
-- **What makes an adult "capable"?** We took the strict reading: whoever is on duty needs nobody
-  else. So someone who only gives bottles is never on duty without one, even just to settle the
-  baby. With no bottles, the nursing parent has the whole night.
+- **What makes an adult "capable"?** We took it that whoever is on duty needs nobody else for any
+  logged waking. Someone who only gives bottles has no duty on a night with none, even just to
+  settle the baby, so the nursing parent then has the whole night. But they may be on duty after
+  the last bottle is gone, and the sheet only warns of that. Should a spare always be held back?
+  Then a family with exactly enough would get no plan, and a lone bottle would seldom be used.
 - **Does "every minute" include the day?** We took it as every minute of the night that the family
   names. Naps are planned inside those hours too, since the log says nothing about the others.
 - **Does milk pumped at night count as a bottle?** No, since nobody knows how much there will be.
   A family that can count on it lists it among the bottles that arrive during the week.
 
 ## Rules that must always hold
-1. At every minute of the night, exactly one of us is on duty, is at home, and can feed the baby.
+1. At every minute of the night, exactly one of us is on duty, and is at home. They can nurse, or
+   the night starts with a bottle. If the bottles could be gone while they're on duty, we're told.
 2. Every logged waking is answered when it starts, for as long as it lasts, by someone who can give
    what it needs. No feeding is delayed or dropped.
 3. The plan never counts on a bottle that we won't have by that night.

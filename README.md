@@ -24,6 +24,9 @@ Part of the sheet for [example.txt](example.txt):
 "Likely" is the middle one of your logged nights under that plan, and "at worst" is the worst of
 them. The baby hasn't read the log, so feed the baby whenever the baby is hungry.
 
+The plan may use your last bottle while someone who can't nurse still has duty ahead, which leaves
+nothing for an extra feeding. The sheet then says who may run out, and on which nights.
+
 It exits with 1 and says why if no plan is safe, with 2 for a mistake in the file or the command
 line, and with 3 if the output couldn't be written.
 
@@ -74,13 +77,14 @@ before they're lined up and printed. They don't say that a run never crashes, or
 like this. If the search ever came up with another, the program would crash and print no plan.
 - Each rota covers the whole night. Whoever is on duty is home, can give what each logged waking
   that starts in their shift needs, and is home until it's over.
-- Each night's bottles would do for any logged night, nobody who can't nurse is on duty without
-  one, and no night counts on a bottle that hasn't arrived or that an earlier night was given.
+- Each night's bottles would do for any logged night, and it has at least one if anyone on duty
+  can't nurse. No night counts on a bottle that hasn't arrived or that an earlier night was given.
 
 **Only tested,** by examples and against a slow model. The model's made-up families have up to
 three adults and four logs, with any hours, first day, waking times, pumping routine and naps.
 - Reading the file, and putting its work, visits and deliveries together into who and what is home
   each night. The proofs and the check take those as given.
+- The warning that someone may run out of bottles.
 - How times are written, the list of pumping times, the headings and reminders, and lining up and
   printing the rows.
 - That a run finishes, with a plan whenever a safe one exists, and the reason given when none does.

@@ -37,6 +37,8 @@ pub table Day | title: Str {
   sunday      | "Sunday"
 }
 
+pub fn Day.short_title(self) -> Text { @title[..3] }
+
 pub fn Day.plus(self, days: Size) -> Day { Day.all[(Int(self) + days) % 7] }
 
 // Reads "mon", "tues" or "wednesday". All of this module's readers take lower case.

@@ -66,7 +66,8 @@ pub spec fn is_bottle_fed(people: [Person], shifts: [Shift], waking: Waking) -> 
   }
 }
 
-// The bottles would do for any logged night, and nobody who can't nurse is on duty without one.
+// The bottles would do for any logged night, and there's at least one if anyone on duty can't
+// nurse. It may be gone before their shift is over, which `runs_out` looks for.
 spec fn are_enough(bottles: Int, family: Household, rota: Rota) -> Bool {
   covers_logs = every log in family.logs {
     log.count(waking => is_bottle_fed(family.people, rota.shifts, waking)) <= bottles
@@ -152,4 +153,18 @@ pub fn Night.bottles_needed(self, rota: Rota) -> Size? {
   spare: Size = if needs_spare { 1 } else { 0 }
   counts = @family.logs.map(log => bottles_used(@family.people, rota, log))
   max(spare, counts.max() else 0)
+}
+
+// Whether, on some logged night, someone who can't nurse is still on duty once all of `stock` has
+// been given.
+pub fn Night.runs_out(self, rota: Rota, carer: Size, stock: Int) -> Bool {
+  people = @family.people
+  if people[carer].feeds != :bottle { return false }
+  last = rota.spans_of(carer).last() else return false
+  @family.logs.any(log => {
+    finished = log.filter(waking => waking.span.end < last.end)
+    stock <= finished.count(waking => {
+      method(people[rota.carer_at(waking.span.start)].feeds, waking.need) == :bottle
+    })
+  })
 }

@@ -120,7 +120,7 @@ fn sleep_rows(
       and (rows_each == 1 or shows_worst(result[2 + rows_each * carer], forecasts, carer))
   }
 
-  var rows: List<List<Text>> = [[""] + week.map(plan => "{plan.night.day.title[..3]}")]
+  var rows: List<List<Text>> = [[""] + week.map(plan => plan.night.day.short_title())]
   for carer, person in family.people {
     invariant rows.size == 1 + rows_each * carer
 
@@ -158,7 +158,22 @@ fn reminders(family: Household, week: [NightPlan]) -> List<Text> {
 
   lines.append(family.people.flat_map(person => pumping_reminder(person, family)))
   used = week.sum(plan => plan.bottles)
-  lines + ["This plan sets aside {used} of the week's {bottles(family.bottles_by(6))}."]
+  lines.push("This plan sets aside {used} of the week's {bottles(family.bottles_by(6))}.")
+  for carer in 0..family.people.size { lines.append(bottle_warning(family, week, carer)) }
+  lines
+}
+
+// A night's bottles do for the logged feedings, but may leave none in the house for another.
+fn bottle_warning(family: Household, week: [NightPlan], carer: Size) -> List<Text> {
+  var days = List<Text>(), gone = 0
+  for index, plan in week {
+    stock = family.bottles_by(index) - gone
+    if plan.night.runs_out(plan.rota, carer, stock) { days.push(plan.night.day.short_title()) }
+    gone += plan.bottles
+  }
+
+  if days.is_empty() { return [] }
+  ["{family.people[carer].name} may run out of bottles on {days.join(", ")}. Keep a spare."]
 }
 
 fn pumping_reminder(person: Person, family: Household) -> List<Text> {
