@@ -58,3 +58,15 @@ test "the sheet warns whoever may be on duty with no bottle left in the house" {
     .contains("- Jo may run out of bottles on Sun. Keep a spare.\n")
   expect not sheet("{family}; bottles 15").contains("run out")
 }
+
+// On the third logged night, Ana gets her 5h only by pumping at 9:40pm. Otherwise she's due at 2am,
+// and gets 3h45. On the likely night she has just nursed, so its pumping times don't include it.
+test "the sheet says to pump before bed, if its figures count on that" {
+  ana = "parent Ana; feeds breast; sleeps 10pm-5am; naps none; pumps 20m after 6h"
+  logs = "log 9pm, 1am, 4am; log 8:45pm, 1am, 4am; log 1am, 4am"
+  first = monday("{ana}; parent Ben; feeds bottle; bottles 9; {logs}")
+  rota = shifts([(0, "9:30pm"), (1, "1:30am"), (0, "8am")])
+  printed = text(first.family, [NightPlan { night: first, rota, bottles: 1 }])
+  expect printed.contains("Ana         5h15\n  at worst  5h\n")
+  expect printed.contains("Pump at 9:40pm")
+}
