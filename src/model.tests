@@ -8,6 +8,7 @@ import ./poster
 import ./week { TooFewBottles }
 
 const longest_night = 10 * 60
+const punctuation = ascii_set("?,.")
 
 fn nurses(adult: Adult, event: Event) -> Bool {
   adult.skill != :bottle and event.cry is :hungry | :nursing
@@ -116,6 +117,9 @@ fn refusal(family: Family, has_odd_times: Bool) -> Refusal? {
   shortage
 }
 
+// The sheet's reminder to pump at `start` if off duty at `bedtime`, unless emptied after `since`.
+data BeforeBed { bedtime: Int, start: Int, since: Int }
+
 // One night as the sheet gives it. `notes` are each adult's lines about sleep and pumping.
 data Printed {
   day: Int,
@@ -123,10 +127,15 @@ data Printed {
   shifts: List<(Int, Period)>,
   naps: List<Period?>,
   notes: List<List<Text>>,
+  before_bed: List<BeforeBed?>,
 }
 
 fn Printed.on_duty(self, minute: Int) -> Int? {
   @shifts.first_where(((_, time)) => time.has(minute))?.0
+}
+
+fn Printed.is_off_duty(self, who: Int, minute: Int) -> Bool {
+  @on_duty(minute) is some(other) and other != who
 }
 
 fn number(digits: Str) -> Int { digits.to_int() else panic("not a number") }
@@ -143,7 +152,16 @@ fn period_after(label: Str, note: Str) -> Period? {
   Period { from: minute_of(from, noon: 12 * 60), to: minute_of(try to, noon: 36 * 60) }
 }
 
-fn read_night(day: Int, block: Str) -> Printed {
+fn read_before_bed(who: Int, reminders: Str) -> BeforeBed? {
+  line = try reminders.lines().first_where(line => line.starts_with("- P{who}: off duty at "))
+  words = line.words().list()
+  times = [words[5], words[8], words[14]].map(
+    word => minute_of(word.trim_chars(punctuation), noon: 12 * 60)
+  )
+  BeforeBed { bedtime: times[0], start: times[1], since: times[2] }
+}
+
+fn read_night(day: Int, block: Str, reminders: Str) -> Printed {
   lines = block.lines()
   var shifts = List<(Int, Period)>(), naps = List<Period?>.filled(3, none)
   var notes = List.filled(3, List<Text>())
@@ -159,7 +177,8 @@ fn read_night(day: Int, block: Str) -> Printed {
     }
   }
 
-  Printed { day, bottles: number(lines[1].cut(' ').0), shifts, naps, notes }
+  before_bed = List.filled_by(3, who => read_before_bed(who, reminders))
+  Printed { day, bottles: number(lines[1].cut(' ').0), shifts, naps, notes, before_bed }
 }
 
 // The stretches of one adult's sleep, and when they start each session of pumping.
@@ -167,17 +186,18 @@ data Lived { stretches: List<Period> = [], pumps: List<Int> = [] }
 
 fn Lived.longest(self) -> Int { @stretches.map(sleep => sleep.to - sleep.from).max() else 0 }
 
-// Lives through a night a minute at a time.
+// Lives through a night a minute at a time, pumping only as the sheet says to.
 fn live(family: Family, night: Printed, who: Int, log: [Event]) -> Lived {
   adult = family.adults[who]
   tasks = log.filter(event => night.on_duty(event.time.from) == who)
-  pumps_before_bed = night.on_duty(adult.bed.from) is some(other) and other != who
   var lived = Lived {}, emptied_at = family.hours.from, pumped_for = 0, lain = 0
   for minute in family.hours.from..family.hours.to {
     task = tasks.first_where(event => event.time.has(minute))
-    is_due = adult.pumping is some(routine)
-      and (minute >= emptied_at + routine.gap
-        or (pumps_before_bed and minute >= adult.bed.from - routine.length >= emptied_at + 60))
+    is_due = (adult.pumping is some(routine) and minute >= emptied_at + routine.gap)
+      or (night.before_bed[who] is some(told)
+        and night.is_off_duty(who, told.bedtime)
+        and minute >= told.start
+        and emptied_at <= told.since)
 
     pumped_for = if is_due and task is none { pumped_for + 1 } else { 0 }
     if pumped_for == 1 { lived.pumps.push(minute) }
@@ -238,7 +258,7 @@ fn check_nap(family: Family, night: Printed, who: Int, nap: Period, lives: [Live
   expect not adult.is_helper and nap.to - nap.from <= adult.longest_nap
   expect nap.to + 30 <= adult.bed.from or adult.bed.to + 30 <= nap.from
   for minute in nap.from..nap.to {
-    expect night.on_duty(minute) is some(other) and other != who
+    expect night.is_off_duty(who, minute)
     expect adult.is_home(night.day, minute)
   }
 
@@ -304,6 +324,13 @@ fn check_reminders(family: Family, nights: [Printed], block: Str) {
     first = "nurse or pump just before {time_text(family.hours.from)}"
     again = "Pump for {length_text(routine.length)} after {length_text(routine.gap)} without either"
     expected.push("- P{who}: {first}. {again}.")
+
+    start = adult.bed.from - routine.length
+    if start - 60 >= family.hours.from
+        and nights.any(night => night.is_off_duty(who, adult.bed.from)) {
+      early = "Pump at {time_text(start)}, unless you did either after {time_text(start - 60)}"
+      expected.push("- P{who}: off duty at {time_text(adult.bed.from)}? {early}.")
+    }
   }
 
   used = nights.sum(night => night.bottles)
@@ -323,7 +350,8 @@ fn check_sheet(family: Family, sheet: Str) -> List<Printed> {
     ", {period_text(family.hours)} (tried against {family.logs.size} logged"
   )
 
-  nights = List.filled_by(7, night => read_night(family.day_of(night), blocks[night + 1]))
+  nights =
+    List.filled_by(7, night => read_night(family.day_of(night), blocks[night + 1], blocks[9]))
   var used = 0
   for index, night in nights {
     expect blocks[index + 1].starts_with(days[night.day])
