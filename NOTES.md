@@ -19,7 +19,8 @@
 3. The plan never counts on a bottle that we won't have by that night.
 4. Sleep that a feeding or pumping interrupts is never counted as one stretch, and the time that it
    takes to fall asleep again isn't counted as sleep.
-5. Nobody is told to nap while on duty or away.
+5. Nobody is told to nap while on duty or away, and the sheet gives every rule of pumping that its
+   figures count on.
 6. If there's a safe plan, we get one. If there isn't, we're told why, and get no plan.
 
 ## Other rules that a user would notice

@@ -3,6 +3,8 @@ import unicode
 import ./clock { Length }
 import ./forecast { Forecast }
 import ./household { Household, Person }
+import ./pumping
+import ./sleep
 import ./week { NightPlan }
 
 // One forecast for each person, in order, and each is right for this plan.
@@ -156,7 +158,7 @@ fn reminders(family: Household, week: [NightPlan]) -> List<Text> {
     "Don't wake anyone just to hand over, and finish any feeding that you start.",
   ]
 
-  lines.append(family.people.flat_map(person => pumping_reminder(person, family)))
+  for carer in 0..family.people.size { lines.append(pumping_reminders(family, week, carer)) }
   used = week.sum(plan => plan.bottles)
   lines.push("This plan sets aside {used} of the week's {bottles(family.bottles_by(6))}.")
   for carer in 0..family.people.size { lines.append(bottle_warning(family, week, carer)) }
@@ -176,14 +178,27 @@ fn bottle_warning(family: Household, week: [NightPlan], carer: Size) -> List<Tex
   ["{family.people[carer].name} may run out of bottles on {days.join(", ")}. Keep a spare."]
 }
 
-fn pumping_reminder(person: Person, family: Household) -> List<Text> {
+// The figures count on each of these rules, even where the likely night doesn't show it.
+fn pumping_reminders(family: Household, week: [NightPlan], carer: Size) -> List<Text> {
+  person = family.people[carer]
   routine = person.pumping else return []
   start = clock.time_text(family.hours.start)
   length = clock.length_text(routine.length)
   gap = clock.length_text(routine.gap)
-  [
-    "{person.name}: nurse or pump just before {start}. Pump for {length} after {gap} without either.",
+  var rules: List<Text> = [
+    "nurse or pump just before {start}. Pump for {length} after {gap} without either.",
   ]
+
+  before_bed = person.bed.start - routine.length
+  since = before_bed - pumping.recently
+  if since >= family.hours.start
+      and week.any(plan => sleep.off_duty_bedtime(plan.night, plan.rota, carer) is not none) {
+    advice =
+      "Pump at {clock.time_text(before_bed)}, unless you did either after {clock.time_text(since)}"
+    rules.push("off duty at {clock.time_text(person.bed.start)}? {advice}.")
+  }
+
+  rules.map(rule => "{person.name}: {rule}")
 }
 
 fn bottles(count: Int) -> Text { count.with_noun("bottle", "bottles") }

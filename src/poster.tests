@@ -39,6 +39,7 @@ test "two nights, worked out by hand" {
     - On duty? Sleep when the baby does. Off duty? Sleep out of earshot.
     - Don't wake anyone just to hand over, and finish any feeding that you start.
     - Ana: nurse or pump just before 8pm. Pump for 20m after 4h without either.
+    - Ana: off duty at 11pm? Pump at 10:40pm, unless you did either after 9:40pm.
     - This plan sets aside 1 of the week's 2 bottles.
 
     """

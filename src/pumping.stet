@@ -3,7 +3,7 @@ import ./clock { Minute, Span }
 import ./household { Pumping }
 
 // Someone who nursed or pumped this recently has no need to pump again before bed.
-const recently = 60
+pub const recently = 60
 
 // A waking that this person answers.
 pub data Task { span: Span, is_nursing: Bool }

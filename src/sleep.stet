@@ -1,5 +1,5 @@
 // How one person would have slept through one logged night, under a rota.
-import ./clock { Length, Span }
+import ./clock { Length, Minute, Span }
 import ./duty { Night }
 import ./household { Log, Waking }
 import ./pumping { Demands, Task }
@@ -165,12 +165,12 @@ fn pumping_times(
     is_nursing: duty.method(person.feeds, waking.need) == :nurse,
   })
 
-  bedtime = person.bed.start
-  goes_to_bed_off_duty = hours.covers(bedtime) and rota.carer_at(bedtime) != carer
-  pumping.sessions(Demands {
-    routine,
-    hours,
-    tasks,
-    bedtime: if goes_to_bed_off_duty { bedtime } else { none },
-  })
+  pumping.sessions(Demands { routine, hours, tasks, bedtime: off_duty_bedtime(night, rota, carer) })
+}
+
+// This person's bedtime, if someone else is on duty then.
+pub fn off_duty_bedtime(night: Night, rota: Rota, carer: Size) -> Minute? {
+  bedtime = night.family.people[carer].bed.start
+  is_off_duty = night.family.hours.covers(bedtime) and rota.carer_at(bedtime) != carer
+  if is_off_duty { bedtime } else { none }
 }
