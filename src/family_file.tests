@@ -132,3 +132,7 @@ test "any two times on a line are read as they were meant, or refused if that's 
     }
   }
 }
+
+test "a night that's named twice on one line gets its bottles once" {
+  expect parse(smallest + "bottles 1 more Mon-Fri, Wed").bottles_by(6) == 5
+}
