@@ -1,3 +1,4 @@
+import ./made_up
 import ./samples { parent, span, waking, weekly }
 
 const example: [u8] = embed "../example.txt"
@@ -135,4 +136,21 @@ test "any two times on a line are read as they were meant, or refused if that's 
 
 test "a night that's named twice on one line gets its bottles once" {
   expect parse(smallest + "bottles 1 more Mon-Fri, Wed").bottles_by(6) == 5
+}
+
+type Weekday = Int where 0 <= it <= 6
+
+test "a line's bottles arrive once on each night that it names, and on no other" (
+  first: (Weekday, Weekday),
+  others: List<(Weekday, Weekday)>,
+) {
+  ranges = [first] + others
+  names = ranges.map(((from, more)) => "{made_up.days[from]}-{made_up.days[(from + more) % 7]}")
+  family = parse(smallest + "bottles 2 more {names.join(", ")}")
+
+  var total = 0
+  for night in 0..7 {
+    if ranges.any(((from, more)) => (night + 7 - from) % 7 <= more) { total += 2 }
+    expect family.bottles_by(night) == total
+  }
 }
