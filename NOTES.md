@@ -26,6 +26,7 @@
 ## Other rules that a user would notice
 - A night is named for the day on which it begins, so "works Tue 6am-2pm" cuts Monday night short.
 - Work and visits repeat weekly, and hours that end no later than they start run into the next day.
+- A day that's named twice on one line counts once. Bottles on separate lines add up.
 - A waking with no length lasts 30m, or until the next one. One with no kind is a feeding for which
   breast or bottle will do.
 - Wakings that overlap, start outside the night or run past noon are mistakes in the file, as is a

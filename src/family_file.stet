@@ -85,10 +85,7 @@ fn Draft.add_setting(edit self, keyword: Str, rest: Str) {
     ("bottles", [count]) => @bottles_on_hand = wording.bottles(count)
     ("bottles", [count, "more", _, ..]) => {
       bottles = wording.bottles(count)
-      for day in words[2..].flat_map(word => wording.days(word)) {
-        @deliveries.push(Delivery { day, bottles })
-      }
-
+      for day in wording.days(words[2..]) { @deliveries.push(Delivery { day, bottles }) }
       return
     }
     else => fail unreadable(keyword)

@@ -44,8 +44,11 @@ pub fn span(word: Str) -> Span {
   clock.parse_span(word) else fail expected("hours that don't cross noon, such as 9pm-7am", word)
 }
 
-pub fn days(word: Str) -> List<clock.Day> {
-  clock.parse_days(word) else fail expected("days such as Wed, Mon-Fri or daily", word)
+// Reads days and ranges of them, which may overlap.
+pub fn days(parts: [Text]) -> Set<clock.Day> {
+  Set.of(parts.flat_map(part => {
+    clock.parse_days(part) else fail expected("days such as Wed, Mon-Fri or daily", part)
+  }))
 }
 
 pub fn bottles(word: Str) -> u32 {
@@ -59,7 +62,7 @@ pub fn weekly_hours(phrase: Str) -> List<WeeklyHours> {
   what = "days and hours, such as Mon-Fri 8am-5:30pm"
   (from, until) = clock.parse_times(parts.pop() else "") else fail expected(what, phrase)
   if parts.is_empty() { fail expected(what, phrase) }
-  parts.flat_map(part => days(part)).map(day => WeeklyHours(day, from, until))
+  days(parts).map(day => WeeklyHours(day, from, until))
 }
 
 pub fn feeds(phrase: Str) -> Feeds {
