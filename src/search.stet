@@ -121,9 +121,15 @@ fn Search.improve(edit self) {
   while @unexplored.pop() is some(rota) {
     if not @best.any((_, choice) => choice.rota == rota) { continue }
     for index, start in times {
+      // Stretching a span over time that's already the carer's gives a rota that has been tried.
+      var able = List.filled_by(@night.family.people.size, carer => carer)
+      if start > rota.start { able.retain(carer => carer != rota.carer_at(start - 1)) }
       for end in times[index + 1..] {
-        for carer in 0..@night.family.people.size {
-          @consider(rota.reassigned(Span { start, end }, carer))
+        // Whoever can't take a span can't take a longer one either.
+        span = Span { start, end }
+        able.retain(carer => @night.can_take(Shift { carer, span }))
+        for carer in able {
+          if carer != rota.carer_at(end - 1) { @consider(rota.reassigned(span, carer)) }
         }
       }
     }
@@ -136,18 +142,27 @@ fn Search.consider(edit self, rota: Rota) {
   claim if @night.bottles_needed(rota) is some(needed) { @best.has(needed) }
 
   bottles = @night.bottles_needed(rota) else return
-  cost = @cost(rota, bottles)
-  if @best.get(bottles) is some(rival) and rival.cost <= cost { return }
+  to_beat = @best.get(bottles)?.cost
+
+  // If the handovers alone cost too much, there's no need to replay the logs.
+  bother = @bother(rota, bottles)
+  if to_beat is some(limit) and bother >= limit { return }
+  cost = bother + @parents_weariness(rota)
+  if to_beat is some(limit) and cost >= limit { return }
   @best[bottles] = Choice { rota, bottles, cost }
   @unexplored.push(rota)
 }
 
+// The cost of the handovers and the bottles, over all the logged nights.
+fn Search.bother(self, rota: Rota, bottles: Size) -> Int {
+  handovers = rota.shifts[1..].sum(shift => @cost_to_hand_over(shift.span.start))
+  (handovers + bottles * bottle_cost) * @night.family.logs.size
+}
+
 // Helpers come in order to lose sleep, so only the parents' counts.
-fn Search.cost(edit self, rota: Rota, bottles: Size) -> Int {
-  bother =
-    bottles * bottle_cost + rota.shifts[1..].sum(shift => @cost_to_hand_over(shift.span.start))
+fn Search.parents_weariness(edit self, rota: Rota) -> Int {
   night = @night
-  var cost = bother * night.family.logs.size
+  var cost = 0
   for carer, person in night.family.people {
     if person.role == :helper { continue }
     cost += @weariness.get_or_insert_by(

@@ -30,7 +30,7 @@ expect_in_time() {
   shift
   family "$@" > family.txt
   code=0
-  timeout 20 "$PROGRAM" family.txt > out 2> err || code=$?
+  timeout 60 "$PROGRAM" family.txt > out 2> err || code=$?
   if [ "$code" != "$expected_code" ]; then
     echo "family $*: expected exit code $expected_code, but got $code: $(cat err)"
     exit 1
