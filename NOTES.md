@@ -8,8 +8,26 @@
   Then a family with exactly enough would get no plan, and a lone bottle would seldom be used.
 - **Does "every minute" include the day?** We took it as every minute of the night that the family
   names. Naps are planned inside those hours too, since the log says nothing about the others.
+  So a parent who works nights can't enter "sleeps 9am-3pm", and that sleep isn't counted.
 - **Does milk pumped at night count as a bottle?** No, since nobody knows how much there will be.
   A family that can count on it lists it among the bottles that arrive during the week.
+- **Should one logged feeding be able to rule out the whole week?** It can. If Ana leaves at 6am as
+  Ben gets home, a 30m feeding at 5:45am means "no safe plan", since nobody may pass the baby over.
+  So does 2am being breast-only in one log and bottle-only in another, if no one can give both.
+  The alternative is to let another adult who is home step in, and count their lost sleep.
+- **Is a shift of a minute or two acceptable?** With a parent who only nurses, tight bottles and two
+  weeks of logs with bottle-only feedings, the sheet can say "Ben ON DUTY 7:12pm-7:13pm". That fits
+  the log, but is no use on a real night. The same stepping in would cure it, or we could refuse.
+- **Should the parents take turns over the week?** Each night is scored alone, so two parents who
+  are alike get 7h15 and 5h45 the same way round on all seven. With one feeding a night, one parent
+  may have all the duty. The alternative is to even out the week, at the cost of a steady routine.
+- **Does a handover wake anyone?** We count it as waking nobody, though the sheet also says to sleep
+  out of earshot when off duty. If someone has to get up to change rooms, the figures are too high.
+- **Should a parent who is on duty pump before bed too?** Only one who is off duty does. So a
+  partner may get a shift, and a bottle, whose only use is to allow that session.
+- **Is the search good enough?** For 11 of 150 made-up couples, a rota with three or four handovers
+  scored better than the one that it found, by at most about half an hour of one parent's stretch.
+  The alternative is to try all of those too, which is slower.
 
 ## Rules that must always hold
 1. At every minute of the night, exactly one of us is on duty, and is at home. They can nurse, or

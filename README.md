@@ -40,7 +40,7 @@ line, and with 3 if the output couldn't be written.
 | `bottles 5` | Bottles on hand. A bottle is one feeding. | 0 |
 | `bottles 2 more Wed, Sat` | Bottles that are ready before each of those nights. May be repeated. | none |
 | `parent Ana`, `helper Jo` | Begins a person, whom the lines below describe. | one parent is required |
-| `feeds breast, bottle` | Either word, or both. | required |
+| `feeds breast, bottle` | `breast`, `bottle`, or the two together. | required |
 | `sleeps 10pm-7am` | From the earliest bedtime to the latest time to get up. | 9pm-8am |
 | `falls asleep in 20m` | At bedtime, and after each time up. | 15m |
 | `pumps 20m after 5h` | Pumps once that long has passed without nursing or pumping. | doesn't pump |
@@ -50,7 +50,7 @@ line, and with 3 if the output couldn't be written.
 
 Write times as `7:30pm`, `19:30`, `noon` or `midnight`, and days as `Wed`, `Mon-Fri` or `daily`.
 A time from `10:00` to `12:59` needs its am or pm, unless its line also has a time like `19:30` or
-`06:00`.
+`06:00`. Work and visits go by the calendar, so `visits Wed midnight-6am` is part of Tuesday night.
 
 ## How sure it is
 
@@ -60,6 +60,8 @@ before they're lined up and printed. They don't say that a run never crashes, or
 **Proved**
 - A rota has exactly one adult on duty at each of its minutes.
 - You're told that no plan is safe only if none is, with any handovers and any sharing of bottles.
+  "Safe" means passing the check below, which is strict: one rota has to do for every logged night,
+  and nobody passes the baby over during a feeding.
 - On each logged night, a parent pumps at a minute exactly if it's due, by the rules in NOTES.md,
   and they aren't answering a waking. None of their stretches of sleep is longer than the time that
   they can go without pumping.
