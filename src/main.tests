@@ -60,3 +60,104 @@ test "a reader that goes away ends the tool with 141" with scenarios {
     expect process.wait_for_exit(1m) == 141
   })
 }
+
+const ana_and_ben = "parent Ana\nfeeds breast\nparent Ben\nfeeds bottle\n"
+
+// A whole sheet from Monday. `nights` are each night's rows, and start over if there are too few.
+fn sheet(title: Str, bottles: Str, nights: [List<Text>], figures: [Text], last: [Text]) -> Text {
+  var text = "WHO HAS THE BABY, {title}\n\n"
+  for index, day in clock.Day.all {
+    margin: List<Text> = ["{day.title} night", bottles]
+    for line, row in nights[index % nights.size] {
+      text += "{(margin.get(line) else "").pad_end(17)}{row}\n"
+    }
+
+    text += "\n"
+  }
+
+  text + """
+    LIKELY LONGEST SLEEP
+    {figures.join("\n")}
+
+    REMEMBER
+    - Feed the baby when the baby is hungry, whatever this sheet says.
+    - On duty? Sleep when the baby does. Off duty? Sleep out of earshot.
+    - Don't wake anyone just to hand over, and finish any feeding that you start.
+    {last.join("\n")}
+
+    """
+}
+
+fn expect_sheet(input: Str, stdout: Text) {
+  with_tool(() => { expect run_command("", input) == CommandResult { stdout } })
+}
+
+const swap_at_six = """
+  night 9pm-8am
+  bottles 8
+  parent Ana
+  feeds breast, bottle
+  works daily 6am-2pm
+  parent Ben
+  feeds bottle
+  works daily 9pm-6am
+  log 11pm, 2am, 5:45am
+  """
+
+test "a feeding is finished by whoever gets home as the other leaves" with scenarios {
+  rows: List<Text> = [
+    "Ana  ON DUTY 9pm-6am",
+    "Ben  ON DUTY 6am-8am",
+    "Ana  best sleep about 2:45am-5:45am",
+    "Ben  best sleep about 6:30am-8am",
+  ]
+
+  figures: List<Text> = [
+    "     Mon   Tue   Wed   Thu   Fri   Sat   Sun",
+    "Ana  3h    3h    3h    3h    3h    3h    3h",
+    "Ben  1h30  1h30  1h30  1h30  1h30  1h30  1h30",
+  ]
+
+  last: List<Text> = [
+    "- This plan sets aside 7 of the week's 8 bottles.",
+    "- Ben may have to step in on Mon, Tue, Wed, Thu, Fri, Sat, Sun.",
+  ]
+
+  title = "9pm-8am (tried against 1 logged night)"
+  expect_sheet(swap_at_six, sheet(title, "1 bottle", [rows], figures, last))
+}
+
+test "there's no plan if nobody at home can finish a feeding" with scenarios {
+  with_tool(() => {
+    reason = "can both give what the log needs then and stay to finish"
+    expect run_command("", input: swap_at_six + " breast-only")
+      == refusal(1, "no safe plan: nobody who is home at 5:45am on Monday night {reason}")
+  })
+}
+
+test "a parent steps in for a feeding, and doesn't get a one-minute shift" with scenarios {
+  logs = "log 2am breast-only\nlog 2:05am bottle-only\nlog 2:10am breast-only\n"
+  rows: List<Text> = [
+    "Ana  ON DUTY 9pm-7am",
+    "Ana  best sleep about 9:15pm-2:05am",
+    "Ben  best sleep about 9:15pm-7am",
+  ]
+
+  figures: List<Text> = [
+    "            Mon   Tue   Wed   Thu   Fri   Sat   Sun",
+    "Ana         4h50  4h50  4h50  4h50  4h50  4h50  4h50",
+    "  at worst  4h45  4h45  4h45  4h45  4h45  4h45  4h45",
+    "Ben         9h45  9h45  9h45  9h45  9h45  9h45  9h45",
+    "  at worst  4h50  4h50  4h50  4h50  4h50  4h50  4h50",
+  ]
+
+  last: List<Text> = [
+    "- This plan sets aside 7 of the week's 7 bottles.",
+    "- Ben may have to step in on Mon, Tue, Wed, Thu, Fri, Sat, Sun.",
+  ]
+
+  expect_sheet(
+    "night 9pm-7am\nbottles 7\n{ana_and_ben}{logs}",
+    sheet("9pm-7am (tried against 3 logged nights)", "1 bottle", [rows], figures, last),
+  )
+}
