@@ -151,7 +151,7 @@ pub fn family(seed: u64, longest: Int) -> Family {
 }
 
 // A parent who only nurses and one who only gives bottles, with a baby who often needs one of them
-// in particular. That takes many handovers, and sometimes one at an odd time.
+// in particular. That takes many handovers, and sometimes stepping in.
 pub fn demanding_family(seed: u64, longest: Int) -> Family {
   var dice = Dice { rng: random.new(seed), grain: 5 }
   hours = Period { from: 20 * 60, to: 20 * 60 + longest }
@@ -164,6 +164,35 @@ pub fn demanding_family(seed: u64, longest: Int) -> Family {
   nightly = dice.pick([1, 2, 3])
   deliveries = List.filled_by(7, day => (day, nightly))
   Family { hours, first_day: 0, adults, logs, bottles: 0, deliveries, writes_24_hours: false }
+}
+
+// Three adults who leave and come back in the middle of logged wakings, often one just as another
+// does. They may be back before the waking is over.
+pub fn passing_family(seed: u64, longest: Int) -> Family {
+  var dice = Dice { rng: random.new(seed), grain: 5 }
+  hours = Period { from: 20 * 60, to: 20 * 60 + longest }
+  logs = List.filled_by(dice.pick([1, 2, 3]), _ => dice.log(hours, 4))
+  events = logs.flat_map(log => log)
+  moments = List.filled_by(2, _ => {
+    time = dice.pick(events).time
+    dice.minutes(time.from, time.to)
+  })
+
+  adults = List.filled_by(3, who => {
+    work = List.filled_by(dice.pick([0, 1, 1, 2]), _ => {
+      length = dice.pick([10, 20, 120])
+      from = dice.pick(moments) - dice.pick([0, length])
+      time = Period { from, to: from + length }
+      Trip { first_day: dice.rng.below(7), nights: dice.pick([2, 5, 7, 7]), time }
+    })
+
+    always_here = Trip { first_day: 0, nights: 7, time: Period { from: noon, to: noon + whole_day } }
+    is_helper = who == 2 and not dice.one_in(4)
+    Adult { ..dice.adult(hours, is_helper), work, visits: if is_helper { [always_here] } else { [] } }
+  })
+
+  bottles = dice.rng.below(dice.pick([12, 30]))
+  Family { hours, first_day: 0, adults, logs, bottles, deliveries: [], writes_24_hours: false }
 }
 
 pub fn time_text(minute: Int) -> Text {

@@ -18,54 +18,77 @@ fn takes_bottle(adult: Adult, event: Event) -> Bool {
   event.cry != :fussy and not nurses(adult, event)
 }
 
-fn can_answer(adult: Adult, day: Int, event: Event) -> Bool {
-  if takes_bottle(adult, event) and (event.cry == :nursing or adult.skill == :breast) {
-    return false
-  }
-
-  every minute in event.time.from..event.time.to { adult.is_home(day, minute) }
+fn can_give(adult: Adult, event: Event) -> Bool {
+  not (takes_bottle(adult, event) and (event.cry == :nursing or adult.skill == :breast))
 }
 
-// The bottles that each logged night would take in one shift, or none if the shift isn't safe.
-fn bottles_in(family: Family, day: Int, adult: Adult, shift: Period) -> List<Int>? {
-  if any minute in shift.from..shift.to { not adult.is_home(day, minute) } { return none }
+// Who has the baby at each minute of a waking, or none if there's a minute when nobody can.
+fn hands(family: Family, day: Int, on_duty: Int, event: Event) -> List<Int>? {
+  adults = family.adults
+  var found = List<Int>(), who = on_duty
+  for minute in event.time.from..event.time.to {
+    if not (can_give(adults[who], event) and adults[who].is_home(day, minute)) {
+      able = List<Int>
+        .filled_by(adults.size, other => other)
+        .filter(other => can_give(adults[other], event) and adults[other].is_home(day, minute))
+      who = try (able.first_where(other => nurses(adults[other], event)) else able.first())
+    }
 
-  var used = List<Int>()
-  for log in family.logs {
-    events = log.filter(event => shift.has(event.time.from))
-    if not events.all(event => can_answer(adult, day, event)) { return none }
-    used.push(events.count(event => takes_bottle(adult, event)))
+    found.push(who)
   }
 
-  used
+  found
 }
 
-// The bottles for the shifts so far: for each logged night, and a spare for whoever can't nurse.
-data Tally { used: List<Int>, spare: Int = 0 }
+// What some shifts take: bottles for each logged night, a spare for whoever can't nurse, and
+// perhaps someone to step in.
+data Tally { used: List<Int>, spare: Int = 0, has_stepping_in: Bool = false }
 
 fn Tally.new(family: Family) -> Tally { Tally { used: family.logs.map(_ => 0) } }
 
-fn Tally.plus(self, adult: Adult, more: [Int]) -> Tally {
-  used = List.filled_by(@used.size, log => @used[log] + more[log])
-  Tally { used, spare: if adult.skill == :bottle { 1 } else { @spare } }
+fn Tally.plus(self, more: Tally) -> Tally {
+  Tally {
+    used: List.filled_by(@used.size, log => @used[log] + more.used[log]),
+    spare: max(@spare, more.spare),
+    has_stepping_in: @has_stepping_in or more.has_stepping_in,
+  }
 }
 
 fn Tally.bottles(self) -> Int { max(@spare, @used.max() else 0) }
 
+// What one shift takes, or none if it isn't safe.
+fn tally_of(family: Family, day: Int, who: Int, shift: Period) -> Tally? {
+  adult = family.adults[who]
+  if any minute in shift.from..shift.to { not adult.is_home(day, minute) } { return none }
+
+  var tally = Tally { ..Tally(family), spare: if adult.skill == :bottle { 1 } else { 0 } }
+  for index, log in family.logs {
+    for event in log.filter(event => shift.has(event.time.from)) {
+      holders = try hands(family, day, who, event)
+      if holders.any(holder => holder != who) { tally.has_stepping_in = true }
+      if holders.any(holder => takes_bottle(family.adults[holder], event)) {
+        tally.used[index] += 1
+      }
+    }
+  }
+
+  tally
+}
+
 // Tries every way to give out the pieces of a night. Ways that have the same tally are merged.
-fn fewest_bottles(family: Family, day: Int, pieces: [Period]) -> Int? {
+fn ways(family: Family, day: Int, pieces: [Period]) -> Set<Tally> {
   var tallies = Set.of([Tally(family)])
   for piece in pieces {
     var next = Set<Tally>()
-    for adult in family.adults {
-      more = bottles_in(family, day, adult, piece) else continue
-      for tally in tallies { _ = next.add(tally.plus(adult, more)) }
+    for who in 0..family.adults.size {
+      more = tally_of(family, day, who, piece) else continue
+      for tally in tallies { _ = next.add(tally.plus(more)) }
     }
 
     tallies = next
   }
 
-  tallies.map(tally => tally.bottles()).min()
+  tallies
 }
 
 fn comes_or_goes(family: Family, day: Int, minute: Int) -> Bool {
@@ -95,26 +118,48 @@ type Refusal =
   | uncovered(day: Int, minute: Int, is_anyone_home: Bool)
   | too_few_bottles(day: Int, needed: Int, available: Int)
 
-// Why there's no safe week, if there isn't.
-fn refusal(family: Family, has_odd_times: Bool) -> Refusal? {
+// Why there's no safe week, even with handovers at odd times, if there isn't.
+fn refusal(family: Family) -> Refusal? {
   var needed = 0, shortage: Refusal? = none
   for night in 0..7 {
     day = family.day_of(night)
-    cut = pieces(family, day, has_odd_times)
+    cut = pieces(family, day, has_odd_times: true)
     for piece in cut {
-      if family.adults.all(adult => bottles_in(family, day, adult, piece) is none) {
+      if every who in 0..family.adults.size { tally_of(family, day, who, piece) is none } {
         is_anyone_home = family.adults.any(adult => adult.is_home(day, piece.from))
         return :uncovered(day, piece.from, is_anyone_home)
       }
     }
 
-    needed += fewest_bottles(family, day, cut) else panic("somebody can take each piece")
+    needed += ways(family, day, cut).map(tally => tally.bottles()).min()
+      else panic("somebody can take each piece")
     if shortage is none and needed > family.bottles_by(night) {
       shortage = :too_few_bottles(day, needed, family.bottles_by(night))
     }
   }
 
   shortage
+}
+
+// The fewest nights with stepping in that any safe week has, by trying them all.
+fn fewest_nights_stepping_in(family: Family) -> Int? {
+  var weeks = Set<(Int, Int)>.of([(0, 0)])  // The bottles that are gone, and those nights.
+  for night in 0..7 {
+    day = family.day_of(night)
+    var next = Set<(Int, Int)>()
+    for tally in ways(family, day, pieces(family, day, has_odd_times: false)) {
+      for (gone, nights) in weeks {
+        if gone + tally.bottles() > family.bottles_by(night) { continue }
+        _ = next.add(
+          (gone + tally.bottles(), if tally.has_stepping_in { nights + 1 } else { nights })
+        )
+      }
+    }
+
+    weeks = next
+  }
+
+  weeks.map(((_, nights)) => nights).min()
 }
 
 // The sheet's reminder to pump at `start` if off duty at `bedtime`, unless emptied after `since`.
@@ -136,6 +181,23 @@ fn Printed.on_duty(self, minute: Int) -> Int? {
 
 fn Printed.is_off_duty(self, who: Int, minute: Int) -> Bool {
   @on_duty(minute) is some(other) and other != who
+}
+
+fn Printed.first_called(self, event: Event) -> Int {
+  @on_duty(event.time.from) else panic("nobody is on duty")
+}
+
+fn Printed.hands(self, family: Family, event: Event) -> List<Int> {
+  hands(family, @day, @first_called(event), event) else panic("a waking goes unanswered")
+}
+
+// Whether the baby ever comes to this adult, other than as the one on duty when a waking starts.
+fn Printed.steps_in(self, family: Family, who: Int) -> Bool {
+  family.logs.any(log => log.any(event => {
+    var holders = [@first_called(event)] + @hands(family, event)
+    holders.dedup()
+    holders[1..].has(who)
+  }))
 }
 
 fn number(digits: Str) -> Int { digits.to_int() else panic("not a number") }
@@ -189,10 +251,16 @@ fn Lived.longest(self) -> Int { @stretches.map(sleep => sleep.to - sleep.from).m
 // Lives through a night a minute at a time, pumping only as the sheet says to.
 fn live(family: Family, night: Printed, who: Int, log: [Event]) -> Lived {
   adult = family.adults[who]
-  tasks = log.filter(event => night.on_duty(event.time.from) == who)
+  holders = log.map(event => night.hands(family, event))
   var lived = Lived {}, emptied_at = family.hours.from, pumped_for = 0, lain = 0
   for minute in family.hours.from..family.hours.to {
-    task = tasks.first_where(event => event.time.has(minute))
+    var task: Event? = none, is_woken = false
+    for index, event in log {
+      if not event.time.has(minute) { continue }
+      if holders[index][minute - event.time.from] == who { task = event }
+      is_woken = night.first_called(event) == who and not can_give(adult, event)
+    }
+
     is_due = (adult.pumping is some(routine) and minute >= emptied_at + routine.gap)
       or (night.before_bed[who] is some(told)
         and night.is_off_duty(who, told.bedtime)
@@ -201,7 +269,7 @@ fn live(family: Family, night: Printed, who: Int, log: [Event]) -> Lived {
 
     pumped_for = if is_due and task is none { pumped_for + 1 } else { 0 }
     if pumped_for == 1 { lived.pumps.push(minute) }
-    is_up = task is not none or pumped_for > 0 or not adult.is_home(night.day, minute)
+    is_up = task is not none or is_woken or pumped_for > 0 or not adult.is_home(night.day, minute)
     if pumped_for == adult.pumping?.length or (task is some(event) and nurses(adult, event)) {
       emptied_at = minute + 1
       pumped_for = 0
@@ -244,8 +312,8 @@ fn check_shifts(family: Family, night: Printed) {
   var tally = Tally(family), until = family.hours.from
   for (who, time) in night.shifts {
     expect time.from == until and time.from < time.to
-    more = bottles_in(family, night.day, family.adults[who], time) else panic("an unsafe shift")
-    tally = tally.plus(family.adults[who], more)
+    expect time.from == family.hours.from or is_natural(family, night.day, time.from)
+    tally = tally.plus(tally_of(family, night.day, who, time) else panic("an unsafe shift"))
     until = time.to
   }
 
@@ -290,8 +358,7 @@ fn is_left_without(family: Family, night: Printed, who: Int, log: [Event], stock
   for minute in family.hours.from..family.hours.to {
     left -= log.count(event => {
       event.time.to == minute
-        and night.on_duty(event.time.from) is some(feeder)
-        and takes_bottle(family.adults[feeder], event)
+        and night.hands(family, event).any(holder => takes_bottle(family.adults[holder], event))
     })
 
     if left == 0 and night.on_duty(minute) == who { return true }
@@ -340,6 +407,13 @@ fn check_reminders(family: Family, nights: [Printed], block: Str) {
     if bottle_warning(family, nights, who) is some(warning) { expected.push(warning) }
   }
 
+  for who in 0..family.adults.size {
+    called = nights.filter(night => night.steps_in(family, who)).map(night => days[night.day])
+    if not called.is_empty() {
+      expected.push("- P{who} may have to step in on {called.join(", ")}.")
+    }
+  }
+
   expect block.lines()[4..].join("\n") == expected.join("\n")
 }
 
@@ -372,14 +446,14 @@ fn check_sheet(family: Family, sheet: Str) -> List<Printed> {
   nights
 }
 
-fn has_odd_handover(family: Family, night: Printed) -> Bool {
-  night.shifts[1..].any(((_, time)) => not is_natural(family, night.day, time.from))
+fn has_stepping_in(family: Family, night: Printed) -> Bool {
+  any who in 0..family.adults.size { night.steps_in(family, who) }
 }
 
 // Returns the nights on the sheet, or none if the family was rightly refused.
 fn check(family: Family) -> List<Printed>? {
   household = family_file.parse(family.file())
-  expected = refusal(family, has_odd_times: true)
+  expected = refusal(family)
   planned = week.plan(household) catch e {
     expect expected == match e {
       Uncovered(gap) => :uncovered(Int(gap.day), 12 * 60 + gap.minute, gap.is_anyone_home)
@@ -392,11 +466,8 @@ fn check(family: Family) -> List<Printed>? {
   expect expected is none
   nights = check_sheet(family, poster.text(household, planned))
 
-  // An odd time is a last resort.
-  if nights.any(night => has_odd_handover(family, night)) {
-    expect refusal(family, has_odd_times: false) is not none
-  }
-
+  // Stepping in is a last resort.
+  expect nights.count(night => has_stepping_in(family, night)) == fewest_nights_stepping_in(family)
   nights
 }
 
@@ -419,6 +490,21 @@ test "the made-up families include refusals, handovers, naps and pumping" {
 test "the same holds for a baby who often needs one parent in particular" (seed: u64) {
   set_time_limit(120s)
   _ = check(made_up.demanding_family(seed, longest_night))
+}
+
+test "the same holds for adults who come and go during feedings" (seed: u64) {
+  set_time_limit(120s)
+  _ = check(made_up.passing_family(seed, longest_night))
+}
+
+test "those families include weeks with stepping in on no night, on some and on all" {
+  set_time_limit(120s)
+  counts = List
+    .filled_by(100, seed => made_up.passing_family(u64(seed), 6 * 60))
+    .filter_map(family => (try check(family)).count(night => has_stepping_in(family, night)))
+  expect counts.count(nights => nights == 0) >= 5
+  expect counts.count(nights => 0 < nights < 7) >= 5
+  expect counts.count(nights => nights == 7) >= 5
 }
 
 test "a whole day, from noon to noon" {
