@@ -37,9 +37,13 @@ spec fn stays_home(person: Person, day: Day, span: Span) -> Bool {
   every minute in span.start..span.end { person.is_home(day, minute) }
 }
 
-spec fn can_give(person: Person, need: Need) -> Bool {
+pub spec fn can_give(person: Person, need: Need) -> Bool {
   not (need == :breast_only and person.feeds == :bottle)
     and not (need == :bottle_only and person.feeds == :breast)
+}
+
+pub spec fn is_able(person: Person, day: Day, need: Need, minute: Int) -> Bool {
+  0 <= minute < day_minutes and can_give(person, need) and person.is_home(day, minute)
 }
 
 spec fn takes_bottle(person: Person, need: Need) -> Bool {
@@ -105,8 +109,8 @@ pub fn Night.is_home(self, carer: Size, span: Span) -> Bool {
   false
 }
 
-// Whoever starts on a waking sees it through, even past the end of their shift.
-fn Night.can_answer(self, carer: Size, waking: Waking) -> Bool {
+// Whether this adult can see a waking through alone, even past the end of their shift.
+pub fn Night.can_answer(self, carer: Size, waking: Waking) -> Bool {
   method(@family.people[carer].feeds, waking.need) is not none and @is_home(carer, waking.span)
 }
 

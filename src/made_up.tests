@@ -186,9 +186,18 @@ pub fn passing_family(seed: u64, longest: Int) -> Family {
       Trip { first_day: dice.rng.below(7), nights: dice.pick([2, 5, 7, 7]), time }
     })
 
-    always_here = Trip { first_day: 0, nights: 7, time: Period { from: noon, to: noon + whole_day } }
+    always_here = Trip {
+      first_day: 0,
+      nights: 7,
+      time: Period { from: noon, to: noon + whole_day },
+    }
+
     is_helper = who == 2 and not dice.one_in(4)
-    Adult { ..dice.adult(hours, is_helper), work, visits: if is_helper { [always_here] } else { [] } }
+    Adult {
+      ..dice.adult(hours, is_helper),
+      work,
+      visits: if is_helper { [always_here] } else { [] },
+    }
   })
 
   bottles = dice.rng.below(dice.pick([12, 30]))

@@ -1,0 +1,42 @@
+import ./samples { monday, shifts, span }
+
+const ana = "parent Ana; feeds breast"
+const ben = "parent Ben; feeds bottle"
+const jo = "parent Jo; feeds bottle"
+const kim = "parent Kim; feeds breast, bottle"
+
+// Who has the baby when, if the first person is on duty as it wakes.
+fn answered(people: Str, waking: Str) -> Text {
+  night = monday("{people}; log {waking}")
+  parts(night, 0, night.family.logs[0][0])
+    .map(part => "{night.family.people[part.carer].name} {part.span.text()}")
+    .join(", ")
+}
+
+test "whoever is on duty answers if they can, even with someone at home who would nurse" {
+  expect answered("{ben}; {ana}", "2am") == "Ben 2am-2:30am"
+  expect answered("{ben}; {ana}", "2am breast-only") == "Ana 2am-2:30am"
+}
+
+test "one who would nurse is chosen, and then the first in the file" {
+  leaving = "{ben}; works Tue 2:10am-9am; {jo}; {kim}; {ana}"
+  expect answered(leaving, "2am") == "Ben 2am-2:10am, Kim 2:10am-2:30am"
+  expect answered(leaving, "2am settle") == "Ben 2am-2:10am, Jo 2:10am-2:30am"
+  expect answered(leaving, "2am bottle-only") == "Ben 2am-2:10am, Jo 2:10am-2:30am"
+}
+
+test "nobody passes the baby over until they have to leave" {
+  brief = "{ana}; works Tue 2:10am-2:15am; {ben}"
+  expect answered(brief, "2am") == "Ana 2am-2:10am, Ben 2:10am-2:30am"
+  expect answered("{brief}; works Tue 2:20am-9am", "2am")
+    == "Ana 2am-2:10am, Ben 2:10am-2:20am, Ana 2:20am-2:30am"
+  expect answered("{ana}; works Tue 2:30am-9am; {ben}", "2am") == "Ana 2am-2:30am"
+}
+
+test "the one on duty steps in too, if the baby comes back to them" {
+  people = "{ana}; works Tue 2:10am-2:15am; {ben}; works Tue 2:20am-9am"
+  night = monday("{people}; log 1am; log 2am")
+  rota = shifts([(0, "2:10am"), (1, "2:20am"), (0, "8am")])
+  expect step_ins(night, rota, 0) == [(1, span("2:20am-2:30am"))]
+  expect step_ins(night, rota, 1) == [(1, span("2:10am-2:20am"))]
+}
