@@ -3,7 +3,7 @@ import ./clock { Span }
 import ./duty { Night }
 import ./replay
 import ./rota { Rota }
-import ./sleep { Rest }
+import ./sleep { Rest, Ups }
 
 const good_stretch = 6 * 60
 const full_night = 8 * 60
@@ -46,32 +46,39 @@ pub spec fn is_free(night: Night, rota: Rota, carer: Size, nap: Span) -> Bool {
     }
 }
 
-// Tries each nap that the rota leaves room for. Only this person's own shifts affect the answer.
+// Tries each nap that the rota leaves room for. Only this person's own shifts, and the times that
+// they step in, affect the answer.
 pub fn best(night: Night, rota: Rota, carer: Size) -> Outlook {
   require carer < night.family.people.size
+  spec logged = logged_ups(night, rota, carer)
   claim if result.nap is some(nap) { is_free(night, rota, carer, nap) }
-  claim result == with_nap(night, rota, carer, result.nap)
+  claim result == with_nap(night, carer, logged, result.nap)
 
   // A nap is chosen only if it helps, and none of the others would help more.
-  claim result.nap is none or result.weariness < with_nap(night, rota, carer, none).weariness
+  claim result.nap is none or result.weariness < with_nap(night, carer, logged, none).weariness
   claim every nap in possible_naps(night, rota, carer) {
-    result.weariness <= with_nap(night, rota, carer, nap).weariness
+    result.weariness <= with_nap(night, carer, logged, nap).weariness
   }
 
-  var found = with_nap(night, rota, carer, none)
+  ups = logged_ups(night, rota, carer)
+  var found = with_nap(night, carer, ups, none)
   for nap in possible_naps(night, rota, carer) {
-    tried = with_nap(night, rota, carer, nap)
+    tried = with_nap(night, carer, ups, nap)
     if tried.weariness < found.weariness { found = tried }
   }
 
   found
 }
 
-fn with_nap(night: Night, rota: Rota, carer: Size, nap: Span?) -> Outlook {
-  proved require if nap is some(couch) { is_free(night, rota, carer, couch) }
+// This is the slow part of replaying the logs, and it's the same for every nap.
+fn logged_ups(night: Night, rota: Rota, carer: Size) -> List<Ups> {
+  night.family.logs.map(log => sleep.ups_of(night, rota, carer, log))
+}
 
+fn with_nap(night: Night, carer: Size, logged: [Ups], nap: Span?) -> Outlook {
+  person = night.family.people[carer]
   bother = if nap is none { 0 } else { nap_cost }
-  total = night.family.logs.sum(log => weariness(sleep.rest(night, rota, carer, nap, log)) + bother)
+  total = logged.sum(ups => weariness(ups.rest(person, night.family.hours, nap)) + bother)
   Outlook { nap, weariness: total }
 }
 

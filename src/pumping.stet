@@ -5,7 +5,7 @@ import ./household { Pumping }
 // Someone who nursed or pumped this recently has no need to pump again before bed.
 pub const recently = 60
 
-// A waking that this person answers.
+// A waking that this person answers, or their part of one.
 pub data Task { span: Span, is_nursing: Bool }
 
 // All that decides when one person pumps. They nursed or pumped just before `hours` begin. With a
@@ -14,10 +14,10 @@ pub data Demands { routine: Pumping, hours: Span, tasks: List<Task>, bedtime: Mi
 
 // The specification, minute by minute. It says nothing of how the functions below work.
 
-pub spec fn is_in_order(demands: Demands) -> Bool {
-  every later, task in demands.tasks {
-    demands.hours.covers(task.span.start)
-      and every earlier in 0..later { demands.tasks[earlier].span.end <= task.span.start }
+pub spec fn is_in_order(tasks: [Task], hours: Span) -> Bool {
+  every later, task in tasks {
+    hours.covers(task.span.start)
+      and every earlier in 0..later { tasks[earlier].span.end <= task.span.start }
   }
 }
 
@@ -93,7 +93,7 @@ spec fn is_on_track(progress: Progress, demands: Demands) -> Bool {
 
 // The times spent pumping.
 pub fn sessions(demands: Demands) -> List<Span> {
-  proved require is_in_order(demands)
+  proved require is_in_order(demands.tasks, demands.hours)
   claim is_schedule(demands, result)
 
   var progress = Progress { emptied_at: demands.hours.start, free_at: demands.hours.start }

@@ -1,5 +1,6 @@
 // The specification of one person's sleep through one logged night, minute by minute. It says
 // nothing of how the sleep module works it out, and none of it is ever run.
+import ./answering
 import ./clock { Minute, Span }
 import ./duty { Night }
 import ./household { Log, Person, Pumping, Waking }
@@ -22,37 +23,67 @@ pub spec fn are_separate(spans: [Span]) -> Bool {
   }
 }
 
-pub spec fn answers(rota: Rota, carer: Size, waking: Waking) -> Bool {
-  any shift in rota.shifts {
-    shift.carer == carer and shift.span.covers(waking.span.start)
-  }
-}
-
-// Whoever can nurse does, unless the feeding is bottle-only.
-spec fn task_for(person: Person, waking: Waking) -> Task {
-  is_nursing = person.feeds != :bottle and waking.need is :feed | :breast_only
-  Task { span: waking.span, is_nursing }
-}
-
 // One person's night under `rota`, if the baby wakes as in `log`.
 pub spec data Replay { night: Night, rota: Rota, carer: Size, nap: Span?, log: Log }
 
-pub spec fn Replay.demands(self, person: Person, routine: Pumping) -> Demands {
+// Whether they have the baby at this minute of a waking.
+pub spec fn Replay.answers(self, waking: Waking, minute: Int) -> Bool {
+  waking.span.covers(minute) and any shift in @rota.shifts {
+    shift.span.covers(waking.span.start)
+      and answering.answerer(@night, shift.carer, waking, minute) == @carer
+  }
+}
+
+// Whether they're on duty as it starts, and can't give what it needs.
+pub spec fn Replay.needs_help(self, waking: Waking) -> Bool {
+  person = @night.family.people.get(@carer) else return false
+  not duty.can_give(person, waking.need) and any shift in @rota.shifts {
+    shift.carer == @carer and shift.span.covers(waking.span.start)
+  }
+}
+
+pub spec fn Replay.is_up_for(self, waking: Waking, minute: Int) -> Bool {
+  @answers(waking, minute) or (waking.span.covers(minute) and @needs_help(waking))
+}
+
+// They have the baby throughout this task, which is marked as nursing exactly if they nurse.
+pub spec fn Replay.is_task(self, task: Task) -> Bool {
+  person = @night.family.people.get(@carer) else return false
+  any waking in @log {
+    task.is_nursing == answering.nurses(person, waking.need)
+      and every minute in task.span.start..task.span.end { @answers(waking, minute) }
+  }
+}
+
+// `tasks` cover each minute of the night at which they answer this waking.
+pub spec fn Replay.is_listed(self, waking: Waking, tasks: [Task]) -> Bool {
+  every minute in waking.span.start..waking.span.end {
+    if @night.family.hours.covers(minute) and @answers(waking, minute) {
+      any task in tasks { task.span.covers(minute) }
+    }
+  }
+}
+
+// `tasks` are just their parts in the wakings.
+pub spec fn Replay.has_tasks(self, tasks: [Task]) -> Bool {
+  (every task in tasks { @is_task(task) }) and every waking in @log { @is_listed(waking, tasks) }
+}
+
+pub spec fn Replay.demands(self, person: Person, routine: Pumping, tasks: List<Task>) -> Demands {
   hours = @night.family.hours
-  answered = @log.filter(waking => answers(@rota, @carer, waking))
   is_off_duty = hours.covers(person.bed.start) and any shift in @rota.shifts {
     shift.carer != @carer and shift.span.covers(person.bed.start)
   }
 
   bedtime: Minute? = if is_off_duty { person.bed.start } else { none }
-  Demands { routine, hours, tasks: answered.map(waking => task_for(person, waking)), bedtime }
+  Demands { routine, hours, tasks, bedtime }
 }
 
-// `pumps` are just the sessions that fall due, given the wakings that this person answers.
-pub spec fn Replay.has_pumps(self, pumps: [Span]) -> Bool {
+// `pumps` are just the sessions that fall due, given these tasks.
+pub spec fn Replay.has_pumps(self, tasks: List<Task>, pumps: [Span]) -> Bool {
   person = @night.family.people.get(@carer) else return false
   routine = person.pumping else return pumps.is_empty()
-  pumping.is_schedule(@demands(person, routine), pumps)
+  pumping.is_schedule(@demands(person, routine, tasks), pumps)
 }
 
 // Whether they're lying down at this minute, with nothing to do.
@@ -61,9 +92,7 @@ pub spec fn Replay.is_resting(self, pumps: [Span], minute: Int) -> Bool {
   @night.family.hours.covers(minute)
     and (person.bed.covers(minute) or (@nap is some(couch) and couch.covers(minute)))
     and person.is_home(@night.day, minute)
-    and not (any waking in @log {
-      answers(@rota, @carer, waking) and waking.span.covers(minute)
-    })
+    and not (any waking in @log { @is_up_for(waking, minute) })
     and not any session in pumps { session.covers(minute) }
 }
 
@@ -75,7 +104,10 @@ pub spec fn Replay.is_asleep(self, pumps: [Span], minute: Int) -> Bool {
 
 // `rest` is what they live through, with no minute of sleep or pumping added or lost.
 pub spec fn Replay.gives(self, rest: Rest) -> Bool {
-  @has_pumps(rest.pumps) and are_separate(rest.stretches) and every minute in 0..clock.day_minutes {
-    @is_asleep(rest.pumps, minute) == any sleep in rest.stretches { sleep.covers(minute) }
-  }
+  @has_tasks(rest.tasks)
+    and @has_pumps(rest.tasks, rest.pumps)
+    and are_separate(rest.stretches)
+    and every minute in 0..clock.day_minutes {
+      @is_asleep(rest.pumps, minute) == any sleep in rest.stretches { sleep.covers(minute) }
+    }
 }

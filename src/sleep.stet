@@ -1,9 +1,10 @@
 // How one person would have slept through one logged night, under a rota.
+import ./answering
 import ./clock { Length, Minute, Span }
 import ./duty { Night }
-import ./household { Log, Waking }
+import ./household { Log, Person }
 import ./pumping { Demands, Task }
-import ./replay { Replay, answers, are_apart, are_separate, is_inside }
+import ./replay { Replay, are_apart, are_separate, is_inside }
 import ./rota { Rota }
 
 // The sleep ends before the person gets up, or begins once they've had time to drop off again.
@@ -48,7 +49,7 @@ pub fn stretches(bed: Span, ups: [Span], falls_asleep_in: Length) -> List<Span> 
   found
 }
 
-pub data Rest { pumps: List<Span>, stretches: List<Span> }
+pub data Rest { tasks: List<Task> = [], pumps: List<Span>, stretches: List<Span> }
 
 pub fn Rest.longest(self) -> Span? {
   claim if result is some(sleep) { @stretches.has(sleep) } else { @stretches.is_empty() }
@@ -68,7 +69,37 @@ pub fn Rest.longest_minutes(self) -> Length {
 
 pub fn Rest.total_minutes(self) -> Int { @stretches.sum(sleep => sleep.length()) }
 
-// Being on duty wakes nobody until the baby does, and whoever is off duty sleeps through.
+// What gets one person up on one logged night, whether or not they nap. `spans` has all of it.
+pub data Ups { tasks: List<Task>, pumps: List<Span>, spans: List<Span> }
+
+// Being on duty wakes nobody until the baby does, and whoever is off duty sleeps through, unless
+// they have to step in.
+pub fn ups_of(night: Night, rota: Rota, carer: Size, log: Log) -> Ups {
+  require carer < night.family.people.size
+
+  spec replay = Replay { night, rota, carer, nap: none, log }
+  tasks = tasks_of(night, rota, carer, log, proof_only(replay))
+  pumps = pumping_times(night, rota, carer, tasks, proof_only(replay))
+  feeds = night.family.people[carer].feeds
+  helped = log
+    .filter(
+      waking => duty.method(feeds, waking.need) is none
+        and rota.carer_at(waking.span.start) == carer
+    )
+    .map(waking => waking.span)
+
+  Ups { tasks, pumps, spans: tasks.map(task => task.span) + helped + pumps + night.absences[carer] }
+}
+
+// The rest that this leaves for `person`, in their sleeping hours and their nap.
+pub fn Ups.rest(self, person: Person, hours: Span, nap: Span?) -> Rest {
+  delay = person.falls_asleep_in
+  var slept = List<Span>()
+  if person.bed.within(hours) is some(bed) { slept = stretches(bed, @spans, delay) }
+  if nap is some(couch) { slept.append(stretches(couch, @spans, delay)) }
+  Rest { tasks: @tasks, pumps: @pumps, stretches: slept }
+}
+
 pub fn rest(night: Night, rota: Rota, carer: Size, nap: Span?, log: Log) -> Rest {
   require carer < night.family.people.size
   proved require every waking in log { night.family.hours.covers(waking.span.start) }
@@ -91,15 +122,11 @@ pub fn rest(night: Night, rota: Rota, carer: Size, nap: Span?, log: Log) -> Rest
     every sleep in result.stretches { sleep.length() <= routine.gap }
   }
 
-  // No stretch runs through a waking that this person answers, their pumping or their absence.
+  // No stretch runs through a waking that this person is up for, their pumping or their absence.
   spec delay = night.family.people[carer].falls_asleep_in
   claim every sleep in result.stretches {
     every waking in log {
-      every shift in rota.shifts {
-        if shift.carer == carer and shift.span.covers(waking.span.start) {
-          is_clear_of(sleep, waking.span, delay)
-        }
-      }
+      every minute in sleep.start - delay..sleep.end { not replay.is_up_for(waking, minute) }
     }
   }
 
@@ -108,19 +135,16 @@ pub fn rest(night: Night, rota: Rota, carer: Size, nap: Span?, log: Log) -> Rest
   }
 
   person = night.family.people[carer]
-  hours = night.family.hours
-  answered = log.filter(waking => rota.carer_at(waking.span.start) == carer)
-  pumps = pumping_times(night, rota, carer, answered, proof_only(replay))
-  ups = answered.map(waking => waking.span) + pumps + night.absences[carer]
-
-  var slept = List<Span>()
-  if person.bed.within(hours) is some(bed) { slept = stretches(bed, ups, person.falls_asleep_in) }
-  if nap is some(couch) { slept.append(stretches(couch, ups, person.falls_asleep_in)) }
+  ups = ups_of(night, rota, carer, log)
+  found = ups.rest(person, night.family.hours, nap)
+  spec tasks = found.tasks
+  spec pumps = found.pumps
+  spec slept = found.stretches
   prove every sleep in slept {
     if person.pumping is some(routine) { sleep.length() <= routine.gap }
   } by {
     if person.pumping is some(routine) {
-      pumping.breaks_long_sleep(replay.demands(person, routine), pumps, sleep)
+      pumping.breaks_long_sleep(replay.demands(person, routine, tasks), pumps, sleep)
     }
   }
 
@@ -137,34 +161,55 @@ pub fn rest(night: Night, rota: Rota, carer: Size, nap: Span?, log: Log) -> Rest
       prove replay.is_resting(pumps, (couch.start - 1).clamp(since, minute))
     }
 
-    prove every up in ups { not (up.start <= minute < up.end + delay) } by {
+    prove every up in ups.spans { not (up.start <= minute < up.end + delay) } by {
       prove replay.is_resting(pumps, (up.end - 1).clamp(since, minute))
     }
   }
 
-  Rest { pumps, stretches: slept }
+  found
+}
+
+// This person's parts in the wakings, apart from any that start after the night is over.
+fn tasks_of(
+  night: Night,
+  rota: Rota,
+  carer: Size,
+  log: Log,
+  replay: ProofOnly<Replay>,
+) -> List<Task> {
+  proved require identical(
+    (replay.night, replay.rota, replay.carer, replay.log),
+    (night, rota, carer, log),
+  )
+  proved require carer < night.family.people.size
+  claim replay.has_tasks(result) and pumping.is_in_order(result, night.family.hours)
+
+  var tasks = List<Task>()
+  for waking in log {
+    is_nursing = duty.method(night.family.people[carer].feeds, waking.need) == :nurse
+    for part in answering.parts(night, rota.carer_at(waking.span.start), waking) {
+      if part.carer == carer and night.family.hours.covers(part.span.start) {
+        tasks.push(Task { span: part.span, is_nursing })
+      }
+    }
+  }
+
+  tasks
 }
 
 fn pumping_times(
   night: Night,
   rota: Rota,
   carer: Size,
-  answered: [Waking],
+  tasks: List<Task>,
   replay: ProofOnly<Replay>,
 ) -> List<Span> {
   proved require identical((replay.night, replay.rota, replay.carer), (night, rota, carer))
-  proved require every waking in replay.log { night.family.hours.covers(waking.span.start) }
-  proved require answered == replay.log.filter(waking => answers(rota, carer, waking))
-  claim replay.has_pumps(result)
+  proved require pumping.is_in_order(tasks, night.family.hours)
+  claim replay.has_pumps(tasks, result)
 
-  person = night.family.people[carer]
   hours = night.family.hours
-  routine = person.pumping else return []
-  tasks = answered.map(waking => Task {
-    span: waking.span,
-    is_nursing: duty.method(person.feeds, waking.need) == :nurse,
-  })
-
+  routine = night.family.people[carer].pumping else return []
   pumping.sessions(Demands { routine, hours, tasks, bedtime: off_duty_bedtime(night, rota, carer) })
 }
 

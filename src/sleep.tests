@@ -25,6 +25,29 @@ test "a nap is a stretch of its own, and starts late if a feeding has to be fini
   expect slept("8:15pm", rota, 1, span("8:30pm-9:30pm")) == "10:10pm-7am 8:55pm-9:30pm"
 }
 
+test "both are up for a feeding that the one on duty can't give" {
+  rota = shifts([(1, "3am"), (0, "8am")])
+  expect slept("11pm breast-only", rota, 1) == "10:10pm-11pm 11:40pm-7am"
+  expect slept("11pm breast-only", rota, 0) == "9:20pm-11pm 11:50pm-3:30am 4:10am-7:50am"
+}
+
+test "whoever finishes a feeding is up from then, and has nursed" {
+  rota = shifts([(1, "7am"), (0, "8am")])
+  expect slept("6:45am", rota, 0) == "9:20pm-midnight 12:40am-4:20am 5am-7am 7:35am-8am"
+}
+
+test "someone who is up, but doesn't have the baby, pumps on time" {
+  night = monday("{ana}; {ben}; log 11:50pm bottle-only")
+  expect rest(night, shifts([(0, "8am")]), 0, none, night.family.logs[0]).pumps[0]
+    == span("midnight-12:20am")
+}
+
+test "stepping in after the night is over costs none of its sleep" {
+  night = monday("{ana}; parent Ben; feeds bottle; works Tue 8:10am-5pm; log 7:50am")
+  rota = shifts([(1, "8am")])
+  expect rest(night, rota, 0, none, night.family.logs[0]) == rest(night, rota, 0, none, [])
+}
+
 type Time = Int where 0 <= it <= 40
 type Delay = Int where 0 <= it <= 6
 data Period { start: Time, length: Delay } where length > 0
