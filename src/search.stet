@@ -29,28 +29,10 @@ type Search {
   // Many rotas give a parent the same shifts, and replaying the logs is the slow part.
   weariness: Map<(Size, List<Span>), Int> = Map(),
 }
-  claim every bottles, choice in @best { choice.bottles == bottles }
-
-// No rota for this night is safe with fewer bottles.
-pub spec fn is_fewest(night: Night, fewest: Int) -> Bool {
-  every rota: Rota {
-    every bottles: Size {
-      if night.allows(rota, bottles) { fewest <= bottles }
-    }
-  }
-}
-
-// The search is about the same night, and still has a rota for each number of bottles that it had.
-spec fn Search.builds_on(self, earlier: Search) -> Bool {
-  identical(@night, earlier.night) and every bottles, _ in earlier.best { @best.has(bottles) }
-}
 
 // The best rota found for each number of bottles, fewest first. The first takes as few as any can.
 // It tries every rota with up to two handovers, and then improves on the best of them.
 pub fn choices(night: Night) -> List<Choice> {
-  claim if fails { fallback.has_no_safe_rota(night) }
-  claim if succeeds { result.size > 0 and is_fewest(night, result[0].bottles) }
-
   thriftiest = fallback.thriftiest(night)
   natural = natural_times(night)
   var times = (natural + thriftiest.shifts.map(shift => shift.span.end)).sorted()
@@ -58,16 +40,12 @@ pub fn choices(night: Night) -> List<Choice> {
 
   var search = Search { night, natural_times: natural, times }
   search.consider(thriftiest)
-  prove any bottles, _ in search.best { is_fewest(night, bottles) }
 
   // Improving a step at a time doesn't always get rid of an odd time, so start without one too.
   if fallback.thriftiest_at(night, natural) is some(rota) { search.consider(rota) }
   search.try_three_shifts()
   search.improve()
-  prove any bottles, _ in search.best { is_fewest(night, bottles) }
-  found = search.best.values().sorted_by(choice => choice.bottles)
-  prove every bottles, _ in search.best { found[0].bottles <= bottles }
-  found
+  search.best.values().sorted_by(choice => choice.bottles)
 }
 
 // The ends of the night, each half hour, and each time that someone comes or goes.
@@ -101,8 +79,6 @@ fn extensions(night: Night, rota: Rota, ends: [Minute]) -> List<Rota> {
 }
 
 fn Search.try_three_shifts(edit self) {
-  claim @builds_on(old self)
-
   hours = @night.family.hours
   for one in extensions(@night, Rota(hours.start), @times) {
     @consider(one)
@@ -115,8 +91,6 @@ fn Search.try_three_shifts(edit self) {
 
 // Gives each span of a best rota to each person in turn, until that finds nothing better.
 fn Search.improve(edit self) {
-  claim @builds_on(old self)
-
   times = copy @times
   while @unexplored.pop() is some(rota) {
     if not @best.any((_, choice) => choice.rota == rota) { continue }
@@ -138,9 +112,6 @@ fn Search.improve(edit self) {
 
 // Keeps the rota if it's whole, safe and the best yet for its number of bottles.
 fn Search.consider(edit self, rota: Rota) {
-  claim @builds_on(old self)
-  claim if @night.bottles_needed(rota) is some(needed) { @best.has(needed) }
-
   bottles = @night.bottles_needed(rota) else return
   to_beat = @best.get(bottles)?.cost
 

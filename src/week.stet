@@ -3,6 +3,7 @@ part proofs/week
 
 import ./clock { Day }
 import ./duty { Night }
+import ./fallback
 import ./household { Household }
 import ./rota { Rota }
 import ./search { Choice }
@@ -21,14 +22,18 @@ pub fn plan(family: Household) -> List<NightPlan> {
   }
 
   nights = List.filled_by(7, index => Night(family, family.first_day.plus(index)))
-  choices = nights.map(night => search.choices(night))
-  prove every other: List<NightPlan> {
-    if is_sound(family, other) { not runs_short(family, choices) }
-  } by {
-    never_runs_short(family, nights, choices, other)
+  thriftiest = nights.map(night => thriftiest_plan(night))
+  if first_shortage(family, thriftiest) is some(index) {
+    prove every other: List<NightPlan> { not is_sound(family, other) } by {
+      if is_sound(family, other) { never_runs_short(family, thriftiest, other, index) }
+    }
+
+    needed = needed_by(thriftiest, index)
+    fail TooFewBottles { day: nights[index].day, needed, available: family.bottles_by(index) }
   }
 
-  chosen = share_bottles(family, choices)
+  chosen = share_bottles(family, nights.map(night => search.choices(night)))
+    else panic("the thriftiest choices always fit")
   week = List.filled_by(7, index => NightPlan {
     night: nights[index],
     rota: chosen[index].rota,
@@ -58,36 +63,46 @@ fn passes_check(family: Household, week: [NightPlan]) -> Bool {
     each.night.family == family
       and each.night.day == family.first_day.plus(index)
       and each.night.bottles_needed(each.rota) == each.bottles
-      and week[..index + 1].sum(earlier => earlier.bottles) <= family.bottles_by(index)
+      and needed_by(week, index) <= family.bottles_by(index)
   }
 }
 
-// Even with the first of each night's choices, the bottles run out.
-spec fn runs_short(family: Household, choices: [List<Choice>]) -> Bool {
-  any index in 0..choices.size { fewest_in(choices[..index + 1]) > family.bottles_by(index) }
+// All the bottles that the week needs by one of its nights.
+fn needed_by(week: [NightPlan], index: Size) -> Int { week[..index + 1].sum(each => each.bottles) }
+
+// The first night by which the bottles run out.
+fn first_shortage(family: Household, week: [NightPlan]) -> Size? {
+  for index in 0..week.size {
+    if needed_by(week, index) > family.bottles_by(index) { return index }
+  }
+
+  none
 }
 
-spec fn fewest_in(choices: [List<Choice>]) -> Int {
-  choices.sum(tonight => tonight.first()?.bottles else 0)
+fn thriftiest_plan(night: Night) -> NightPlan {
+  claim if succeeds {
+    result.night == night
+      and fallback.is_thriftiest(night, result.rota)
+      and night.bottles_needed(result.rota) == result.bottles
+  } else {
+    fallback.has_no_safe_rota(night)
+  }
+
+  rota = fallback.thriftiest(night)
+  bottles = night.bottles_needed(rota) else panic("the thriftiest rota is safe")
+  NightPlan { night, rota, bottles }
 }
 
 // A choice for each of the nights so far.
 data Route { chosen: List<Choice>, cost: Int }
 
-// Picks one of each night's choices, for the lowest total cost that the bottles allow.
-fn share_bottles(family: Household, choices: [List<Choice>]) -> List<Choice> {
-  proved require every tonight in choices { tonight.size > 0 }
-  claim fails == runs_short(family, choices)
-
+// Picks one of each night's choices, for the lowest total cost that the bottles allow. Returns none
+// if they don't allow any.
+fn share_bottles(family: Household, choices: [List<Choice>]) -> List<Choice>? {
   // The best route for each number of bottles used.
-  var routes = Map.of_pairs([(0, Route { chosen: [], cost: 0 })]), fewest = 0
+  var routes = Map.of_pairs([(0, Route { chosen: [], cost: 0 })])
   for index, tonight in choices {
     available = family.bottles_by(index)
-    fewest += tonight[0].bottles
-    if fewest > available {
-      fail TooFewBottles { day: family.first_day.plus(index), needed: fewest, available }
-    }
-
     var next = Map<Int, Route>()
     for used, route in routes {
       for choice in tonight {
@@ -101,6 +116,5 @@ fn share_bottles(family: Household, choices: [List<Choice>]) -> List<Choice> {
     routes = next
   }
 
-  best = routes.values().min_by(route => route.cost) else panic("the thriftiest route always fits")
-  best.chosen
+  routes.values().min_by(route => route.cost)?.chosen
 }

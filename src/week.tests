@@ -117,11 +117,11 @@ test "no other way to share the bottles costs less" (offers: [Offer; 7], on_hand
   available = List.filled_by(7, day => on_hand + offers[..=day].sum(offer => offer.arriving))
   choices = offers.map(offer => offer.choices())
   lowest = lowest_cost(choices, available) else {
-    expect share_bottles(family, choices) fails TooFewBottles { .. }
+    expect share_bottles(family, choices) is none
     return
   }
 
-  chosen = share_bottles(family, choices)
+  chosen = share_bottles(family, choices) else panic("there's a way to share them")
   expect chosen.size == 7 and chosen.sum(choice => choice.cost) == lowest
   for day, choice in chosen {
     expect choices[day].has(choice)

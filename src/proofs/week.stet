@@ -3,19 +3,19 @@ part of week
 
 proof fn never_runs_short(
   family: Household,
-  nights: [Night],
-  choices: [List<Choice>],
+  thriftiest: [NightPlan],
   week: [NightPlan],
+  last: Size,
 ) {
-  require is_sound(family, week) and nights.size == 7 and choices.size == 7
-  require every index, night in nights {
-    night.family == family
-      and night.day == family.first_day.plus(index)
-      and choices[index].first() is some(first)
-      and search.is_fewest(night, first.bottles)
+  require is_sound(family, week) and thriftiest.size == 7 and last < 7
+  require every index, each in thriftiest {
+    each.night.family == family
+      and each.night.day == family.first_day.plus(index)
+      and fallback.is_thriftiest(each.night, each.rota)
+      and each.night.bottles_needed(each.rota) == each.bottles
   }
 
-  claim not runs_short(family, choices)
+  claim needed_by(thriftiest, last) <= family.bottles_by(last)
 
-  prove every index in 0..7 { choices[index][0].bottles <= week[index].bottles }
+  prove every index in 0..7 { thriftiest[index].bottles <= week[index].bottles }
 }
