@@ -1,9 +1,8 @@
 # Notes
 
 ## Open questions for the owner
-- **What makes an adult "capable"?** We took it that whoever is on duty needs nobody else for any
-  logged waking. Someone who only gives bottles has no duty on a night with none, even just to
-  settle the baby, so the nursing parent then has the whole night. But they may be on duty after
+- **What makes an adult "capable"?** Someone who only gives bottles has no duty on a night with
+  none, so the nursing parent then has the whole night. But they may be on duty after
   the last bottle is gone, and the sheet only warns of that. Should a spare always be held back?
   Then a family with exactly enough would get no plan, and a lone bottle would seldom be used.
 - **Does "every minute" include the day?** We took it as every minute of the night that the family
@@ -11,13 +10,6 @@
   So a parent who works nights can't enter "sleeps 9am-3pm", and that sleep isn't counted.
 - **Does milk pumped at night count as a bottle?** No, since nobody knows how much there will be.
   A family that can count on it lists it among the bottles that arrive during the week.
-- **Should one logged feeding be able to rule out the whole week?** It can. If Ana leaves at 6am as
-  Ben gets home, a 30m feeding at 5:45am means "no safe plan", since nobody may pass the baby over.
-  So does 2am being breast-only in one log and bottle-only in another, if no one can give both.
-  The alternative is to let another adult who is home step in, and count their lost sleep.
-- **Is a shift of a minute or two acceptable?** With a parent who only nurses, tight bottles and two
-  weeks of logs with bottle-only feedings, the sheet can say "Ben ON DUTY 7:12pm-7:13pm". That fits
-  the log, but is no use on a real night. The same stepping in would cure it, or we could refuse.
 - **Should the parents take turns over the week?** Each night is scored alone, so two parents who
   are alike get 7h15 and 5h45 the same way round on all seven. With one feeding a night, one parent
   may have all the duty. The alternative is to even out the week, at the cost of a steady routine.
@@ -33,7 +25,7 @@
 1. At every minute of the night, exactly one of us is on duty, and is at home. They can nurse, or
    the night starts with a bottle. If the bottles could be gone while they're on duty, we're told.
 2. Every logged waking is answered when it starts, for as long as it lasts, by someone who can give
-   what it needs. No feeding is delayed or dropped.
+   what it needs. No feeding is delayed or dropped, and nobody who's up for it is counted as asleep.
 3. The plan never counts on a bottle that we won't have by that night.
 4. Sleep that a feeding or pumping interrupts is never counted as one stretch, and the time that it
    takes to fall asleep again isn't counted as sleep.
@@ -50,21 +42,26 @@
 - Wakings that overlap, start outside the night or run past noon are mistakes in the file, as is a
   time like "7:30" that could be morning or evening.
 - Each night's plan has to be safe for every logged night, and not just for most.
-- Whoever starts on a waking finishes it, even past a handover, and so can't be about to leave.
+- Whoever starts on a waking finishes it, even past a handover, unless they have to leave. Then
+  someone at home who can give it steps in, is up from then, and carries on by the same rule.
+- If the one on duty can't give what a waking needs, someone at home who can steps in. Both are up
+  for all of it.
+- Of several who could step in, it's one who would nurse, and then the first in the file.
+- Stepping in is used on as few nights as possible. On those, the rota is chosen for sleep as usual.
+- A feeding takes one bottle if any part of it is by bottle.
 - A handover wakes nobody. Whoever is on duty sleeps until the baby wakes, and the others sleep
-  through.
+  through unless they step in.
 - Someone who can nurse does, unless the feeding is bottle-only.
 - A night's bottles are counted as gone, even if a quieter night would leave some over.
 - A parent who pumps is taken to have nursed or pumped just before the night begins. If off duty at
   bedtime, they pump just before it, unless they did either in the hour before that.
 - A waking that they answer interrupts or puts off their pumping, which is still due afterward
-  unless they nursed.
+  unless they nursed. Being up while someone else answers it doesn't.
 - Only sleep inside the night's hours is counted, and only in a person's sleeping hours or nap.
 - A parent gets at most one nap a night, at least 30m from their sleeping hours, and only if it
   helps. Helpers get none.
 - The aim is six unbroken hours for each parent, and then eight in total, favoring whoever has less.
   Helpers' sleep is shown, but doesn't affect the plan.
-- Fewer handovers are preferred. One falls at an odd time, to catch a logged feeding, only if no
-  safe week can do without.
+- Fewer handovers are preferred. They fall only on the half hour, or as someone comes or goes.
 - Between plans that are otherwise equally good, the one with fewer bottles is chosen.
 - With an even number of logged nights, the likely one is the worse of the middle two.

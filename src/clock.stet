@@ -26,6 +26,27 @@ pub fn Span.within(self, other: Span) -> Span? {
 
 pub fn Span.text(self) -> Text { "{time_text(@start)}-{time_text(@end)}" }
 
+// The times from one noon to the next at which something is so, earliest first.
+pub fn spans_where(is_so: fn(Minute) -> Bool) -> List<Span> {
+  claim every minute in 0..day_minutes { is_so(minute) == result.any(span => span.covers(minute)) }
+
+  var spans = List<Span>(), since: Minute = 0
+  for minute in 0..day_minutes {
+    invariant since <= minute and every span in spans { span.end <= since }
+    invariant every earlier in since..minute { is_so(earlier) }
+    invariant every earlier in 0..since {
+      is_so(earlier) == spans.any(span => span.covers(earlier))
+    }
+
+    if is_so(minute) { continue }
+    if since < minute { spans.push(Span { start: since, end: minute }) }
+    since = minute + 1
+  }
+
+  if since < day_minutes { spans.push(Span { start: since, end: day_minutes }) }
+  spans
+}
+
 // A night is named for the day on which it begins.
 pub table Day | title: Str {
   monday      | "Monday"

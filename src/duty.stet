@@ -8,17 +8,34 @@ pub type Night {
   pub readonly family: Household,
   pub readonly day: Day,
   pub readonly absences: List<List<Span>>,  // For each person, worked out once for the search.
+
+  // For each need, the times when nobody who can give it is home.
+  gaps: List<List<Span>>,
 }
   claim @absences.size == @family.people.size
   claim every index, person in @family.people {
     household.are_absences(@absences[index], person, @day)
   }
 
+  claim @gaps.size == Need.all.size
+  claim every need: Need { are_gaps(@gaps[Int(need)], @family, @day, need) }
+
 pub fn Night.new(take family: Household, day: Day) -> Night {
   claim result.family == old family and result.day == day
 
   absences = family.people.map(person => person.absences(day))
-  Night { family, day, absences }
+  gaps = Need.all.map(need => gaps_in(family, day, need))
+  Night { family, day, absences, gaps }
+}
+
+fn gaps_in(family: Household, day: Day, need: Need) -> List<Span> {
+  claim are_gaps(result, family, day, need)
+
+  clock.spans_where(minute => {
+    not family.people.any(
+      person => method(person.feeds, need) is not none and person.is_home(day, minute)
+    )
+  })
 }
 
 pub type Method = nurse | bottle | soothe
@@ -50,31 +67,47 @@ spec fn takes_bottle(person: Person, need: Need) -> Bool {
   need == :bottle_only or (need == :feed and person.feeds == :bottle)
 }
 
-// The adult is home for the whole shift, and for the whole of each waking that starts in it.
+// Someone who can give it is home at this minute.
+pub spec fn can_be_given(family: Household, day: Day, need: Need, minute: Int) -> Bool {
+  any person in family.people { is_able(person, day, need, minute) }
+}
+
+spec fn are_gaps(spans: [Span], family: Household, day: Day, need: Need) -> Bool {
+  every minute in 0..day_minutes {
+    can_be_given(family, day, need, minute) == not spans.any(span => span.covers(minute))
+  }
+}
+
+pub spec fn is_on_hand(family: Household, day: Day, need: Need, span: Span) -> Bool {
+  every minute in span.start..span.end { can_be_given(family, day, need, minute) }
+}
+
+// The adult is home for the whole shift, and someone can answer every minute of each waking that
+// starts in it.
 pub spec fn is_safe_shift(family: Household, day: Day, shift: Shift) -> Bool {
   person = family.people.get(shift.carer) else return false
   stays_home(person, day, shift.span) and every log in family.logs {
     every waking in log {
-      if shift.span.covers(waking.span.start) {
-        can_give(person, waking.need) and stays_home(person, day, waking.span)
-      }
+      if shift.span.covers(waking.span.start) { is_on_hand(family, day, waking.need, waking.span) }
     }
   }
 }
 
-pub spec fn is_bottle_fed(people: [Person], shifts: [Shift], waking: Waking) -> Bool {
-  any shift in shifts {
-    shift.span.covers(waking.span.start)
-      and people.get(shift.carer) is some(person)
-      and takes_bottle(person, waking.need)
-  }
+// It starts with a bottle, or goes on to one because nobody who can nurse is home.
+pub spec fn is_bottle_fed(family: Household, day: Day, shifts: [Shift], waking: Waking) -> Bool {
+  (waking.need == :feed and not is_on_hand(family, day, :breast_only, waking.span))
+    or any shift in shifts {
+      shift.span.covers(waking.span.start)
+        and family.people.get(shift.carer) is some(person)
+        and takes_bottle(person, waking.need)
+    }
 }
 
 // The bottles would do for any logged night, and there's at least one if anyone on duty can't
 // nurse. It may be gone before their shift is over, which `runs_out` looks for.
-spec fn are_enough(bottles: Int, family: Household, rota: Rota) -> Bool {
+spec fn are_enough(bottles: Int, family: Household, day: Day, rota: Rota) -> Bool {
   covers_logs = every log in family.logs {
-    log.count(waking => is_bottle_fed(family.people, rota.shifts, waking)) <= bottles
+    log.count(waking => is_bottle_fed(family, day, rota.shifts, waking)) <= bottles
   }
 
   covers_logs and every shift in rota.shifts {
@@ -86,7 +119,7 @@ pub spec fn is_safe(family: Household, day: Day, rota: Rota, bottles: Int) -> Bo
   rota.start == family.hours.start
     and rota.end == family.hours.end
     and (every shift in rota.shifts { is_safe_shift(family, day, shift) })
-    and are_enough(bottles, family, rota)
+    and are_enough(bottles, family, day, rota)
 }
 
 pub spec fn Night.allows(self, rota: Rota, bottles: Int) -> Bool {
@@ -114,29 +147,46 @@ pub fn Night.can_answer(self, carer: Size, waking: Waking) -> Bool {
   method(@family.people[carer].feeds, waking.need) is not none and @is_home(carer, waking.span)
 }
 
-pub fn Night.can_take(self, shift: Shift) -> Bool {
-  claim result == is_safe_shift(@family, @day, shift)
+fn Night.has_on_hand(self, need: Need, span: Span) -> Bool {
+  claim result == is_on_hand(@family, @day, need, span)
+
+  gap = @gaps[Int(need)].first_where(gap => gap.overlaps(span)) else return true
+  prove not can_be_given(@family, @day, need, max(gap.start, span.start))
+  false
+}
+
+// Whether the shift is safe. Unless others may step in, its carer has to answer each waking alone.
+pub fn Night.can_take(self, shift: Shift, may_step_in: Bool = true) -> Bool {
+  claim if may_step_in { result == is_safe_shift(@family, @day, shift) }
 
   shift.carer < @family.people.size
     and @is_home(shift.carer, shift.span)
     and @family.logs.all(log => log.all(waking => {
-      not shift.span.covers(waking.span.start) or @can_answer(shift.carer, waking)
+      if not shift.span.covers(waking.span.start) { return true }
+      if may_step_in {
+        @has_on_hand(waking.need, waking.span)
+      } else {
+        @can_answer(shift.carer, waking)
+      }
     }))
 }
 
-fn bottles_used(people: [Person], rota: Rota, log: Log) -> Size {
-  proved require every shift in rota.shifts {
-    shift.carer < people.size and every waking in log {
-      if shift.span.covers(waking.span.start) { can_give(people[shift.carer], waking.need) }
-    }
+// Whether, under a safe rota, anyone has to step in on any logged night.
+pub fn Night.has_stepping_in(self, rota: Rota) -> Bool {
+  not rota.shifts.all(shift => @can_take(shift, may_step_in: false))
+}
+
+// Whoever steps in nurses if they can, so it doesn't matter here who that is.
+fn Night.is_by_bottle(self, rota: Rota, waking: Waking) -> Bool {
+  require rota.start <= waking.span.start < rota.end
+  claim result == is_bottle_fed(@family, @day, rota.shifts, waking)
+
+  feeds = @family.people[rota.carer_at(waking.span.start)].feeds
+  match waking.need {
+    :bottle_only => true
+    :feed => feeds == :bottle or not @has_on_hand(:breast_only, waking.span)
+    :breast_only | :settle => false
   }
-
-  claim result == log.count(waking => is_bottle_fed(people, rota.shifts, waking))
-
-  log.count(waking => rota.shifts.any(shift => {
-    shift.span.covers(waking.span.start)
-      and method(people[shift.carer].feeds, waking.need) == :bottle
-  }))
 }
 
 // The bottles to set aside for this rota, or none if no number of them would make it safe.
@@ -155,20 +205,16 @@ pub fn Night.bottles_needed(self, rota: Rota) -> Size? {
   // Even if no logged feeding fell in their shift, tonight's might.
   needs_spare = rota.shifts.any(shift => @family.people[shift.carer].feeds == :bottle)
   spare: Size = if needs_spare { 1 } else { 0 }
-  counts = @family.logs.map(log => bottles_used(@family.people, rota, log))
+  counts = @family.logs.map(log => log.count(waking => @is_by_bottle(rota, waking)))
   max(spare, counts.max() else 0)
 }
 
 // Whether, on some logged night, someone who can't nurse is still on duty once all of `stock` has
 // been given.
 pub fn Night.runs_out(self, rota: Rota, carer: Size, stock: Int) -> Bool {
-  people = @family.people
-  if people[carer].feeds != :bottle { return false }
+  if @family.people[carer].feeds != :bottle { return false }
   last = rota.spans_of(carer).last() else return false
   @family.logs.any(log => {
-    finished = log.filter(waking => waking.span.end < last.end)
-    stock <= finished.count(waking => {
-      method(people[rota.carer_at(waking.span.start)].feeds, waking.need) == :bottle
-    })
+    stock <= log.count(waking => waking.span.end < last.end and @is_by_bottle(rota, waking))
   })
 }

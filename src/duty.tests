@@ -14,19 +14,38 @@ test "someone who can't nurse has a bottle even for a quiet shift" {
   expect monday("{couple}; log 3am").bottles_needed(shifts([(ben, "2am"), (ana, "8am")])) == 1
 }
 
-test "a feeding goes only to someone who can give it" {
+test "a feeding goes only to someone who can give it, who steps in if they're off duty" {
   night = monday("{couple}; log 1am breast-only; log 3am bottle-only")
-  expect night.bottles_needed(shifts([(ana, "8am")])) is none
-  expect night.bottles_needed(shifts([(ben, "4am"), (ana, "8am")])) is none
-  expect night.bottles_needed(shifts([(ana, "3am"), (ben, "4am"), (ana, "8am")])) == 1
+  for rota in [shifts([(ana, "8am")]), shifts([(ben, "4am"), (ana, "8am")])] {
+    expect night.bottles_needed(rota) == 1 and night.has_stepping_in(rota)
+  }
+
+  by_turns = shifts([(ana, "3am"), (ben, "4am"), (ana, "8am")])
+  expect night.bottles_needed(by_turns) == 1 and not night.has_stepping_in(by_turns)
+  expect monday("{couple}; log 5:45am bottle-only").bottles_needed(by_turns) is none
 }
 
-test "nobody has to leave during a shift, or during a feeding that they began" {
+test "nobody has to leave during a shift, or during a feeding that nobody else can finish" {
   until_work = shifts([(ben, "6am"), (ana, "8am")])
   expect monday("{couple}; log 5:30am 30m").bottles_needed(until_work) == 1
-  expect monday("{couple}; log 5:30am 31m").bottles_needed(until_work) is none
+  expect not monday("{couple}; log 5:30am 30m").has_stepping_in(until_work)
+  expect monday("{couple}; log 5:30am 31m").has_stepping_in(until_work)
+  expect monday("{couple}; log 5:30am 31m bottle-only").bottles_needed(until_work) is none
   expect monday("{couple}; log none").bottles_needed(shifts([(ben, "6:01am"), (ana, "8am")]))
     is none
+}
+
+test "a feeding takes one bottle if any part of it is by bottle" {
+  others = "parent Jo; feeds bottle; works Mon 8pm-5:50am"
+  expect monday("{couple}; log 1am, 5:45am").bottles_needed(shifts([(ben, "6am"), (ana, "8am")]))
+    == 2
+  expect monday("{couple}; {others}; log 1am, 5:45am")
+      .bottles_needed(shifts([(ben, "6am"), (2, "8am")]))
+    == 2
+
+  leaving = "parent Ana; feeds breast; works Tue 8:10am-5pm; parent Ben; feeds bottle; log 7:50am"
+  expect monday(leaving).bottles_needed(shifts([(ana, "8am")])) == 1
+  expect monday("{leaving}; parent Kim; feeds breast").bottles_needed(shifts([(ana, "8am")])) == 0
 }
 
 test "a rota has to cover the whole night, with people who exist" {

@@ -40,7 +40,7 @@ pub fn thriftiest(night: Night) -> Rota {
     invariant rota.start == hours.start and rota.end == minute and is_all_thrifty(night, rota)
 
     span = Span { start: minute, end: minute + 1 }
-    chosen = thriftiest_carer(night, span, rota.shifts.last()?.carer) else {
+    chosen = thriftiest_carer(night, span, rota.shifts.last()?.carer, may_step_in: true) else {
       is_anyone_home = any carer in 0..night.family.people.size { night.is_home(carer, span) }
       prove every other: Rota { not night.is_covered_by(other) } by {
         has_a_carer(night, other, minute)
@@ -58,21 +58,21 @@ pub fn thriftiest(night: Night) -> Rota {
 }
 
 // The same, but with handovers only at `times`, which are in order and end with the night's end.
-// Returns none if no such rota is safe.
-pub fn thriftiest_at(night: Night, times: [Minute]) -> Rota? {
+// Returns none if no such rota is safe, or if each needs stepping in and that isn't allowed.
+pub fn thriftiest_at(night: Night, times: [Minute], may_step_in: Bool) -> Rota? {
   var rota = Rota(night.family.hours.start)
   for end in times {
     if end <= rota.end { continue }
     span = Span { start: rota.end, end }
-    rota.extend(try thriftiest_carer(night, span, rota.shifts.last()?.carer), end)
+    rota.extend(try thriftiest_carer(night, span, rota.shifts.last()?.carer, may_step_in), end)
   }
 
   rota
 }
 
 // Of those who can take all of `span`, prefers someone who nurses, and then whoever is on duty.
-fn thriftiest_carer(night: Night, span: Span, current: Size?) -> Size? {
-  claim if result is none {
+fn thriftiest_carer(night: Night, span: Span, current: Size?, may_step_in: Bool) -> Size? {
+  claim if may_step_in and result is none {
     every carer: Size {
       not duty.is_safe_shift(night.family, night.day, Shift { carer, span })
     }
@@ -80,6 +80,6 @@ fn thriftiest_carer(night: Night, span: Span, current: Size?) -> Size? {
 
   people = night.family.people
   everyone = List.filled_by(people.size, carer => carer)
-  able = everyone.filter(carer => night.can_take(Shift { carer, span }))
+  able = everyone.filter(carer => night.can_take(Shift { carer, span }, may_step_in))
   try able.min_by(carer => (people[carer].feeds == :bottle, current != carer))
 }

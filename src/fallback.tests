@@ -5,8 +5,7 @@ const ben = "parent Ben; feeds bottle"
 
 test "the nursing parent has every minute that she's home" {
   night = monday("{ben}; {ana}; works Mon 11pm-1:10am; log 10:50pm, 3am")
-  expect thriftiest(night)
-    == shifts([(1, "10:50pm"), (0, "10:51pm"), (1, "11pm"), (0, "1:10am"), (1, "8am")])
+  expect thriftiest(night) == shifts([(1, "11pm"), (0, "1:10am"), (1, "8am")])
 }
 
 test "a minute with nobody home is named" {

@@ -81,21 +81,7 @@ pub spec fn are_absences(spans: [Span], person: Person, night: Day) -> Bool {
 pub fn Person.absences(self, night: Day) -> List<Span> {
   claim are_absences(result, self, night)
 
-  var absences = List<Span>(), since: Minute = 0
-  for minute in 0..day_minutes {
-    invariant since <= minute and every absence in absences { absence.end <= since }
-    invariant every earlier in since..minute { not @is_home(night, earlier) }
-    invariant every earlier in 0..since {
-      @is_home(night, earlier) == not absences.any(span => span.covers(earlier))
-    }
-
-    if not @is_home(night, minute) { continue }
-    if since < minute { absences.push(Span { start: since, end: minute }) }
-    since = minute + 1
-  }
-
-  if since < day_minutes { absences.push(Span { start: since, end: day_minutes }) }
-  absences
+  clock.spans_where(minute => not @is_home(night, minute))
 }
 
 // Bottles that are ready before the night of `day`.

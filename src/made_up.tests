@@ -172,18 +172,19 @@ pub fn passing_family(seed: u64, longest: Int) -> Family {
   var dice = Dice { rng: random.new(seed), grain: 5 }
   hours = Period { from: 20 * 60, to: 20 * 60 + longest }
   logs = List.filled_by(dice.pick([1, 2, 3]), _ => dice.log(hours, 4))
-  events = logs.flat_map(log => log)
-  moments = List.filled_by(2, _ => {
-    time = dice.pick(events).time
-    dice.minutes(time.from, time.to)
+  longest_waking = logs.flat_map(log => log).max_by(event => event.time.to - event.time.from)?.time
+    else panic("a log has a waking")
+  moments = List.filled_by(dice.pick([1, 2]), _ => {
+    dice.minutes(longest_waking.from + 5, max(longest_waking.to, longest_waking.from + 5))
   })
 
   adults = List.filled_by(3, who => {
-    work = List.filled_by(dice.pick([0, 1, 1, 2]), _ => {
+    // The first leaves at one of those moments, the second gets home, and the third does either.
+    work = List.filled_by(dice.pick([1, 1, 1, 2]), _ => {
       length = dice.pick([10, 20, 120])
-      from = dice.pick(moments) - dice.pick([0, length])
+      from = dice.pick(moments) - [0, length, dice.pick([0, length])][who]
       time = Period { from, to: from + length }
-      Trip { first_day: dice.rng.below(7), nights: dice.pick([2, 5, 7, 7]), time }
+      Trip { first_day: dice.rng.below(7), nights: dice.pick([5, 7, 7, 7]), time }
     })
 
     always_here = Trip {

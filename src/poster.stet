@@ -1,5 +1,6 @@
 // Lays out a week's plan for the refrigerator door.
 import unicode
+import ./answering
 import ./clock { Length }
 import ./forecast { Forecast }
 import ./household { Household, Person }
@@ -162,7 +163,17 @@ fn reminders(family: Household, week: [NightPlan]) -> List<Text> {
   used = week.sum(plan => plan.bottles)
   lines.push("This plan sets aside {used} of the week's {bottles(family.bottles_by(6))}.")
   for carer in 0..family.people.size { lines.append(bottle_warning(family, week, carer)) }
+  for carer in 0..family.people.size { lines.append(step_in_warning(family, week, carer)) }
   lines
+}
+
+fn step_in_warning(family: Household, week: [NightPlan], carer: Size) -> List<Text> {
+  days = week
+    .filter(plan => not answering.step_ins(plan.night, plan.rota, carer).is_empty())
+    .map(plan => plan.night.day.short_title())
+
+  if days.is_empty() { return [] }
+  ["{family.people[carer].name} may have to step in on {days.join(", ")}."]
 }
 
 // A night's bottles do for the logged feedings, but may leave none in the house for another.

@@ -1,4 +1,5 @@
 // Looks for the most restful rotas for one night.
+import ./answering
 import ./clock { Minute, Span }
 import ./duty { Night }
 import ./fallback
@@ -13,36 +14,30 @@ const handover_cost = 15_000
 const odd_time_cost = 3_000
 const bottle_cost = 1
 
-// A handover at a time such as 2:01am, just to catch one logged feeding, is a last resort.
-const forced_time_cost = 100_000_000
-
 // A safe rota. A lower cost is better.
-pub data Choice { rota: Rota, bottles: Size, cost: Int }
+pub data Choice { rota: Rota, bottles: Size, has_stepping_in: Bool, cost: Int }
+
+// All that a rota decides about one person's sleep.
+data Lot { carer: Size, shifts: List<Span>, step_ins: List<(Size, Span)> }
 
 type Search {
   night: read Night,
-  natural_times: List<Minute>,
+  may_step_in: Bool,
   times: List<Minute>,              // When a shift may start or end, in order.
   best: Map<Size, Choice> = Map(),  // By the number of bottles.
   unexplored: List<Rota> = [],      // Rotas that were the best of their kind when they were found.
 
-  // Many rotas give a parent the same shifts, and replaying the logs is the slow part.
-  weariness: Map<(Size, List<Span>), Int> = Map(),
+  // Many rotas give a parent the same lot, and replaying the logs is the slow part.
+  weariness: Map<Lot, Int> = Map(),
 }
 
 // The best rota found for each number of bottles, fewest first. The first takes as few as any can.
 // It tries every rota with up to two handovers, and then improves on the best of them.
-pub fn choices(night: Night) -> List<Choice> {
-  thriftiest = fallback.thriftiest(night)
-  natural = natural_times(night)
-  var times = (natural + thriftiest.shifts.map(shift => shift.span.end)).sorted()
-  times.dedup()
-
-  var search = Search { night, natural_times: natural, times }
+pub fn choices(night: Night, may_step_in: Bool) -> List<Choice> {
+  times = natural_times(night)
+  thriftiest = fallback.thriftiest_at(night, times, may_step_in) else return []
+  var search = Search { night, may_step_in, times }
   search.consider(thriftiest)
-
-  // Improving a step at a time doesn't always get rid of an odd time, so start without one too.
-  if fallback.thriftiest_at(night, natural) is some(rota) { search.consider(rota) }
   search.try_three_shifts()
   search.improve()
   search.best.values().sorted_by(choice => choice.bottles)
@@ -63,12 +58,13 @@ fn natural_times(night: Night) -> List<Minute> {
 }
 
 // Every way to add one safe shift to the end of `rota`, finishing at one of `ends`.
-fn extensions(night: Night, rota: Rota, ends: [Minute]) -> List<Rota> {
+fn Search.extensions(self, rota: Rota, ends: [Minute]) -> List<Rota> {
   var found = List<Rota>()
-  for carer in 0..night.family.people.size {
+  for carer in 0..@night.family.people.size {
     if rota.shifts.last()?.carer == carer { continue }
     for end in ends.filter(end => end > rota.end) {
-      if not night.can_take(Shift { carer, span: Span { start: rota.end, end } }) { break }
+      span = Span { start: rota.end, end }
+      if not @night.can_take(Shift { carer, span }, @may_step_in) { break }
       var longer = copy rota
       longer.extend(carer, end)
       found.push(longer)
@@ -80,11 +76,11 @@ fn extensions(night: Night, rota: Rota, ends: [Minute]) -> List<Rota> {
 
 fn Search.try_three_shifts(edit self) {
   hours = @night.family.hours
-  for one in extensions(@night, Rota(hours.start), @times) {
+  for one in @extensions(Rota(hours.start), @times) {
     @consider(one)
-    for two in extensions(@night, one, @times) {
+    for two in @extensions(one, @times) {
       @consider(two)
-      for three in extensions(@night, two, [hours.end]) { @consider(three) }
+      for three in @extensions(two, [hours.end]) { @consider(three) }
     }
   }
 }
@@ -101,7 +97,7 @@ fn Search.improve(edit self) {
       for end in times[index + 1..] {
         // Whoever can't take a span can't take a longer one either.
         span = Span { start, end }
-        able.retain(carer => @night.can_take(Shift { carer, span }))
+        able.retain(carer => @night.can_take(Shift { carer, span }, @may_step_in))
         for carer in able {
           if carer != rota.carer_at(end - 1) { @consider(rota.reassigned(span, carer)) }
         }
@@ -120,13 +116,13 @@ fn Search.consider(edit self, rota: Rota) {
   if to_beat is some(limit) and bother >= limit { return }
   cost = bother + @parents_weariness(rota)
   if to_beat is some(limit) and cost >= limit { return }
-  @best[bottles] = Choice { rota, bottles, cost }
+  @best[bottles] = Choice { rota, bottles, has_stepping_in: @night.has_stepping_in(rota), cost }
   @unexplored.push(rota)
 }
 
 // The cost of the handovers and the bottles, over all the logged nights.
 fn Search.bother(self, rota: Rota, bottles: Size) -> Int {
-  handovers = rota.shifts[1..].sum(shift => @cost_to_hand_over(shift.span.start))
+  handovers = rota.shifts[1..].sum(shift => cost_to_hand_over(shift.span.start))
   (handovers + bottles * bottle_cost) * @night.family.logs.size
 }
 
@@ -136,8 +132,9 @@ fn Search.parents_weariness(edit self, rota: Rota) -> Int {
   var cost = 0
   for carer, person in night.family.people {
     if person.role == :helper { continue }
+    step_ins = if @may_step_in { answering.step_ins(night, rota, carer) } else { [] }
     cost += @weariness.get_or_insert_by(
-      (carer, rota.spans_of(carer)),
+      Lot { carer, shifts: rota.spans_of(carer), step_ins },
       () => outlook.best(night, rota, carer).weariness,
     )
   }
@@ -145,7 +142,6 @@ fn Search.parents_weariness(edit self, rota: Rota) -> Int {
   cost
 }
 
-fn Search.cost_to_hand_over(self, time: Minute) -> Int {
-  if time % handover_step == 0 { return handover_cost }
-  if @natural_times.has(time) { handover_cost + odd_time_cost } else { forced_time_cost }
+fn cost_to_hand_over(time: Minute) -> Int {
+  if time % handover_step == 0 { handover_cost } else { handover_cost + odd_time_cost }
 }

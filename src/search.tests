@@ -13,8 +13,8 @@ fn answerers(night: Night, choice: Choice) -> Text {
     .join("")
 }
 
-fn best_choice(night: Night) -> Choice {
-  choices(night).min_by(choice => choice.cost) else panic("no choice")
+fn best_choice(night: Night, may_step_in: Bool = false) -> Choice {
+  choices(night, may_step_in).min_by(choice => choice.cost) else panic("no choice")
 }
 
 test "two parents split the night, rather than taking turns" {
@@ -30,8 +30,9 @@ test "a second handover is used when it lengthens a stretch" {
 
 test "there's a choice for each number of bottles" {
   night = monday("{ana}; {ben}; log 11pm, 2am, 5am")
-  expect choices(night).map(choice => Int(choice.bottles)) == [0, 1, 2, 3]
-  expect answerers(night, choices(night)[0]) == "AAA"
+  found = choices(night, may_step_in: false)
+  expect found.map(choice => Int(choice.bottles)) == [0, 1, 2, 3]
+  expect answerers(night, found[0]) == "AAA"
 }
 
 test "a helper takes the feedings that would cut a parent's sleep short" {
@@ -55,10 +56,11 @@ test "nobody gets a one-minute shift just to start their nap sooner" {
   expect best_choice(night).rota.shifts.all(shift => shift.span.start % 30 == 0)
 }
 
-test "an odd handover time is used if nothing else is safe" {
+test "feedings in one half hour that need different parents take stepping in" {
   night = monday("{ana}; {ben}; log 2:05am breast-only; log 2:10am bottle-only")
-  expect answerers(night, best_choice(night)) == "A"
-  expect best_choice(night).rota.carer_at(14 * 60 + 10) == 1
+  expect choices(night, may_step_in: false).is_empty()
+  expect best_choice(night, may_step_in: true).has_stepping_in
+  expect best_choice(night, may_step_in: true).rota.shifts.size == 1
 }
 
 test "a handover may fall as someone arrives, but the half hour is preferred" {
@@ -81,11 +83,8 @@ fn plain_cost(night: Night, rota: Rota, bottles: Size) -> Int {
   var each_night = bottles * bottle_cost
   for shift in rota.shifts[1..] {
     time = shift.span.start
-    each_night += if not is_natural(night, time) {
-      forced_time_cost
-    } else {
-      handover_cost + if time % 30 == 0 { 0 } else { odd_time_cost }
-    }
+    expect is_natural(night, time)
+    each_night += handover_cost + if time % 30 == 0 { 0 } else { odd_time_cost }
   }
 
   var cost = each_night * night.family.logs.size
@@ -96,8 +95,9 @@ fn plain_cost(night: Night, rota: Rota, bottles: Size) -> Int {
   cost
 }
 
-fn expect_no_better(night: Night, found: [Choice], rota: Rota) {
+fn expect_no_better(night: Night, found: [Choice], rota: Rota, may_step_in: Bool) {
   bottles = night.bottles_needed(rota) else return
+  if not may_step_in and night.has_stepping_in(rota) { return }
   cost = plain_cost(night, rota, bottles)
   expect found.any(choice => choice.bottles == bottles and choice.cost <= cost)
 }
@@ -114,13 +114,14 @@ fn natural_spans(night: Night) -> List<Span> {
 }
 
 // Takes the night with the most coming and going.
-fn compare_with_every_rota(described: Family) {
+fn compare_with_every_rota(described: Family, may_step_in: Bool) {
   family = family_file.parse(described.file())
   week = Day.all.map(day => Night(family, day))
   night = week.max_by(each => natural_spans(each).size) else panic("a week has nights")
-  found = choices(night) catch _ { return }  // The model's test covers nights with no safe rota.
+  found = choices(night, may_step_in)
   for index, choice in found {
     expect night.bottles_needed(choice.rota) == choice.bottles
+    expect may_step_in or not choice.has_stepping_in
     expect choice.cost == plain_cost(night, choice.rota, choice.bottles)
     expect index == 0 or found[index - 1].bottles < choice.bottles
   }
@@ -133,12 +134,12 @@ fn compare_with_every_rota(described: Family) {
       rota.extend(code % people, middle.start)
       rota.extend(code / people % people, middle.end)
       rota.extend(code / people / people, family.hours.end)
-      expect_no_better(night, found, rota)
+      expect_no_better(night, found, rota, may_step_in)
     }
 
     for choice in found {
       for carer in 0..people {
-        expect_no_better(night, found, choice.rota.reassigned(middle, carer))
+        expect_no_better(night, found, choice.rota.reassigned(middle, carer), may_step_in)
       }
     }
   }
@@ -148,6 +149,12 @@ test "no rota with up to two handovers is better, and nor is giving one span to 
   seed: u64,
 ) {
   set_time_limit(120s)
-  compare_with_every_rota(made_up.family(seed, 7 * 60))
-  compare_with_every_rota(made_up.demanding_family(seed, 5 * 60))
+  compare_with_every_rota(made_up.family(seed, 7 * 60), may_step_in: false)
+  compare_with_every_rota(made_up.demanding_family(seed, 5 * 60), may_step_in: false)
+}
+
+test "the same holds on a night with stepping in" (seed: u64) {
+  set_time_limit(120s)
+  compare_with_every_rota(made_up.demanding_family(seed, 5 * 60), may_step_in: true)
+  compare_with_every_rota(made_up.passing_family(seed, 4 * 60), may_step_in: true)
 }

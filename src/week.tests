@@ -82,13 +82,31 @@ test "there's no odd handover time if the bottles allow a week without one" {
   }
 }
 
-// The lowest total cost of any pick of one choice a night that never runs out, by trying them all.
-fn lowest_cost(choices: [List<Choice>], available: [Int], used: Int = 0) -> Int? {
-  tonight = choices.first() else return 0
+test "stepping in is used on as few nights as the bottles allow" {
+  // Either Ben gives a bottle at 5:45am, or Ana starts to nurse and Kim finishes.
+  ana = "parent Ana; feeds breast; works daily 6am-7am"
+  helper = "helper Kim; feeds breast; visits daily 6am-7am"
+  for (bottles, nights) in [(7, 0), (5, 2), (0, 7)] {
+    week = plan(
+      monday("{ana}; parent Ben; feeds bottle; {helper}; log 5:45am; bottles {bottles}").family
+    )
+    expect week.count(each => each.night.has_stepping_in(each.rota)) == nights
+  }
+}
+
+// The nights with stepping in, and then the total cost.
+fn rank(chosen: [Choice]) -> (Int, Int) {
+  (chosen.count(choice => choice.has_stepping_in), chosen.sum(choice => choice.cost))
+}
+
+// The lowest rank of any pick of one choice a night that never runs out, by trying them all.
+fn lowest_rank(choices: [List<Choice>], available: [Int], used: Int = 0) -> (Int, Int)? {
+  tonight = choices.first() else return (0, 0)
   tonight
     .filter(choice => used + choice.bottles <= available[0])
     .filter_map(choice => {
-      choice.cost + try lowest_cost(choices[1..], available[1..], used + choice.bottles)
+      (nights, cost) = try lowest_rank(choices[1..], available[1..], used + choice.bottles)
+      (nights + if choice.has_stepping_in { 1 } else { 0 }, cost + choice.cost)
     })
     .min()
 }
@@ -96,13 +114,19 @@ fn lowest_cost(choices: [List<Choice>], available: [Int], used: Int = 0) -> Int?
 type Few = Int where 0 <= it <= 2
 type Cost = Int where 0 <= it <= 9
 
+data Terms { cost: Cost, has_stepping_in: Bool }
+
+fn Terms.choice(self, bottles: Size) -> Choice {
+  Choice { rota: Rota(0), bottles, has_stepping_in: @has_stepping_in, cost: @cost }
+}
+
 // A night's choices, each of which takes more bottles than the one before, and its delivery.
-data Offer { fewest: Few, cost: Cost, others: [(Few, Cost)?; 2], arriving: Few }
+data Offer { fewest: Few, terms: Terms, others: [(Few, Terms)?; 2], arriving: Few }
 
 fn Offer.choices(self) -> List<Choice> {
-  var found: List<Choice> = [Choice { rota: Rota(0), bottles: @fewest, cost: @cost }]
-  for (skipped, cost) in @others.filter_map(other => other) {
-    found.push(Choice { rota: Rota(0), bottles: found[found.size - 1].bottles + 1 + skipped, cost })
+  var found: List<Choice> = [@terms.choice(@fewest)]
+  for (skipped, terms) in @others.filter_map(other => other) {
+    found.push(terms.choice(found[found.size - 1].bottles + 1 + skipped))
   }
 
   found
@@ -116,31 +140,39 @@ test "no other way to share the bottles costs less" (offers: [Offer; 7], on_hand
   family = Household { ..monday("{couple}; {log}; bottles {on_hand}").family, deliveries }
   available = List.filled_by(7, day => on_hand + offers[..=day].sum(offer => offer.arriving))
   choices = offers.map(offer => offer.choices())
-  lowest = lowest_cost(choices, available) else {
+  lowest = lowest_rank(choices, available) else {
     expect share_bottles(family, choices) is none
     return
   }
 
   chosen = share_bottles(family, choices) else panic("there's a way to share them")
-  expect chosen.size == 7 and chosen.sum(choice => choice.cost) == lowest
+  expect chosen.size == 7 and rank(chosen) == lowest
   for day, choice in chosen {
     expect choices[day].has(choice)
     expect chosen[..=day].sum(each => each.bottles) <= available[day]
   }
 }
 
-test "a family's plan is the best week that can be made of its nights' choices" (seed: u64) {
-  set_time_limit(120s)
-  described = made_up.family(seed, 8 * 60)
+fn compare_with_every_week(described: made_up.Family) {
   family = family_file.parse(described.file())
   week = plan(family) catch _ { return }  // The model's test covers families with no safe week.
-  choices = week.map(each => search.choices(each.night))
+  choices = week.map(each => {
+    with_stepping_in =
+      search.choices(each.night, may_step_in: true).filter(choice => choice.has_stepping_in)
+    search.choices(each.night, may_step_in: false) + with_stepping_in
+  })
 
-  var cost = 0
-  for night, each in week {
-    cost += choices[night].first_where(choice => choice.rota == each.rota)?.cost
+  chosen = List.filled_by(7, night => {
+    choices[night].first_where(choice => choice.rota == week[night].rota)
       else panic("not one of the night's choices")
-  }
+  })
 
-  expect cost == lowest_cost(choices, List.filled_by(7, night => described.bottles_by(night)))
+  expect rank(chosen)
+    == lowest_rank(choices, List.filled_by(7, night => described.bottles_by(night)))
+}
+
+test "a family's plan is the best week that can be made of its nights' choices" (seed: u64) {
+  set_time_limit(120s)
+  compare_with_every_week(made_up.family(seed, 8 * 60))
+  compare_with_every_week(made_up.passing_family(seed, 4 * 60))
 }

@@ -26,3 +26,11 @@ set -eu
 timeout 120 "$PROGRAM" large.txt > out
 grep -q 'tried against 60 logged nights' out
 grep -q 'Sunday night' out
+
+# The same, but with parents who only nurse, and logs that disagree about who can give the first
+# feeding. So every night has stepping in.
+sed 's/breast, bottle/breast/; s/bottles 25/bottles 40/; s/1pm-11am/noon-noon/' large.txt |
+  awk '/^log/ { sub(/25m/, NR % 2 ? "25m breast-only" : "25m bottle-only") } { print }' > mixed.txt
+
+timeout 240 "$PROGRAM" mixed.txt > out
+grep -q 'may have to step in' out

@@ -45,11 +45,11 @@ proof fn takes_no_more(night: Night, rota: Rota, other: Rota, bottles: Size) {
   }
 
   prove every log in night.family.logs {
-    log.count(waking => duty.is_bottle_fed(people, rota.shifts, waking)) <= bottles
+    log.count(waking => duty.is_bottle_fed(night.family, night.day, rota.shifts, waking)) <= bottles
   } by {
     prove every waking in log {
-      if duty.is_bottle_fed(people, rota.shifts, waking) {
-        duty.is_bottle_fed(people, other.shifts, waking)
+      if duty.is_bottle_fed(night.family, night.day, rota.shifts, waking) {
+        duty.is_bottle_fed(night.family, night.day, other.shifts, waking)
       }
     } by {
       has_a_carer(night, other, waking.span.start)
