@@ -161,3 +161,53 @@ test "a parent steps in for a feeding, and doesn't get a one-minute shift" with 
     sheet("9pm-7am (tried against 3 logged nights)", "1 bottle", [rows], figures, last),
   )
 }
+
+test "there's no plan that leaves the baby with nothing to eat" with scenarios {
+  family = """
+    night 9pm-7am
+    parent Ana
+    feeds breast
+    works daily 11pm-8am
+    parent Ben
+    feeds bottle
+    log 10pm, 1am
+
+    """
+
+  with_tool(() => {
+    expect run_command("", input: family + "bottles 7")
+      == refusal(1, "no safe plan: by Sunday night you need 8 bottles in all, and have 7")
+
+    // The one that's kept back serves every night.
+    expect run_command("", input: family + "bottles 8").stdout
+      .ends_with("- This plan sets aside 7 of the week's 8 bottles.\n")
+  })
+}
+
+test "a warning is enough while someone who can nurse is home" with scenarios {
+  logs = "log 10pm, 1am, 4am\nlog 10:30pm, 1:30am, 4:30am\n"
+  rows: List<Text> = [
+    "Ana  ON DUTY 9pm-2am",
+    "Ben  ON DUTY 2am-7am",
+    "Ana  best sleep about 2:15am-7am",
+    "Ben  best sleep about 9:15pm-4am",
+  ]
+
+  figures: List<Text> = [
+    "            Mon   Tue   Wed   Thu   Fri   Sat   Sun",
+    "Ana         4h45  4h45  4h45  4h45  4h45  4h45  4h45",
+    "  at worst  4h45  4h45  4h45  4h45  4h45  4h45  4h45",
+    "Ben         6h45  6h45  6h45  6h45  6h45  6h45  6h45",
+    "  at worst  6h45  6h45  6h45  6h45  6h45  6h45  6h45",
+  ]
+
+  last: List<Text> = [
+    "- This plan sets aside 7 of the week's 7 bottles.",
+    "- Ben may run out of bottles on Sun. Keep a spare.",
+  ]
+
+  expect_sheet(
+    "night 9pm-7am\nbottles 7\n{ana_and_ben}{logs}",
+    sheet("9pm-7am (tried against 2 logged nights)", "1 bottle", [rows], figures, last),
+  )
+}
