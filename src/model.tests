@@ -40,15 +40,31 @@ fn hands(family: Family, day: Int, on_duty: Int, event: Event) -> List<Int>? {
   found
 }
 
-// What some shifts take: bottles for each logged night, a spare for whoever can't nurse, and
-// perhaps someone to step in.
-data Tally { used: List<Int>, spare: Int = 0, has_stepping_in: Bool = false }
+fn can_be_nursed(family: Family, day: Int, minute: Int) -> Bool {
+  family.adults.any(adult => adult.skill != :bottle and adult.is_home(day, minute))
+}
 
-fn Tally.new(family: Family) -> Tally { Tally { used: family.logs.map(_ => 0) } }
+// The last minute of the night at which only a bottle would do.
+fn last_unnursed(family: Family, day: Int) -> Int? {
+  for minute in reverse family.hours.from..family.hours.to {
+    if not can_be_nursed(family, day, minute) { return minute }
+  }
+
+  none
+}
+
+// What some shifts take: bottles for each logged night, a spare for whoever can't nurse, and
+// perhaps someone to step in. `gone` are the bottles that are finished by `last_unnursed`.
+data Tally { used: List<Int>, gone: List<Int>, spare: Int = 0, has_stepping_in: Bool = false }
+
+fn Tally.new(family: Family) -> Tally {
+  Tally { used: family.logs.map(_ => 0), gone: family.logs.map(_ => 0) }
+}
 
 fn Tally.plus(self, more: Tally) -> Tally {
   Tally {
     used: List.filled_by(@used.size, log => @used[log] + more.used[log]),
+    gone: List.filled_by(@gone.size, log => @gone[log] + more.gone[log]),
     spare: max(@spare, more.spare),
     has_stepping_in: @has_stepping_in or more.has_stepping_in,
   }
@@ -56,11 +72,17 @@ fn Tally.plus(self, more: Tally) -> Tally {
 
 fn Tally.bottles(self) -> Int { max(@spare, @used.max() else 0) }
 
+// The bottles that a whole night has to start with.
+fn Tally.stock(self) -> Int {
+  if @gone.any(gone => gone > 0 and gone == @bottles()) { @bottles() + 1 } else { @bottles() }
+}
+
 // What one shift takes, or none if it isn't safe.
 fn tally_of(family: Family, day: Int, who: Int, shift: Period) -> Tally? {
   adult = family.adults[who]
   if any minute in shift.from..shift.to { not adult.is_home(day, minute) } { return none }
 
+  last = last_unnursed(family, day)
   var tally = Tally { ..Tally(family), spare: if adult.skill == :bottle { 1 } else { 0 } }
   for index, log in family.logs {
     for event in log.filter(event => shift.has(event.time.from)) {
@@ -68,6 +90,7 @@ fn tally_of(family: Family, day: Int, who: Int, shift: Period) -> Tally? {
       if holders.any(holder => holder != who) { tally.has_stepping_in = true }
       if holders.any(holder => takes_bottle(family.adults[holder], event)) {
         tally.used[index] += 1
+        if last is some(minute) and event.time.to <= minute { tally.gone[index] += 1 }
       }
     }
   }
@@ -120,7 +143,7 @@ type Refusal =
 
 // Why there's no safe week, even with handovers at odd times, if there isn't.
 fn refusal(family: Family) -> Refusal? {
-  var needed = 0, shortage: Refusal? = none
+  var gone = 0, shortage: Refusal? = none
   for night in 0..7 {
     day = family.day_of(night)
     cut = pieces(family, day, has_odd_times: true)
@@ -131,8 +154,9 @@ fn refusal(family: Family) -> Refusal? {
       }
     }
 
-    needed += ways(family, day, cut).map(tally => tally.bottles()).min()
-      else panic("somebody can take each piece")
+    tallies = ways(family, day, cut)
+    needed = gone + (tallies.map(tally => tally.stock()).min() else panic("each piece has a carer"))
+    gone += tallies.map(tally => tally.bottles()).min() else panic("each piece has a carer")
     if shortage is none and needed > family.bottles_by(night) {
       shortage = :too_few_bottles(day, needed, family.bottles_by(night))
     }
@@ -149,7 +173,7 @@ fn fewest_nights_stepping_in(family: Family) -> Int? {
     var next = Set<(Int, Int)>()
     for tally in ways(family, day, pieces(family, day, has_odd_times: false)) {
       for (gone, nights) in weeks {
-        if gone + tally.bottles() > family.bottles_by(night) { continue }
+        if gone + tally.stock() > family.bottles_by(night) { continue }
         _ = next.add(
           (gone + tally.bottles(), if tally.has_stepping_in { nights + 1 } else { nights })
         )
@@ -352,32 +376,34 @@ fn check_sleep(family: Family, night: Printed, who: Int) -> (Text, Text) {
   (length_text(likely), length_text(lengths[lengths.size - 1]))
 }
 
-// Follows the bottles in the house through a logged night, a minute at a time.
-fn is_left_without(family: Family, night: Printed, who: Int, log: [Event], stock: Int) -> Bool {
-  var left = stock
-  for minute in family.hours.from..family.hours.to {
-    left -= log.count(event => {
-      event.time.to == minute
-        and night.hands(family, event).any(holder => takes_bottle(family.adults[holder], event))
-    })
+// The minutes of one of the week's nights at which, on some logged night, no bottle is in the
+// house.
+fn minutes_without(family: Family, nights: [Printed], index: Int) -> List<Int> {
+  night = nights[index]
+  var found = List<Int>()
+  for log in family.logs {
+    var left = family.bottles_by(index) - nights[..index].sum(earlier => earlier.bottles)
+    for minute in family.hours.from..family.hours.to {
+      left -= log.count(event => {
+        event.time.to == minute
+          and night.hands(family, event).any(holder => takes_bottle(family.adults[holder], event))
+      })
 
-    if left == 0 and night.on_duty(minute) == who { return true }
+      if left <= 0 { found.push(minute) }
+    }
   }
 
-  false
+  found
 }
 
 // Nobody who can't nurse is ever on duty with no bottle in the house, unless the sheet warns them.
 fn bottle_warning(family: Family, nights: [Printed], who: Int) -> Text? {
   if family.adults[who].skill != :bottle { return none }
-  var risky = List<Text>(), gone = 0
+  var risky = List<Text>()
   for index, night in nights {
-    stock = family.bottles_by(index) - gone
-    if family.logs.any(log => is_left_without(family, night, who, log, stock)) {
+    if minutes_without(family, nights, index).any(minute => night.on_duty(minute) == who) {
       risky.push(days[night.day])
     }
-
-    gone += night.bottles
   }
 
   if risky.is_empty() { return none }
@@ -432,6 +458,10 @@ fn check_sheet(family: Family, sheet: Str) -> List<Printed> {
     check_shifts(family, night)
     used += night.bottles
     expect used <= family.bottles_by(index)
+
+    // The baby could always be fed.
+    expect minutes_without(family, nights, index)
+      .all(minute => can_be_nursed(family, night.day, minute))
   }
 
   var rows: List<Text> = [nights.map(night => days[night.day]).join(" ")]
@@ -505,6 +535,17 @@ test "those families include weeks with stepping in on no night, on some and on 
   expect counts.count(nights => nights == 0) >= 5
   expect counts.count(nights => 0 < nights < 7) >= 5
   expect counts.count(nights => nights == 7) >= 5
+}
+
+test "the same holds with just enough bottles, and with one too few" (seed: u64) {
+  set_time_limit(120s)
+  var family = Family { ..made_up.passing_family(seed, 6 * 60), bottles: 0 }
+  while refusal(family) is :too_few_bottles(_, needed, _) {
+    _ = check(Family { ..family, bottles: needed - 1 })
+    family.bottles = needed
+  }
+
+  _ = check(family)
 }
 
 test "a whole day, from noon to noon" {
