@@ -1,10 +1,6 @@
 # Notes
 
 ## Open questions for the owner
-- **What makes an adult "capable"?** Someone who only gives bottles has no duty on a night with
-  none, so the nursing parent then has the whole night. But they may be on duty after
-  the last bottle is gone, and the sheet only warns of that. Should a spare always be held back?
-  Then a family with exactly enough would get no plan, and a lone bottle would seldom be used.
 - **Does "every minute" include the day?** We took it as every minute of the night that the family
   names. Naps are planned inside those hours too, since the log says nothing about the others.
   So a parent who works nights can't enter "sleeps 9am-3pm", and that sleep isn't counted.
@@ -22,8 +18,8 @@
   The alternative is to try all of those too, which is slower.
 
 ## Rules that must always hold
-1. At every minute of the night, exactly one of us is on duty, and is at home. They can nurse, or
-   the night starts with a bottle. If the bottles could be gone while they're on duty, we're told.
+1. At every minute of the night, exactly one of us is on duty and is at home, and the baby could be
+   fed: on every logged night, someone who can nurse is home or a bottle is in the house.
 2. Every logged waking is answered when it starts, for as long as it lasts, by someone who can give
    what it needs. No feeding is delayed or dropped, and nobody who's up for it is counted as asleep.
 3. The plan never counts on a bottle that we won't have by that night.
@@ -53,6 +49,10 @@
   through unless they step in.
 - Someone who can nurse does, unless the feeding is bottle-only.
 - A night's bottles are counted as gone, even if a quieter night would leave some over.
+- A bottle is gone when its feeding ends. One that's kept back for rule 1 isn't set aside, so it
+  serves the next night too, but a refusal counts it among those needed.
+- Someone who can't nurse has no duty on a night with no bottle set aside. They may be on duty after
+  the last is gone if someone who can nurse is home, and the sheet then warns them.
 - A parent who pumps is taken to have nursed or pumped just before the night begins. If off duty at
   bedtime, they pump just before it, unless they did either in the hour before that.
 - A waking that they answer interrupts or puts off their pumping, which is still due afterward

@@ -104,7 +104,8 @@ pub spec fn is_bottle_fed(family: Household, day: Day, shifts: [Shift], waking: 
 }
 
 // The bottles would do for any logged night, and there's at least one if anyone on duty can't
-// nurse. It may be gone before their shift is over, which `runs_out` looks for.
+// nurse. It may be gone before their shift is over, which `can_always_feed` and `runs_out` are
+// about.
 spec fn are_enough(bottles: Int, family: Household, day: Day, rota: Rota) -> Bool {
   covers_logs = every log in family.logs {
     log.count(waking => is_bottle_fed(family, day, rota.shifts, waking)) <= bottles
@@ -120,6 +121,21 @@ pub spec fn is_safe(family: Household, day: Day, rota: Rota, bottles: Int) -> Bo
     and rota.end == family.hours.end
     and (every shift in rota.shifts { is_safe_shift(family, day, shift) })
     and are_enough(bottles, family, day, rota)
+}
+
+// With `stock` bottles in the house as the night begins, at every minute of every logged night
+// someone who can nurse is home or a bottle is left. A bottle is gone when its feeding ends.
+pub spec fn can_always_feed(family: Household, day: Day, rota: Rota, stock: Int) -> Bool {
+  every log in family.logs {
+    every minute in family.hours.start..family.hours.end {
+      can_be_given(family, day, :breast_only, minute)
+        or gone_by(family, day, rota, log, minute) < stock
+    }
+  }
+}
+
+pub spec fn gone_by(family: Household, day: Day, rota: Rota, log: Log, minute: Int) -> Int {
+  log.count(waking => waking.span.end <= minute and is_bottle_fed(family, day, rota.shifts, waking))
 }
 
 pub spec fn Night.allows(self, rota: Rota, bottles: Int) -> Bool {
@@ -209,12 +225,38 @@ pub fn Night.bottles_needed(self, rota: Rota) -> Size? {
   max(spare, counts.max() else 0)
 }
 
+// The most bottles that are gone by this minute of any logged night.
+fn Night.most_gone_by(self, rota: Rota, minute: Int) -> Size {
+  require rota.start == @family.hours.start and rota.end == @family.hours.end
+  claim every log in @family.logs { gone_by(@family, @day, rota, log, minute) <= result }
+  claim any log in @family.logs { gone_by(@family, @day, rota, log, minute) == result }
+
+  counts = @family.logs.map(
+    log => log.count(waking => waking.span.end <= minute and @is_by_bottle(rota, waking))
+  )
+  counts.max() else panic("there's always a log")
+}
+
+// How many bottles the house needs beyond those set aside, so that the baby could always be fed.
+pub fn Night.kept_back(self, rota: Rota, set_aside: Size) -> Size {
+  require rota.start == @family.hours.start and rota.end == @family.hours.end
+  claim every stock: Int {
+    if stock >= set_aside {
+      can_always_feed(@family, @day, rota, stock) == (stock >= set_aside + result)
+    }
+  }
+
+  // Bottles only go down, so the last minute with nobody to nurse is the one that matters.
+  hours = @family.hours
+  last = @gaps[Int(Need.breast_only)].filter(gap => gap.overlaps(hours)).max_by(gap => gap.end)
+    else return 0
+  max(@most_gone_by(rota, min(last.end, hours.end) - 1) + 1 - set_aside, 0)
+}
+
 // Whether, on some logged night, someone who can't nurse is still on duty once all of `stock` has
 // been given.
 pub fn Night.runs_out(self, rota: Rota, carer: Size, stock: Int) -> Bool {
   if @family.people[carer].feeds != :bottle { return false }
   last = rota.spans_of(carer).last() else return false
-  @family.logs.any(log => {
-    stock <= log.count(waking => waking.span.end < last.end and @is_by_bottle(rota, waking))
-  })
+  stock <= @most_gone_by(rota, last.end - 1)
 }

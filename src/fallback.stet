@@ -12,13 +12,23 @@ pub spec fn has_no_safe_rota(night: Night) -> Bool {
   every rota: Rota { not night.is_covered_by(rota) }
 }
 
-// The rota is safe with any number of bottles that would do for any other.
+// The rota is safe with any number of bottles, set aside or in the house, that would do for any
+// other.
 pub spec fn is_thriftiest(night: Night, rota: Rota) -> Bool {
-  night.is_covered_by(rota) and every other: Rota {
-    every bottles: Size {
-      if night.allows(other, bottles) { night.allows(rota, bottles) }
+  night.is_covered_by(rota)
+    and every other: Rota {
+      every bottles: Size {
+        if night.allows(other, bottles) { night.allows(rota, bottles) }
+      }
     }
-  }
+    and every other: Rota {
+      every stock: Int {
+        if night.is_covered_by(other)
+            and duty.can_always_feed(night.family, night.day, other, stock) {
+          duty.can_always_feed(night.family, night.day, rota, stock)
+        }
+      }
+    }
 }
 
 // Whether someone may be on duty at one minute doesn't depend on who has the others. So choosing

@@ -26,7 +26,7 @@ test "without a safe plan, there's a reason and no plan" with scenarios {
     expect run_command("", input: alone + "feeds breast\nworks Thu 6am-2pm")
       == refusal(1, "no safe plan: nobody is home at 6am on Wednesday night")
     expect run_command("", input: alone + "feeds bottle\nbottles 3")
-      == refusal(1, "no safe plan: by Thursday night you need 4 bottles in all, and have 3")
+      == refusal(1, "no safe plan: by Wednesday night you need 4 bottles in all, and have 3")
 
     reason = "can both give what the log needs then and stay to finish"
     expect run_command("", input: alone + "feeds breast\nlog 3am bottle-only")

@@ -50,11 +50,12 @@ fn sheet(lines: Str) -> Text {
   text(family, week.plan(family))
 }
 
-// Ben gives both of the night's bottles, and then leaves Jo alone with the baby.
+// Ben gives both of the night's bottles, and then leaves Jo on duty while Ana sleeps.
 test "the sheet warns whoever may be on duty with no bottle left in the house" {
+  ana = "parent Ana; feeds breast"
   ben = "parent Ben; feeds bottle; works daily 2am-9am"
   jo = "helper Jo; feeds bottle; visits daily 2am-9am"
-  family = "{ben}; {jo}; log 9pm, midnight, 4am settle"
+  family = "{ana}; {ben}; {jo}; log 10pm bottle-only, 1am bottle-only, 4am settle"
   expect sheet("{family}; bottles 14")
     .contains("- Jo may run out of bottles on Sun. Keep a spare.\n")
   expect not sheet("{family}; bottles 15").contains("run out")

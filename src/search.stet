@@ -15,7 +15,7 @@ const odd_time_cost = 3_000
 const bottle_cost = 1
 
 // A safe rota. A lower cost is better.
-pub data Choice { rota: Rota, bottles: Size, has_stepping_in: Bool, cost: Int }
+pub data Choice { rota: Rota, bottles: Size, kept_back: Size, has_stepping_in: Bool, cost: Int }
 
 // All that a rota decides about one person's sleep.
 data Lot { carer: Size, shifts: List<Span>, step_ins: List<(Size, Span)> }
@@ -23,16 +23,16 @@ data Lot { carer: Size, shifts: List<Span>, step_ins: List<(Size, Span)> }
 type Search {
   night: read Night,
   may_step_in: Bool,
-  times: List<Minute>,              // When a shift may start or end, in order.
-  best: Map<Size, Choice> = Map(),  // By the number of bottles.
-  unexplored: List<Rota> = [],      // Rotas that were the best of their kind when they were found.
+  times: List<Minute>,  // When a shift may start or end, in order.
+  best: Map<(Size, Size), Choice> = Map(),  // By the bottles set aside and kept back.
+  unexplored: List<Rota> = [],  // Rotas that were the best of their kind when they were found.
 
   // Many rotas give a parent the same lot, and replaying the logs is the slow part.
   weariness: Map<Lot, Int> = Map(),
 }
 
-// The best rota found for each number of bottles, fewest first. The first takes as few as any can.
-// It tries every rota with up to two handovers, and then improves on the best of them.
+// The best rota found for each number of bottles set aside and kept back. One takes as few of both
+// as any can. It tries every rota with up to two handovers, and then improves on the best of them.
 pub fn choices(night: Night, may_step_in: Bool) -> List<Choice> {
   times = natural_times(night)
   thriftiest = fallback.thriftiest_at(night, times, may_step_in) else return []
@@ -40,7 +40,9 @@ pub fn choices(night: Night, may_step_in: Bool) -> List<Choice> {
   search.consider(thriftiest)
   search.try_three_shifts()
   search.improve()
-  search.best.values().sorted_by(choice => choice.bottles)
+
+  // Of two that tie, the one that keeps a bottle back was found first, and the earlier is chosen.
+  search.best.values().sorted_by(choice => (choice.bottles, -choice.kept_back))
 }
 
 // The ends of the night, each half hour, and each time that someone comes or goes.
@@ -109,14 +111,16 @@ fn Search.improve(edit self) {
 // Keeps the rota if it's whole, safe and the best yet for its number of bottles.
 fn Search.consider(edit self, rota: Rota) {
   bottles = @night.bottles_needed(rota) else return
-  to_beat = @best.get(bottles)?.cost
+  kept_back = @night.kept_back(rota, bottles)
+  to_beat = [0, kept_back].filter_map(kept => @best.get((bottles, kept))?.cost).min()
 
   // If the handovers alone cost too much, there's no need to replay the logs.
   bother = @bother(rota, bottles)
   if to_beat is some(limit) and bother >= limit { return }
   cost = bother + @parents_weariness(rota)
   if to_beat is some(limit) and cost >= limit { return }
-  @best[bottles] = Choice { rota, bottles, has_stepping_in: @night.has_stepping_in(rota), cost }
+  has_stepping_in = @night.has_stepping_in(rota)
+  @best[(bottles, kept_back)] = Choice { rota, bottles, kept_back, has_stepping_in, cost }
   @unexplored.push(rota)
 }
 

@@ -99,7 +99,11 @@ fn expect_no_better(night: Night, found: [Choice], rota: Rota, may_step_in: Bool
   bottles = night.bottles_needed(rota) else return
   if not may_step_in and night.has_stepping_in(rota) { return }
   cost = plain_cost(night, rota, bottles)
-  expect found.any(choice => choice.bottles == bottles and choice.cost <= cost)
+  expect found.any(
+    choice => choice.bottles == bottles
+      and choice.kept_back <= night.kept_back(rota, bottles)
+      and choice.cost <= cost
+  )
 }
 
 // Every span that starts and ends at a natural time, or at an end of the night.
@@ -123,7 +127,10 @@ fn compare_with_every_rota(described: Family, may_step_in: Bool) {
     expect night.bottles_needed(choice.rota) == choice.bottles
     expect may_step_in or not choice.has_stepping_in
     expect choice.cost == plain_cost(night, choice.rota, choice.bottles)
-    expect index == 0 or found[index - 1].bottles < choice.bottles
+    expect choice.kept_back == night.kept_back(choice.rota, choice.bottles)
+    expect found[..index].all(
+      earlier => (earlier.bottles, -earlier.kept_back) < (choice.bottles, -choice.kept_back)
+    )
   }
 
   people = family.people.size

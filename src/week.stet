@@ -10,7 +10,8 @@ import ./search { Choice }
 
 pub data NightPlan { night: Night, rota: Rota, bottles: Size }
 
-// Even the thriftiest nights take `needed` bottles by the night of `day`.
+// Even the thriftiest nights take `needed` bottles by the night of `day`, with any that's kept
+// back.
 pub data TooFewBottles { day: Day, needed: Int, available: Int }
 
 pub fn plan(family: Household) -> List<NightPlan> {
@@ -45,13 +46,20 @@ pub fn plan(family: Household) -> List<NightPlan> {
 }
 
 // Each of the seven nights is safe with the bottles set aside for it, and those have all arrived by
-// then, with none promised twice.
+// then, with none promised twice. With those that earlier nights leave, the baby could always be
+// fed.
 pub spec fn is_sound(family: Household, week: [NightPlan]) -> Bool {
   week.size == 7 and every index, each in week {
     each.night.family == family
       and each.night.day == family.first_day.plus(index)
       and duty.is_safe(family, each.night.day, each.rota, each.bottles)
       and week[..index + 1].sum(earlier => earlier.bottles) <= family.bottles_by(index)
+      and duty.can_always_feed(
+        family,
+        each.night.day,
+        each.rota,
+        family.bottles_by(index) - week[..index].sum(earlier => earlier.bottles),
+      )
   }
 }
 
@@ -66,8 +74,13 @@ fn passes_check(family: Household, week: [NightPlan]) -> Bool {
   }
 }
 
-// All the bottles that the week needs by one of its nights.
-fn needed_by(week: [NightPlan], index: Size) -> Int { week[..index + 1].sum(each => each.bottles) }
+fn NightPlan.kept_back(self) -> Size { @night.kept_back(@rota, @bottles) }
+
+// All the bottles that the week needs by one of its nights. One that an earlier night kept back is
+// still there, so it doesn't count.
+fn needed_by(week: [NightPlan], index: Size) -> Int {
+  week[..index + 1].sum(each => each.bottles) + week[index].kept_back()
+}
 
 // The first night by which the bottles run out.
 fn first_shortage(family: Household, week: [NightPlan]) -> Size? {
@@ -98,7 +111,8 @@ fn choose(family: Household, thriftiest: [NightPlan]) -> List<Choice> {
   if share_bottles(family, choices) is some(chosen) { return chosen }
 
   for index, each in thriftiest {
-    if choices[index].any(choice => choice.bottles == each.bottles) { continue }
+    fewest = (each.bottles, each.kept_back())
+    if choices[index].any(choice => (choice.bottles, choice.kept_back) == fewest) { continue }
     choices[index].append(search.choices(each.night, may_step_in: true))
   }
 
@@ -130,7 +144,7 @@ fn share_bottles(family: Household, choices: [List<Choice>]) -> List<Choice>? {
     for used, route in routes {
       for choice in tonight {
         total = used + choice.bottles
-        if total > available { continue }
+        if total + choice.kept_back > available { continue }
         longer = route.plus(choice)
         if next.get(total) is some(rival) and rival.rank() <= longer.rank() { continue }
         next[total] = longer

@@ -14,20 +14,36 @@ test "bottles aren't used before they arrive" {
 
 test "bottles are saved for a night that can't do without them" {
   late_shift = "parent Ana; feeds breast; works Sun 10pm-3am; parent Ben; feeds bottle"
-  expect set_aside("{late_shift}; {log}; bottles 2") == [0, 0, 0, 0, 0, 0, 2]
-  expect set_aside("{late_shift}; {log}; bottles 1") fails TooFewBottles {
+  expect set_aside("{late_shift}; log 11pm, 2:30am, 5am; bottles 2") == [0, 0, 0, 0, 0, 0, 2]
+  expect set_aside("{late_shift}; log 11pm, 2:30am, 5am; bottles 1") fails TooFewBottles {
     day: :sunday,
     needed: 2,
     available: 1,
   }
 }
 
+test "a bottle is kept back if the last would be gone before the nursing parent is home" {
+  late_shift = "parent Ana; feeds breast; works Sun 10pm-3am; parent Ben; feeds bottle"
+  expect set_aside("{late_shift}; log 11pm, 2:29am; bottles 3") == [0, 0, 0, 0, 0, 0, 2]
+  expect set_aside("{late_shift}; log 11pm, 2:29am; bottles 2") fails TooFewBottles {
+    day: :sunday,
+    needed: 3,
+    available: 2,
+  }
+}
+
+test "a night uses the bottle that the one before kept back" {
+  late_shift = "parent Ana; feeds breast; works Mon 10pm-3am; parent Ben; feeds bottle"
+  week = set_aside("{late_shift}; {log}; bottles 3")
+  expect week[0] == 2 and week.sum() == 3
+}
+
 test "a bottle-fed baby needs enough for every feeding" {
   formula = "parent Ben; feeds bottle; {log}; week starts Thu"
-  expect set_aside("{formula}; bottles 21") == [3; 7]
+  expect set_aside("{formula}; bottles 22") == [3; 7]
   expect set_aside("{formula}; bottles 5; bottles 99 more Sat") fails TooFewBottles {
     day: :friday,
-    needed: 6,
+    needed: 7,
     available: 5,
   }
 }
@@ -55,6 +71,18 @@ test "the last check refuses a week that's wrong" {
     changed[6] = NightPlan { night: week[6].night, rota, bottles }
     expect not passes_check(family, changed)
   }
+}
+
+test "the last check refuses a week in which the baby could be left with nothing" {
+  family = monday("parent Ben; feeds bottle; log 2am; bottles 8").family
+  week = plan(family)
+  expect passes_check(family, week)
+
+  short = Household { ..family, bottles_on_hand: 7 }
+  expect not passes_check(short, week.map(each => NightPlan {
+    ..each,
+    night: Night(short, each.night.day),
+  }))
 }
 
 // The search once handed over at 2:36am here, because no single change led to a better rota.
@@ -103,7 +131,7 @@ fn rank(chosen: [Choice]) -> (Int, Int) {
 fn lowest_rank(choices: [List<Choice>], available: [Int], used: Int = 0) -> (Int, Int)? {
   tonight = choices.first() else return (0, 0)
   tonight
-    .filter(choice => used + choice.bottles <= available[0])
+    .filter(choice => used + choice.bottles + choice.kept_back <= available[0])
     .filter_map(choice => {
       (nights, cost) = try lowest_rank(choices[1..], available[1..], used + choice.bottles)
       (nights + if choice.has_stepping_in { 1 } else { 0 }, cost + choice.cost)
@@ -114,10 +142,11 @@ fn lowest_rank(choices: [List<Choice>], available: [Int], used: Int = 0) -> (Int
 type Few = Int where 0 <= it <= 2
 type Cost = Int where 0 <= it <= 9
 
-data Terms { cost: Cost, has_stepping_in: Bool }
+data Terms { cost: Cost, keeps_one_back: Bool, has_stepping_in: Bool }
 
 fn Terms.choice(self, bottles: Size) -> Choice {
-  Choice { rota: Rota(0), bottles, has_stepping_in: @has_stepping_in, cost: @cost }
+  kept_back: Size = if @keeps_one_back { 1 } else { 0 }
+  Choice { rota: Rota(0), bottles, kept_back, has_stepping_in: @has_stepping_in, cost: @cost }
 }
 
 // A night's choices, each of which takes more bottles than the one before, and its delivery.
