@@ -211,3 +211,63 @@ test "a warning is enough while someone who can nurse is home" with scenarios {
     sheet("9pm-7am (tried against 2 logged nights)", "1 bottle", [rows], figures, last),
   )
 }
+
+const alike = "parent Ana\nfeeds bottle\nparent Ben\nfeeds bottle\n"
+
+test "parents who are alike take turns with the worse night" with scenarios {
+  anas_night: List<Text> = [
+    "Ana  ON DUTY 9pm-8am",
+    "Ana  best sleep about 9:15pm-2:30am",
+    "Ben  best sleep about 9:15pm-8am",
+  ]
+
+  bens_night: List<Text> = [
+    "Ben  ON DUTY 9pm-8am",
+    "Ana  best sleep about 9:15pm-8am",
+    "Ben  best sleep about 9:15pm-2:30am",
+  ]
+
+  figures: List<Text> = [
+    "            Mon    Tue    Wed    Thu    Fri    Sat    Sun",
+    "Ana         5h15   10h45  5h15   10h45  5h15   10h45  5h15",
+    "  at worst  5h15   10h45  5h15   10h45  5h15   10h45  5h15",
+    "Ben         10h45  5h15   10h45  5h15   10h45  5h15   10h45",
+    "  at worst  10h45  5h15   10h45  5h15   10h45  5h15   10h45",
+  ]
+
+  title = "9pm-8am (tried against 3 logged nights)"
+  last: List<Text> = ["- This plan sets aside 7 of the week's 20 bottles."]
+  expect_sheet(
+    "night 9pm-8am\nbottles 20\n{alike}log 2am\nlog 2:30am\nlog 3am\n",
+    sheet(title, "1 bottle", [anas_night, bens_night], figures, last),
+  )
+}
+
+test "so do parents who are nearly alike" with scenarios {
+  ana_first: List<Text> = [
+    "Ana  ON DUTY 9pm-2:30am",
+    "Ben  ON DUTY 2:30am-8am",
+    "Ana  best sleep about 2:45am-8am",
+    "Ben  best sleep about 9:20pm-5am",
+  ]
+
+  ben_first: List<Text> = [
+    "Ben  ON DUTY 9pm-2:30am",
+    "Ana  ON DUTY 2:30am-8am",
+    "Ana  best sleep about 9:15pm-5am",
+    "Ben  best sleep about 2:50am-8am",
+  ]
+
+  figures: List<Text> = [
+    "     Mon   Tue   Wed   Thu   Fri   Sat   Sun",
+    "Ana  5h15  7h45  5h15  7h45  5h15  7h45  5h15",
+    "Ben  7h40  5h10  7h40  5h10  7h40  5h10  7h40",
+  ]
+
+  title = "9pm-8am (tried against 1 logged night)"
+  last: List<Text> = ["- This plan sets aside 21 of the week's 30 bottles."]
+  expect_sheet(
+    "night 9pm-8am\nbottles 30\n{alike}falls asleep in 20m\nlog 11pm, 2am, 5am\n",
+    sheet(title, "3 bottles", [ana_first, ben_first], figures, last),
+  )
+}
