@@ -205,6 +205,28 @@ pub fn passing_family(seed: u64, longest: Int) -> Family {
   Family { hours, first_day: 0, adults, logs, bottles, deliveries: [], writes_24_hours: false }
 }
 
+// Two parents who differ in at most a few ways, and sometimes a helper.
+pub fn alike_family(seed: u64, longest: Int) -> Family {
+  var dice = Dice { rng: random.new(seed), grain: 5 }
+  hours = Period { from: 20 * 60, to: 20 * 60 + longest }
+  first = Adult { ..dice.adult(hours, false), skill: dice.pick([Skill.bottle, :both]), work: [] }
+  other = dice.adult(hours, false)
+  second = Adult {
+    ..first,
+    skill: dice.pick([first.skill, other.skill]),
+    delay: first.delay + dice.pick([0, 5, 30, 31]),
+    longest_nap: other.longest_nap,
+    work: if dice.one_in(3) { other.work } else { [] },
+  }
+
+  var adults: List<Adult> = [first, second]
+  if dice.one_in(3) { adults.push(dice.adult(hours, true)) }
+  dice.rng.shuffle(edit adults)
+  logs = List.filled_by(dice.pick([1, 2, 3]), _ => dice.log(hours, 3))
+  bottles = dice.rng.below(30)
+  Family { hours, first_day: dice.rng.below(7), adults, logs, bottles, deliveries: [], writes_24_hours: false }
+}
+
 pub fn time_text(minute: Int) -> Text {
   if minute % whole_day == 0 { return "midnight" }
   if minute % whole_day == noon { return "noon" }

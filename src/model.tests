@@ -1,11 +1,14 @@
 // Compares the printed sheet with a slow model, for made-up families. The model works from the
 // family's own description and calls none of the planner's code. It takes the shifts and the naps
 // from the sheet, checks that they're allowed, and works out everything else a minute at a time.
+import ./clock { Day }
+import ./duty { Night }
 import ./fallback { Uncovered }
 import ./family_file
 import ./made_up { Adult, Event, Family, Period, days, time_text }
 import ./poster
-import ./week { TooFewBottles }
+import ./rota { Rota }
+import ./week { NightPlan, TooFewBottles }
 
 const longest_night = 10 * 60
 const punctuation = ascii_set("?,.")
@@ -368,12 +371,11 @@ fn check_sleep(family: Family, night: Printed, who: Int) -> (Text, Text) {
   lives = family.logs.map(log => live(family, night, who, log))
   if night.naps[who] is some(nap) { check_nap(family, night, who, nap, lives) }
 
-  lengths = lives.map(lived => lived.longest()).sorted().reversed()
-  likely = lengths[lengths.size / 2]
+  likely = likely_sleep(family, night, who)
   likely_lives = lives.filter(lived => lived.longest() == likely)
   fair = likely_lives.flat_map(lived => fair_notes(adult, night.naps[who], lived))
   expect fair.has(night.notes[who])
-  (length_text(likely), length_text(lengths[lengths.size - 1]))
+  (length_text(likely), length_text(lives.map(lived => lived.longest()).sorted()[0]))
 }
 
 // The minutes of one of the week's nights at which, on some logged night, no bottle is in the
@@ -480,6 +482,51 @@ fn has_stepping_in(family: Family, night: Printed) -> Bool {
   any who in 0..family.adults.size { night.steps_in(family, who) }
 }
 
+fn likely_sleep(family: Family, night: Printed, who: Int) -> Int {
+  lengths = family.logs.map(log => live(family, night, who, log).longest()).sorted().reversed()
+  lengths[lengths.size / 2]
+}
+
+// The same night with other shifts. The model has no way to choose naps, so it asks for a sheet.
+fn reprinted(family: Family, night: Printed, shifts: [(Int, Period)], bottles: Int) -> Printed {
+  household = family_file.parse(family.file())
+  var rota = Rota(household.hours.start)
+  for (who, time) in shifts { rota.extend(who, time.to - 12 * 60) }
+  plan = NightPlan { night: Night(household, Day.all[night.day]), rota, bottles }
+  blocks = poster.text(household, [plan]).split_text("\n\n").list()
+  read_night(night.day, blocks[1], blocks[3])
+}
+
+// The shifts with the two parents swapped, if that's called for after the `earlier` nights.
+fn due_swap(family: Family, earlier: [Printed], night: Printed) -> List<(Int, Period)>? {
+  parents = List<Int>
+    .filled_by(family.adults.size, who => who)
+    .filter(who => not family.adults[who].is_helper)
+  if parents.size != 2 { return none }
+  totals = parents.map(who => earlier.sum(past => likely_sleep(family, past, who)))
+  if totals[0] == totals[1] { return none }
+  behind = if totals[0] < totals[1] { 0 } else { 1 }
+
+  shifts = night.shifts.map(
+    ((who, time)) => (if parents.has(who) { parents.sum() - who } else { who }, time)
+  )
+  var tally = Tally(family)
+  for (who, time) in shifts {
+    tally = tally.plus(try tally_of(family, night.day, who, time))
+  }
+
+  is_allowed = tally.bottles() <= night.bottles
+    and earlier.sum(past => past.bottles) + tally.stock() <= family.bottles_by(earlier.size)
+    and (has_stepping_in(family, night) or not tally.has_stepping_in)
+  if not is_allowed { return none }
+
+  swapped = reprinted(family, night, shifts, tally.bottles())
+  before = parents.map(who => likely_sleep(family, night, who))
+  after = parents.map(who => likely_sleep(family, swapped, who))
+  is_fair = every rank in 0..2 { before.sorted()[rank] - after.sorted()[rank] <= 30 }
+  if is_fair and after[behind] > before[behind] { shifts } else { none }
+}
+
 // Returns the nights on the sheet, or none if the family was rightly refused.
 fn check(family: Family) -> List<Printed>? {
   household = family_file.parse(family.file())
@@ -498,6 +545,9 @@ fn check(family: Family) -> List<Printed>? {
 
   // Stepping in is a last resort.
   expect nights.count(night => has_stepping_in(family, night)) == fewest_nights_stepping_in(family)
+
+  // No parent is left behind when a swap would help.
+  for index, night in nights { expect due_swap(family, nights[..index], night) is none }
   nights
 }
 
@@ -546,6 +596,11 @@ test "the same holds with just enough bottles, and with one too few" (seed: u64)
   }
 
   _ = check(family)
+}
+
+test "the same holds for parents who are much alike" (seed: u64) {
+  set_time_limit(120s)
+  _ = check(made_up.alike_family(seed, longest_night))
 }
 
 test "a whole day, from noon to noon" {
