@@ -6,9 +6,6 @@
   So a parent who works nights can't enter "sleeps 9am-3pm", and that sleep isn't counted.
 - **Does milk pumped at night count as a bottle?** No, since nobody knows how much there will be.
   A family that can count on it lists it among the bottles that arrive during the week.
-- **Should the parents take turns over the week?** Each night is scored alone, so two parents who
-  are alike get 7h15 and 5h45 the same way round on all seven. With one feeding a night, one parent
-  may have all the duty. The alternative is to even out the week, at the cost of a steady routine.
 - **Does a handover wake anyone?** We count it as waking nobody, though the sheet also says to sleep
   out of earshot when off duty. If someone has to get up to change rooms, the figures are too high.
 - **Should a parent who is on duty pump before bed too?** Only one who is off duty does. So a
@@ -63,5 +60,11 @@
 - The aim is six unbroken hours for each parent, and then eight in total, favoring whoever has less.
   Helpers' sleep is shown, but doesn't affect the plan.
 - Fewer handovers are preferred. They fall only on the half hour, or as someone comes or goes.
+- With exactly two parents, the nights are then taken in order. A parent is behind if their likely
+  longest sleeps on the earlier nights add up to less, and a night away counts as none. The two
+  parents' shifts are swapped, and naps chosen afresh, if all of these hold:
+  - One is behind, and the swap lengthens their likely longest sleep.
+  - Neither the longer nor the shorter of the night's two likely figures falls by more than 30m.
+  - The week stays safe, the night takes no more bottles, and it has stepping in only if it did.
 - Between plans that are otherwise equally good, the one with fewer bottles is chosen.
 - With an even number of logged nights, the likely one is the worse of the middle two.

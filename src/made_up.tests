@@ -224,7 +224,15 @@ pub fn alike_family(seed: u64, longest: Int) -> Family {
   dice.rng.shuffle(edit adults)
   logs = List.filled_by(dice.pick([1, 2, 3]), _ => dice.log(hours, 3))
   bottles = dice.rng.below(30)
-  Family { hours, first_day: dice.rng.below(7), adults, logs, bottles, deliveries: [], writes_24_hours: false }
+  Family {
+    hours,
+    first_day: dice.rng.below(7),
+    adults,
+    logs,
+    bottles,
+    deliveries: [],
+    writes_24_hours: false,
+  }
 }
 
 pub fn time_text(minute: Int) -> Text {

@@ -548,6 +548,16 @@ fn check(family: Family) -> List<Printed>? {
 
   // No parent is left behind when a swap would help.
   for index, night in nights { expect due_swap(family, nights[..index], night) is none }
+
+  // And no night is changed in any other way.
+  if family.adults.count(adult => not adult.is_helper) > 1 {
+    blocks = poster.text(household, week.most_restful(household)).split_text("\n\n").list()
+    for index, night in nights {
+      unswapped = read_night(night.day, blocks[index + 1], blocks[9])
+      expect night.shifts == (due_swap(family, nights[..index], unswapped) else unswapped.shifts)
+    }
+  }
+
   nights
 }
 

@@ -42,6 +42,16 @@ pub fn Rota.reassigned(self, span: Span, carer: Size) -> Rota {
   rota
 }
 
+// The same rota, but with each of these two carers in the other's shifts.
+pub fn Rota.swapped(self, one: Size, other: Size) -> Rota {
+  var rota = Rota(@start)
+  for Shift { carer, span } in @shifts {
+    rota.extend(if carer == one { other } else if carer == other { one } else { carer }, span.end)
+  }
+
+  rota
+}
+
 pub fn Rota.spans_of(self, carer: Size) -> List<Span> {
   @shifts.filter(shift => shift.carer == carer).map(shift => shift.span)
 }

@@ -3,6 +3,7 @@ part proofs/week
 
 import ./clock { Day }
 import ./duty { Night }
+import ./fairness
 import ./fallback
 import ./household { Household }
 import ./rota { Rota }
@@ -22,6 +23,19 @@ pub fn plan(family: Household) -> List<NightPlan> {
     every other: List<NightPlan> { not is_sound(family, other) }
   }
 
+  week = fairness.take_turns(family, most_restful(family))
+
+  // The search isn't proved, so nothing that it finds leaves here unchecked.
+  if not passes_check(family, week) { panic("the search came up with an unsafe week") }
+  week
+}
+
+// The best week if each night is scored alone.
+pub fn most_restful(family: Household) -> List<NightPlan> {
+  claim if fails {
+    every other: List<NightPlan> { not is_sound(family, other) }
+  }
+
   nights = List.filled_by(7, index => Night(family, family.first_day.plus(index)))
   thriftiest = nights.map(night => thriftiest_plan(night))
   if first_shortage(family, thriftiest) is some(index) {
@@ -34,15 +48,11 @@ pub fn plan(family: Household) -> List<NightPlan> {
   }
 
   chosen = choose(family, thriftiest)
-  week = List.filled_by(7, index => NightPlan {
+  List.filled_by(7, index => NightPlan {
     night: nights[index],
     rota: chosen[index].rota,
     bottles: chosen[index].bottles,
   })
-
-  // The search isn't proved, so nothing that it finds leaves here unchecked.
-  if not passes_check(family, week) { panic("the search came up with an unsafe week") }
-  week
 }
 
 // Each of the seven nights is safe with the bottles set aside for it, and those have all arrived by
@@ -63,7 +73,7 @@ pub spec fn is_sound(family: Household, week: [NightPlan]) -> Bool {
   }
 }
 
-fn passes_check(family: Household, week: [NightPlan]) -> Bool {
+pub fn passes_check(family: Household, week: [NightPlan]) -> Bool {
   claim if result { is_sound(family, week) }
 
   week.size == 7 and every index, each in week {

@@ -184,7 +184,9 @@ test "no other way to share the bottles costs less" (offers: [Offer; 7], on_hand
 
 fn compare_with_every_week(described: made_up.Family) {
   family = family_file.parse(described.file())
-  week = plan(family) catch _ { return }  // The model's test covers families with no safe week.
+
+  // The model's test covers families with no safe week.
+  week = most_restful(family) catch _ { return }
   choices = week.map(each => {
     with_stepping_in =
       search.choices(each.night, may_step_in: true).filter(choice => choice.has_stepping_in)
@@ -200,7 +202,9 @@ fn compare_with_every_week(described: made_up.Family) {
     == lowest_rank(choices, List.filled_by(7, night => described.bottles_by(night)))
 }
 
-test "a family's plan is the best week that can be made of its nights' choices" (seed: u64) {
+test "before any swaps, a family has the best week that can be made of its nights' choices" (
+  seed: u64,
+) {
   set_time_limit(120s)
   compare_with_every_week(made_up.family(seed, 8 * 60))
   compare_with_every_week(made_up.passing_family(seed, 4 * 60))
