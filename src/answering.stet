@@ -1,4 +1,6 @@
 // Who has the baby during a waking, when the one on duty can't give what it needs or has to leave.
+part proofs/answering
+
 import ./clock { Minute, Span }
 import ./duty { Night }
 import ./household { Need, Person, Waking }
@@ -37,6 +39,62 @@ pub spec fn answerer(night: Night, on_duty: Size, waking: Waking, minute: Int) -
   first_choice(night, waking.need, minute)
 }
 
+// What `duty` calls safe leaves no minute of a waking without someone at home who can give it.
+pub proof fn is_always_answered(night: Night, on_duty: Size, waking: Waking, minute: Int) {
+  require duty.is_on_hand(night.family, night.day, waking.need, waking.span)
+  require waking.span.covers(minute)
+  claim answerer(night, on_duty, waking, minute) is some(carer)
+    and is_able(night, carer, waking.need, minute)
+}
+
+spec fn has_bottle_at(night: Night, on_duty: Size, waking: Waking, minute: Int) -> Bool {
+  answerer(night, on_duty, waking, minute) is some(carer)
+    and night.family.people.get(carer) is some(person)
+    and duty.takes_bottle(person, waking.need)
+}
+
+// `duty` counts a bottle for a waking exactly if some part of it is by bottle.
+pub proof fn takes_one_bottle(night: Night, rota: Rota, shift: Shift, waking: Waking) {
+  require rota.shifts.has(shift) and shift.span.covers(waking.span.start)
+  require night.family.people.get(shift.carer) is some(person)
+    and person.is_home(night.day, waking.span.start)
+  require duty.is_on_hand(night.family, night.day, waking.need, waking.span)
+  claim duty.is_bottle_fed(night.family, night.day, rota.shifts, waking)
+    == any minute in waking.span.start..waking.span.end {
+      has_bottle_at(night, shift.carer, waking, minute)
+    }
+
+  spec on_duty = shift.carer
+  spec starter = night.family.people[on_duty]
+  prove rota.carer_at(waking.span.start) == on_duty
+  prove every other in rota.shifts {
+    if other.span.covers(waking.span.start) { other.carer == on_duty }
+  }
+
+  prove every minute in waking.span.start..waking.span.end {
+    answerer(night, on_duty, waking, minute) is some(carer)
+      and is_able(night, carer, waking.need, minute)
+  } by {
+    is_always_answered(night, on_duty, waking, minute)
+  }
+
+  if duty.takes_bottle(starter, waking.need) {
+    prove has_bottle_at(night, on_duty, waking, waking.span.start)
+  } else if waking.need == :feed
+      and duty.is_on_hand(night.family, night.day, :breast_only, waking.span) {
+    prove every minute in waking.span.start..waking.span.end {
+      not has_bottle_at(night, on_duty, waking, minute)
+    } by {
+      is_nursed_throughout(night, on_duty, waking, minute)
+    }
+  } else if waking.need == :feed {
+    prove every minute in waking.span.start..waking.span.end {
+      duty.can_be_given(night.family, night.day, :breast_only, minute)
+        or has_bottle_at(night, on_duty, waking, minute)
+    }
+  }
+}
+
 // Each adult's part in a waking, in order. Somebody has to be able to take every minute of it.
 pub fn parts(night: Night, on_duty: Size, waking: Waking) -> List<Shift> {
   require on_duty < night.family.people.size
@@ -58,11 +116,36 @@ pub fn parts(night: Night, on_duty: Size, waking: Waking) -> List<Shift> {
 
   var found = List<Shift>(), carer = on_duty, start = waking.span.start
   while start < waking.span.end {
+    invariant waking.span.start <= start and carer < night.family.people.size
+    invariant if start == waking.span.start {
+      carer == on_duty
+    } else {
+      answerer(night, on_duty, waking, start - 1) == carer
+    }
+
+    invariant every later, part in found {
+      waking.span.start <= part.span.start
+        and part.span.end <= min(start, waking.span.end)
+        and every earlier in 0..later { found[earlier].span.end <= part.span.start }
+    }
+
+    invariant every minute in waking.span.start..start {
+      any part in found { part.span.covers(minute) }
+    }
+
+    invariant every part in found {
+      every minute in part.span.start..part.span.end {
+        answerer(night, on_duty, waking, minute) == part.carer
+      }
+    }
+
     if not can_take_over(night, carer, waking.need, start) {
       carer = stand_in(night, waking.need, start) else panic("nobody can answer a waking")
     }
 
     end = stays_until(night, carer, Span { start, end: waking.span.end })
+    prove answerer(night, on_duty, waking, start) == carer
+    proof keeps_the_baby(night, on_duty, waking, carer, start, end)
     found.push(Shift { carer, span: Span { start, end } })
     start = end
   }
@@ -84,6 +167,14 @@ fn stand_in(night: Night, need: Need, minute: Minute) -> Size? {
 
   var first: Size? = none
   for carer, person in night.family.people {
+    invariant every earlier in 0..carer {
+      if is_able(night, earlier, need, minute) {
+        not nurses(night.family.people[earlier], need) and first is some(found) and found <= earlier
+      }
+    }
+
+    invariant if first is some(found) { found < carer and is_able(night, found, need, minute) }
+
     if not can_take_over(night, carer, need, minute) { continue }
     if duty.method(person.feeds, need) == :nurse { return carer }
     if first is none { first = carer }
@@ -101,7 +192,12 @@ fn stays_until(night: Night, carer: Size, span: Span) -> Minute {
   claim every minute in span.start..result { person.is_home(night.day, minute) }
 
   var end = span.end
-  for absence in night.absences[carer] {
+  for index, absence in night.absences[carer] {
+    invariant span.start < end <= span.end
+    invariant every earlier in night.absences[carer][..index] {
+      not (span.start < earlier.start < end)
+    }
+
     if span.start < absence.start < end { end = absence.start }
   }
 

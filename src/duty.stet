@@ -63,7 +63,7 @@ pub spec fn is_able(person: Person, day: Day, need: Need, minute: Int) -> Bool {
   0 <= minute < day_minutes and can_give(person, need) and person.is_home(day, minute)
 }
 
-spec fn takes_bottle(person: Person, need: Need) -> Bool {
+pub spec fn takes_bottle(person: Person, need: Need) -> Bool {
   need == :bottle_only or (need == :feed and person.feeds == :bottle)
 }
 

@@ -3,6 +3,7 @@ part proofs/fallback
 
 import ./clock { Day, Minute, Span }
 import ./duty { Night }
+import ./household { Waking }
 import ./rota { Rota, Shift }
 
 // Nobody can be on duty at this minute.

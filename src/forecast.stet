@@ -37,7 +37,7 @@ pub spec fn is_right(expected: Forecast?, plan: NightPlan, carer: Size) -> Bool 
     and is_ranked(forecast)
     and forecast.rests.size == night.family.logs.size
     and every index, log in night.family.logs {
-      Replay { night, rota, carer, nap: forecast.nap, log }.gives(forecast.rests[index])
+      Replay { night, rota, carer, log }.gives(forecast.nap, forecast.rests[index])
     }
 }
 

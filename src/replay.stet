@@ -24,7 +24,7 @@ pub spec fn are_separate(spans: [Span]) -> Bool {
 }
 
 // One person's night under `rota`, if the baby wakes as in `log`.
-pub spec data Replay { night: Night, rota: Rota, carer: Size, nap: Span?, log: Log }
+pub spec data Replay { night: Night, rota: Rota, carer: Size, log: Log }
 
 // Whether they have the baby at this minute of a waking.
 pub spec fn Replay.answers(self, waking: Waking, minute: Int) -> Bool {
@@ -47,12 +47,10 @@ pub spec fn Replay.is_up_for(self, waking: Waking, minute: Int) -> Bool {
 }
 
 // They have the baby throughout this task, which is marked as nursing exactly if they nurse.
-pub spec fn Replay.is_task(self, task: Task) -> Bool {
+pub spec fn Replay.is_part_of(self, waking: Waking, task: Task) -> Bool {
   person = @night.family.people.get(@carer) else return false
-  any waking in @log {
-    task.is_nursing == answering.nurses(person, waking.need)
-      and every minute in task.span.start..task.span.end { @answers(waking, minute) }
-  }
+  task.is_nursing == answering.nurses(person, waking.need)
+    and every minute in task.span.start..task.span.end { @answers(waking, minute) }
 }
 
 // `tasks` cover each minute of the night at which they answer this waking.
@@ -66,7 +64,9 @@ pub spec fn Replay.is_listed(self, waking: Waking, tasks: [Task]) -> Bool {
 
 // `tasks` are just their parts in the wakings.
 pub spec fn Replay.has_tasks(self, tasks: [Task]) -> Bool {
-  (every task in tasks { @is_task(task) }) and every waking in @log { @is_listed(waking, tasks) }
+  (every task in tasks {
+    any waking in @log { @is_part_of(waking, task) }
+  }) and every waking in @log { @is_listed(waking, tasks) }
 }
 
 pub spec fn Replay.demands(self, person: Person, routine: Pumping, tasks: List<Task>) -> Demands {
@@ -86,28 +86,34 @@ pub spec fn Replay.has_pumps(self, tasks: List<Task>, pumps: [Span]) -> Bool {
   pumping.is_schedule(@demands(person, routine, tasks), pumps)
 }
 
+// Whether they're away, up for a waking or pumping.
+pub spec fn Replay.is_up(self, pumps: [Span], minute: Int) -> Bool {
+  person = @night.family.people.get(@carer) else return false
+  not (0 <= minute < clock.day_minutes and person.is_home(@night.day, minute))
+    or (any waking in @log { @is_up_for(waking, minute) })
+    or any session in pumps { session.covers(minute) }
+}
+
 // Whether they're lying down at this minute, with nothing to do.
-pub spec fn Replay.is_resting(self, pumps: [Span], minute: Int) -> Bool {
+pub spec fn Replay.is_resting(self, nap: Span?, pumps: [Span], minute: Int) -> Bool {
   person = @night.family.people.get(@carer) else return false
   @night.family.hours.covers(minute)
-    and (person.bed.covers(minute) or (@nap is some(couch) and couch.covers(minute)))
-    and person.is_home(@night.day, minute)
-    and not (any waking in @log { @is_up_for(waking, minute) })
-    and not any session in pumps { session.covers(minute) }
+    and (person.bed.covers(minute) or (nap is some(couch) and couch.covers(minute)))
+    and not @is_up(pumps, minute)
 }
 
 // They're asleep once they've been resting for as long as they take to drop off.
-pub spec fn Replay.is_asleep(self, pumps: [Span], minute: Int) -> Bool {
+pub spec fn Replay.is_asleep(self, nap: Span?, pumps: [Span], minute: Int) -> Bool {
   person = @night.family.people.get(@carer) else return false
-  every lately in minute - person.falls_asleep_in..minute + 1 { @is_resting(pumps, lately) }
+  every lately in minute - person.falls_asleep_in..minute + 1 { @is_resting(nap, pumps, lately) }
 }
 
 // `rest` is what they live through, with no minute of sleep or pumping added or lost.
-pub spec fn Replay.gives(self, rest: Rest) -> Bool {
+pub spec fn Replay.gives(self, nap: Span?, rest: Rest) -> Bool {
   @has_tasks(rest.tasks)
     and @has_pumps(rest.tasks, rest.pumps)
     and are_separate(rest.stretches)
     and every minute in 0..clock.day_minutes {
-      @is_asleep(rest.pumps, minute) == any sleep in rest.stretches { sleep.covers(minute) }
+      @is_asleep(nap, rest.pumps, minute) == any sleep in rest.stretches { sleep.covers(minute) }
     }
 }

@@ -2,7 +2,7 @@
 import ./answering
 import ./clock { Length, Minute, Span }
 import ./duty { Night }
-import ./household { Log, Person }
+import ./household { Log, Person, Waking }
 import ./pumping { Demands, Task }
 import ./replay { Replay, are_apart, are_separate, is_inside }
 import ./rota { Rota }
@@ -76,19 +76,40 @@ pub data Ups { tasks: List<Task>, pumps: List<Span>, spans: List<Span> }
 // they have to step in.
 pub fn ups_of(night: Night, rota: Rota, carer: Size, log: Log) -> Ups {
   require carer < night.family.people.size
+  proved require every waking in log { night.family.hours.covers(waking.span.start) }
+  spec replay = Replay { night, rota, carer, log }
+  claim replay.has_tasks(result.tasks) and replay.has_pumps(result.tasks, result.pumps)
+  claim every minute in night.family.hours.start..night.family.hours.end {
+    replay.is_up(result.pumps, minute) == any up in result.spans { up.covers(minute) }
+  }
 
-  spec replay = Replay { night, rota, carer, nap: none, log }
-  tasks = tasks_of(night, rota, carer, log, proof_only(replay))
+  claim every task in result.tasks { result.spans.has(task.span) }
+  claim every up in result.pumps + night.absences[carer] { result.spans.has(up) }
+
+  tasks = tasks_of(night, rota, carer, log)
   pumps = pumping_times(night, rota, carer, tasks, proof_only(replay))
-  feeds = night.family.people[carer].feeds
-  helped = log
-    .filter(
-      waking => duty.method(feeds, waking.need) is none
-        and rota.carer_at(waking.span.start) == carer
-    )
-    .map(waking => waking.span)
+  answered = tasks.map(task => task.span)
+  helped = log.filter(waking => needs_help(night, rota, carer, waking)).map(waking => waking.span)
+  prove every waking in log {
+    needs_help(night, rota, carer, waking) == replay.needs_help(waking)
+  }
 
-  Ups { tasks, pumps, spans: tasks.map(task => task.span) + helped + pumps + night.absences[carer] }
+  prove every minute in night.family.hours.start..night.family.hours.end {
+    (any waking in log { replay.answers(waking, minute) })
+      == any up in answered { up.covers(minute) }
+  }
+
+  prove every minute in night.family.hours.start..night.family.hours.end {
+    (any waking in log { waking.span.covers(minute) and replay.needs_help(waking) })
+      == any up in helped { up.covers(minute) }
+  }
+
+  Ups { tasks, pumps, spans: answered + helped + pumps + night.absences[carer] }
+}
+
+fn needs_help(night: Night, rota: Rota, carer: Size, waking: Waking) -> Bool {
+  duty.method(night.family.people[carer].feeds, waking.need) is none
+    and rota.carer_at(waking.span.start) == carer
 }
 
 // The rest that this leaves for `person`, in their sleeping hours and their nap.
@@ -107,8 +128,8 @@ pub fn rest(night: Night, rota: Rota, carer: Size, nap: Span?, log: Log) -> Rest
     is_inside(couch, night.family.hours) and are_apart(couch, night.family.people[carer].bed)
   }
 
-  spec replay = Replay { night, rota, carer, nap, log }
-  claim replay.gives(result)
+  spec replay = Replay { night, rota, carer, log }
+  claim replay.gives(nap, result)
 
   // Sleep is counted only in the night, and only in this person's sleeping hours or their nap.
   claim every sleep in result.stretches {
@@ -150,51 +171,73 @@ pub fn rest(night: Night, rota: Rota, carer: Size, nap: Span?, log: Log) -> Rest
 
   // If `minute` wasn't counted, they weren't resting at one of the minutes that are named here.
   prove every minute in 0..clock.day_minutes {
-    if replay.is_asleep(pumps, minute) {
+    if replay.is_asleep(nap, pumps, minute) {
       any sleep in slept { sleep.covers(minute) }
     }
   } by {
     spec since = minute - delay
-    prove replay.is_resting(pumps, minute) and replay.is_resting(pumps, since)
-    prove replay.is_resting(pumps, (person.bed.start - 1).clamp(since, minute))
+    prove replay.is_resting(nap, pumps, minute) and replay.is_resting(nap, pumps, since)
+    prove replay.is_resting(nap, pumps, (person.bed.start - 1).clamp(since, minute))
     if nap is some(couch) {
-      prove replay.is_resting(pumps, (couch.start - 1).clamp(since, minute))
+      prove replay.is_resting(nap, pumps, (couch.start - 1).clamp(since, minute))
     }
 
     prove every up in ups.spans { not (up.start <= minute < up.end + delay) } by {
-      prove replay.is_resting(pumps, (up.end - 1).clamp(since, minute))
+      prove replay.is_resting(nap, pumps, (up.end - 1).clamp(since, minute))
     }
   }
 
   found
 }
 
-// This person's parts in the wakings, apart from any that start after the night is over.
-fn tasks_of(
-  night: Night,
-  rota: Rota,
-  carer: Size,
-  log: Log,
-  replay: ProofOnly<Replay>,
-) -> List<Task> {
-  proved require identical(
-    (replay.night, replay.rota, replay.carer, replay.log),
-    (night, rota, carer, log),
-  )
+// This person's parts in the wakings of one logged night.
+fn tasks_of(night: Night, rota: Rota, carer: Size, log: Log) -> List<Task> {
   proved require carer < night.family.people.size
+  proved require every waking in log { night.family.hours.covers(waking.span.start) }
+  spec replay = Replay { night, rota, carer, log }
   claim replay.has_tasks(result) and pumping.is_in_order(result, night.family.hours)
 
   var tasks = List<Task>()
-  for waking in log {
-    is_nursing = duty.method(night.family.people[carer].feeds, waking.need) == :nurse
-    for part in answering.parts(night, rota.carer_at(waking.span.start), waking) {
-      if part.carer == carer and night.family.hours.covers(part.span.start) {
-        tasks.push(Task { span: part.span, is_nursing })
-      }
+  for index, waking in log {
+    invariant every task in tasks {
+      any earlier in log[..index] { replay.is_part_of(earlier, task) }
     }
+
+    invariant every earlier in log[..index] { replay.is_listed(earlier, tasks) }
+    invariant pumping.is_in_order(tasks, night.family.hours)
+    invariant every task in tasks { index > 0 and task.span.end <= log[index - 1].span.end }
+
+    tasks.append(tasks_in(night, rota, carer, waking, proof_only(replay)))
   }
 
   tasks
+}
+
+// A part that starts after the night is over has no bearing on it.
+fn tasks_in(
+  night: Night,
+  rota: Rota,
+  carer: Size,
+  waking: Waking,
+  replay: ProofOnly<Replay>,
+) -> List<Task> {
+  proved require identical((replay.night, replay.rota, replay.carer), (night, rota, carer))
+  proved require carer < night.family.people.size and night.family.hours.covers(waking.span.start)
+  claim every task in result {
+    replay.is_part_of(waking, task) and is_inside(task.span, waking.span)
+  }
+
+  claim replay.is_listed(waking, result) and pumping.is_in_order(result, night.family.hours)
+
+  is_nursing = duty.method(night.family.people[carer].feeds, waking.need) == :nurse
+  on_duty = rota.carer_at(waking.span.start)
+  prove every minute in waking.span.start..waking.span.end {
+    replay.answers(waking, minute) == (answering.answerer(night, on_duty, waking, minute) == carer)
+  }
+
+  answering.parts(night, on_duty, waking)
+    .filter(part => part.carer == carer and part.span.start < night.family.hours.end)
+    .map(part => Task { span: part.span, is_nursing })
 }
 
 fn pumping_times(
