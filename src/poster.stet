@@ -5,6 +5,7 @@ import ./clock { Length }
 import ./forecast { Forecast }
 import ./household { Household, Person }
 import ./pumping
+import ./rota { Shift }
 import ./sleep
 import ./week { NightPlan }
 
@@ -48,6 +49,14 @@ spec fn tells(rows: [List<Text>], person: Person, forecast: Forecast?) -> Bool {
       or any row in rows { says(row, person.name, pumping_text(expected)) })
 }
 
+// The shifts come first, each beside its carer's name.
+spec fn lists_shifts(rows: [List<Text>], people: [Person], shifts: [Shift]) -> Bool {
+  rows.size >= shifts.size and every index, shift in shifts {
+    people.get(shift.carer) is some(person)
+      and says(rows[index], person.name, "ON DUTY {shift.span.text()}")
+  }
+}
+
 // The day and its bottles run down the first column, beside the shifts, sleep and pumping.
 fn night_rows(plan: NightPlan, forecasts: [Forecast?]) -> List<List<Text>> {
   proved require are_right(forecasts, plan)
@@ -56,21 +65,21 @@ fn night_rows(plan: NightPlan, forecasts: [Forecast?]) -> List<List<Text>> {
     and result[0].first() == "{plan.night.day.title} night"
     and result[1].first() == bottles(plan.bottles)
 
-  // The shifts come first, each beside its carer's name.
-  claim result.size >= plan.rota.shifts.size and every index, shift in plan.rota.shifts {
-    everyone.get(shift.carer) is some(person)
-      and says(result[index], person.name, "ON DUTY {shift.span.text()}")
-  }
-
+  claim lists_shifts(result, everyone, plan.rota.shifts)
   claim every carer, person in everyone { tells(result, person, forecasts[carer]) }
 
   people = plan.night.family.people
   var rows = List<List<Text>>()
-  for shift in plan.rota.shifts {
+  for index, shift in plan.rota.shifts {
+    // The proof is close to its limit without this invariant and the one like it below.
+    invariant rows.size == index and lists_shifts(rows, people, plan.rota.shifts[..index])
+
     rows.push(["", people[shift.carer].name, "ON DUTY {shift.span.text()}"])
   }
 
   for carer, person in people {
+    // Later rows leave the shifts as they are.
+    invariant lists_shifts(rows, people, plan.rota.shifts)
     invariant every earlier in 0..carer { tells(rows, people[earlier], forecasts[earlier]) }
 
     expected = forecasts[carer] else continue
