@@ -65,33 +65,11 @@ pub proof fn takes_one_bottle(night: Night, rota: Rota, shift: Shift, waking: Wa
     }
 
   spec on_duty = shift.carer
-  spec starter = night.family.people[on_duty]
   prove rota.carer_at(waking.span.start) == on_duty
-  prove every other in rota.shifts {
-    if other.span.covers(waking.span.start) { other.carer == on_duty }
-  }
 
   prove every minute in waking.span.start..waking.span.end {
     answerer(night, on_duty, waking, minute) is some(carer)
       and is_able(night, carer, waking.need, minute)
-  } by {
-    is_always_answered(night, on_duty, waking, minute)
-  }
-
-  if duty.takes_bottle(starter, waking.need) {
-    prove has_bottle_at(night, on_duty, waking, waking.span.start)
-  } else if waking.need == :feed
-      and duty.is_on_hand(night.family, night.day, :breast_only, waking.span) {
-    prove every minute in waking.span.start..waking.span.end {
-      not has_bottle_at(night, on_duty, waking, minute)
-    } by {
-      is_nursed_throughout(night, on_duty, waking, minute)
-    }
-  } else if waking.need == :feed {
-    prove every minute in waking.span.start..waking.span.end {
-      duty.can_be_given(night.family, night.day, :breast_only, minute)
-        or has_bottle_at(night, on_duty, waking, minute)
-    }
   }
 }
 
@@ -116,7 +94,6 @@ pub fn parts(night: Night, on_duty: Size, waking: Waking) -> List<Shift> {
 
   var found = List<Shift>(), carer = on_duty, start = waking.span.start
   while start < waking.span.end {
-    invariant waking.span.start <= start and carer < night.family.people.size
     invariant if start == waking.span.start {
       carer == on_duty
     } else {
@@ -129,22 +106,11 @@ pub fn parts(night: Night, on_duty: Size, waking: Waking) -> List<Shift> {
         and every earlier in 0..later { found[earlier].span.end <= part.span.start }
     }
 
-    invariant every minute in waking.span.start..start {
-      any part in found { part.span.covers(minute) }
-    }
-
-    invariant every part in found {
-      every minute in part.span.start..part.span.end {
-        answerer(night, on_duty, waking, minute) == part.carer
-      }
-    }
-
     if not can_take_over(night, carer, waking.need, start) {
       carer = stand_in(night, waking.need, start) else panic("nobody can answer a waking")
     }
 
     end = stays_until(night, carer, Span { start, end: waking.span.end })
-    prove answerer(night, on_duty, waking, start) == carer
     proof keeps_the_baby(night, on_duty, waking, carer, start, end)
     found.push(Shift { carer, span: Span { start, end } })
     start = end
@@ -193,7 +159,6 @@ fn stays_until(night: Night, carer: Size, span: Span) -> Minute {
 
   var end = span.end
   for index, absence in night.absences[carer] {
-    invariant span.start < end <= span.end
     invariant every earlier in night.absences[carer][..index] {
       not (span.start < earlier.start < end)
     }

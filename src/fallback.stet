@@ -48,6 +48,7 @@ pub fn thriftiest(night: Night) -> Rota {
   hours = night.family.hours
   var rota = Rota(hours.start)
   for minute in hours.start..hours.end {
+    // Every minute so far went to someone who may have it, and who nurses if anyone could.
     invariant rota.start == hours.start and rota.end == minute and is_all_thrifty(night, rota)
 
     span = Span { start: minute, end: minute + 1 }

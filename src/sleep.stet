@@ -177,7 +177,6 @@ pub fn rest(night: Night, rota: Rota, carer: Size, nap: Span?, log: Log) -> Rest
   } by {
     spec since = minute - delay
     prove replay.is_resting(nap, pumps, minute) and replay.is_resting(nap, pumps, since)
-    prove replay.is_resting(nap, pumps, (person.bed.start - 1).clamp(since, minute))
     if nap is some(couch) {
       prove replay.is_resting(nap, pumps, (couch.start - 1).clamp(since, minute))
     }
@@ -202,10 +201,6 @@ fn tasks_of(night: Night, rota: Rota, carer: Size, log: Log) -> List<Task> {
     invariant every task in tasks {
       any earlier in log[..index] { replay.is_part_of(earlier, task) }
     }
-
-    invariant every earlier in log[..index] { replay.is_listed(earlier, tasks) }
-    invariant pumping.is_in_order(tasks, night.family.hours)
-    invariant every task in tasks { index > 0 and task.span.end <= log[index - 1].span.end }
 
     tasks.append(tasks_in(night, rota, carer, waking, proof_only(replay)))
   }

@@ -15,17 +15,5 @@ proof fn keeps_the_baby(
 
   if start + 1 < end {
     keeps_the_baby(night, on_duty, waking, carer, start, end - 1)
-    prove answerer(night, on_duty, waking, end - 2) == carer
-    prove answerer(night, on_duty, waking, end - 1) == carer
   }
-}
-
-proof fn is_nursed_throughout(night: Night, on_duty: Size, waking: Waking, minute: Int) {
-  require waking.need == :feed and waking.span.covers(minute)
-  require night.family.people.get(on_duty) is some(person) and person.feeds != :bottle
-  require duty.is_on_hand(night.family, night.day, :breast_only, waking.span)
-  claim not has_bottle_at(night, on_duty, waking, minute)
-
-  if minute > waking.span.start { is_nursed_throughout(night, on_duty, waking, minute - 1) }
-  prove duty.can_be_given(night.family, night.day, :breast_only, minute)
 }

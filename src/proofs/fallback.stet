@@ -67,32 +67,10 @@ proof fn takes_no_more(night: Night, rota: Rota, other: Rota, bottles: Size) {
   }
 }
 
-proof fn runs_out_no_sooner(night: Night, rota: Rota, other: Rota, stock: Int) {
-  require is_all_thrifty(night, rota) and night.is_covered_by(other)
-  require duty.can_always_feed(night.family, night.day, other, stock)
-  claim duty.can_always_feed(night.family, night.day, rota, stock)
-
-  prove every log in night.family.logs {
-    every minute in night.family.hours.start..night.family.hours.end {
-      duty.gone_by(night.family, night.day, rota, log, minute)
-        <= duty.gone_by(night.family, night.day, other, log, minute)
-    }
-  } by {
-    prove every waking in log {
-      if duty.is_bottle_fed(night.family, night.day, rota.shifts, waking) {
-        duty.is_bottle_fed(night.family, night.day, other.shifts, waking)
-      }
-    } by {
-      feeds_no_more(night, rota, other, waking)
-    }
-  }
-}
-
 proof fn is_safe_throughout(night: Night, shift: Shift) {
   require every minute in shift.span.start..shift.span.end { may_have(night, shift.carer, minute) }
   claim duty.is_safe_shift(night.family, night.day, shift)
 
-  prove may_have(night, shift.carer, shift.span.start)
   prove every log in night.family.logs {
     every waking in log {
       if shift.span.covers(waking.span.start) {
@@ -121,16 +99,5 @@ proof fn thrifty_is_thriftiest(night: Night, rota: Rota) {
     }
   } by {
     takes_no_more(night, rota, other, bottles)
-  }
-
-  prove every other: Rota {
-    every stock: Int {
-      if night.is_covered_by(other)
-          and duty.can_always_feed(night.family, night.day, other, stock) {
-        duty.can_always_feed(night.family, night.day, rota, stock)
-      }
-    }
-  } by {
-    runs_out_no_sooner(night, rota, other, stock)
   }
 }

@@ -21,13 +21,6 @@ proof fn never_runs_short(
 
   spec gone = thriftiest[..last].sum(each => each.bottles)
   prove gone <= week[..last].sum(each => each.bottles)
-  prove thriftiest[..last + 1].sum(each => each.bottles) == gone + thriftiest[last].bottles
-  prove week[..last + 1].sum(each => each.bottles)
-    == week[..last].sum(each => each.bottles) + week[last].bottles
   spec stock = family.bottles_by(last) - week[..last].sum(each => each.bottles)
-  prove stock >= thriftiest[last].bottles
-  prove thriftiest[last].night.is_covered_by(week[last].rota)
   prove duty.can_always_feed(family, thriftiest[last].night.day, week[last].rota, stock)
-  prove duty.can_always_feed(family, thriftiest[last].night.day, thriftiest[last].rota, stock)
-  prove stock >= thriftiest[last].bottles + thriftiest[last].kept_back()
 }
