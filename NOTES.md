@@ -1,19 +1,5 @@
 # Notes
 
-## Open questions for the owner
-- **Does "every minute" include the day?** We took it as every minute of the night that the family
-  names. Naps are planned inside those hours too, since the log says nothing about the others.
-  So a parent who works nights can't enter "sleeps 9am-3pm", and that sleep isn't counted.
-- **Does milk pumped at night count as a bottle?** No, since nobody knows how much there will be.
-  A family that can count on it lists it among the bottles that arrive during the week.
-- **Does a handover wake anyone?** We count it as waking nobody, though the sheet also says to sleep
-  out of earshot when off duty. If someone has to get up to change rooms, the figures are too high.
-- **Should a parent who is on duty pump before bed too?** Only one who is off duty does. So a
-  partner may get a shift, and a bottle, whose only use is to allow that session.
-- **Is the search good enough?** For 11 of 150 made-up couples, a rota with three or four handovers
-  scored better than the one that it found, by at most about half an hour of one parent's stretch.
-  The alternative is to try all of those too, which is slower.
-
 ## Rules that must always hold
 1. At every minute of the night, exactly one of us is on duty and is at home, and the baby could be
    fed: on every logged night, someone who can nurse is home or a bottle is in the house.
@@ -42,8 +28,7 @@
 - Of several who could step in, it's one who would nurse, and then the first in the file.
 - Stepping in is used on as few nights as possible. On those, the rota is chosen for sleep as usual.
 - A feeding takes one bottle if any part of it is by bottle.
-- A handover wakes nobody. Whoever is on duty sleeps until the baby wakes, and the others sleep
-  through unless they step in.
+- Whoever is on duty sleeps until the baby wakes, and the others sleep through unless they step in.
 - Someone who can nurse does, unless the feeding is bottle-only.
 - A night's bottles are counted as gone, even if a quieter night would leave some over.
 - A bottle is gone when its feeding ends. One that's kept back for rule 1 isn't set aside, so it

@@ -24,8 +24,14 @@ Part of the sheet for [example.txt](example.txt):
 "Likely" is the middle one of your logged nights under that plan, and "at worst" is the worst of
 them. The baby hasn't read the log, so feed the baby whenever the baby is hungry.
 
-The plan may use your last bottle while someone who can't nurse still has duty ahead, which leaves
-nothing for an extra feeding. The sheet then says who may run out, and on which nights.
+As a last resort, a plan has someone step in, when the one on duty can't give a feeding or has to
+leave in the middle of it. The sheet ends by saying who may have to, and on which nights.
+
+While nobody who can nurse is home, the plan always leaves a bottle in the house. At other times it
+may use your last one while someone who can't nurse still has duty ahead. The sheet then says who
+may run out, and on which nights.
+
+Two parents take turns with the worse night, where swapping their shifts costs little.
 
 It exits with 1 and says why if no plan is safe, with 2 for a mistake in the file or the command
 line, and with 3 if the output couldn't be written.
@@ -52,6 +58,18 @@ Write times as `7:30pm`, `19:30`, `noon` or `midnight`, and days as `Wed`, `Mon-
 A time from `10:00` to `12:59` needs its am or pm, unless its line also has a time like `19:30` or
 `06:00`. Work and visits go by the calendar, so `visits Wed midnight-6am` is part of Tuesday night.
 
+## Limits
+
+- Only the night that you name is planned, naps included. Sleep at other times isn't counted, so a
+  parent who works nights can't enter `sleeps 9am-3pm`.
+- Milk that's pumped at night isn't a bottle, unless you list it in a `bottles … more` line.
+- A handover is counted as waking nobody. If someone has to get up to change rooms, the figures are
+  too high.
+- Only a parent who is off duty at bedtime pumps before bed. So a partner may get a shift, and a
+  bottle, whose only use is to allow that session.
+- The search tries every rota with up to two handovers, and then improves on the best. It may miss a
+  more restful one with three or more.
+
 ## How sure it is
 
 The proofs start from the family as it was read from the file, and stop at the rows of the sheet,
@@ -60,14 +78,17 @@ before they're lined up and printed. They don't say that a run never crashes, or
 **Proved**
 - A rota has exactly one adult on duty at each of its minutes.
 - You're told that no plan is safe only if none is, with any handovers and any sharing of bottles.
-  "Safe" means passing the check below, which is strict: one rota has to do for every logged night,
-  and nobody passes the baby over during a feeding.
+  "Safe" means passing the check below, which is strict: one rota has to do for every logged night.
+- In a plan that passes the check, every minute of a logged waking is answered by someone at home
+  who can give it, chosen by the rules in NOTES.md. It's counted as one bottle exactly if any part
+  of it is by bottle.
 - On each logged night, a parent pumps at a minute exactly if it's due, by the rules in NOTES.md,
   and they aren't answering a waking. None of their stretches of sleep is longer than the time that
   they can go without pumping.
 - A minute counts as sleep exactly if the person has been lying down for as long as they take to
-  fall asleep: in the night, in their sleeping hours or nap, at home, and neither answering a
-  waking nor pumping. So sleep that's interrupted is never one stretch, and none goes uncounted.
+  fall asleep: in the night, in their sleeping hours or nap, at home, and neither up for a waking
+  nor pumping. Whoever has the baby is up, and so is the one on duty who can't give what it needs.
+  So sleep that's interrupted is never one stretch, and none goes uncounted.
 - A nap is a parent's, lies in the night and at least 30m from their sleeping hours, is no longer
   than they can take, and isn't in their own shift or time away.
 - The likely and worst figures are the middle and the least of the longest stretches, over all the
@@ -77,8 +98,9 @@ before they're lined up and printed. They don't say that a run never crashes, or
 
 **Checked on every run,** before any sheet is made, by a check that's proved to pass only weeks
 like this. If the search ever came up with another, the program would crash and print no plan.
-- Each rota covers the whole night. Whoever is on duty is home, can give what each logged waking
-  that starts in their shift needs, and is home until it's over.
+- Each rota covers the whole night. Whoever is on duty is home, and at every minute of each logged
+  waking, so is someone who can give what it needs.
+- At every minute of every logged night, someone who can nurse is home or a bottle is in the house.
 - Each night's bottles would do for any logged night, and it has at least one if anyone on duty
   can't nurse. No night counts on a bottle that hasn't arrived or that an earlier night was given.
 
@@ -86,14 +108,15 @@ like this. If the search ever came up with another, the program would crash and 
 three adults and four logs, with any hours, first day, waking times, pumping routine and naps.
 - Reading the file, and putting its work, visits and deliveries together into who and what is home
   each night. The proofs and the check take those as given.
-- The warning that someone may run out of bottles.
+- The lines that say who may run out of bottles, and who may have to step in.
 - How times are written, the list of pumping times, the headings and reminders, and lining up and
   printing the rows.
 - That a run finishes, with a plan whenever a safe one exists, and the reason given when none does.
-- That a handover falls at an odd time only if no safe week can do without.
+- That handovers fall only on the half hour or as someone comes or goes, and that no safe week with
+  such handovers has stepping in on fewer nights.
+- That two parents' shifts are swapped just when the rules in NOTES.md say.
 
-**How restful the plan is** is only tested. The search tries every rota with up to two handovers, on
-the half hour or as someone comes or goes, and then improves on the best. It may miss a better one
-with more handovers. On made-up families, tests try all of those rotas, and every way to share the
-bottles among the week's best ones, and find nothing that scores better. The score itself, and
+**How restful the plan is** is only tested. On made-up families, tests try every rota with up to two
+handovers, with and without stepping in, and every way to share the bottles among the week's best
+ones. They find nothing that scores better than the week before any swaps. The score itself, and
 which naps are tried, are tested by examples alone.
