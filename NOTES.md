@@ -3,14 +3,16 @@
 ## Rules that must always hold
 1. At every minute of the night, exactly one of us is on duty and is at home, and the baby could be
    fed: on every logged night, someone who can nurse is home or a bottle is in the house.
-2. Every logged waking is answered when it starts, for as long as it lasts, by someone who can give
-   what it needs. No feeding is delayed or dropped, and nobody who's up for it is counted as asleep.
+2. Every logged waking is answered when it starts, for as long as it lasts, and only its settling is
+   ever left to someone who can't give the feeding. No feeding is delayed or dropped, and nobody
+   who's up for a waking is counted as asleep.
 3. The plan never counts on a bottle that we won't have by that night.
 4. Sleep that a feeding or pumping interrupts is never counted as one stretch, and the time that it
    takes to fall asleep again isn't counted as sleep.
 5. Nobody is told to nap while on duty or away, and the sheet gives every rule of pumping that its
    figures count on.
 6. If there's a safe plan, we get one. If there isn't, we're told why, and get no plan.
+7. Nobody is told to wake someone who is away or can't nurse.
 
 ## Other rules that a user would notice
 - A night is named for the day on which it begins, so "works Tue 6am-2pm" cuts Monday night short.
@@ -28,13 +30,15 @@
 - Of several who could step in, it's one who would nurse, and then the first in the file.
 - Stepping in is used on as few nights as possible. On those, the rota is chosen for sleep as usual.
 - A feeding takes one bottle if any part of it is by bottle.
-- Whoever is on duty sleeps until the baby wakes, and the others sleep through unless they step in.
+- Whoever is on duty sleeps until the baby wakes, and the others sleep through unless they step in
+  or are woken to nurse.
 - Someone who can nurse does, unless the feeding is bottle-only.
 - A night's bottles are counted as gone, even if a quieter night would leave some over.
 - A bottle is gone when its feeding ends. One that's kept back for rule 1 isn't set aside, so it
   serves the next night too, but a refusal counts it among those needed.
-- Someone who can't nurse has no duty on a night with no bottle set aside. They may be on duty after
-  the last is gone if someone who can nurse is home, and the sheet then warns them.
+- Someone who can't nurse has only settling shifts on a night with no bottle set aside. They may
+  have an ordinary shift after the last is gone if someone who can nurse is home, and the sheet then
+  warns them.
 - A parent who pumps is taken to have nursed or pumped just before the night begins. If off duty at
   bedtime, they pump just before it, unless they did either in the hour before that.
 - A waking that they answer interrupts or puts off their pumping, which is still due afterward
@@ -48,8 +52,32 @@
 - With exactly two parents, the nights are then taken in order. A parent is behind if their likely
   longest sleeps on the earlier nights add up to less, and a night away counts as none. The two
   parents' shifts are swapped, and naps chosen afresh, if all of these hold:
+  - The night has no settling shift.
   - One is behind, and the swap lengthens their likely longest sleep.
   - Neither the longer nor the shorter of the night's two likely figures falls by more than 30m.
   - The week stays safe, the night takes no more bottles, and it has stepping in only if it did.
 - Between plans that are otherwise equally good, the one with fewer bottles is chosen.
 - With an even number of logged nights, the likely one is the worse of the middle two.
+
+With a line such as `feeding takes 20m`:
+- A length of 0, or a second such line, is a mistake in the file.
+- The first 20m of a waking for food, or all of a shorter one, is the feeding. The rest is settling,
+  which anyone can do. The rules above on who answers, stepping in and bottles are about the feeding
+  alone, and after nursing, the wait until pumping runs from its end.
+- Whoever is on duty as a waking begins is up for all of it, until they have to leave, and does the
+  settling. Anyone else who fed the baby goes back to bed.
+- If the one on duty has left by the end of the feeding, even if they're back, whoever finished it
+  does the settling. If whoever should be settling leaves, the first in the file who is home takes
+  over. Both are stepping in. If nobody is home, there's no safe plan.
+- Settling interrupts or puts off pumping, as any waking that they answer does.
+- Someone who can't nurse may have a settling shift, which names an adult who can. Both are home for
+  all of it. She nurses each feeding that starts in it, except a bottle-only one, which the one on
+  duty gives.
+- Being woken to nurse isn't stepping in. If either of the two leaves during a waking, someone steps
+  in only if there's some of that person's part left to do.
+- Whoever is woken counts as off duty, for naps and for pumping before bed. Being woken breaks a nap.
+- A settling shift needs bottles only for the feedings that take one, and never brings the warning
+  about running out.
+- Settling shifts are chosen for sleep like any other. A change of kind, or of who is woken, is a
+  handover and starts a new row.
+- If the week has a settling shift, the sheet's fourth reminder is for whoever is woken to nurse.
