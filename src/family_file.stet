@@ -1,7 +1,7 @@
 // Reads the file in which a family describes itself. example.txt shows every kind of line.
 import unicode
 import ./clock { Day, Span }
-import ./household { Delivery, Household, Log, Person, Pumping, Role }
+import ./household { Delivery, FeedingLength, Household, Log, Person, Pumping, Role }
 import ./wording { Mistake }
 
 // What the lines so far have said.
@@ -12,6 +12,7 @@ type Draft {
   bottles_on_hand: u32 = 0,
   deliveries: List<Delivery> = [],
   logs: List<(Int, Log)> = [],  // Each with its line number.
+  feeding_takes: FeedingLength? = none,
 
   // The lines that may appear only once: whom each was about, if anyone, and its first word.
   seen: Set<(Text, Text)> = Set(),
@@ -22,6 +23,7 @@ table usage(keyword: Str) -> Str? {
   "night"   => "night 7pm-8am"
   "week"    => "week starts Mon"
   "bottles" => "bottles 5\" or \"bottles 2 more Thu"
+  "feeding" => "feeding takes 20m"
   "sleeps"  => "sleeps 9pm-8am"
   "falls"   => "falls asleep in 20m"
   "pumps"   => "pumps 20m after 5h"
@@ -34,10 +36,8 @@ fn unreadable(keyword: Str) -> Mistake {
     return Mistake { message: "write this line like \"{example}\"" }
   }
 
-  wording.expected(
-    "night, week, bottles, parent, helper, feeds, sleeps, falls, pumps, naps, works, visits or log",
-    keyword,
-  )
+  about_people = "parent, helper, feeds, sleeps, falls, pumps, naps, works, visits"
+  wording.expected("night, week, bottles, {about_people}, feeding or log", keyword)
 }
 
 pub fn parse(text: Str) -> Household {
@@ -87,6 +87,9 @@ fn Draft.add_setting(edit self, keyword: Str, rest: Str) {
       bottles = wording.bottles(count)
       for day in wording.days(words[2..]) { @deliveries.push(Delivery { day, bottles }) }
       return
+    }
+    ("feeding", ["takes", length]) => {
+      @feeding_takes = FeedingLength.of(wording.length(length)) else fail unreadable(keyword)
     }
     else => fail unreadable(keyword)
   }
@@ -167,5 +170,6 @@ fn Draft.finish(self) -> Household {
     bottles_on_hand: @bottles_on_hand,
     deliveries: @deliveries,
     logs: @logs.map(((_, log)) => log),
+    feeding_takes: @feeding_takes,
   }
 }

@@ -30,6 +30,13 @@ test "bottles can arrive on a list of days" {
   expect List.filled_by(7, night => family.bottles_by(night)) == [0, 3, 3, 5, 7, 7, 7]
 }
 
+test "the whole family's feedings take one length, which is given once, anywhere" {
+  line = "feeding takes 20m\n"
+  expect parse(smallest + line) == Household { ..parse(smallest), feeding_takes: 20 }
+  expect parse(line + smallest) == parse(smallest + line)
+  expect complaint(line + smallest + line) == "6: an earlier \"feeding\" line already says this"
+}
+
 test "every kind of line in the example is read" {
   family = parse(example.utf8_lossy().replace("starts Mon", "starts Thu").replace("90m", "1h"))
   expect family.first_day == :thursday
@@ -56,6 +63,8 @@ test "a wrong line is named" {
     ("helper", "expected a name, but found \"\""),
     ("pumps 0m after 3h", "write this line like \"pumps 20m after 5h\""),
     ("pumps 20m after 0m", "write this line like \"pumps 20m after 5h\""),
+    ("feeding takes 0m", "write this line like \"feeding takes 20m\""),
+    ("feeding 20m", "write this line like \"feeding takes 20m\""),
     ("week starts soon", "expected a day such as Mon, but found \"soon\""),
     ("helper J\u{1b}o", "expected a name, but found \"J\u{1b}o\""),
     ("bottles 2 more", "write this line like \"bottles 5\" or \"bottles 2 more Thu\""),

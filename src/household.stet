@@ -87,6 +87,8 @@ pub fn Person.absences(self, night: Day) -> List<Span> {
 // Bottles that are ready before the night of `day`.
 pub data Delivery { day: Day, bottles: u32 }
 
+pub type FeedingLength = Int where 0 < it <= day_minutes
+
 pub data Household {
   hours: Span,  // The part of each night that's logged and planned.
   first_day: Day = :monday,
@@ -94,11 +96,38 @@ pub data Household {
   bottles_on_hand: u32 = 0,
   deliveries: List<Delivery> = [],
   logs: List<Log>,
+  feeding_takes: FeedingLength? = none,  // If the family doesn't say, it's the whole waking.
 }
   where logs.size > 0,
     every log in logs {
       every waking in log { hours.covers(waking.span.start) }
     }
+
+// What the baby needs at one minute of a waking.
+pub spec fn Household.need_at(self, waking: Waking, minute: Int) -> Need {
+  has_fed = @feeding_takes is some(length) and minute >= waking.span.start + length
+  if has_fed { :settle } else { waking.need }
+}
+
+// A waking without the settling that follows its feeding. One that isn't for food is left whole.
+pub fn Household.feeding(self, waking: Waking) -> Waking {
+  claim result.need == waking.need
+  claim result.span.start == waking.span.start and result.span.end <= waking.span.end
+  claim every minute in waking.span.start..waking.span.end {
+    result.span.covers(minute) == (@need_at(waking, minute) == waking.need)
+  }
+
+  length = @feeding_takes else return waking
+  if waking.need == :settle or waking.span.length() <= length { return waking }
+  Waking { ..waking, span: Span { start: waking.span.start, end: waking.span.start + length } }
+}
+
+// What's left of a waking after its feeding, if anything.
+pub fn Household.settling(self, waking: Waking) -> Waking? {
+  start = @feeding(waking).span.end
+  if start == waking.span.end { return none }
+  Waking { span: Span { start, end: waking.span.end }, need: :settle }
+}
 
 // Whether `day` has been one of the week's nights by this one, where night 0 is the first.
 fn Household.has_come(self, day: Day, night: Size) -> Bool {

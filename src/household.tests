@@ -1,4 +1,4 @@
-import ./samples { parent, span, weekly }
+import ./samples { parent, span, waking, weekly }
 
 test "a morning's work falls in the night before, even across the end of the week" {
   ben = Person { ..parent("Ben", :bottle), work: [weekly(:monday, "7am", "5pm")] }
@@ -37,4 +37,18 @@ test "bottles count from the night they arrive, in a week that starts on any day
   }
 
   expect List.filled_by(7, night => family.bottles_by(night)) == [1, 1, 3, 3, 3, 3, 7]
+}
+
+fn stages(lines: Str) -> (Waking, Waking?) {
+  family = samples.monday("parent Ana; feeds breast; {lines}").family
+  (family.feeding(family.logs[0][0]), family.settling(family.logs[0][0]))
+}
+
+test "a waking for food is a feeding and then settling, if the family says how long one takes" {
+  expect stages("feeding takes 20m; log 2am 21m breast-only")
+    == (waking("2am-2:20am", :breast_only), waking("2:20am-2:21am", :settle))
+  expect stages("feeding takes 20m; log 2am 20m") == (waking("2am-2:20am"), none)
+  expect stages("feeding takes 24h; log 2am 20m") == (waking("2am-2:20am"), none)
+  expect stages("feeding takes 20m; log 2am 1h settle") == (waking("2am-3am", :settle), none)
+  expect stages("log 2am 1h") == (waking("2am-3am"), none)
 }
