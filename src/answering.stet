@@ -1,4 +1,4 @@
-// Who has the baby during a waking, when the one on duty can't give what it needs or has to leave.
+// Who has the baby during a waking: who feeds, who settles, and who steps in if they can't.
 part proofs/answering
 
 import ./clock { Minute, Span }
@@ -26,31 +26,64 @@ spec fn first_choice(night: Night, need: Need, minute: Int) -> Size? {
   ) else people.find_where(person => duty.is_able(person, night.day, need, minute))
 }
 
-// Who has the baby at a minute of a waking. It goes first to `on_duty`, and stays with whoever has
-// it for as long as they're able.
-pub spec fn answerer(night: Night, on_duty: Size, waking: Waking, minute: Int) -> Size? {
-  before: Size? = if minute <= waking.span.start {
-    on_duty
+// Who has the baby at a minute of one stage of a waking, which is its feeding or its settling. It
+// goes to `first`, and stays with whoever has it for as long as they're able.
+spec fn holder(night: Night, first: Size, stage: Waking, minute: Int) -> Size? {
+  before: Size? = if minute <= stage.span.start {
+    first
   } else {
-    answerer(night, on_duty, waking, minute - 1)
+    holder(night, first, stage, minute - 1)
   }
 
-  if before is some(carer) and is_able(night, carer, waking.need, minute) { return carer }
-  first_choice(night, waking.need, minute)
+  if before is some(carer) and is_able(night, carer, stage.need, minute) { return carer }
+  first_choice(night, stage.need, minute)
 }
 
-// What `duty` calls safe leaves no minute of a waking without someone at home who can give it.
+// They've been home from the start of a waking through this minute.
+pub spec fn has_stayed(night: Night, carer: Size, waking: Waking, minute: Int) -> Bool {
+  every earlier in waking.span.start..minute + 1 { is_able(night, carer, :settle, earlier) }
+}
+
+// Who has the baby at a minute of a waking. The settling goes to the one on duty, or if they've
+// left by then, to whoever finished the feeding.
+pub spec fn answerer(night: Night, on_duty: Size, waking: Waking, minute: Int) -> Size? {
+  feeding = night.family.feeding(waking)
+  fed_at = feeding.span.end
+  if minute < fed_at { return holder(night, on_duty, feeding, minute) }
+
+  settler = if has_stayed(night, on_duty, waking, fed_at) {
+    on_duty
+  } else {
+    try holder(night, on_duty, feeding, fed_at - 1)
+  }
+
+  holder(night, settler, try night.family.settling(waking), minute)
+}
+
+// The one on duty is up for all of a waking, until they have to leave. If the family doesn't tell
+// feeding from settling, they're up only for one that they can't give, besides their own parts.
+pub spec fn attends(night: Night, on_duty: Size, waking: Waking, minute: Int) -> Bool {
+  person = night.family.people.get(on_duty) else return false
+  waking.span.covers(minute)
+    and if night.family.feeding_takes is none {
+      not duty.can_give(person, waking.need)
+    } else {
+      has_stayed(night, on_duty, waking, minute)
+    }
+}
+
+// What `duty` calls safe leaves no minute of a waking without someone at home who can give what the
+// baby needs then.
 pub proof fn is_always_answered(night: Night, on_duty: Size, waking: Waking, minute: Int) {
-  require duty.is_on_hand(night.family, night.day, waking.need, waking.span)
-  require waking.span.covers(minute)
+  require duty.is_answerable(night.family, night.day, waking) and waking.span.covers(minute)
   claim answerer(night, on_duty, waking, minute) is some(carer)
-    and is_able(night, carer, waking.need, minute)
+    and is_able(night, carer, night.family.need_at(waking, minute), minute)
 }
 
 spec fn has_bottle_at(night: Night, on_duty: Size, waking: Waking, minute: Int) -> Bool {
   answerer(night, on_duty, waking, minute) is some(carer)
     and night.family.people.get(carer) is some(person)
-    and duty.takes_bottle(person, waking.need)
+    and duty.takes_bottle(person, night.family.need_at(waking, minute))
 }
 
 // `duty` counts a bottle for a waking exactly if some part of it is by bottle.
@@ -58,7 +91,7 @@ pub proof fn takes_one_bottle(night: Night, rota: Rota, shift: Shift, waking: Wa
   require rota.shifts.has(shift) and shift.span.covers(waking.span.start)
   require night.family.people.get(shift.carer) is some(person)
     and person.is_home(night.day, waking.span.start)
-  require duty.is_on_hand(night.family, night.day, waking.need, waking.span)
+  require duty.is_answerable(night.family, night.day, waking)
   claim duty.is_bottle_fed(night.family, night.day, rota.shifts, waking)
     == any minute in waking.span.start..waking.span.end {
       has_bottle_at(night, shift.carer, waking, minute)
@@ -69,54 +102,98 @@ pub proof fn takes_one_bottle(night: Night, rota: Rota, shift: Shift, waking: Wa
 
   prove every minute in waking.span.start..waking.span.end {
     answerer(night, on_duty, waking, minute) is some(carer)
-      and is_able(night, carer, waking.need, minute)
+      and is_able(night, carer, night.family.need_at(waking, minute), minute)
   }
 }
 
+// A time for which one adult has the baby, and what it needs then.
+pub data Part { carer: Size, span: Span, need: Need }
+
+// The parts are in order, and cover just `span`.
+spec fn divide(parts: [Part], span: Span) -> Bool {
+  (every later, part in parts {
+    span.start <= part.span.start
+      and part.span.end <= span.end
+      and every earlier in 0..later { parts[earlier].span.end <= part.span.start }
+  })
+    and every minute in span.start..span.end {
+      any part in parts { part.span.covers(minute) }
+    }
+}
+
 // Each adult's part in a waking, in order. Somebody has to be able to take every minute of it.
-pub fn parts(night: Night, on_duty: Size, waking: Waking) -> List<Shift> {
+pub fn parts(night: Night, on_duty: Size, waking: Waking) -> List<Part> {
   require on_duty < night.family.people.size
-  claim every later, part in result {
-    waking.span.start <= part.span.start
-      and part.span.end <= waking.span.end
-      and every earlier in 0..later { result[earlier].span.end <= part.span.start }
-  }
-
-  claim every minute in waking.span.start..waking.span.end {
-    any part in result { part.span.covers(minute) }
-  }
-
+  claim divide(result, waking.span)
   claim every part in result {
     every minute in part.span.start..part.span.end {
       answerer(night, on_duty, waking, minute) == part.carer
+        and night.family.need_at(waking, minute) == part.need
     }
   }
 
-  var found = List<Shift>(), carer = on_duty, start = waking.span.start
-  while start < waking.span.end {
-    invariant if start == waking.span.start {
-      carer == on_duty
+  fed = stage_parts(night, on_duty, night.family.feeding(waking))
+  settling = night.family.settling(waking) else return fed
+  settler = if stays_to_settle(night, on_duty, waking) { on_duty } else { fed[fed.size - 1].carer }
+  fed + stage_parts(night, settler, settling)
+}
+
+// Whether the one on duty is still there when the feeding is over.
+fn stays_to_settle(night: Night, on_duty: Size, waking: Waking) -> Bool {
+  settling = night.family.settling(waking) else return false
+  night.is_home(on_duty, Span { start: waking.span.start, end: settling.span.start + 1 })
+}
+
+fn stage_parts(night: Night, first: Size, stage: Waking) -> List<Part> {
+  require first < night.family.people.size
+  claim divide(result, stage.span)
+  claim every part in result {
+    part.need == stage.need and every minute in part.span.start..part.span.end {
+      holder(night, first, stage, minute) == part.carer
+    }
+  }
+
+  var found = List<Part>(), carer = first, start = stage.span.start
+  while start < stage.span.end {
+    invariant if start == stage.span.start {
+      carer == first
     } else {
-      answerer(night, on_duty, waking, start - 1) == carer
+      holder(night, first, stage, start - 1) == carer
     }
 
     invariant every later, part in found {
-      waking.span.start <= part.span.start
-        and part.span.end <= min(start, waking.span.end)
+      stage.span.start <= part.span.start
+        and part.span.end <= min(start, stage.span.end)
         and every earlier in 0..later { found[earlier].span.end <= part.span.start }
     }
 
-    if not can_take_over(night, carer, waking.need, start) {
-      carer = stand_in(night, waking.need, start) else panic("nobody can answer a waking")
+    if not can_take_over(night, carer, stage.need, start) {
+      carer = stand_in(night, stage.need, start) else panic("nobody can answer a waking")
     }
 
-    end = stays_until(night, carer, Span { start, end: waking.span.end })
-    proof keeps_the_baby(night, on_duty, waking, carer, start, end)
-    found.push(Shift { carer, span: Span { start, end } })
+    end = stays_until(night, carer, Span { start, end: stage.span.end })
+    proof keeps_the_baby(night, first, stage, carer, start, end)
+    found.push(Part { carer, span: Span { start, end }, need: stage.need })
     start = end
   }
 
   found
+}
+
+// The time that the one on duty is up for a waking, whoever has the baby.
+pub fn attended(night: Night, on_duty: Size, waking: Waking) -> Span? {
+  require on_duty < night.family.people.size
+  claim every minute in 0..clock.day_minutes {
+    (result is some(span) and span.covers(minute)) == attends(night, on_duty, waking, minute)
+  }
+
+  if night.family.feeding_takes is none {
+    needs_help = duty.method(night.family.people[on_duty].feeds, waking.need) is none
+    return if needs_help { waking.span } else { none }
+  }
+
+  if not can_take_over(night, on_duty, :settle, waking.span.start) { return none }
+  Span { start: waking.span.start, end: stays_until(night, on_duty, waking.span) }
 }
 
 fn can_take_over(night: Night, carer: Size, need: Need, minute: Minute) -> Bool {
@@ -177,11 +254,19 @@ pub fn step_ins(night: Night, rota: Rota, carer: Size) -> List<(Size, Span)> {
       on_duty = rota.carer_at(waking.span.start)
       if night.can_answer(on_duty, waking) { continue }
       for part in parts(night, on_duty, waking) {
-        is_own_duty = carer == on_duty and part.span.start == waking.span.start
-        if part.carer == carer and not is_own_duty { found.push((index, part.span)) }
+        if part.carer == carer and not is_planned(night, on_duty, waking, part) {
+          found.push((index, part.span))
+        }
       }
     }
   }
 
   found
+}
+
+// Whether this part is its carer's by the rota, and not by stepping in.
+fn is_planned(night: Night, on_duty: Size, waking: Waking, part: Part) -> Bool {
+  if part.span.start == waking.span.start { return part.carer == on_duty }
+  part.span.start == night.family.feeding(waking).span.end
+    and stays_to_settle(night, on_duty, waking)
 }

@@ -40,3 +40,24 @@ test "the one on duty steps in too, if the baby comes back to them" {
   expect step_ins(night, rota, 0) == [(1, span("2:20am-2:30am"))]
   expect step_ins(night, rota, 1) == [(1, span("2:10am-2:20am"))]
 }
+
+const split = "feeding takes 20m"
+
+test "the one on duty settles the baby, whoever fed it" {
+  expect answered("{split}; {ben}; {ana}", "2am 1h breast-only") == "Ana 2am-2:20am, Ben 2:20am-3am"
+  expect answered("{split}; {ben}; {ana}", "2am 20m breast-only") == "Ana 2am-2:20am"
+}
+
+test "if the one on duty has left, even for a while, whoever finished the feeding settles" {
+  for away in ["2:20am-9am", "2:05am-2:10am"] {
+    expect answered("{split}; {ben}; works Tue {away}; {jo}; {ana}", "2am 1h breast-only")
+      == "Ana 2am-2:20am, Ana 2:20am-3am"
+  }
+}
+
+test "if whoever should be settling leaves, the first in the file who is home takes over" {
+  expect answered("{split}; {ben}; works Tue 2:21am-9am; {jo}; {ana}", "2am 1h breast-only")
+    == "Ana 2am-2:20am, Ben 2:20am-2:21am, Jo 2:21am-3am"
+  expect answered("{split}; {ana}; works Tue 2:20am-9am; {jo}; {kim}", "2am 1h")
+    == "Ana 2am-2:20am, Jo 2:20am-3am"
+}

@@ -82,20 +82,27 @@ pub spec fn is_on_hand(family: Household, day: Day, need: Need, span: Span) -> B
   every minute in span.start..span.end { can_be_given(family, day, need, minute) }
 }
 
+// At every minute of a waking, someone is home who can give what the baby needs then.
+pub spec fn is_answerable(family: Household, day: Day, waking: Waking) -> Bool {
+  every minute in waking.span.start..waking.span.end {
+    can_be_given(family, day, family.need_at(waking, minute), minute)
+  }
+}
+
 // The adult is home for the whole shift, and someone can answer every minute of each waking that
 // starts in it.
 pub spec fn is_safe_shift(family: Household, day: Day, shift: Shift) -> Bool {
   person = family.people.get(shift.carer) else return false
   stays_home(person, day, shift.span) and every log in family.logs {
     every waking in log {
-      if shift.span.covers(waking.span.start) { is_on_hand(family, day, waking.need, waking.span) }
+      if shift.span.covers(waking.span.start) { is_answerable(family, day, waking) }
     }
   }
 }
 
 // It starts with a bottle, or goes on to one because nobody who can nurse is home.
 pub spec fn is_bottle_fed(family: Household, day: Day, shifts: [Shift], waking: Waking) -> Bool {
-  (waking.need == :feed and not is_on_hand(family, day, :breast_only, waking.span))
+  (waking.need == :feed and not is_on_hand(family, day, :breast_only, family.feeding(waking).span))
     or any shift in shifts {
       shift.span.covers(waking.span.start)
         and family.people.get(shift.carer) is some(person)
@@ -135,7 +142,9 @@ pub spec fn can_always_feed(family: Household, day: Day, rota: Rota, stock: Int)
 }
 
 pub spec fn gone_by(family: Household, day: Day, rota: Rota, log: Log, minute: Int) -> Int {
-  log.count(waking => waking.span.end <= minute and is_bottle_fed(family, day, rota.shifts, waking))
+  log.count(waking => {
+    family.feeding(waking).span.end <= minute and is_bottle_fed(family, day, rota.shifts, waking)
+  })
 }
 
 pub spec fn Night.allows(self, rota: Rota, bottles: Int) -> Bool {
@@ -171,6 +180,13 @@ fn Night.has_on_hand(self, need: Need, span: Span) -> Bool {
   false
 }
 
+fn Night.has_answer_to(self, waking: Waking) -> Bool {
+  claim result == is_answerable(@family, @day, waking)
+
+  @has_on_hand(waking.need, @family.feeding(waking).span)
+    and (@family.settling(waking) is not some(rest) or @has_on_hand(:settle, rest.span))
+}
+
 // Whether the shift is safe. Unless others may step in, its carer has to answer each waking alone.
 pub fn Night.can_take(self, shift: Shift, may_step_in: Bool = true) -> Bool {
   claim if may_step_in { result == is_safe_shift(@family, @day, shift) }
@@ -179,11 +195,7 @@ pub fn Night.can_take(self, shift: Shift, may_step_in: Bool = true) -> Bool {
     and @is_home(shift.carer, shift.span)
     and @family.logs.all(log => log.all(waking => {
       if not shift.span.covers(waking.span.start) { return true }
-      if may_step_in {
-        @has_on_hand(waking.need, waking.span)
-      } else {
-        @can_answer(shift.carer, waking)
-      }
+      if may_step_in { @has_answer_to(waking) } else { @can_answer(shift.carer, waking) }
     }))
 }
 
@@ -200,7 +212,7 @@ fn Night.is_by_bottle(self, rota: Rota, waking: Waking) -> Bool {
   feeds = @family.people[rota.carer_at(waking.span.start)].feeds
   match waking.need {
     :bottle_only => true
-    :feed => feeds == :bottle or not @has_on_hand(:breast_only, waking.span)
+    :feed => feeds == :bottle or not @has_on_hand(:breast_only, @family.feeding(waking).span)
     :breast_only | :settle => false
   }
 }
@@ -232,7 +244,9 @@ fn Night.most_gone_by(self, rota: Rota, minute: Int) -> Size {
   claim any log in @family.logs { gone_by(@family, @day, rota, log, minute) == result }
 
   counts = @family.logs.map(
-    log => log.count(waking => waking.span.end <= minute and @is_by_bottle(rota, waking))
+    log => log.count(
+      waking => @family.feeding(waking).span.end <= minute and @is_by_bottle(rota, waking)
+    )
   )
   counts.max() else panic("there's always a log")
 }

@@ -271,3 +271,91 @@ test "so do parents who are nearly alike" with scenarios {
     sheet(title, "3 bottles", [ana_first, ben_first], figures, last),
   )
 }
+
+const leaving_at_six = """
+  night 9pm-8am
+  feeding takes 20m
+  bottles 8
+  parent Ana
+  feeds breast, bottle
+  works daily 6am-2pm
+  parent Ben
+  feeds bottle
+  works daily 9pm-6am
+
+  """
+
+test "someone who can't give a feeding may step in to settle" with scenarios {
+  rows: List<Text> = [
+    "Ana  ON DUTY 9pm-6am",
+    "Ben  ON DUTY 6am-8am",
+    "Ana  best sleep about 2:45am-5:40am",
+    "Ben  best sleep about 6:40am-8am",
+  ]
+
+  figures: List<Text> = [
+    "     Mon   Tue   Wed   Thu   Fri   Sat   Sun",
+    "Ana  2h55  2h55  2h55  2h55  2h55  2h55  2h55",
+    "Ben  1h20  1h20  1h20  1h20  1h20  1h20  1h20",
+  ]
+
+  last: List<Text> = [
+    "- This plan sets aside 7 of the week's 8 bottles.",
+    "- Ben may have to step in on Mon, Tue, Wed, Thu, Fri, Sat, Sun.",
+  ]
+
+  expect_sheet(
+    leaving_at_six + "log 11pm, 2am, 5:40am 45m breast-only\n",
+    sheet("9pm-8am (tried against 1 logged night)", "1 bottle", [rows], figures, last),
+  )
+}
+
+test "but not for the last minute of the feeding" with scenarios {
+  with_tool(() => {
+    reason = "can both give what the log needs then and stay to finish"
+    expect run_command("", input: leaving_at_six + "log 11pm, 2am, 5:41am 45m breast-only\n")
+      == refusal(1, "no safe plan: nobody who is home at 5:41am on Monday night {reason}")
+  })
+}
+
+const split_night = "night 9pm-7am\nfeeding takes 20m\n"
+
+test "the wait until pumping runs from the end of the feeding" with scenarios {
+  rows: List<Text> = [
+    "Ana  ON DUTY 9pm-7am",
+    "Ana  best sleep about 12:15am-3:20am",
+    "Ana  pumps around 3:20am",
+  ]
+
+  figures: List<Text> = [
+    "     Mon   Tue   Wed   Thu   Fri   Sat   Sun",
+    "Ana  3h05  3h05  3h05  3h05  3h05  3h05  3h05",
+  ]
+
+  last: List<Text> = [
+    "- Ana: nurse or pump just before 9pm. Pump for 20m after 4h without either.",
+    "- This plan sets aside 0 of the week's 0 bottles.",
+  ]
+
+  expect_sheet(
+    split_night + "parent Ana\nfeeds breast\npumps 20m after 4h\nlog 11pm 60m, 5am 60m\n",
+    sheet("9pm-7am (tried against 1 logged night)", "0 bottles", [rows], figures, last),
+  )
+}
+
+test "a bottle is gone when the feeding ends, before the baby is settled" with scenarios {
+  with_tool(() => {
+    family = "bottles 7\nparent Ben\nfeeds bottle\nlog 6:30am 50m\n"
+    expect run_command("", input: split_night + family)
+      == refusal(1, "no safe plan: by Sunday night you need 8 bottles in all, and have 7")
+    expect run_command("", input: "night 9pm-7am\n" + family).exit_code == 0
+  })
+}
+
+test "a feeding can't take no time" with scenarios {
+  with_tool(() => {
+    family = "night 9pm-7am\nfeeding takes 0m\nparent Ana\nfeeds breast\nlog 2am\n"
+    expect run_command("", input: family)
+      == refusal(2, "line 2: write this line like \"feeding takes 20m\"")
+  })
+}

@@ -34,23 +34,24 @@ pub spec fn Replay.answers(self, waking: Waking, minute: Int) -> Bool {
   }
 }
 
-// Whether they're on duty as it starts, and can't give what it needs.
-pub spec fn Replay.needs_help(self, waking: Waking) -> Bool {
-  person = @night.family.people.get(@carer) else return false
-  not duty.can_give(person, waking.need) and any shift in @rota.shifts {
+// Whether they're up at this minute of a waking because they were on duty as it started.
+pub spec fn Replay.attends(self, waking: Waking, minute: Int) -> Bool {
+  answering.attends(@night, @carer, waking, minute) and any shift in @rota.shifts {
     shift.carer == @carer and shift.span.covers(waking.span.start)
   }
 }
 
 pub spec fn Replay.is_up_for(self, waking: Waking, minute: Int) -> Bool {
-  @answers(waking, minute) or (waking.span.covers(minute) and @needs_help(waking))
+  @answers(waking, minute) or @attends(waking, minute)
 }
 
 // They have the baby throughout this task, which is marked as nursing exactly if they nurse.
 pub spec fn Replay.is_part_of(self, waking: Waking, task: Task) -> Bool {
   person = @night.family.people.get(@carer) else return false
-  task.is_nursing == answering.nurses(person, waking.need)
-    and every minute in task.span.start..task.span.end { @answers(waking, minute) }
+  every minute in task.span.start..task.span.end {
+    @answers(waking, minute)
+      and task.is_nursing == answering.nurses(person, @night.family.need_at(waking, minute))
+  }
 }
 
 // `tasks` cover each minute of the night at which they answer this waking.

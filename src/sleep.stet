@@ -89,27 +89,23 @@ pub fn ups_of(night: Night, rota: Rota, carer: Size, log: Log) -> Ups {
   tasks = tasks_of(night, rota, carer, log)
   pumps = pumping_times(night, rota, carer, tasks, proof_only(replay))
   answered = tasks.map(task => task.span)
-  helped = log.filter(waking => needs_help(night, rota, carer, waking)).map(waking => waking.span)
-  prove every waking in log {
-    needs_help(night, rota, carer, waking) == replay.needs_help(waking)
-  }
-
+  attended = log.filter_map(waking => time_attending(night, rota, carer, waking))
   prove every minute in night.family.hours.start..night.family.hours.end {
     (any waking in log { replay.answers(waking, minute) })
       == any up in answered { up.covers(minute) }
   }
 
   prove every minute in night.family.hours.start..night.family.hours.end {
-    (any waking in log { waking.span.covers(minute) and replay.needs_help(waking) })
-      == any up in helped { up.covers(minute) }
+    (any waking in log { replay.attends(waking, minute) })
+      == any up in attended { up.covers(minute) }
   }
 
-  Ups { tasks, pumps, spans: answered + helped + pumps + night.absences[carer] }
+  Ups { tasks, pumps, spans: answered + attended + pumps + night.absences[carer] }
 }
 
-fn needs_help(night: Night, rota: Rota, carer: Size, waking: Waking) -> Bool {
-  duty.method(night.family.people[carer].feeds, waking.need) is none
-    and rota.carer_at(waking.span.start) == carer
+fn time_attending(night: Night, rota: Rota, carer: Size, waking: Waking) -> Span? {
+  if rota.carer_at(waking.span.start) != carer { return none }
+  answering.attended(night, carer, waking)
 }
 
 // The rest that this leaves for `person`, in their sleeping hours and their nap.
@@ -224,7 +220,7 @@ fn tasks_in(
 
   claim replay.is_listed(waking, result) and pumping.is_in_order(result, night.family.hours)
 
-  is_nursing = duty.method(night.family.people[carer].feeds, waking.need) == :nurse
+  feeds = night.family.people[carer].feeds
   on_duty = rota.carer_at(waking.span.start)
   prove every minute in waking.span.start..waking.span.end {
     replay.answers(waking, minute) == (answering.answerer(night, on_duty, waking, minute) == carer)
@@ -232,7 +228,7 @@ fn tasks_in(
 
   answering.parts(night, on_duty, waking)
     .filter(part => part.carer == carer and part.span.start < night.family.hours.end)
-    .map(part => Task { span: part.span, is_nursing })
+    .map(part => Task { span: part.span, is_nursing: duty.method(feeds, part.need) == :nurse })
 }
 
 fn pumping_times(

@@ -48,6 +48,13 @@ test "stepping in after the night is over costs none of its sleep" {
   expect rest(night, rota, 0, none, night.family.logs[0]) == rest(night, rota, 0, none, [])
 }
 
+test "whoever only feeds goes back to bed, and is due to pump from the end of the feeding" {
+  rota = shifts([(1, "3am"), (0, "8am")])
+  log = "11pm 1h breast-only; feeding takes 20m"
+  expect slept(log, rota, 1) == "10:10pm-11pm 12:10am-7am"
+  expect slept(log, rota, 0) == "9:20pm-11pm 11:40pm-3:20am 4am-7:40am"
+}
+
 type Time = Int where 0 <= it <= 40
 type Delay = Int where 0 <= it <= 6
 data Period { start: Time, length: Delay } where length > 0

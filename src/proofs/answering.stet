@@ -3,17 +3,15 @@ part of answering
 
 proof fn keeps_the_baby(
   night: Night,
-  on_duty: Size,
-  waking: Waking,
+  first: Size,
+  stage: Waking,
   carer: Size,
   start: Int,
   end: Int,
 ) {
-  require waking.span.start <= start and answerer(night, on_duty, waking, start) == carer
-  require every minute in start..end { is_able(night, carer, waking.need, minute) }
-  claim every minute in start..end { answerer(night, on_duty, waking, minute) == carer }
+  require stage.span.start <= start and holder(night, first, stage, start) == carer
+  require every minute in start..end { is_able(night, carer, stage.need, minute) }
+  claim every minute in start..end { holder(night, first, stage, minute) == carer }
 
-  if start + 1 < end {
-    keeps_the_baby(night, on_duty, waking, carer, start, end - 1)
-  }
+  if start + 1 < end { keeps_the_baby(night, first, stage, carer, start, end - 1) }
 }
