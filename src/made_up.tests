@@ -46,6 +46,7 @@ pub data Family {
   bottles: Int,
   deliveries: List<(Int, Int)>,  // The day, and the number of bottles.
   writes_24_hours: Bool,
+  feeding: Int? = none,  // How long a feeding takes, if the file says.
 }
 
 // Hours can spill into the night before or after, even across the end of the week.
@@ -235,6 +236,12 @@ pub fn alike_family(seed: u64, longest: Int) -> Family {
   }
 }
 
+// The same family, with a length for its feedings. One often ends just as someone comes or goes.
+pub fn Family.with_feeding(self, seed: u64) -> Family {
+  var dice = Dice { rng: random.new(~seed), grain: 5 }
+  Family { ..self, feeding: dice.pick([1, 5, 10, 10, 15, 20, 20, 30, 45]) }
+}
+
 pub fn time_text(minute: Int) -> Text {
   if minute % whole_day == 0 { return "midnight" }
   if minute % whole_day == noon { return "noon" }
@@ -280,6 +287,7 @@ pub fn Family.file(self) -> Text {
   var text = "night {@period(@hours)}\n"
   if @first_day != 0 { text += "week starts {days[@first_day]}\n" }
   if @bottles != 0 { text += "bottles {@bottles}\n" }
+  if @feeding is some(length) { text += "feeding takes {length}m\n" }
   for (day, count) in @deliveries { text += "bottles {count} more {days[day]}\n" }
   for who, adult in @adults {
     text += "{if adult.is_helper { "helper" } else { "parent" }} P{who}\n{@lines_about(adult)}"

@@ -5,7 +5,7 @@ import ./clock { Day }
 import ./duty { Night }
 import ./fallback { Uncovered }
 import ./family_file
-import ./made_up { Adult, Event, Family, Period, days, time_text }
+import ./made_up { Adult, Cry, Event, Family, Period, days, time_text }
 import ./poster
 import ./rota { Rota }
 import ./week { NightPlan, TooFewBottles }
@@ -13,34 +13,47 @@ import ./week { NightPlan, TooFewBottles }
 const longest_night = 10 * 60
 const punctuation = ascii_set("?,.")
 
-fn nurses(adult: Adult, event: Event) -> Bool {
-  adult.skill != :bottle and event.cry is :hungry | :nursing
+fn nurses(adult: Adult, cry: Cry) -> Bool { adult.skill != :bottle and cry is :hungry | :nursing }
+
+fn takes_bottle(adult: Adult, cry: Cry) -> Bool { cry != :fussy and not nurses(adult, cry) }
+
+fn can_give(adult: Adult, cry: Cry) -> Bool {
+  not (takes_bottle(adult, cry) and (cry == :nursing or adult.skill == :breast))
 }
 
-fn takes_bottle(adult: Adult, event: Event) -> Bool {
-  event.cry != :fussy and not nurses(adult, event)
-}
+// Who has the baby at one minute of a waking, what for, and whether they step in just then.
+data Hand { who: Int, cry: Cry, steps_in: Bool }
 
-fn can_give(adult: Adult, event: Event) -> Bool {
-  not (takes_bottle(adult, event) and (event.cry == :nursing or adult.skill == :breast))
-}
-
-// Who has the baby at each minute of a waking, or none if there's a minute when nobody can.
-fn hands(family: Family, day: Int, on_duty: Int, event: Event) -> List<Int>? {
+// Each minute of a waking, or none if there's one when nobody can have the baby.
+fn hands(family: Family, day: Int, on_duty: Int, event: Event) -> List<Hand>? {
   adults = family.adults
-  var found = List<Int>(), who = on_duty
+  var found = List<Hand>(), who = on_duty, cry = event.cry, has_left = false
   for minute in event.time.from..event.time.to {
-    if not (can_give(adults[who], event) and adults[who].is_home(day, minute)) {
-      able = List<Int>
-        .filled_by(adults.size, other => other)
-        .filter(other => can_give(adults[other], event) and adults[other].is_home(day, minute))
-      who = try (able.first_where(other => nurses(adults[other], event)) else able.first())
+    var steps_in = false
+    if not adults[on_duty].is_home(day, minute) { has_left = true }
+    if cry != :fussy and found.size == family.feeding {
+      cry = :fussy
+      if has_left { steps_in = true } else { who = on_duty }
     }
 
-    found.push(who)
+    if not (can_give(adults[who], cry) and adults[who].is_home(day, minute)) {
+      able = List<Int>
+        .filled_by(adults.size, other => other)
+        .filter(other => can_give(adults[other], cry) and adults[other].is_home(day, minute))
+      who = try (able.first_where(other => nurses(adults[other], cry)) else able.first())
+      steps_in = true
+    }
+
+    found.push(Hand { who, cry, steps_in })
   }
 
   found
+}
+
+// When the waking's bottle is gone, if it takes one.
+fn bottle_gone_at(family: Family, event: Event, held: [Hand]) -> Int? {
+  if not held.any(hand => takes_bottle(family.adults[hand.who], hand.cry)) { return none }
+  event.time.from + held.count(hand => hand.cry != :fussy)
 }
 
 fn can_be_nursed(family: Family, day: Int, minute: Int) -> Bool {
@@ -89,11 +102,11 @@ fn tally_of(family: Family, day: Int, who: Int, shift: Period) -> Tally? {
   var tally = Tally { ..Tally(family), spare: if adult.skill == :bottle { 1 } else { 0 } }
   for index, log in family.logs {
     for event in log.filter(event => shift.has(event.time.from)) {
-      holders = try hands(family, day, who, event)
-      if holders.any(holder => holder != who) { tally.has_stepping_in = true }
-      if holders.any(holder => takes_bottle(family.adults[holder], event)) {
+      held = try hands(family, day, who, event)
+      if held.any(hand => hand.steps_in) { tally.has_stepping_in = true }
+      if bottle_gone_at(family, event, held) is some(gone_at) {
         tally.used[index] += 1
-        if last is some(minute) and event.time.to <= minute { tally.gone[index] += 1 }
+        if last is some(minute) and gone_at <= minute { tally.gone[index] += 1 }
       }
     }
   }
@@ -214,16 +227,13 @@ fn Printed.first_called(self, event: Event) -> Int {
   @on_duty(event.time.from) else panic("nobody is on duty")
 }
 
-fn Printed.hands(self, family: Family, event: Event) -> List<Int> {
+fn Printed.hands(self, family: Family, event: Event) -> List<Hand> {
   hands(family, @day, @first_called(event), event) else panic("a waking goes unanswered")
 }
 
-// Whether the baby ever comes to this adult, other than as the one on duty when a waking starts.
 fn Printed.steps_in(self, family: Family, who: Int) -> Bool {
   family.logs.any(log => log.any(event => {
-    var holders = [@first_called(event)] + @hands(family, event)
-    holders.dedup()
-    holders[1..].has(who)
+    @hands(family, event).any(hand => hand.who == who and hand.steps_in)
   }))
 }
 
@@ -278,14 +288,20 @@ fn Lived.longest(self) -> Int { @stretches.map(sleep => sleep.to - sleep.from).m
 // Lives through a night a minute at a time, pumping only as the sheet says to.
 fn live(family: Family, night: Printed, who: Int, log: [Event]) -> Lived {
   adult = family.adults[who]
-  holders = log.map(event => night.hands(family, event))
+  held = log.map(event => night.hands(family, event))
   var lived = Lived {}, emptied_at = family.hours.from, pumped_for = 0, lain = 0
   for minute in family.hours.from..family.hours.to {
-    var task: Event? = none, is_woken = false
+    var task: Cry? = none, is_woken = false
     for index, event in log {
       if not event.time.has(minute) { continue }
-      if holders[index][minute - event.time.from] == who { task = event }
-      is_woken = night.first_called(event) == who and not can_give(adult, event)
+      hand = held[index][minute - event.time.from]
+      if hand.who == who { task = hand.cry }
+      is_woken = night.first_called(event) == who
+        and if family.feeding is none {
+          not can_give(adult, event.cry)
+        } else {
+          every since in event.time.from..=minute { adult.is_home(night.day, since) }
+        }
     }
 
     is_due = (adult.pumping is some(routine) and minute >= emptied_at + routine.gap)
@@ -297,7 +313,7 @@ fn live(family: Family, night: Printed, who: Int, log: [Event]) -> Lived {
     pumped_for = if is_due and task is none { pumped_for + 1 } else { 0 }
     if pumped_for == 1 { lived.pumps.push(minute) }
     is_up = task is not none or is_woken or pumped_for > 0 or not adult.is_home(night.day, minute)
-    if pumped_for == adult.pumping?.length or (task is some(event) and nurses(adult, event)) {
+    if pumped_for == adult.pumping?.length or (task is some(cry) and nurses(adult, cry)) {
       emptied_at = minute + 1
       pumped_for = 0
     }
@@ -385,12 +401,9 @@ fn minutes_without(family: Family, nights: [Printed], index: Int) -> List<Int> {
   var found = List<Int>()
   for log in family.logs {
     var left = family.bottles_by(index) - nights[..index].sum(earlier => earlier.bottles)
+    gone_at = log.filter_map(event => bottle_gone_at(family, event, night.hands(family, event)))
     for minute in family.hours.from..family.hours.to {
-      left -= log.count(event => {
-        event.time.to == minute
-          and night.hands(family, event).any(holder => takes_bottle(family.adults[holder], event))
-      })
-
+      left -= gone_at.count(time => time == minute)
       if left <= 0 { found.push(minute) }
     }
   }
@@ -597,15 +610,19 @@ test "those families include weeks with stepping in on no night, on some and on 
   expect counts.count(nights => nights == 7) >= 5
 }
 
-test "the same holds with just enough bottles, and with one too few" (seed: u64) {
-  set_time_limit(120s)
-  var family = Family { ..made_up.passing_family(seed, 6 * 60), bottles: 0 }
+fn check_with_fewest_bottles(described: Family) {
+  var family = Family { ..described, bottles: 0 }
   while refusal(family) is :too_few_bottles(_, needed, _) {
     _ = check(Family { ..family, bottles: needed - 1 })
     family.bottles = needed
   }
 
   _ = check(family)
+}
+
+test "the same holds with just enough bottles, and with one too few" (seed: u64) {
+  set_time_limit(120s)
+  check_with_fewest_bottles(made_up.passing_family(seed, 6 * 60))
 }
 
 test "the same holds for parents who are much alike" (seed: u64) {
@@ -619,4 +636,18 @@ test "a whole day, from noon to noon" {
   sheets =
     List.filled_by(12, seed => check(Family { ..made_up.family(u64(seed), longest_night), hours }))
   expect sheets.count(sheet => sheet is not none) >= 3
+}
+
+test "all of that holds when the file says how long a feeding takes" (seed: u64) {
+  set_time_limit(120s)
+  _ = check(made_up.family(seed, longest_night).with_feeding(seed))
+  _ = check(made_up.demanding_family(seed, 6 * 60).with_feeding(seed))
+  _ = check(made_up.alike_family(seed, 8 * 60).with_feeding(seed))
+}
+
+test "it holds too for adults who come and go during feeding and settling" (seed: u64) {
+  set_time_limit(120s)
+  family = made_up.passing_family(seed, 6 * 60).with_feeding(seed)
+  _ = check(family)
+  check_with_fewest_bottles(family)
 }
