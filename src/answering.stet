@@ -4,7 +4,7 @@ part proofs/answering
 import ./clock { Minute, Span }
 import ./duty { Night }
 import ./household { Need, Person, Waking }
-import ./rota { Rota, Shift }
+import ./rota { Post, Rota, Shift }
 
 // The specification, minute by minute. It says nothing of how the functions below work.
 
@@ -46,15 +46,16 @@ pub spec fn has_stayed(night: Night, carer: Size, waking: Waking, minute: Int) -
 
 // Who has the baby at a minute of a waking. The settling goes to the one on duty, or if they've
 // left by then, to whoever finished the feeding.
-pub spec fn answerer(night: Night, on_duty: Size, waking: Waking, minute: Int) -> Size? {
+pub spec fn answerer(night: Night, post: Post, waking: Waking, minute: Int) -> Size? {
   feeding = night.family.feeding(waking)
   fed_at = feeding.span.end
-  if minute < fed_at { return holder(night, on_duty, feeding, minute) }
+  feeder = duty.planned_feeder(post, waking.need)
+  if minute < fed_at { return holder(night, feeder, feeding, minute) }
 
-  settler = if has_stayed(night, on_duty, waking, fed_at) {
-    on_duty
+  settler = if has_stayed(night, post.carer, waking, fed_at) {
+    post.carer
   } else {
-    try holder(night, on_duty, feeding, fed_at - 1)
+    try holder(night, feeder, feeding, fed_at - 1)
   }
 
   holder(night, settler, try night.family.settling(waking), minute)
@@ -74,14 +75,14 @@ pub spec fn attends(night: Night, on_duty: Size, waking: Waking, minute: Int) ->
 
 // What `duty` calls safe leaves no minute of a waking without someone at home who can give what the
 // baby needs then.
-pub proof fn is_always_answered(night: Night, on_duty: Size, waking: Waking, minute: Int) {
+pub proof fn is_always_answered(night: Night, post: Post, waking: Waking, minute: Int) {
   require duty.is_answerable(night.family, night.day, waking) and waking.span.covers(minute)
-  claim answerer(night, on_duty, waking, minute) is some(carer)
+  claim answerer(night, post, waking, minute) is some(carer)
     and is_able(night, carer, night.family.need_at(waking, minute), minute)
 }
 
-spec fn has_bottle_at(night: Night, on_duty: Size, waking: Waking, minute: Int) -> Bool {
-  answerer(night, on_duty, waking, minute) is some(carer)
+spec fn has_bottle_at(night: Night, post: Post, waking: Waking, minute: Int) -> Bool {
+  answerer(night, post, waking, minute) is some(carer)
     and night.family.people.get(carer) is some(person)
     and duty.takes_bottle(person, night.family.need_at(waking, minute))
 }
@@ -89,19 +90,18 @@ spec fn has_bottle_at(night: Night, on_duty: Size, waking: Waking, minute: Int) 
 // `duty` counts a bottle for a waking exactly if some part of it is by bottle.
 pub proof fn takes_one_bottle(night: Night, rota: Rota, shift: Shift, waking: Waking) {
   require rota.shifts.has(shift) and shift.span.covers(waking.span.start)
-  require night.family.people.get(shift.carer) is some(person)
-    and person.is_home(night.day, waking.span.start)
+  require duty.is_safe_shift(night.family, night.day, shift)
   require duty.is_answerable(night.family, night.day, waking)
   claim duty.is_bottle_fed(night.family, night.day, rota.shifts, waking)
     == any minute in waking.span.start..waking.span.end {
-      has_bottle_at(night, shift.carer, waking, minute)
+      has_bottle_at(night, shift.post(), waking, minute)
     }
 
-  spec on_duty = shift.carer
-  prove rota.carer_at(waking.span.start) == on_duty
+  spec post = shift.post()
+  prove rota.post_at(waking.span.start) == post
 
   prove every minute in waking.span.start..waking.span.end {
-    answerer(night, on_duty, waking, minute) is some(carer)
+    answerer(night, post, waking, minute) is some(carer)
       and is_able(night, carer, night.family.need_at(waking, minute), minute)
   }
 }
@@ -122,19 +122,24 @@ spec fn divide(parts: [Part], span: Span) -> Bool {
 }
 
 // Each adult's part in a waking, in order. Somebody has to be able to take every minute of it.
-pub fn parts(night: Night, on_duty: Size, waking: Waking) -> List<Part> {
-  require on_duty < night.family.people.size
+pub fn parts(night: Night, post: Post, waking: Waking) -> List<Part> {
+  require post.carer < night.family.people.size
   claim divide(result, waking.span)
   claim every part in result {
     every minute in part.span.start..part.span.end {
-      answerer(night, on_duty, waking, minute) == part.carer
+      answerer(night, post, waking, minute) == part.carer
         and night.family.need_at(waking, minute) == part.need
     }
   }
 
-  fed = stage_parts(night, on_duty, night.family.feeding(waking))
+  fed = stage_parts(night, duty.first_called(post, waking.need), night.family.feeding(waking))
   settling = night.family.settling(waking) else return fed
-  settler = if stays_to_settle(night, on_duty, waking) { on_duty } else { fed[fed.size - 1].carer }
+  settler = if stays_to_settle(night, post.carer, waking) {
+    post.carer
+  } else {
+    fed[fed.size - 1].carer
+  }
+
   fed + stage_parts(night, settler, settling)
 }
 
@@ -251,10 +256,10 @@ pub fn step_ins(night: Night, rota: Rota, carer: Size) -> List<(Size, Span)> {
   var found = List<(Size, Span)>()
   for index, log in night.family.logs {
     for waking in log {
-      on_duty = rota.carer_at(waking.span.start)
-      if night.can_answer(on_duty, waking) { continue }
-      for part in parts(night, on_duty, waking) {
-        if part.carer == carer and not is_planned(night, on_duty, waking, part) {
+      post = rota.post_at(waking.span.start)
+      if night.can_answer(post, waking) { continue }
+      for part in parts(night, post, waking) {
+        if part.carer == carer and not is_planned(night, post, waking, part) {
           found.push((index, part.span))
         }
       }
@@ -265,8 +270,11 @@ pub fn step_ins(night: Night, rota: Rota, carer: Size) -> List<(Size, Span)> {
 }
 
 // Whether this part is its carer's by the rota, and not by stepping in.
-fn is_planned(night: Night, on_duty: Size, waking: Waking, part: Part) -> Bool {
-  if part.span.start == waking.span.start { return part.carer == on_duty }
+fn is_planned(night: Night, post: Post, waking: Waking, part: Part) -> Bool {
+  if part.span.start == waking.span.start {
+    return part.carer == duty.first_called(post, waking.need)
+  }
+
   part.span.start == night.family.feeding(waking).span.end
-    and stays_to_settle(night, on_duty, waking)
+    and stays_to_settle(night, post.carer, waking)
 }

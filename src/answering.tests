@@ -1,4 +1,4 @@
-import ./samples { monday, shifts, span }
+import ./samples { monday, settling, shifts, span }
 
 const ana = "parent Ana; feeds breast"
 const ben = "parent Ben; feeds bottle"
@@ -6,9 +6,9 @@ const jo = "parent Jo; feeds bottle"
 const kim = "parent Kim; feeds breast, bottle"
 
 // Who has the baby when, if the first person is on duty as it wakes.
-fn answered(people: Str, waking: Str) -> Text {
+fn answered(people: Str, waking: Str, wakes: Size? = none) -> Text {
   night = monday("{people}; log {waking}")
-  parts(night, 0, night.family.logs[0][0])
+  parts(night, Post { carer: 0, wakes }, night.family.logs[0][0])
     .map(part => "{night.family.people[part.carer].name} {part.span.text()}")
     .join(", ")
 }
@@ -60,4 +60,29 @@ test "if whoever should be settling leaves, the first in the file who is home ta
     == "Ana 2am-2:20am, Ben 2:20am-2:21am, Jo 2:21am-3am"
   expect answered("{split}; {ana}; works Tue 2:20am-9am; {jo}; {kim}", "2am 1h")
     == "Ana 2am-2:20am, Jo 2:20am-3am"
+}
+
+test "in a settling shift, the one who is named nurses, and the one on duty does all else" {
+  people = "{split}; {ben}; {ana}; {kim}"
+  expect answered(people, "2am 1h", wakes: 2) == "Kim 2am-2:20am, Ben 2:20am-3am"
+  expect answered(people, "2am 1h bottle-only", wakes: 2) == "Ben 2am-2:20am, Ben 2:20am-3am"
+  expect answered(people, "2am 1h settle", wakes: 2) == "Ben 2am-3am"
+}
+
+// When Ben and Ana step in, if he's on duty and wakes her at 2am.
+fn called_on(about_ben: Str, about_ana: Str, length: Str = "1h") -> List<Text> {
+  night = monday("{split}; {ben}; {about_ben}; {ana}; {about_ana}; {jo}; log 2am {length}")
+  rota = settling(shifts([(2, "8am")]), "2am-2:05am", 0, 1)
+  expect night.bottles_needed(rota) is not none
+  found = List.filled_by(2, carer => step_ins(night, rota, carer))
+  expect night.has_stepping_in(rota) == found.any(times => not times.is_empty())
+  found.map(times => times.map(((_, time)) => time.text()).join(" "))
+}
+
+test "being woken isn't stepping in, but taking over the other's part is" {
+  expect called_on("", "") == ["", ""]
+  expect called_on("", "works Tue 2:20am-9am") == ["", ""]
+  expect called_on("", "works Tue 2:10am-9am") == ["2:10am-2:20am", ""]
+  expect called_on("works Tue 2:10am-9am", "") == ["", "2:20am-3am"]
+  expect called_on("works Tue 2:10am-9am", "", length: "20m") == ["", ""]
 }

@@ -1,7 +1,7 @@
 // Decides whether a rota is safe for the baby, and how many bottles it takes.
 import ./clock { Day, Span, day_minutes }
 import ./household { Feeds, Household, Log, Need, Person, Waking }
-import ./rota { Rota, Shift }
+import ./rota { Post, Rota, Shift }
 
 // One night of the week that's being planned.
 pub type Night {
@@ -48,6 +48,13 @@ pub table method(feeds: Feeds, need: Need) -> Method? {
   _                | _                     => none
 }
 
+// Whom a waking goes to first.
+pub fn first_called(post: Post, need: Need) -> Size {
+  claim result == planned_feeder(post, need)
+
+  if need is :bottle_only | :settle { post.carer } else { post.wakes else post.carer }
+}
+
 // The specification, minute by minute. It says nothing of how the functions below work.
 
 spec fn stays_home(person: Person, day: Day, span: Span) -> Bool {
@@ -65,6 +72,11 @@ pub spec fn is_able(person: Person, day: Day, need: Need, minute: Int) -> Bool {
 
 pub spec fn takes_bottle(person: Person, need: Need) -> Bool {
   need == :bottle_only or (need == :feed and person.feeds == :bottle)
+}
+
+// In a settling shift, whoever is woken nurses each feeding that isn't bottle-only.
+pub spec fn planned_feeder(post: Post, need: Need) -> Size {
+  if post.wakes is some(woken) and need is :feed | :breast_only { woken } else { post.carer }
 }
 
 // Someone who can give it is home at this minute.
@@ -89,15 +101,29 @@ pub spec fn is_answerable(family: Household, day: Day, waking: Waking) -> Bool {
   }
 }
 
+// Only a family that tells feeding from settling has settling shifts. In one, someone who can't
+// nurse wakes someone who can, and who is home for all of it.
+spec fn wakes_rightly(family: Household, day: Day, shift: Shift) -> Bool {
+  woken = shift.wakes else return true
+  person = family.people.get(shift.carer) else return false
+  nurse = family.people.get(woken) else return false
+  family.feeding_takes is not none
+    and person.feeds == :bottle
+    and nurse.feeds != :bottle
+    and stays_home(nurse, day, shift.span)
+}
+
 // The adult is home for the whole shift, and someone can answer every minute of each waking that
 // starts in it.
 pub spec fn is_safe_shift(family: Household, day: Day, shift: Shift) -> Bool {
   person = family.people.get(shift.carer) else return false
-  stays_home(person, day, shift.span) and every log in family.logs {
-    every waking in log {
-      if shift.span.covers(waking.span.start) { is_answerable(family, day, waking) }
+  stays_home(person, day, shift.span)
+    and wakes_rightly(family, day, shift)
+    and every log in family.logs {
+      every waking in log {
+        if shift.span.covers(waking.span.start) { is_answerable(family, day, waking) }
+      }
     }
-  }
 }
 
 // It starts with a bottle, or goes on to one because nobody who can nurse is home.
@@ -105,21 +131,25 @@ pub spec fn is_bottle_fed(family: Household, day: Day, shifts: [Shift], waking: 
   (waking.need == :feed and not is_on_hand(family, day, :breast_only, family.feeding(waking).span))
     or any shift in shifts {
       shift.span.covers(waking.span.start)
-        and family.people.get(shift.carer) is some(person)
+        and family.people.get(planned_feeder(shift.post(), waking.need)) is some(person)
         and takes_bottle(person, waking.need)
     }
 }
 
-// The bottles would do for any logged night, and there's at least one if anyone on duty can't
-// nurse. It may be gone before their shift is over, which `can_always_feed` and `runs_out` are
-// about.
+// The bottles would do for any logged night, and there's at least one if anyone who can't nurse
+// has an ordinary shift. It may be gone before that's over, which `can_always_feed` and `runs_out`
+// are about.
 spec fn are_enough(bottles: Int, family: Household, day: Day, rota: Rota) -> Bool {
   covers_logs = every log in family.logs {
     log.count(waking => is_bottle_fed(family, day, rota.shifts, waking)) <= bottles
   }
 
   covers_logs and every shift in rota.shifts {
-    if family.people.get(shift.carer) is some(person) and person.feeds == :bottle { bottles >= 1 }
+    if family.people.get(shift.carer) is some(person)
+        and person.feeds == :bottle
+        and shift.wakes is none {
+      bottles >= 1
+    }
   }
 }
 
@@ -167,9 +197,26 @@ pub fn Night.is_home(self, carer: Size, span: Span) -> Bool {
   false
 }
 
-// Whether this adult can see a waking through alone, even past the end of their shift.
-pub fn Night.can_answer(self, carer: Size, waking: Waking) -> Bool {
-  method(@family.people[carer].feeds, waking.need) is not none and @is_home(carer, waking.span)
+// Whether a waking goes as this post plans it, even past the end of the shift, with nobody stepping
+// in.
+pub fn Night.can_answer(self, post: Post, waking: Waking) -> Bool {
+  feeder = first_called(post, waking.need)
+  feeding = @family.feeding(waking)
+  method(@family.people[feeder].feeds, waking.need) is not none
+    and @is_home(feeder, feeding.span)
+    and (feeding.span.end == waking.span.end or @is_home(post.carer, waking.span))
+}
+
+fn Night.may_wake(self, carer: Size, woken: Size) -> Bool {
+  @family.feeding_takes is not none
+    and @family.people[carer].feeds == :bottle
+    and woken < @family.people.size
+    and @family.people[woken].feeds != :bottle
+}
+
+// Whether this post calls for a bottle at any feeding.
+pub fn Night.relies_on_bottles(self, post: Post) -> Bool {
+  post.wakes is none and @family.people[post.carer].feeds == :bottle
 }
 
 fn Night.has_on_hand(self, need: Need, span: Span) -> Bool {
@@ -187,15 +234,17 @@ fn Night.has_answer_to(self, waking: Waking) -> Bool {
     and (@family.settling(waking) is not some(rest) or @has_on_hand(:settle, rest.span))
 }
 
-// Whether the shift is safe. Unless others may step in, its carer has to answer each waking alone.
+// Whether the shift is safe. Unless others may step in, each waking has to go as planned.
 pub fn Night.can_take(self, shift: Shift, may_step_in: Bool = true) -> Bool {
   claim if may_step_in { result == is_safe_shift(@family, @day, shift) }
 
   shift.carer < @family.people.size
     and @is_home(shift.carer, shift.span)
+    and (shift.wakes is not some(woken)
+      or (@may_wake(shift.carer, woken) and @is_home(woken, shift.span)))
     and @family.logs.all(log => log.all(waking => {
       if not shift.span.covers(waking.span.start) { return true }
-      if may_step_in { @has_answer_to(waking) } else { @can_answer(shift.carer, waking) }
+      if may_step_in { @has_answer_to(waking) } else { @can_answer(shift.post(), waking) }
     }))
 }
 
@@ -209,7 +258,7 @@ fn Night.is_by_bottle(self, rota: Rota, waking: Waking) -> Bool {
   require rota.start <= waking.span.start < rota.end
   claim result == is_bottle_fed(@family, @day, rota.shifts, waking)
 
-  feeds = @family.people[rota.carer_at(waking.span.start)].feeds
+  feeds = @family.people[first_called(rota.post_at(waking.span.start), waking.need)].feeds
   match waking.need {
     :bottle_only => true
     :feed => feeds == :bottle or not @has_on_hand(:breast_only, @family.feeding(waking).span)
@@ -231,7 +280,7 @@ pub fn Night.bottles_needed(self, rota: Rota) -> Size? {
   if not rota.shifts.all(shift => @can_take(shift)) { return none }
 
   // Even if no logged feeding fell in their shift, tonight's might.
-  needs_spare = rota.shifts.any(shift => @family.people[shift.carer].feeds == :bottle)
+  needs_spare = rota.shifts.any(shift => @relies_on_bottles(shift.post()))
   spare: Size = if needs_spare { 1 } else { 0 }
   counts = @family.logs.map(log => log.count(waking => @is_by_bottle(rota, waking)))
   max(spare, counts.max() else 0)
@@ -267,10 +316,10 @@ pub fn Night.kept_back(self, rota: Rota, set_aside: Size) -> Size {
   max(@most_gone_by(rota, min(last.end, hours.end) - 1) + 1 - set_aside, 0)
 }
 
-// Whether, on some logged night, someone who can't nurse is still on duty once all of `stock` has
-// been given.
+// Whether, on some logged night, someone who can't nurse is still in an ordinary shift once all of
+// `stock` has been given.
 pub fn Night.runs_out(self, rota: Rota, carer: Size, stock: Int) -> Bool {
-  if @family.people[carer].feeds != :bottle { return false }
-  last = rota.spans_of(carer).last() else return false
-  stock <= @most_gone_by(rota, last.end - 1)
+  last = rota.shifts.last_where(shift => shift.carer == carer and @relies_on_bottles(shift.post()))
+    else return false
+  stock <= @most_gone_by(rota, last.span.end - 1)
 }

@@ -1,4 +1,4 @@
-import ./samples { monday, shifts }
+import ./samples { monday, settling, shifts }
 
 const couple = "parent Ana; feeds breast; parent Ben; feeds bottle; works Tue 6am-5pm"
 const ana = 0
@@ -51,4 +51,38 @@ test "a feeding takes one bottle if any part of it is by bottle" {
 test "a rota has to cover the whole night, with people who exist" {
   expect monday("{couple}; log none").bottles_needed(shifts([(ana, "7am")])) is none
   expect monday("{couple}; log none").bottles_needed(shifts([(2, "8am")])) is none
+}
+
+const split = "feeding takes 20m"
+
+fn ben_settles(times: Str) -> Rota { settling(shifts([(ana, "8am")]), times, ben, ana) }
+
+test "a settling shift needs bottles only for the feedings that take one" {
+  rota = ben_settles("8pm-4am")
+  expect monday("{split}; {couple}; log 11pm, 2am breast-only").bottles_needed(rota) == 0
+  expect monday("{split}; {couple}; log 11pm, 2am bottle-only").bottles_needed(rota) == 1
+}
+
+test "a settling shift wakes only someone who can nurse, and both are home for all of it" {
+  night = monday("{split}; {couple}; parent Kim; feeds breast; works Tue 3am-9am; log none")
+  for (times, carer, woken, is_allowed) in [
+    ("8pm-3am", ben, 2, true),
+    ("8pm-3:01am", ben, 2, false),
+    ("8pm-6:01am", ben, ana, false),
+    ("8pm-3am", ben, ben, false),
+    ("8pm-3am", ben, 3, false),
+    ("8pm-3am", ana, 2, false),
+  ] {
+    rota = settling(shifts([(ana, "8am")]), times, carer, woken)
+    expect (night.bottles_needed(rota) is not none) == is_allowed
+  }
+
+  expect monday("{couple}; log none").bottles_needed(ben_settles("8pm-3am")) is none
+}
+
+test "nobody runs out of bottles in a settling shift" {
+  night = monday("{split}; {couple}; log 9pm")
+  rota = settling(shifts([(ben, "9:20pm"), (ana, "8am")]), "9:20pm-4am", ben, ana)
+  expect not night.runs_out(rota, ben, 1)
+  expect night.runs_out(rota.reassigned(samples.span("4am-5am"), Post { carer: ben }), ben, 1)
 }

@@ -29,6 +29,7 @@ pub fn take_turns(family: Household, restful: [NightPlan]) -> List<NightPlan> {
 
 // The night with the parents' shifts swapped, if that helps `behind` and costs nobody too much.
 fn swapped(plan: NightPlan, behind: Size, ahead: Size) -> NightPlan? {
+  if plan.rota.has_settling_shift() { return none }
   night = plan.night
   rota = plan.rota.swapped(behind, ahead)
   bottles = try night.bottles_needed(rota)

@@ -1,6 +1,7 @@
 import ./clock { Day }
 import ./duty { Night }
-import ./samples { monday, shifts }
+import ./rota { Rota }
+import ./samples { monday, settling, shifts }
 
 // A swap has to gain something, and may cost the longer sleep and the shorter 30m each.
 test is_worth_swapping {
@@ -16,9 +17,10 @@ const ana = "parent Ana; feeds breast, bottle"
 const ben = "parent Ben; feeds breast, bottle"
 
 // Who starts each night, by their initial, if every night would otherwise have this rota.
-fn turns(lines: Str, ends: [(Size, Str)] = [(0, "8am")]) -> Text {
+fn turns(lines: Str, ends: [(Size, Str)] = [(0, "8am")]) -> Text { turns_with(lines, shifts(ends)) }
+
+fn turns_with(lines: Str, rota: Rota) -> Text {
   family = monday(lines).family
-  rota = shifts(ends)
   restful = Day.all.map(day => {
     night = Night(family, day)
     NightPlan { night, rota, bottles: night.bottles_needed(rota) else panic("an unsafe night") }
@@ -58,4 +60,12 @@ test "a swap that needs a bottle kept back is made only if there's one to keep" 
   ends: List<(Size, Str)> = [(0, "11:40pm"), (2, "midnight"), (1, "8am")]
   expect turns(family, ends) == "AAAAAAA"
   expect turns("{family}; bottles 1", ends) == "ABABABA"
+}
+
+test "a night with a settling shift isn't swapped" {
+  jo = "helper Jo; feeds bottle; visits daily 7am-8am"
+  family = "feeding takes 20m; {ana}; {ben}; {jo}; bottles 7; log 2am"
+  rota = shifts([(0, "7am"), (2, "8am")])
+  expect turns_with(family, rota) == "ABABABA"
+  expect turns_with(family, settling(rota, "7am-8am", 2, 0)) == "AAAAAAA"
 }

@@ -4,7 +4,7 @@ part proofs/fallback
 import ./clock { Day, Minute, Span }
 import ./duty { Night }
 import ./household { Waking }
-import ./rota { Rota, Shift }
+import ./rota { Post, Rota, Shift }
 
 // Nobody can be on duty at this minute.
 pub data Uncovered { day: Day, minute: Minute, is_anyone_home: Bool }
@@ -62,7 +62,7 @@ pub fn thriftiest(night: Night) -> Rota {
     }
 
     prove is_thrifty(night, chosen, minute)
-    rota.extend(chosen, span.end)
+    rota.extend(Post { carer: chosen }, span.end)
   }
 
   proof thrifty_is_thriftiest(night, rota)
@@ -76,7 +76,8 @@ pub fn thriftiest_at(night: Night, times: [Minute], may_step_in: Bool) -> Rota? 
   for end in times {
     if end <= rota.end { continue }
     span = Span { start: rota.end, end }
-    rota.extend(try thriftiest_carer(night, span, rota.shifts.last()?.carer, may_step_in), end)
+    carer = try thriftiest_carer(night, span, rota.shifts.last()?.carer, may_step_in)
+    rota.extend(Post { carer }, end)
   }
 
   rota

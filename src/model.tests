@@ -7,7 +7,7 @@ import ./fallback { Uncovered }
 import ./family_file
 import ./made_up { Adult, Cry, Event, Family, Period, days, time_text }
 import ./poster
-import ./rota { Rota }
+import ./rota { Post, Rota }
 import ./week { NightPlan, TooFewBottles }
 
 const longest_night = 10 * 60
@@ -504,7 +504,7 @@ fn likely_sleep(family: Family, night: Printed, who: Int) -> Int {
 fn reprinted(family: Family, night: Printed, shifts: [(Int, Period)], bottles: Int) -> Printed {
   household = family_file.parse(family.file())
   var rota = Rota(household.hours.start)
-  for (who, time) in shifts { rota.extend(who, time.to - 12 * 60) }
+  for (who, time) in shifts { rota.extend(Post { carer: who }, time.to - 12 * 60) }
   plan = NightPlan { night: Night(household, Day.all[night.day]), rota, bottles }
   blocks = poster.text(household, [plan]).split_text("\n\n").list()
   read_night(night.day, blocks[1], blocks[3])

@@ -46,8 +46,8 @@ pub spec fn is_free(night: Night, rota: Rota, carer: Size, nap: Span) -> Bool {
     }
 }
 
-// Tries each nap that the rota leaves room for. Only this person's own shifts, and the times that
-// they step in, affect the answer.
+// Tries each nap that the rota leaves room for. Only this person's own shifts, those that wake them
+// and the times that they step in affect the answer.
 pub fn best(night: Night, rota: Rota, carer: Size) -> Outlook {
   require carer < night.family.people.size
   spec logged = logged_ups(night, rota, carer)

@@ -30,7 +30,7 @@ pub spec data Replay { night: Night, rota: Rota, carer: Size, log: Log }
 pub spec fn Replay.answers(self, waking: Waking, minute: Int) -> Bool {
   waking.span.covers(minute) and any shift in @rota.shifts {
     shift.span.covers(waking.span.start)
-      and answering.answerer(@night, shift.carer, waking, minute) == @carer
+      and answering.answerer(@night, shift.post(), waking, minute) == @carer
   }
 }
 

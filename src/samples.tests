@@ -2,7 +2,7 @@
 import ./clock { Day, Minute, Span }
 import ./family_file
 import ./duty { Night }
-import ./rota { Rota }
+import ./rota { Post, Rota }
 import ./household { Feeds, Need, Person, Waking, WeeklyHours }
 
 pub fn at(time: Str) -> Minute { clock.parse_time(time) else panic("not a time") }
@@ -25,6 +25,11 @@ pub fn monday(lines: Str) -> Night {
 // A rota from 8pm, given each carer and the time at which they finish.
 pub fn shifts(ends: [(Size, Str)]) -> Rota {
   var rota = Rota(at("8pm"))
-  for (carer, until) in ends { rota.extend(carer, at(until)) }
+  for (carer, until) in ends { rota.extend(Post { carer }, at(until)) }
   rota
+}
+
+// The same rota, with a settling shift at `times` in which `carer` wakes `woken`.
+pub fn settling(rota: Rota, times: Str, carer: Size, woken: Size) -> Rota {
+  rota.reassigned(span(times), Post { carer, wakes: woken })
 }

@@ -4,7 +4,7 @@ import ./clock { Minute, Span }
 import ./duty { Night }
 import ./fallback
 import ./outlook
-import ./rota { Rota, Shift }
+import ./rota { Post, Rota, Shift }
 
 const handover_step = 30
 
@@ -68,7 +68,7 @@ fn Search.extensions(self, rota: Rota, ends: [Minute]) -> List<Rota> {
       span = Span { start: rota.end, end }
       if not @night.can_take(Shift { carer, span }, @may_step_in) { break }
       var longer = copy rota
-      longer.extend(carer, end)
+      longer.extend(Post { carer }, end)
       found.push(longer)
     }
   }
@@ -101,7 +101,7 @@ fn Search.improve(edit self) {
         span = Span { start, end }
         able.retain(carer => @night.can_take(Shift { carer, span }, @may_step_in))
         for carer in able {
-          if carer != rota.carer_at(end - 1) { @consider(rota.reassigned(span, carer)) }
+          if carer != rota.carer_at(end - 1) { @consider(rota.reassigned(span, Post { carer })) }
         }
       }
     }

@@ -138,15 +138,15 @@ fn compare_with_every_rota(described: Family, may_step_in: Bool) {
     // The first or last shift may be empty, and a carer may repeat, which leaves fewer handovers.
     for code in 0..people.pow(3) {
       var rota = Rota(family.hours.start)
-      rota.extend(code % people, middle.start)
-      rota.extend(code / people % people, middle.end)
-      rota.extend(code / people / people, family.hours.end)
+      rota.extend(Post { carer: code % people }, middle.start)
+      rota.extend(Post { carer: code / people % people }, middle.end)
+      rota.extend(Post { carer: code / people / people }, family.hours.end)
       expect_no_better(night, found, rota, may_step_in)
     }
 
     for choice in found {
       for carer in 0..people {
-        expect_no_better(night, found, choice.rota.reassigned(middle, carer), may_step_in)
+        expect_no_better(night, found, choice.rota.reassigned(middle, Post { carer }), may_step_in)
       }
     }
   }

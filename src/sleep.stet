@@ -73,7 +73,7 @@ pub fn Rest.total_minutes(self) -> Int { @stretches.sum(sleep => sleep.length())
 pub data Ups { tasks: List<Task>, pumps: List<Span>, spans: List<Span> }
 
 // Being on duty wakes nobody until the baby does, and whoever is off duty sleeps through, unless
-// they have to step in.
+// they're woken to nurse or have to step in.
 pub fn ups_of(night: Night, rota: Rota, carer: Size, log: Log) -> Ups {
   require carer < night.family.people.size
   proved require every waking in log { night.family.hours.covers(waking.span.start) }
@@ -221,12 +221,12 @@ fn tasks_in(
   claim replay.is_listed(waking, result) and pumping.is_in_order(result, night.family.hours)
 
   feeds = night.family.people[carer].feeds
-  on_duty = rota.carer_at(waking.span.start)
+  post = rota.post_at(waking.span.start)
   prove every minute in waking.span.start..waking.span.end {
-    replay.answers(waking, minute) == (answering.answerer(night, on_duty, waking, minute) == carer)
+    replay.answers(waking, minute) == (answering.answerer(night, post, waking, minute) == carer)
   }
 
-  answering.parts(night, on_duty, waking)
+  answering.parts(night, post, waking)
     .filter(part => part.carer == carer and part.span.start < night.family.hours.end)
     .map(part => Task { span: part.span, is_nursing: duty.method(feeds, part.need) == :nurse })
 }

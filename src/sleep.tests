@@ -1,4 +1,4 @@
-import ./samples { monday, shifts, span }
+import ./samples { monday, settling, shifts, span }
 
 const ana = "parent Ana; feeds breast; falls asleep in 20m; pumps 20m after 4h"
 const ben = "parent Ben; feeds bottle; sleeps 10pm-8am; falls asleep in 10m; works Tue 7am-5pm"
@@ -53,6 +53,15 @@ test "whoever only feeds goes back to bed, and is due to pump from the end of th
   log = "11pm 1h breast-only; feeding takes 20m"
   expect slept(log, rota, 1) == "10:10pm-11pm 12:10am-7am"
   expect slept(log, rota, 0) == "9:20pm-11pm 11:40pm-3:20am 4am-7:40am"
+}
+
+test "whoever is woken to nurse sleeps through all else, and it breaks a nap" {
+  rota = settling(shifts([(0, "8am")]), "8pm-7am", 1, 0)
+  log = "11pm 1h, 1am settle, 2am bottle-only; feeding takes 20m"
+  expect slept(log, rota, 0) == "9:20pm-11pm 11:40pm-3:20am 4am-7:40am"
+  expect slept(log, rota, 1) == "10:10pm-11pm 12:10am-1am 1:40am-2am 2:40am-7am"
+  expect slept("8:25pm; feeding takes 1m", rota, 0, span("8pm-8:55pm"))
+    .ends_with(" 8:20pm-8:25pm 8:46pm-8:55pm")
 }
 
 type Time = Int where 0 <= it <= 40
