@@ -53,8 +53,20 @@ spec fn tells(rows: [List<Text>], person: Person, forecast: Forecast?) -> Bool {
 spec fn lists_shifts(rows: [List<Text>], people: [Person], shifts: [Shift]) -> Bool {
   rows.size >= shifts.size and every index, shift in shifts {
     people.get(shift.carer) is some(person)
-      and says(rows[index], person.name, "ON DUTY {shift.span.text()}")
+      and says(rows[index], person.name, shift_text(people, shift))
   }
+}
+
+fn shift_text(people: [Person], shift: Shift) -> Text {
+  claim if shift.wakes is some(woken) {
+    people.get(woken) is some(nurse)
+      and result == "ON DUTY {shift.span.text()}, wakes {nurse.name} to nurse"
+  } else {
+    result == "ON DUTY {shift.span.text()}"
+  }
+
+  woken = shift.wakes else return "ON DUTY {shift.span.text()}"
+  "ON DUTY {shift.span.text()}, wakes {people[woken].name} to nurse"
 }
 
 // The day and its bottles run down the first column, beside the shifts, sleep and pumping.
@@ -74,7 +86,7 @@ fn night_rows(plan: NightPlan, forecasts: [Forecast?]) -> List<List<Text>> {
     // The proof is close to its limit without this invariant and the one like it below.
     invariant rows.size == index and lists_shifts(rows, people, plan.rota.shifts[..index])
 
-    rows.push(["", people[shift.carer].name, "ON DUTY {shift.span.text()}"])
+    rows.push(["", people[shift.carer].name, shift_text(people, shift)])
   }
 
   for carer, person in people {
@@ -167,6 +179,12 @@ fn reminders(family: Household, week: [NightPlan]) -> List<Text> {
     "On duty? Sleep when the baby does. Off duty? Sleep out of earshot.",
     "Don't wake anyone just to hand over, and finish any feeding that you start.",
   ]
+
+  if week.any(plan => plan.rota.has_settling_shift()) {
+    lines.push(
+      "Woken to nurse? Go back to bed when the baby has fed. Whoever is on duty does the rest."
+    )
+  }
 
   for carer in 0..family.people.size { lines.append(pumping_reminders(family, week, carer)) }
   used = week.sum(plan => plan.bottles)

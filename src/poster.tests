@@ -1,5 +1,5 @@
 import ./duty { Night }
-import ./samples { monday, shifts }
+import ./samples { monday, settling, shifts }
 
 test "two nights, worked out by hand" {
   ana = "parent Ana; feeds breast; sleeps 11pm-7am; pumps 20m after 4h"
@@ -71,4 +71,26 @@ test "the sheet says to pump before bed, if its figures count on that" {
   printed = text(first.family, [NightPlan { night: first, rota, bottles: 1 }])
   expect printed.contains("Ana         5h15\n  at worst  5h\n")
   expect printed.contains("Pump at 9:40pm")
+}
+
+test "each kind of shift has its own row, and whoever is woken counts as off duty" {
+  ana = "parent Ana; feeds breast; sleeps 11pm-7am; pumps 20m after 5h"
+  others = "parent Ben; feeds bottle; helper Kim; feeds breast; visits Mon 8pm-8am"
+  night = monday("feeding takes 20m; {ana}; {others}; bottles 2; log 12:30am 1h, 2am 1h, 5am 1h")
+  rota = settling(settling(shifts([(1, "8am")]), "8pm-1am", 1, 0), "1am-4am", 1, 2)
+  printed = text(night.family, [NightPlan { night, rota, bottles: 1 }]).lines()
+  expect printed[2..7].join("\n") == """
+    Monday night  Ben  ON DUTY 8pm-1am, wakes Ana to nurse
+    1 bottle      Ben  ON DUTY 1am-4am, wakes Kim to nurse
+                  Ben  ON DUTY 4am-8am
+                  Ana  naps 8pm-9:30pm, best sleep about 1:05am-5:50am
+                  Ana  pumps around 10:40pm, 5:50am
+    """
+
+  expect printed.last_items(4).join("\n") == """
+    - Woken to nurse? Go back to bed when the baby has fed. Whoever is on duty does the rest.
+    - Ana: nurse or pump just before 8pm. Pump for 20m after 5h without either.
+    - Ana: off duty at 11pm? Pump at 10:40pm, unless you did either after 9:40pm.
+    - This plan sets aside 1 of the week's 2 bottles.
+    """
 }
