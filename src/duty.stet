@@ -214,6 +214,18 @@ fn Night.may_wake(self, carer: Size, woken: Size) -> Bool {
     and @family.people[woken].feeds != :bottle
 }
 
+// Every post that the family could fill, with the ordinary ones first.
+pub fn Night.posts(self) -> List<Post> {
+  claim every carer in 0..@family.people.size { result.has(Post { carer }) }
+
+  everyone = List.filled_by(@family.people.size, carer => carer)
+  settling = everyone.flat_map(carer => {
+    everyone.filter(woken => @may_wake(carer, woken)).map(woken => Post { carer, wakes: woken })
+  })
+
+  everyone.map(carer => Post { carer }) + settling
+}
+
 // Whether this post calls for a bottle at any feeding.
 pub fn Night.relies_on_bottles(self, post: Post) -> Bool {
   post.wakes is none and @family.people[post.carer].feeds == :bottle

@@ -52,7 +52,7 @@ pub fn thriftiest(night: Night) -> Rota {
     invariant rota.start == hours.start and rota.end == minute and is_all_thrifty(night, rota)
 
     span = Span { start: minute, end: minute + 1 }
-    chosen = thriftiest_carer(night, span, rota.shifts.last()?.carer, may_step_in: true) else {
+    chosen = thriftiest_post(night, span, rota.shifts.last()?.post(), may_step_in: true) else {
       is_anyone_home = any carer in 0..night.family.people.size { night.is_home(carer, span) }
       prove every other: Rota { not night.is_covered_by(other) } by {
         has_a_carer(night, other, minute)
@@ -62,7 +62,7 @@ pub fn thriftiest(night: Night) -> Rota {
     }
 
     prove is_thrifty(night, chosen, minute)
-    rota.extend(Post { carer: chosen }, span.end)
+    rota.extend(chosen, span.end)
   }
 
   proof thrifty_is_thriftiest(night, rota)
@@ -76,23 +76,22 @@ pub fn thriftiest_at(night: Night, times: [Minute], may_step_in: Bool) -> Rota? 
   for end in times {
     if end <= rota.end { continue }
     span = Span { start: rota.end, end }
-    carer = try thriftiest_carer(night, span, rota.shifts.last()?.carer, may_step_in)
-    rota.extend(Post { carer }, end)
+    post = try thriftiest_post(night, span, rota.shifts.last()?.post(), may_step_in)
+    rota.extend(post, end)
   }
 
   rota
 }
 
-// Of those who can take all of `span`, prefers someone who nurses, and then whoever is on duty.
-fn thriftiest_carer(night: Night, span: Span, current: Size?, may_step_in: Bool) -> Size? {
+// Of the posts that can take all of `span`, prefers one that has someone nurse, and then the
+// current one.
+fn thriftiest_post(night: Night, span: Span, current: Post?, may_step_in: Bool) -> Post? {
   claim if may_step_in and result is none {
     every carer: Size {
       not duty.is_safe_shift(night.family, night.day, Shift { carer, span })
     }
   }
 
-  people = night.family.people
-  everyone = List.filled_by(people.size, carer => carer)
-  able = everyone.filter(carer => night.can_take(Shift { carer, span }, may_step_in))
-  try able.min_by(carer => (people[carer].feeds == :bottle, current != carer))
+  able = night.posts().filter(post => night.can_take(post.during(span), may_step_in))
+  try able.min_by(post => (night.relies_on_bottles(post), current != post))
 }

@@ -242,6 +242,28 @@ pub fn Family.with_feeding(self, seed: u64) -> Family {
   Family { ..self, feeding: dice.pick([1, 5, 10, 10, 15, 20, 20, 30, 45]) }
 }
 
+// Adults who come and go, of whom one can nurse and one can't, with feedings that are mostly short
+// and a baby who often wants to nurse. That calls for settling shifts.
+pub fn settling_family(seed: u64, longest: Int) -> Family {
+  var dice = Dice { rng: random.new(~seed), grain: 5 }
+  var made = Family { ..passing_family(seed, longest), feeding: dice.pick([5, 10, 20]) }
+  var skills: List<Skill> = [:bottle, dice.pick([Skill.breast, :both]), dice.pick(Skill.all)]
+  dice.rng.shuffle(edit skills)
+  for who, edit adult in made.adults {
+    adult.skill = skills[who]
+    if dice.one_in(3) { adult.work = [] }
+    if not dice.one_in(3) { adult.bed.from = min(adult.bed.from, made.hours.from) }
+  }
+
+  for edit log in made.logs {
+    for edit event in log {
+      if dice.one_in(3) { event.cry = :nursing }
+    }
+  }
+
+  made
+}
+
 pub fn time_text(minute: Int) -> Text {
   if minute % whole_day == 0 { return "midnight" }
   if minute % whole_day == noon { return "noon" }

@@ -21,13 +21,32 @@ fn can_give(adult: Adult, cry: Cry) -> Bool {
   not (takes_bottle(adult, cry) and (cry == :nursing or adult.skill == :breast))
 }
 
+// Who is on duty, and whom they wake to nurse if it's a settling shift.
+data Watch { who: Int, nurse: Int? = none }
+
+// Every kind of shift that the family could be given.
+fn watches(family: Family) -> List<Watch> {
+  var found = List<Watch>()
+  for who, adult in family.adults {
+    found.push(Watch { who })
+    if family.feeding is none or adult.skill != :bottle { continue }
+    for nurse, other in family.adults {
+      if other.skill != :bottle { found.push(Watch { who, nurse }) }
+    }
+  }
+
+  found
+}
+
 // Who has the baby at one minute of a waking, what for, and whether they step in just then.
 data Hand { who: Int, cry: Cry, steps_in: Bool }
 
 // Each minute of a waking, or none if there's one when nobody can have the baby.
-fn hands(family: Family, day: Int, on_duty: Int, event: Event) -> List<Hand>? {
+fn hands(family: Family, day: Int, watch: Watch, event: Event) -> List<Hand>? {
   adults = family.adults
+  on_duty = watch.who
   var found = List<Hand>(), who = on_duty, cry = event.cry, has_left = false
+  if watch.nurse is some(nurse) and nurses(adults[nurse], cry) { who = nurse }
   for minute in event.time.from..event.time.to {
     var steps_in = false
     if not adults[on_duty].is_home(day, minute) { has_left = true }
@@ -93,16 +112,24 @@ fn Tally.stock(self) -> Int {
   if @gone.any(gone => gone > 0 and gone == @bottles()) { @bottles() + 1 } else { @bottles() }
 }
 
+fn has_only_bottles(family: Family, watch: Watch) -> Bool {
+  family.adults[watch.nurse else watch.who].skill == :bottle
+}
+
 // What one shift takes, or none if it isn't safe.
-fn tally_of(family: Family, day: Int, who: Int, shift: Period) -> Tally? {
-  adult = family.adults[who]
-  if any minute in shift.from..shift.to { not adult.is_home(day, minute) } { return none }
+fn tally_of(family: Family, day: Int, watch: Watch, shift: Period) -> Tally? {
+  if not watches(family).has(watch) { return none }
+  for who in [watch.who, watch.nurse else watch.who] {
+    if any minute in shift.from..shift.to { not family.adults[who].is_home(day, minute) } {
+      return none
+    }
+  }
 
   last = last_unnursed(family, day)
-  var tally = Tally { ..Tally(family), spare: if adult.skill == :bottle { 1 } else { 0 } }
+  var tally = Tally { ..Tally(family), spare: if has_only_bottles(family, watch) { 1 } else { 0 } }
   for index, log in family.logs {
     for event in log.filter(event => shift.has(event.time.from)) {
-      held = try hands(family, day, who, event)
+      held = try hands(family, day, watch, event)
       if held.any(hand => hand.steps_in) { tally.has_stepping_in = true }
       if bottle_gone_at(family, event, held) is some(gone_at) {
         tally.used[index] += 1
@@ -119,8 +146,8 @@ fn ways(family: Family, day: Int, pieces: [Period]) -> Set<Tally> {
   var tallies = Set.of([Tally(family)])
   for piece in pieces {
     var next = Set<Tally>()
-    for who in 0..family.adults.size {
-      more = tally_of(family, day, who, piece) else continue
+    for watch in watches(family) {
+      more = tally_of(family, day, watch, piece) else continue
       for tally in tallies { _ = next.add(tally.plus(more)) }
     }
 
@@ -164,7 +191,7 @@ fn refusal(family: Family) -> Refusal? {
     day = family.day_of(night)
     cut = pieces(family, day, has_odd_times: true)
     for piece in cut {
-      if every who in 0..family.adults.size { tally_of(family, day, who, piece) is none } {
+      if watches(family).all(watch => tally_of(family, day, watch, piece) is none) {
         is_anyone_home = family.adults.any(adult => adult.is_home(day, piece.from))
         return :uncovered(day, piece.from, is_anyone_home)
       }
@@ -209,21 +236,23 @@ data BeforeBed { bedtime: Int, start: Int, since: Int }
 data Printed {
   day: Int,
   bottles: Int,
-  shifts: List<(Int, Period)>,
+  shifts: List<(Watch, Period)>,
   naps: List<Period?>,
   notes: List<List<Text>>,
   before_bed: List<BeforeBed?>,
 }
 
-fn Printed.on_duty(self, minute: Int) -> Int? {
+fn Printed.on_duty(self, minute: Int) -> Watch? {
   @shifts.first_where(((_, time)) => time.has(minute))?.0
 }
 
+fn Printed.has_settling_shift(self) -> Bool { @shifts.any(((watch, _)) => watch.nurse is not none) }
+
 fn Printed.is_off_duty(self, who: Int, minute: Int) -> Bool {
-  @on_duty(minute) is some(other) and other != who
+  @on_duty(minute) is some(watch) and watch.who != who
 }
 
-fn Printed.first_called(self, event: Event) -> Int {
+fn Printed.first_called(self, event: Event) -> Watch {
   @on_duty(event.time.from) else panic("nobody is on duty")
 }
 
@@ -262,7 +291,7 @@ fn read_before_bed(who: Int, reminders: Str) -> BeforeBed? {
 
 fn read_night(day: Int, block: Str, reminders: Str) -> Printed {
   lines = block.lines()
-  var shifts = List<(Int, Period)>(), naps = List<Period?>.filled(3, none)
+  var shifts = List<(Watch, Period)>(), naps = List<Period?>.filled(3, none)
   var notes = List.filled(3, List<Text>())
   for line in lines {
     row = line.cut_text("  P").1 else continue
@@ -270,7 +299,8 @@ fn read_night(day: Int, block: Str, reminders: Str) -> Printed {
     note = row[1..].trim()
     if period_after("naps ", note) is some(nap) { naps[who] = nap }
     if period_after("ON DUTY ", note) is some(time) {
-      shifts.push((who, time))
+      nurse = note.cut_text(", wakes P").1.map(rest => number(rest.trim_suffix(" to nurse")))
+      shifts.push((Watch { who, nurse }, time))
     } else {
       notes[who].push(note)
     }
@@ -296,7 +326,7 @@ fn live(family: Family, night: Printed, who: Int, log: [Event]) -> Lived {
       if not event.time.has(minute) { continue }
       hand = held[index][minute - event.time.from]
       if hand.who == who { task = hand.cry }
-      is_woken = night.first_called(event) == who
+      is_woken = night.first_called(event).who == who
         and if family.feeding is none {
           not can_give(adult, event.cry)
         } else {
@@ -353,10 +383,10 @@ fn fair_notes(adult: Adult, nap: Period?, lived: Lived) -> List<List<Text>> {
 
 fn check_shifts(family: Family, night: Printed) {
   var tally = Tally(family), until = family.hours.from
-  for (who, time) in night.shifts {
+  for (watch, time) in night.shifts {
     expect time.from == until and time.from < time.to
     expect time.from == family.hours.from or is_natural(family, night.day, time.from)
-    tally = tally.plus(tally_of(family, night.day, who, time) else panic("an unsafe shift"))
+    tally = tally.plus(tally_of(family, night.day, watch, time) else panic("an unsafe shift"))
     until = time.to
   }
 
@@ -411,12 +441,14 @@ fn minutes_without(family: Family, nights: [Printed], index: Int) -> List<Int> {
   found
 }
 
-// Nobody who can't nurse is ever on duty with no bottle in the house, unless the sheet warns them.
+// Nobody who can't nurse is ever in an ordinary shift with no bottle in the house, unless the sheet
+// warns them.
 fn bottle_warning(family: Family, nights: [Printed], who: Int) -> Text? {
   if family.adults[who].skill != :bottle { return none }
   var risky = List<Text>()
   for index, night in nights {
-    if minutes_without(family, nights, index).any(minute => night.on_duty(minute) == who) {
+    if minutes_without(family, nights, index)
+        .any(minute => night.on_duty(minute) == Watch { who }) {
       risky.push(days[night.day])
     }
   }
@@ -427,6 +459,12 @@ fn bottle_warning(family: Family, nights: [Printed], who: Int) -> Text? {
 
 fn check_reminders(family: Family, nights: [Printed], block: Str) {
   var expected = List<Text>()
+  if nights.any(night => night.has_settling_shift()) {
+    expected.push(
+      "- Woken to nurse? Go back to bed when the baby has fed. Whoever is on duty does the rest."
+    )
+  }
+
   for who, adult in family.adults {
     routine = adult.pumping else continue
     first = "nurse or pump just before {time_text(family.hours.from)}"
@@ -501,31 +539,37 @@ fn likely_sleep(family: Family, night: Printed, who: Int) -> Int {
 }
 
 // The same night with other shifts. The model has no way to choose naps, so it asks for a sheet.
-fn reprinted(family: Family, night: Printed, shifts: [(Int, Period)], bottles: Int) -> Printed {
+fn reprinted(family: Family, night: Printed, shifts: [(Watch, Period)], bottles: Int) -> Printed {
   household = family_file.parse(family.file())
   var rota = Rota(household.hours.start)
-  for (who, time) in shifts { rota.extend(Post { carer: who }, time.to - 12 * 60) }
+  for (watch, time) in shifts {
+    rota.extend(Post { carer: watch.who, wakes: watch.nurse }, time.to - 12 * 60)
+  }
+
   plan = NightPlan { night: Night(household, Day.all[night.day]), rota, bottles }
   blocks = poster.text(household, [plan]).split_text("\n\n").list()
   read_night(night.day, blocks[1], blocks[3])
 }
 
 // The shifts with the two parents swapped, if that's called for after the `earlier` nights.
-fn due_swap(family: Family, earlier: [Printed], night: Printed) -> List<(Int, Period)>? {
+fn due_swap(family: Family, earlier: [Printed], night: Printed) -> List<(Watch, Period)>? {
   parents = List<Int>
     .filled_by(family.adults.size, who => who)
     .filter(who => not family.adults[who].is_helper)
-  if parents.size != 2 { return none }
+  if parents.size != 2 or night.has_settling_shift() { return none }
   totals = parents.map(who => earlier.sum(past => likely_sleep(family, past, who)))
   if totals[0] == totals[1] { return none }
   behind = if totals[0] < totals[1] { 0 } else { 1 }
 
   shifts = night.shifts.map(
-    ((who, time)) => (if parents.has(who) { parents.sum() - who } else { who }, time)
+    ((Watch { who, .. }, time)) => (
+      Watch { who: if parents.has(who) { parents.sum() - who } else { who } },
+      time,
+    )
   )
   var tally = Tally(family)
-  for (who, time) in shifts {
-    tally = tally.plus(try tally_of(family, night.day, who, time))
+  for (watch, time) in shifts {
+    tally = tally.plus(try tally_of(family, night.day, watch, time))
   }
 
   is_allowed = tally.bottles() <= night.bottles
@@ -650,4 +694,28 @@ test "it holds too for adults who come and go during feeding and settling" (seed
   family = made_up.passing_family(seed, 6 * 60).with_feeding(seed)
   _ = check(family)
   check_with_fewest_bottles(family)
+}
+
+test "it holds for families that call for settling shifts" (seed: u64) {
+  set_time_limit(120s)
+  family = made_up.settling_family(seed, 6 * 60)
+  _ = check(family)
+  check_with_fewest_bottles(family)
+}
+
+test "those families include settling shifts, beside other kinds and with stepping in" {
+  set_time_limit(120s)
+  var settling = 0, both_kinds = 0, stepping_in = 0
+  for seed in u64(0)..250 {
+    family = made_up.settling_family(seed, 6 * 60)
+    nights = (check(family) else continue).filter(night => night.has_settling_shift())
+    if not nights.is_empty() { settling += 1 }
+    if nights.any(night => night.shifts.any(((watch, _)) => has_only_bottles(family, watch))) {
+      both_kinds += 1
+    }
+
+    if nights.any(night => has_stepping_in(family, night)) { stepping_in += 1 }
+  }
+
+  expect settling >= 15 and both_kinds >= 5 and stepping_in >= 5
 }

@@ -17,12 +17,14 @@ const bottle_cost = 1
 // A safe rota. A lower cost is better.
 pub data Choice { rota: Rota, bottles: Size, kept_back: Size, has_stepping_in: Bool, cost: Int }
 
-// All that a rota decides about one person's sleep.
-data Lot { carer: Size, shifts: List<Span>, step_ins: List<(Size, Span)> }
+// All that a rota decides about one person's sleep. `shifts` are their own and those that wake
+// them.
+data Lot { carer: Size, shifts: List<Shift>, step_ins: List<(Size, Span)> }
 
 type Search {
   night: read Night,
   may_step_in: Bool,
+  posts: List<Post>,
   times: List<Minute>,  // When a shift may start or end, in order.
   best: Map<(Size, Size), Choice> = Map(),  // By the bottles set aside and kept back.
   unexplored: List<Rota> = [],  // Rotas that were the best of their kind when they were found.
@@ -36,7 +38,7 @@ type Search {
 pub fn choices(night: Night, may_step_in: Bool) -> List<Choice> {
   times = natural_times(night)
   thriftiest = fallback.thriftiest_at(night, times, may_step_in) else return []
-  var search = Search { night, may_step_in, times }
+  var search = Search { night, may_step_in, posts: night.posts(), times }
   search.consider(thriftiest)
   search.try_three_shifts()
   search.improve()
@@ -62,13 +64,13 @@ fn natural_times(night: Night) -> List<Minute> {
 // Every way to add one safe shift to the end of `rota`, finishing at one of `ends`.
 fn Search.extensions(self, rota: Rota, ends: [Minute]) -> List<Rota> {
   var found = List<Rota>()
-  for carer in 0..@night.family.people.size {
-    if rota.shifts.last()?.carer == carer { continue }
+  for post in @posts {
+    if rota.shifts.last()?.post() == post { continue }
     for end in ends.filter(end => end > rota.end) {
       span = Span { start: rota.end, end }
-      if not @night.can_take(Shift { carer, span }, @may_step_in) { break }
+      if not @night.can_take(post.during(span), @may_step_in) { break }
       var longer = copy rota
-      longer.extend(Post { carer }, end)
+      longer.extend(post, end)
       found.push(longer)
     }
   }
@@ -87,21 +89,21 @@ fn Search.try_three_shifts(edit self) {
   }
 }
 
-// Gives each span of a best rota to each person in turn, until that finds nothing better.
+// Gives each span of a best rota to each post in turn, until that finds nothing better.
 fn Search.improve(edit self) {
   times = copy @times
   while @unexplored.pop() is some(rota) {
     if not @best.any((_, choice) => choice.rota == rota) { continue }
     for index, start in times {
-      // Stretching a span over time that's already the carer's gives a rota that has been tried.
-      var able = List.filled_by(@night.family.people.size, carer => carer)
-      if start > rota.start { able.retain(carer => carer != rota.carer_at(start - 1)) }
+      // Stretching a span over time that's already the post's gives a rota that has been tried.
+      var able = copy @posts
+      if start > rota.start { able.retain(post => post != rota.post_at(start - 1)) }
       for end in times[index + 1..] {
         // Whoever can't take a span can't take a longer one either.
         span = Span { start, end }
-        able.retain(carer => @night.can_take(Shift { carer, span }, @may_step_in))
-        for carer in able {
-          if carer != rota.carer_at(end - 1) { @consider(rota.reassigned(span, Post { carer })) }
+        able.retain(post => @night.can_take(post.during(span), @may_step_in))
+        for post in able {
+          if post != rota.post_at(end - 1) { @consider(rota.reassigned(span, post)) }
         }
       }
     }
@@ -137,8 +139,9 @@ fn Search.parents_weariness(edit self, rota: Rota) -> Int {
   for carer, person in night.family.people {
     if person.role == :helper { continue }
     step_ins = if @may_step_in { answering.step_ins(night, rota, carer) } else { [] }
+    shifts = rota.shifts.filter(shift => shift.carer == carer or shift.wakes == carer)
     cost += @weariness.get_or_insert_by(
-      Lot { carer, shifts: rota.spans_of(carer), step_ins },
+      Lot { carer, shifts, step_ins },
       () => outlook.best(night, rota, carer).weariness,
     )
   }

@@ -117,6 +117,20 @@ fn natural_spans(night: Night) -> List<Span> {
   times.flat_map(start => times.filter(end => end > start).map(end => Span { start, end }))
 }
 
+fn every_post(described: Family) -> List<Post> {
+  var found = List<Post>()
+  for carer, adult in described.adults {
+    found.push(Post { carer })
+    for woken, other in described.adults {
+      if described.feeding is not none and adult.skill == :bottle and other.skill != :bottle {
+        found.push(Post { carer, wakes: woken })
+      }
+    }
+  }
+
+  found
+}
+
 // Takes the night with the most coming and going.
 fn compare_with_every_rota(described: Family, may_step_in: Bool) {
   family = family_file.parse(described.file())
@@ -133,20 +147,21 @@ fn compare_with_every_rota(described: Family, may_step_in: Bool) {
     )
   }
 
-  people = family.people.size
+  posts = every_post(described)
+  count = posts.size
   for middle in natural_spans(night) {
-    // The first or last shift may be empty, and a carer may repeat, which leaves fewer handovers.
-    for code in 0..people.pow(3) {
+    // The first or last shift may be empty, and a post may repeat, which leaves fewer handovers.
+    for code in 0..count.pow(3) {
       var rota = Rota(family.hours.start)
-      rota.extend(Post { carer: code % people }, middle.start)
-      rota.extend(Post { carer: code / people % people }, middle.end)
-      rota.extend(Post { carer: code / people / people }, family.hours.end)
+      rota.extend(posts[code % count], middle.start)
+      rota.extend(posts[code / count % count], middle.end)
+      rota.extend(posts[code / count / count], family.hours.end)
       expect_no_better(night, found, rota, may_step_in)
     }
 
     for choice in found {
-      for carer in 0..people {
-        expect_no_better(night, found, choice.rota.reassigned(middle, Post { carer }), may_step_in)
+      for post in posts {
+        expect_no_better(night, found, choice.rota.reassigned(middle, post), may_step_in)
       }
     }
   }
@@ -164,4 +179,11 @@ test "the same holds on a night with stepping in" (seed: u64) {
   set_time_limit(120s)
   compare_with_every_rota(made_up.demanding_family(seed, 5 * 60), may_step_in: true)
   compare_with_every_rota(made_up.passing_family(seed, 4 * 60), may_step_in: true)
+}
+
+test "the same holds with settling shifts" (seed: u64, may_step_in: Bool) {
+  set_time_limit(120s)
+  compare_with_every_rota(made_up.family(seed, 5 * 60).with_feeding(seed), may_step_in)
+  compare_with_every_rota(made_up.demanding_family(seed, 5 * 60).with_feeding(seed), may_step_in)
+  compare_with_every_rota(made_up.settling_family(seed, 4 * 60), may_step_in)
 }

@@ -1,32 +1,39 @@
 // Why choosing a minute at a time gives a safe rota, with the fewest bottles.
 part of fallback
 
-spec fn may_have(night: Night, carer: Size, minute: Int) -> Bool {
-  night.family.hours.covers(minute) and duty.is_safe_shift(night.family, night.day, Shift {
-    carer,
-    span: Span { start: minute, end: minute + 1 },
-  })
+spec fn may_have(night: Night, post: Post, minute: Int) -> Bool {
+  night.family.hours.covers(minute)
+    and duty.is_safe_shift(night.family, night.day, post.during(Span {
+      start: minute,
+      end: minute + 1,
+    }))
 }
 
-// `carer` may have this minute, and can nurse unless nobody who may have it can.
-spec fn is_thrifty(night: Night, carer: Size, minute: Int) -> Bool {
-  person = night.family.people.get(carer) else return false
-  may_have(night, carer, minute) and every other, rival in night.family.people {
-    if person.feeds == :bottle and may_have(night, other, minute) { rival.feeds == :bottle }
+// `post` may have this minute, and has someone nurse unless nobody who may have it can.
+spec fn is_thrifty(night: Night, post: Post, minute: Int) -> Bool {
+  person = night.family.people.get(post.carer) else return false
+  may_have(night, post, minute) and every other, rival in night.family.people {
+    if person.feeds == :bottle
+        and post.wakes is none
+        and may_have(night, Post { carer: other }, minute) {
+      rival.feeds == :bottle
+    }
   }
 }
 
 spec fn is_all_thrifty(night: Night, rota: Rota) -> Bool {
   every shift in rota.shifts {
-    every minute in shift.span.start..shift.span.end { is_thrifty(night, shift.carer, minute) }
+    every minute in shift.span.start..shift.span.end { is_thrifty(night, shift.post(), minute) }
   }
 }
 
+// Whoever is woken in a settling shift could have been on duty herself.
 proof fn has_a_carer(night: Night, rota: Rota, minute: Minute) {
   require night.family.hours.covers(minute)
   claim if night.is_covered_by(rota) {
     any shift in rota.shifts {
-      shift.span.covers(minute) and may_have(night, shift.carer, minute)
+      shift.span.covers(minute)
+        and may_have(night, Post { carer: shift.wakes else shift.carer }, minute)
     }
   }
 }
@@ -49,7 +56,7 @@ proof fn takes_no_more(night: Night, rota: Rota, other: Rota, bottles: Size) {
 
   spec people = night.family.people
   prove every shift in rota.shifts {
-    if people[shift.carer].feeds == :bottle { bottles >= 1 }
+    if people[shift.carer].feeds == :bottle and shift.wakes is none { bottles >= 1 }
   } by {
     has_a_carer(night, other, shift.span.start)
   }
@@ -68,18 +75,18 @@ proof fn takes_no_more(night: Night, rota: Rota, other: Rota, bottles: Size) {
 }
 
 proof fn is_safe_throughout(night: Night, shift: Shift) {
-  require every minute in shift.span.start..shift.span.end { may_have(night, shift.carer, minute) }
+  require every minute in shift.span.start..shift.span.end { may_have(night, shift.post(), minute) }
   claim duty.is_safe_shift(night.family, night.day, shift)
 
   prove every log in night.family.logs {
     every waking in log {
       if shift.span.covers(waking.span.start) {
-        duty.is_on_hand(night.family, night.day, waking.need, waking.span)
+        duty.is_answerable(night.family, night.day, waking)
       }
     }
   } by {
     if shift.span.covers(waking.span.start) {
-      prove may_have(night, shift.carer, waking.span.start)
+      prove may_have(night, shift.post(), waking.span.start)
     }
   }
 }
