@@ -1,6 +1,7 @@
 // Compares the printed sheet with a slow model, for made-up families. The model works from the
 // family's own description and calls none of the planner's code. It takes the shifts and the naps
 // from the sheet, checks that they're allowed, and works out everything else a minute at a time.
+import random
 import ./clock { Day }
 import ./duty { Night }
 import ./fallback { Uncovered }
@@ -718,4 +719,30 @@ test "those families include settling shifts, beside other kinds and with steppi
   }
 
   expect settling >= 15 and both_kinds >= 5 and stepping_in >= 5
+}
+
+// The search shuns stepping in, so this tries rotas that it would never choose. They're safe, but
+// otherwise drawn at random.
+test "the sheet is right for any safe rota, of either kind of shift" (seed: u64) {
+  set_time_limit(120s)
+  family = Family { ..made_up.settling_family(seed, 6 * 60), bottles: 99 }
+  household = family_file.parse(family.file())
+  var rng = random.new(seed), planned = List<NightPlan>()
+  for day in 0..7 {
+    night = Night(household, Day.all[day])
+    var rota = Rota(household.hours.start)
+    for piece in pieces(family, day, has_odd_times: false) {
+      safe = watches(family).filter(watch => tally_of(family, day, watch, piece) is not none)
+      watch = rng.choice(safe) else return
+      rota.extend(Post { carer: watch.who, wakes: watch.nurse }, piece.to - 12 * 60)
+    }
+
+    bottles = night.bottles_needed(rota) else panic("the model finds it safe")
+    planned.push(NightPlan { night, rota, bottles })
+  }
+
+  for index, night in check_sheet(family, poster.text(household, planned)) {
+    expect planned[index].night.has_stepping_in(planned[index].rota)
+      == has_stepping_in(family, night)
+  }
 }
