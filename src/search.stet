@@ -17,9 +17,11 @@ const bottle_cost = 1
 // A safe rota. A lower cost is better.
 pub data Choice { rota: Rota, bottles: Size, kept_back: Size, has_stepping_in: Bool, cost: Int }
 
-// All that a rota decides about one person's sleep. `shifts` are their own and those that wake
-// them.
-data Lot { carer: Size, shifts: List<Shift>, step_ins: List<(Size, Span)> }
+// What a shift asks of one person. It makes no difference to their sleep who the other one is.
+type Job = ordinary | settling | woken
+
+// All that a rota decides about one person's sleep.
+data Lot { carer: Size, jobs: List<(Job, Span)>, step_ins: List<(Size, Span)> }
 
 type Search {
   night: read Night,
@@ -139,14 +141,28 @@ fn Search.parents_weariness(edit self, rota: Rota) -> Int {
   for carer, person in night.family.people {
     if person.role == :helper { continue }
     step_ins = if @may_step_in { answering.step_ins(night, rota, carer) } else { [] }
-    shifts = rota.shifts.filter(shift => shift.carer == carer or shift.wakes == carer)
     cost += @weariness.get_or_insert_by(
-      Lot { carer, shifts, step_ins },
+      Lot { carer, jobs: jobs_of(rota, carer), step_ins },
       () => outlook.best(night, rota, carer).weariness,
     )
   }
 
   cost
+}
+
+fn jobs_of(rota: Rota, person: Size) -> List<(Job, Span)> {
+  var jobs = List<(Job, Span)>()
+  for Shift { carer, wakes, span } in rota.shifts {
+    if carer != person and wakes != person { continue }
+    job: Job = if wakes is none { :ordinary } else if carer == person { :settling } else { :woken }
+    if edit jobs.last() is some(last) and last.0 == job and last.1.end == span.start {
+      last.1.end = span.end
+    } else {
+      jobs.push((job, span))
+    }
+  }
+
+  jobs
 }
 
 fn cost_to_hand_over(time: Minute) -> Int {
