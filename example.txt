@@ -4,6 +4,7 @@ night 7pm-8am              # the hours to plan, which your log has to cover
 week starts Mon
 bottles 5                  # on hand now
 bottles 1 more daily       # ready before each of those nights
+feeding takes 20m          # the rest of a waking is settling, which anyone can do
 
 parent Ana
   feeds breast, bottle
@@ -22,7 +23,7 @@ helper Grandma Jo
   feeds bottle
   visits Wed 7pm-8am
 
-# One line for each recent night. A waking is a feeding of 30m unless you say otherwise.
+# One line for each recent night. A waking is for food, and lasts 30m, unless you say otherwise.
 # Add breast-only or bottle-only if nothing else would do, or settle if it wasn't hunger.
 log 8:45pm, 11:40pm 25m, 2:30am 35m, 5:20am
 log 9pm 25m, 12:10am, 1:30am 15m settle, 3am, 6am 25m

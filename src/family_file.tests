@@ -39,7 +39,7 @@ test "the whole family's feedings take one length, which is given once, anywhere
 
 test "every kind of line in the example is read" {
   family = parse(example.utf8_lossy().replace("starts Mon", "starts Thu").replace("90m", "1h"))
-  expect family.first_day == :thursday
+  expect family.first_day == :thursday and family.feeding_takes == 20
   expect family.bottles_by(0) == 6 and family.bottles_by(6) == 12
   expect family.logs.map(log => log.size) == [4, 5, 5, 5, 4]
   expect family.people[0] == Person {

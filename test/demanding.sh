@@ -5,8 +5,9 @@ set -eu
 
 # Takes the bottles that arrive each day, and patterns for the kinds of feeding that are bottle-only
 # and breast-only. A feeding's kind (0, 1, 2 or 4) comes from its minute, so no two logs contradict.
+# A fourth argument is one more line for the file.
 family() {
-  printf 'night 7pm-8am\nbottles %s more daily\n' "$1"
+  printf 'night 7pm-8am\nbottles %s more daily\n%s\n' "$1" "${4-}"
   printf 'parent Ana\nfeeds breast\nsleeps 10pm-7am\npumps 20m after 5h\n'
   printf 'parent Ben\nfeeds bottle\nsleeps 10pm-7am\n'
   printf 'helper Jo\nfeeds bottle\nvisits Wed, Sat 7pm-8am\n'
@@ -45,3 +46,9 @@ expect_in_time 0 6 1 none
 expect_in_time 0 6 none 2
 expect_in_time 0 6 1 '[24]'
 expect_in_time 1 1 1 2
+
+# The same, with settling shifts to choose from.
+expect_in_time 0 6 1 2 'feeding takes 20m'
+expect_in_time 0 6 1 '[24]' 'feeding takes 20m'
+expect_in_time 0 0 none 2 'feeding takes 20m'
+expect_in_time 1 1 1 2 'feeding takes 20m'

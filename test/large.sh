@@ -1,10 +1,12 @@
 #!/bin/sh
 # Plans for far more than a family would enter: whole days, two months of logs and six adults.
+# An argument is one more line for the file.
 set -eu
 
 {
   echo 'night noon-noon'
   echo 'bottles 25'
+  echo "${1-}"
   for name in Ana Bea; do
     printf 'parent %s\nfeeds breast, bottle\npumps 20m after 4h\nsleeps 10pm-7am\n' "$name"
   done

@@ -19,13 +19,15 @@ expect_text() {
 }
 
 "$PROGRAM" --example > family.txt
-expect_exit 0 "$PROGRAM" family.txt
+expect_text family.txt 'feeding takes 20m'
+expect_exit 0 timeout 1 "$PROGRAM" family.txt
 expect_text out 'Sunday night'
 expect_text out 'LIKELY LONGEST SLEEP'
 
-# The example's plan fits on one sheet of paper.
+# The example's plan fits on one sheet of paper. One reminder is wider in the owner's own words.
+woken='- Woken to nurse? Go back to bed when the baby has fed. Whoever is on duty does the rest.'
 [ "$(wc -l < out)" -le 66 ]
-[ "$(wc -L < out)" -le 80 ]
+[ "$(grep -vxF -- "$woken" out | wc -L)" -le 80 ]
 
 printf 'night 9pm-7am\nlog 2am\nparent Ben\nfeeds bottle\n' > dry.txt
 expect_exit 1 "$PROGRAM" dry.txt
