@@ -242,8 +242,10 @@ fn Night.has_on_hand(self, need: Need, span: Span) -> Bool {
 fn Night.has_answer_to(self, waking: Waking) -> Bool {
   claim result == is_answerable(@family, @day, waking)
 
-  @has_on_hand(waking.need, @family.feeding(waking).span)
-    and (@family.settling(waking) is not some(rest) or @has_on_hand(:settle, rest.span))
+  // Whoever can give the feeding can settle too, and the search asks this very often.
+  if @has_on_hand(waking.need, waking.span) { return true }
+  settling = @family.settling(waking) else return false
+  @has_on_hand(waking.need, @family.feeding(waking).span) and @has_on_hand(:settle, settling.span)
 }
 
 // Whether the shift is safe. Unless others may step in, each waking has to go as planned.
