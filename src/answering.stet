@@ -81,6 +81,16 @@ pub proof fn is_always_answered(night: Night, post: Post, waking: Waking, minute
     and is_able(night, carer, night.family.need_at(waking, minute), minute)
 }
 
+// In a safe shift, nobody is woken in vain: they're home, and take the baby at once to nurse it.
+pub proof fn is_woken_to_nurse(night: Night, shift: Shift, woken: Size, waking: Waking) {
+  require duty.is_safe_shift(night.family, night.day, shift) and shift.wakes == woken
+  require shift.span.covers(waking.span.start) and waking.need is :feed | :breast_only
+  claim answerer(night, shift.post(), waking, waking.span.start) == woken
+  claim night.family.people.get(woken) is some(person)
+    and person.feeds != :bottle
+    and person.is_home(night.day, waking.span.start)
+}
+
 spec fn has_bottle_at(night: Night, post: Post, waking: Waking, minute: Int) -> Bool {
   answerer(night, post, waking, minute) is some(carer)
     and night.family.people.get(carer) is some(person)
@@ -90,7 +100,8 @@ spec fn has_bottle_at(night: Night, post: Post, waking: Waking, minute: Int) -> 
 // `duty` counts a bottle for a waking exactly if some part of it is by bottle.
 pub proof fn takes_one_bottle(night: Night, rota: Rota, shift: Shift, waking: Waking) {
   require rota.shifts.has(shift) and shift.span.covers(waking.span.start)
-  require duty.is_safe_shift(night.family, night.day, shift)
+  require night.family.people.get(duty.planned_feeder(shift.post(), waking.need)) is some(person)
+    and person.is_home(night.day, waking.span.start)
   require duty.is_answerable(night.family, night.day, waking)
   claim duty.is_bottle_fed(night.family, night.day, rota.shifts, waking)
     == any minute in waking.span.start..waking.span.end {
@@ -238,9 +249,11 @@ fn stays_until(night: Night, carer: Size, span: Span) -> Minute {
   spec person = night.family.people[carer]
   claim span.start < result <= span.end
   claim every minute in span.start..result { person.is_home(night.day, minute) }
+  claim result == span.end or not person.is_home(night.day, result)
 
   var end = span.end
   for index, absence in night.absences[carer] {
+    invariant end == span.end or not person.is_home(night.day, end)
     invariant every earlier in night.absences[carer][..index] {
       not (span.start < earlier.start < end)
     }
