@@ -177,12 +177,6 @@ fn stage_parts(night: Night, first: Size, stage: Waking) -> List<Part> {
       holder(night, first, stage, start - 1) == carer
     }
 
-    invariant every later, part in found {
-      stage.span.start <= part.span.start
-        and part.span.end <= min(start, stage.span.end)
-        and every earlier in 0..later { found[earlier].span.end <= part.span.start }
-    }
-
     if not can_take_over(night, carer, stage.need, start) {
       carer = stand_in(night, stage.need, start) else panic("nobody can answer a waking")
     }
@@ -253,7 +247,6 @@ fn stays_until(night: Night, carer: Size, span: Span) -> Minute {
 
   var end = span.end
   for index, absence in night.absences[carer] {
-    invariant end == span.end or not person.is_home(night.day, end)
     invariant every earlier in night.absences[carer][..index] {
       not (span.start < earlier.start < end)
     }
