@@ -75,7 +75,7 @@ With a line such as `feeding takes 20m`:
   duty gives.
 - Being woken to nurse isn't stepping in. If either of the two leaves during a waking, someone steps
   in only if there's some of that person's part left to do.
-- Whoever is woken counts as off duty, for naps and for pumping before bed. Being woken breaks a nap.
+- Whoever is woken counts as off duty, for naps and pumping before bed. Being woken breaks a nap.
 - A settling shift needs bottles only for the feedings that take one, and never brings the warning
   about running out.
 - Settling shifts are chosen for sleep like any other. A change of kind, or of who is woken, is a

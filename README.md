@@ -16,22 +16,35 @@ Part of the sheet for [example.txt](example.txt):
                      Ana         pumps around 9:40pm
                      Ben         best sleep about 12:30am-6:30am
 
+    Wednesday night  Grandma Jo  ON DUTY 7pm-12:30am, wakes Ana to nurse
+    1 bottle         Grandma Jo  ON DUTY 12:30am-3:30am
+                     Grandma Jo  ON DUTY 3:30am-8am, wakes Ana to nurse
+                     Ana         naps 7pm-8:30pm, best sleep about 11:55pm-4:35am
+                     Ana         pumps around 4:35am
+                     Ben         best sleep about 9:40pm-6:30am
+
     LIKELY LONGEST SLEEP
                 Mon   Tue   Wed   Thu   Fri   Sat   Sun
-    Ana         4h40  4h25  4h40  4h25  4h25  4h25  4h25
-      at worst  3h35  3h40  4h40  3h40  3h40  3h40  3h40
+    Ana         4h30  4h25  4h40  4h25  4h25  4h25  4h25
+      at worst  3h25  3h40  4h40  3h40  3h40  3h40  3h40
 
 "Likely" is the middle one of your logged nights under that plan, and "at worst" is the worst of
 them. The baby hasn't read the log, so feed the baby whenever the baby is hungry.
 
+If the file says how long a feeding takes, the rest of each waking is settling, which the one on
+duty does. Someone who can't nurse may then get a settling shift, even with no bottles: they wake
+the adult who is named for each feeding that isn't bottle-only, and she goes back to bed when the
+baby has fed.
+
 As a last resort, a plan has someone step in, when the one on duty can't give a feeding or has to
-leave in the middle of it. The sheet ends by saying who may have to, and on which nights.
+leave during a waking. The sheet ends by saying who may have to, and on which nights.
 
 While nobody who can nurse is home, the plan always leaves a bottle in the house. At other times it
-may use your last one while someone who can't nurse still has duty ahead. The sheet then says who
-may run out, and on which nights.
+may use your last one while someone who can't nurse still has an ordinary shift ahead. The sheet
+then says who may run out, and on which nights.
 
-Two parents take turns with the worse night, where swapping their shifts costs little.
+Two parents take turns with the worse night, where swapping their shifts costs little. A night with
+a settling shift isn't swapped.
 
 It exits with 1 and says why if no plan is safe, with 2 for a mistake in the file or the command
 line, and with 3 if the output couldn't be written.
@@ -45,6 +58,7 @@ line, and with 3 if the output couldn't be written.
 | `week starts Thu` | The first night. | Mon |
 | `bottles 5` | Bottles on hand. A bottle is one feeding. | 0 |
 | `bottles 2 more Wed, Sat` | Bottles that are ready before each of those nights. May be repeated. | none |
+| `feeding takes 20m` | How much of a waking for food is the feeding. The rest is settling, which anyone can do. | all of it, and no settling shifts |
 | `parent Ana`, `helper Jo` | Begins a person, whom the lines below describe. | one parent is required |
 | `feeds breast, bottle` | `breast`, `bottle`, or the two together. | required |
 | `sleeps 10pm-7am` | From the earliest bedtime to the latest time to get up. | 9pm-8am |
@@ -69,6 +83,8 @@ A time from `10:00` to `12:59` needs its am or pm, unless its line also has a ti
   bottle, whose only use is to allow that session.
 - The search tries every rota with up to two handovers, and then improves on the best. It may miss a
   more restful one with three or more.
+- Settling shifts give the search more to try. Six adults with 60 whole-day logs can take over a
+  minute.
 
 ## How sure it is
 
@@ -80,32 +96,40 @@ before they're lined up and printed. They don't say that a run never crashes, or
 - You're told that no plan is safe only if none is, with any handovers and any sharing of bottles.
   "Safe" means passing the check below, which is strict: one rota has to do for every logged night.
 - In a plan that passes the check, every minute of a logged waking is answered by someone at home
-  who can give it, chosen by the rules in NOTES.md. It's counted as one bottle exactly if any part
-  of it is by bottle.
+  who is chosen by the rules in NOTES.md. Only the settling is ever left to someone who can't give
+  the feeding. It's counted as one bottle exactly if any part of it is by bottle.
+- In such a plan, whoever a settling shift wakes for a feeding is home, can nurse and has the baby
+  as it starts.
 - On each logged night, a parent pumps at a minute exactly if it's due, by the rules in NOTES.md,
   and they aren't answering a waking. None of their stretches of sleep is longer than the time that
   they can go without pumping.
 - A minute counts as sleep exactly if the person has been lying down for as long as they take to
   fall asleep: in the night, in their sleeping hours or nap, at home, and neither up for a waking
   nor pumping. Whoever has the baby is up, and so is the one on duty who can't give what it needs.
-  So sleep that's interrupted is never one stretch, and none goes uncounted.
+  With a `feeding takes` line, the one on duty is up for every waking, until they have to leave. So
+  sleep that's interrupted is never one stretch, and none goes uncounted.
 - A nap is a parent's, lies in the night and at least 30m from their sleeping hours, is no longer
   than they can take, and isn't in their own shift or time away.
 - The likely and worst figures are the middle and the least of the longest stretches, over all the
   logged nights, under that night's own rota and the nap that's shown.
-- Each night's rows give its bottles, each shift beside its carer, and the nap and best sleep of
-  each parent who is there. The table has each person's own figures, in the order of the nights.
+- Each night's rows give its bottles, each shift beside its carer, whom it wakes, and the nap and
+  best sleep of each parent who is there. The table has each person's own figures, in the order of
+  the nights.
 
 **Checked on every run,** before any sheet is made, by a check that's proved to pass only weeks
 like this. If the search ever came up with another, the program would crash and print no plan.
 - Each rota covers the whole night. Whoever is on duty is home, and at every minute of each logged
-  waking, so is someone who can give what it needs.
+  waking, so is someone who can give what the baby needs then.
+- A settling shift goes only to someone who can't nurse, in a file with a `feeding takes` line. It
+  names someone who can nurse, and who is home for all of it.
 - At every minute of every logged night, someone who can nurse is home or a bottle is in the house.
-- Each night's bottles would do for any logged night, and it has at least one if anyone on duty
-  can't nurse. No night counts on a bottle that hasn't arrived or that an earlier night was given.
+- Each night's bottles would do for any logged night, and it has at least one if anyone who can't
+  nurse has an ordinary shift. No night counts on a bottle that hasn't arrived or that an earlier
+  night was given.
 
 **Only tested,** by examples and against a slow model. The model's made-up families have up to
-three adults and four logs, with any hours, first day, waking times, pumping routine and naps.
+three adults and four logs, with any hours, first day, waking times, length of feeding, pumping
+routine and naps.
 - Reading the file, and putting its work, visits and deliveries together into who and what is home
   each night. The proofs and the check take those as given.
 - The lines that say who may run out of bottles, and who may have to step in.
@@ -117,6 +141,6 @@ three adults and four logs, with any hours, first day, waking times, pumping rou
 - That two parents' shifts are swapped just when the rules in NOTES.md say.
 
 **How restful the plan is** is only tested. On made-up families, tests try every rota with up to two
-handovers, with and without stepping in, and every way to share the bottles among the week's best
-ones. They find nothing that scores better than the week before any swaps. The score itself, and
-which naps are tried, are tested by examples alone.
+handovers, with and without stepping in and settling shifts, and every way to share the bottles
+among the week's best ones. They find nothing that scores better than the week before any swaps. The
+score itself, and which naps are tried, are tested by examples alone.
