@@ -83,8 +83,8 @@ A time from `10:00` to `12:59` needs its am or pm, unless its line also has a ti
   bottle, whose only use is to allow that session.
 - The search tries every rota with up to two handovers, and then improves on the best. It may miss a
   more restful one with three or more.
-- Settling shifts give the search more to try. Six adults with 60 whole-day logs can take over a
-  minute.
+- Settling shifts give the search more to try. Six adults with 60 whole-day logs can take about
+  two minutes.
 
 ## How sure it is
 

@@ -1,5 +1,5 @@
 #!/bin/sh
-# Plans test/large.sh's families with settling shifts too, which takes about two minutes. Run it as
+# Plans test/large.sh's families with settling shifts too, which takes a few minutes. Run it as
 # `stet build && sh slow/settling.sh`.
 set -eu
 

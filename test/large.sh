@@ -1,6 +1,6 @@
 #!/bin/sh
 # Plans for far more than a family would enter: whole days, two months of logs and six adults.
-# An argument is one more line for the file.
+# An argument is a "feeding takes" line for the file.
 set -eu
 
 {
@@ -35,4 +35,19 @@ sed 's/breast, bottle/breast/; s/bottles 25/bottles 40/; s/1pm-11am/noon-noon/' 
   awk '/^log/ { sub(/25m/, NR % 2 ? "25m breast-only" : "25m bottle-only") } { print }' > mixed.txt
 
 timeout 240 "$PROGRAM" mixed.txt > out
-grep -q 'may have to step in' out
+if [ $# = 0 ]; then
+  grep -q 'may have to step in' out
+  exit
+fi
+
+# With that line, settling shifts do away with the stepping in.
+grep -q 'wakes Ana to nurse' out
+[ "$(grep -c 'may have to step in' out)" = 0 ]
+
+# It's back if Ana leaves during a feeding that only Bea, who has just come home, can finish.
+awk '{ print }
+  /^parent Ana/ { print "works daily 12:10pm-12:30pm" }
+  /^parent Bea/ { print "works daily noon-12:10pm" }' mixed.txt > passing.txt
+
+timeout 600 "$PROGRAM" passing.txt > out
+grep -q 'Bea may have to step in' out
