@@ -13,6 +13,9 @@
    figures count on.
 6. If there's a safe plan, we get one. If there isn't, we're told why, and get no plan.
 7. Nobody is told to wake someone who is away or can't nurse.
+8. A parent gets no shift of either kind on a night off, and the reminder about nights off agrees
+   with the sheet's rows.
+9. A night off changes who has the shifts, and never what counts as sleep.
 
 ## Other rules that a user would notice
 - A night is named for the day on which it begins, so "works Tue 6am-2pm" cuts Monday night short.
@@ -52,7 +55,7 @@
 - With exactly two parents, the nights are then taken in order. A parent is behind if their likely
   longest sleeps on the earlier nights add up to less, and a night away counts as none. The two
   parents' shifts are swapped, and naps chosen afresh, if all of these hold:
-  - The night has no settling shift.
+  - The night has no settling shift, and neither parent has it off.
   - One is behind, and the swap lengthens their likely longest sleep.
   - Neither the longer nor the shorter of the night's two likely figures falls by more than 30m.
   - The week stays safe, the night takes no more bottles, and it has stepping in only if it did.
@@ -81,3 +84,15 @@ With a line such as `feeding takes 20m`:
 - Settling shifts are chosen for sleep like any other. A change of kind, or of who is woken, is a
   handover and starts a new row.
 - If the week has a settling shift, the sheet's fourth reminder is for whoever is woken to nurse.
+
+With a line such as `off Wed`:
+- Under a helper, with no days or with hours, it's a mistake in the file. A night that's named twice
+  counts once, even on separate lines.
+- The parent is off duty at home, apart from any hours of work. They may nap, pump, be woken to
+  nurse or step in, and their sleep is shown and counts toward who is behind.
+- A night off doesn't change who is picked to step in, even if someone without one is home.
+- A night off comes before avoiding stepping in, and earlier nights save the bottles that it takes.
+- A night off is never given up to make a plan. If the bottles can't cover it, or at some minute
+  everyone who is home has it off, there's no safe plan.
+- Just before the reminder on bottles set aside, each such parent has one, in the file's order, that
+  lists their nights off in the week's order. A night that just happens to be free isn't listed.
