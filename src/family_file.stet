@@ -28,6 +28,7 @@ table usage(keyword: Str) -> Str? {
   "falls"   => "falls asleep in 20m"
   "pumps"   => "pumps 20m after 5h"
   "naps"    => "naps 90m\" or \"naps none"
+  "off"     => "off Wed"
   else      => none
 }
 
@@ -36,7 +37,7 @@ fn unreadable(keyword: Str) -> Mistake {
     return Mistake { message: "write this line like \"{example}\"" }
   }
 
-  about_people = "parent, helper, feeds, sleeps, falls, pumps, naps, works, visits"
+  about_people = "parent, helper, feeds, sleeps, falls, pumps, naps, works, off, visits"
   wording.expected("night, week, bottles, {about_people}, feeding or log", keyword)
 }
 
@@ -59,11 +60,11 @@ fn Draft.add_line(edit self, number: Int, keyword: Str, rest: Str) {
     "parent" => @add_person(rest, :parent)
     "helper" => @add_person(rest, :helper)
     "log" => @logs.push((number, wording.log(rest)))
-    "feeds" | "sleeps" | "falls" | "pumps" | "naps" | "works" | "visits" => {
+    "feeds" | "sleeps" | "falls" | "pumps" | "naps" | "works" | "off" | "visits" => {
       edit person = @people.last()
         else fail Mistake { message: "this line has to come after a parent or helper line" }
       describe(edit person, keyword, rest)
-      if keyword is not "works" | "visits" { @say_once(person.name, keyword) }
+      if keyword is not "works" | "off" | "visits" { @say_once(person.name, keyword) }
     }
     else => @add_setting(keyword, rest)
   }
@@ -124,9 +125,17 @@ fn describe(edit person: Person, keyword: Str, rest: Str) {
     ("naps", _) | ("visits", _) if (keyword == "naps") != (person.role == :parent) => {
       fail Mistake { message: "a {person.role.name} can't have a \"{keyword}\" line" }
     }
+    ("off", _) if person.role == :helper => {
+      fail Mistake { message: "a helper can't have an \"off\" line" }
+    }
     ("naps", ["none"]) => person.longest_nap = 0
     ("naps", [length]) => person.longest_nap = wording.length(length)
     ("works", _) => person.work.append(wording.weekly_hours(rest))
+    ("off", _) => {
+      days = wording.days(wording.words(rest.replace(",", " ")))
+      if days.is_empty() { fail unreadable(keyword) }
+      for day in days { person.nights_off.push_unique(day) }
+    }
     ("visits", _) => person.visits.append(wording.weekly_hours(rest))
     else => fail unreadable(keyword)
   }

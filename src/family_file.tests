@@ -37,6 +37,18 @@ test "the whole family's feedings take one length, which is given once, anywhere
   expect complaint(line + smallest + line) == "6: an earlier \"feeding\" line already says this"
 }
 
+test "a parent's nights off are written like other days, and each counts once" {
+  family = parse(smallest + "off Wed\nOFF sat - Mon, Wednesday,Sun\nparent Ben\nfeeds bottle")
+  expect family.people[0].nights_off == [:wednesday, :saturday, :sunday, :monday]
+  expect family.people[1].nights_off.is_empty()
+  expect parse(smallest + "off daily").people[0].nights_off.size == 7
+}
+
+test "only a parent has nights off" {
+  expect complaint(smallest + "helper Jo\noff Wed") == "6: a helper can't have an \"off\" line"
+  expect complaint("off Wed") == "1: this line has to come after a parent or helper line"
+}
+
 test "every kind of line in the example is read" {
   family = parse(example.utf8_lossy().replace("starts Mon", "starts Thu").replace("90m", "1h"))
   expect family.first_day == :thursday and family.feeding_takes == 20
@@ -69,6 +81,9 @@ test "a wrong line is named" {
     ("helper J\u{1b}o", "expected a name, but found \"J\u{1b}o\""),
     ("bottles 2 more", "write this line like \"bottles 5\" or \"bottles 2 more Thu\""),
     ("visits Wed 7pm-8am", "a parent can't have a \"visits\" line"),
+    ("off", "write this line like \"off Wed\""),
+    ("off ,", "write this line like \"off Wed\""),
+    ("off Wed 9pm-2am", "expected days such as Wed, Mon-Fri or daily, but found \"9pm-2am\""),
     ("log 8am", "the waking at 8am is outside the night, 8pm-8am"),
   ] {
     expect complaint(smallest + line) == "5: {message}"

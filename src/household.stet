@@ -64,6 +64,7 @@ pub data Person {
   pumping: Pumping? = none,
   work: List<WeeklyHours> = [],
   visits: List<WeeklyHours> = [],
+  nights_off: List<Day> = [],  // They get no shift on these, but are home as usual.
 }
 
 pub fn Person.is_home(self, night: Day, minute: Minute) -> Bool {

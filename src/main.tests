@@ -456,3 +456,14 @@ test "being woken to nurse isn't stepping in" with scenarios {
     sheet("9pm-7am (tried against 3 logged nights)", "1 bottle", [rows], figures, last),
   )
 }
+
+test "a night off is a parent's, and is a whole night" with scenarios {
+  with_tool(() => {
+    ana = "night 9pm-7am\nparent Ana\nfeeds breast\n"
+    jo = "helper Jo\nfeeds bottle\nvisits daily 9pm-7am\n"
+    expect run_command("", input: "{ana}{jo}off Wed\nlog 2am\n")
+      == refusal(2, "line 7: a helper can't have an \"off\" line")
+    expect run_command("", input: "{ana}parent Ben\nfeeds bottle\noff Wed 9pm-2am\nlog 2am\n")
+      == refusal(2, "line 6: expected days such as Wed, Mon-Fri or daily, but found \"9pm-2am\"")
+  })
+}
