@@ -113,11 +113,12 @@ spec fn wakes_rightly(family: Household, day: Day, shift: Shift) -> Bool {
     and stays_home(nurse, day, shift.span)
 }
 
-// The adult is home for the whole shift, and someone can answer every minute of each waking that
-// starts in it.
+// The adult doesn't have the night off and is home for the whole shift, and someone can answer
+// every minute of each waking that starts in it.
 pub spec fn is_safe_shift(family: Household, day: Day, shift: Shift) -> Bool {
   person = family.people.get(shift.carer) else return false
-  stays_home(person, day, shift.span)
+  not person.nights_off.has(day)
+    and stays_home(person, day, shift.span)
     and wakes_rightly(family, day, shift)
     and every log in family.logs {
       every waking in log {
@@ -197,6 +198,8 @@ pub fn Night.is_home(self, carer: Size, span: Span) -> Bool {
   false
 }
 
+pub fn Night.is_off(self, carer: Size) -> Bool { @family.people[carer].nights_off.has(@day) }
+
 // Whether a waking goes as this post plans it, even past the end of the shift, with nobody stepping
 // in.
 pub fn Night.can_answer(self, post: Post, waking: Waking) -> Bool {
@@ -253,6 +256,7 @@ pub fn Night.can_take(self, shift: Shift, may_step_in: Bool = true) -> Bool {
   claim if may_step_in { result == is_safe_shift(@family, @day, shift) }
 
   shift.carer < @family.people.size
+    and not @is_off(shift.carer)
     and @is_home(shift.carer, shift.span)
     and (shift.wakes is not some(woken)
       or (@may_wake(shift.carer, woken) and @is_home(woken, shift.span)))

@@ -80,6 +80,23 @@ test "a settling shift wakes only someone who can nurse, and both are home for a
   expect monday("{couple}; log none").bottles_needed(ben_settles("8pm-3am")) is none
 }
 
+test "a parent has no shift of either kind on a night off, but may be woken or step in" {
+  bens_night_off = monday("{split}; {couple}; off Mon; log 2am bottle-only")
+  expect bens_night_off.bottles_needed(shifts([(ben, "8:01pm"), (ana, "8am")])) is none
+  expect bens_night_off.bottles_needed(ben_settles("8pm-4am")) is none
+  expect bens_night_off.bottles_needed(shifts([(ana, "8am")])) == 1
+
+  anas_night_off =
+    monday("{split}; parent Ana; feeds breast; off Mon; parent Ben; feeds bottle; log 2am")
+  expect anas_night_off.bottles_needed(ben_settles("8pm-8am")) == 0
+}
+
+test "a night off is the one that begins on its day, and runs past midnight" {
+  rota = shifts([(ana, "1am"), (ben, "4am"), (ana, "8am")])
+  expect monday("{couple}; off Mon; log none").bottles_needed(rota) is none
+  expect monday("{couple}; off Tue-Sun; log none").bottles_needed(rota) == 1
+}
+
 test "nobody runs out of bottles in a settling shift" {
   night = monday("{split}; {couple}; log 9pm")
   rota = settling(shifts([(ben, "9:20pm"), (ana, "8am")]), "9:20pm-4am", ben, ana)

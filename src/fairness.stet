@@ -27,7 +27,8 @@ pub fn take_turns(family: Household, restful: [NightPlan]) -> List<NightPlan> {
   nights
 }
 
-// The night with the parents' shifts swapped, if that helps `behind` and costs nobody too much.
+// The night with the parents' shifts swapped, if that helps `behind` and costs nobody too much. A
+// swap that gave anyone a shift on their night off would be unsafe, so such a night stays as it is.
 fn swapped(plan: NightPlan, behind: Size, ahead: Size) -> NightPlan? {
   if plan.rota.has_settling_shift() { return none }
   night = plan.night

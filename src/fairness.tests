@@ -41,6 +41,10 @@ test "a parent stays behind through a night that can't be swapped" {
   expect turns("{ana}; {ben}; works Tue 8pm-9pm; log 2am") == "AABBABA"
 }
 
+test "a night off isn't swapped, but its sleep counts" {
+  expect turns("{ana}; {ben}; off Tue; log 2am") == "AABBABA"
+}
+
 test "a night away counts as no sleep" {
   expect turns("{ana}; {ben}; works Mon 8pm-8am; log 2am") == "AABABAB"
 }

@@ -1,4 +1,4 @@
-import ./samples { monday, shifts }
+import ./samples { monday, settling, shifts }
 
 const ana = "parent Ana; feeds breast"
 const ben = "parent Ben; feeds bottle"
@@ -6,6 +6,13 @@ const ben = "parent Ben; feeds bottle"
 test "the nursing parent has every minute that she's home" {
   night = monday("{ben}; {ana}; works Mon 11pm-1:10am; log 10:50pm, 3am")
   expect thriftiest(night) == shifts([(1, "11pm"), (0, "1:10am"), (1, "8am")])
+}
+
+test "on her night off she's woken instead, if the family has settling shifts" {
+  family = "{ben}; {ana}; off Mon; works Mon 11pm-1:10am; log 3am"
+  expect thriftiest(monday(family)) == shifts([(0, "8am")])
+  expect thriftiest(monday("feeding takes 20m; {family}"))
+    == settling(settling(shifts([(0, "8am")]), "8pm-11pm", 0, 1), "1:10am-8am", 0, 1)
 }
 
 test "a minute with nobody home is named" {

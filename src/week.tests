@@ -22,6 +22,16 @@ test "bottles are saved for a night that can't do without them" {
   }
 }
 
+test "bottles are saved for a night off, which isn't given up for want of them" {
+  family = "parent Ana; feeds breast; off Sat; parent Ben; feeds bottle; {log}"
+  expect set_aside("{family}; bottles 3") == [0, 0, 0, 0, 0, 3, 0]
+  expect set_aside("{family}; bottles 2") fails TooFewBottles {
+    day: :saturday,
+    needed: 3,
+    available: 2,
+  }
+}
+
 test "a bottle is kept back if the last would be gone before the nursing parent is home" {
   late_shift = "parent Ana; feeds breast; works Sun 10pm-3am; parent Ben; feeds bottle"
   expect set_aside("{late_shift}; log 11pm, 2:29am; bottles 3") == [0, 0, 0, 0, 0, 0, 2]
