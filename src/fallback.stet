@@ -7,7 +7,11 @@ import ./household { Waking }
 import ./rota { Post, Rota, Shift }
 
 // Nobody can be on duty at this minute.
-pub data Uncovered { day: Day, minute: Minute, is_anyone_home: Bool }
+pub data Uncovered { day: Day, minute: Minute, obstacle: Obstacle }
+
+// Nobody is home, everyone who is has the night off, or they can't answer a waking that starts
+// then.
+pub type Obstacle = nobody_home | nights_off | waking
 
 pub spec fn has_no_safe_rota(night: Night) -> Bool {
   every rota: Rota { not night.is_covered_by(rota) }
@@ -53,12 +57,11 @@ pub fn thriftiest(night: Night) -> Rota {
 
     span = Span { start: minute, end: minute + 1 }
     chosen = thriftiest_post(night, span, rota.shifts.last()?.post(), may_step_in: true) else {
-      is_anyone_home = any carer in 0..night.family.people.size { night.is_home(carer, span) }
       prove every other: Rota { not night.is_covered_by(other) } by {
         has_a_carer(night, other, minute)
       }
 
-      fail Uncovered { day: night.day, minute, is_anyone_home }
+      fail Uncovered { day: night.day, minute, obstacle: obstacle_to(night, span) }
     }
 
     prove is_thrifty(night, chosen, minute)
@@ -94,4 +97,12 @@ fn thriftiest_post(night: Night, span: Span, current: Post?, may_step_in: Bool) 
 
   able = night.posts().filter(post => night.can_take(post.during(span), may_step_in))
   try able.min_by(post => (night.relies_on_bottles(post), current != post))
+}
+
+// Why nobody can take this span.
+fn obstacle_to(night: Night, span: Span) -> Obstacle {
+  everyone = List.filled_by(night.family.people.size, carer => carer)
+  at_home = everyone.filter(carer => night.is_home(carer, span))
+  if at_home.is_empty() { return :nobody_home }
+  if at_home.all(carer => night.is_off(carer)) { :nights_off } else { :waking }
 }

@@ -17,10 +17,20 @@ test "on her night off she's woken instead, if the family has settling shifts" {
 
 test "a minute with nobody home is named" {
   night = monday("{ana}; works Tue 7am-3pm; {ben}; works Tue 6am-3pm; log 2am")
-  expect thriftiest(night) fails Uncovered { minute: 1140, is_anyone_home: false, .. }
+  expect thriftiest(night) fails Uncovered { minute: 1140, obstacle: :nobody_home, .. }
 }
 
 test "a feeding that nobody at home can give isn't dropped" {
   night = monday("{ana}; works Tue 1am-3am; {ben}; log 2am breast-only")
-  expect thriftiest(night) fails Uncovered { minute: 840, is_anyone_home: true, .. }
+  expect thriftiest(night) fails Uncovered { minute: 840, obstacle: :waking, .. }
+}
+
+test "a minute is named if only those with the night off are home" {
+  night = monday("{ana}; off Mon; {ben}; works Tue 6am-3pm; log 2am")
+  expect thriftiest(night) fails Uncovered { minute: 1080, obstacle: :nights_off, .. }
+}
+
+test "a night off isn't blamed for a feeding that nobody at home can give" {
+  night = monday("{ana}; off Mon; parent Kim; feeds breast; log 2am bottle-only")
+  expect thriftiest(night) fails Uncovered { minute: 840, obstacle: :waking, .. }
 }

@@ -42,8 +42,12 @@ fn mistake_text(mistake: Mistake) -> Text {
 
 fn uncovered_text(gap: Uncovered) -> Text {
   moment = "at {clock.time_text(gap.minute)} on {gap.day.title} night"
-  if not gap.is_anyone_home { return "nobody is home {moment}" }
-  "nobody who is home {moment} can both give what the log needs then and stay to finish"
+  match gap.obstacle {
+    :nobody_home => "nobody is home {moment}"
+    :nights_off => "everyone who is home {moment} has the night off"
+    :waking =>
+      "nobody who is home {moment} can both give what the log needs then and stay to finish"
+  }
 }
 
 fn shortage_text(shortage: TooFewBottles) -> Text {

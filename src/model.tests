@@ -4,7 +4,7 @@
 import random
 import ./clock { Day }
 import ./duty { Night }
-import ./fallback { Uncovered }
+import ./fallback { Obstacle, Uncovered }
 import ./family_file
 import ./made_up { Adult, Cry, Event, Family, Period, days, time_text }
 import ./poster
@@ -182,7 +182,7 @@ fn pieces(family: Family, day: Int, has_odd_times: Bool) -> List<Period> {
 }
 
 type Refusal =
-  | uncovered(day: Int, minute: Int, is_anyone_home: Bool)
+  | uncovered(day: Int, minute: Int, obstacle: Obstacle)
   | too_few_bottles(day: Int, needed: Int, available: Int)
 
 // Why there's no safe week, even with handovers at odd times, if there isn't.
@@ -194,7 +194,7 @@ fn refusal(family: Family) -> Refusal? {
     for piece in cut {
       if watches(family).all(watch => tally_of(family, day, watch, piece) is none) {
         is_anyone_home = family.adults.any(adult => adult.is_home(day, piece.from))
-        return :uncovered(day, piece.from, is_anyone_home)
+        return :uncovered(day, piece.from, if is_anyone_home { :waking } else { :nobody_home })
       }
     }
 
@@ -591,7 +591,7 @@ fn check(family: Family) -> List<Printed>? {
   expected = refusal(family)
   planned = week.plan(household) catch e {
     expect expected == match e {
-      Uncovered(gap) => :uncovered(Int(gap.day), 12 * 60 + gap.minute, gap.is_anyone_home)
+      Uncovered(gap) => :uncovered(Int(gap.day), 12 * 60 + gap.minute, gap.obstacle)
       TooFewBottles(lack) => :too_few_bottles(Int(lack.day), lack.needed, lack.available)
     }
 
