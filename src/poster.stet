@@ -187,11 +187,18 @@ fn reminders(family: Household, week: [NightPlan]) -> List<Text> {
   }
 
   for carer in 0..family.people.size { lines.append(pumping_reminders(family, week, carer)) }
+  for carer in 0..family.people.size { lines.append(night_off_reminder(family, week, carer)) }
   used = week.sum(plan => plan.bottles)
   lines.push("This plan sets aside {used} of the week's {bottles(family.bottles_by(6))}.")
   for carer in 0..family.people.size { lines.append(bottle_warning(family, week, carer)) }
   for carer in 0..family.people.size { lines.append(step_in_warning(family, week, carer)) }
   lines
+}
+
+fn night_off_reminder(family: Household, week: [NightPlan], carer: Size) -> List<Text> {
+  days = week.filter(plan => plan.night.is_off(carer)).map(plan => plan.night.day.short_title())
+  if days.is_empty() { return [] }
+  ["{family.people[carer].name} has the night off on {days.join(", ")}."]
 }
 
 fn step_in_warning(family: Household, week: [NightPlan], carer: Size) -> List<Text> {
