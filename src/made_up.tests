@@ -36,6 +36,7 @@ pub data Adult {
   pumping: Routine?,
   work: List<Trip>,
   visits: List<Trip>,
+  off: List<Int> = [],  // The days of their nights off, in any order and perhaps repeated.
 }
 
 pub data Family {
@@ -242,6 +243,22 @@ pub fn Family.with_feeding(self, seed: u64) -> Family {
   Family { ..self, feeding: dice.pick([1, 5, 10, 10, 15, 20, 20, 30, 45]) }
 }
 
+// The same family, with nights off for its parents. Two may have the same night only if there's a
+// third adult, or once in a while, since that mostly ends in a refusal.
+pub fn Family.with_nights_off(self, seed: u64) -> Family {
+  var dice = Dice { rng: random.new(seed ^ 0xff), grain: 5 }
+  var made = copy self, taken = List<Int>()
+  may_share = dice.one_in(if @adults.size > 2 { 2 } else { 8 })
+  for edit adult in made.adults {
+    if adult.is_helper { continue }
+    adult.off = List.filled_by(dice.pick([0, 1, 1, 2, 4]), _ => dice.rng.below(7))
+    if not may_share { adult.off.retain(day => not taken.has(day)) }
+    taken.extend(adult.off)
+  }
+
+  made
+}
+
 // Adults who come and go, of whom one can nurse and one can't, with feedings that are mostly short
 // and a baby who often wants to nurse. That calls for settling shifts.
 pub fn settling_family(seed: u64, longest: Int) -> Family {
@@ -300,6 +317,10 @@ fn Family.lines_about(self, adult: Adult) -> Text {
 
   if adult.pumping is some(routine) { text += "pumps {routine.length}m after {routine.gap}m\n" }
   for trip in adult.work { text += "works {@trip(trip)}\n" }
+  for some_days in adult.off.chunks(2) {
+    text += "off {some_days.map(day => days[day]).join(", ")}\n"
+  }
+
   for trip in adult.visits { text += "visits {@trip(trip)}\n" }
   text
 }

@@ -119,7 +119,7 @@ fn has_only_bottles(family: Family, watch: Watch) -> Bool {
 
 // What one shift takes, or none if it isn't safe.
 fn tally_of(family: Family, day: Int, watch: Watch, shift: Period) -> Tally? {
-  if not watches(family).has(watch) { return none }
+  if not watches(family).has(watch) or family.adults[watch.who].off.has(day) { return none }
   for who in [watch.who, watch.nurse else watch.who] {
     if any minute in shift.from..shift.to { not family.adults[who].is_home(day, minute) } {
       return none
@@ -185,6 +185,17 @@ type Refusal =
   | uncovered(day: Int, minute: Int, obstacle: Obstacle)
   | too_few_bottles(day: Int, needed: Int, available: Int)
 
+fn obstacle(family: Family, day: Int, minute: Int) -> Obstacle {
+  var found = Obstacle.nobody_home
+  for adult in family.adults {
+    if not adult.is_home(day, minute) { continue }
+    if not adult.off.has(day) { return :waking }
+    found = :nights_off
+  }
+
+  found
+}
+
 // Why there's no safe week, even with handovers at odd times, if there isn't.
 fn refusal(family: Family) -> Refusal? {
   var gone = 0, shortage: Refusal? = none
@@ -193,8 +204,7 @@ fn refusal(family: Family) -> Refusal? {
     cut = pieces(family, day, has_odd_times: true)
     for piece in cut {
       if watches(family).all(watch => tally_of(family, day, watch, piece) is none) {
-        is_anyone_home = family.adults.any(adult => adult.is_home(day, piece.from))
-        return :uncovered(day, piece.from, if is_anyone_home { :waking } else { :nobody_home })
+        return :uncovered(day, piece.from, obstacle(family, day, piece.from))
       }
     }
 
@@ -480,6 +490,13 @@ fn check_reminders(family: Family, nights: [Printed], block: Str) {
     }
   }
 
+  for who, adult in family.adults {
+    if adult.off.is_empty() { continue }
+    free = nights.filter(night => adult.off.has(night.day))
+    expect free.all(night => night.shifts.all(((watch, _)) => watch.who != who))
+    expected.push("- P{who} has the night off on {free.map(night => days[night.day]).join(", ")}.")
+  }
+
   used = nights.sum(night => night.bottles)
   total = family.bottles_by(6).with_noun("bottle", "bottles")
   expected.push("- This plan sets aside {used} of the week's {total}.")
@@ -558,6 +575,7 @@ fn due_swap(family: Family, earlier: [Printed], night: Printed) -> List<(Watch, 
     .filled_by(family.adults.size, who => who)
     .filter(who => not family.adults[who].is_helper)
   if parents.size != 2 or night.has_settling_shift() { return none }
+  if parents.any(who => family.adults[who].off.has(night.day)) { return none }
   totals = parents.map(who => earlier.sum(past => likely_sleep(family, past, who)))
   if totals[0] == totals[1] { return none }
   behind = if totals[0] < totals[1] { 0 } else { 1 }
@@ -719,6 +737,53 @@ test "those families include settling shifts, beside other kinds and with steppi
   }
 
   expect settling >= 15 and both_kinds >= 5 and stepping_in >= 5
+}
+
+test "all of that holds with nights off" (seed: u64) {
+  set_time_limit(120s)
+  _ = check(made_up.family(seed, longest_night).with_nights_off(seed))
+  _ = check(made_up.demanding_family(seed, 6 * 60).with_nights_off(seed))
+  _ = check(made_up.alike_family(seed, 8 * 60).with_nights_off(seed))
+}
+
+test "it holds with nights off and few bottles, with settling shifts and without" (seed: u64) {
+  set_time_limit(120s)
+  check_with_fewest_bottles(made_up.passing_family(seed, 5 * 60).with_nights_off(seed))
+  check_with_fewest_bottles(made_up.settling_family(seed, 5 * 60).with_nights_off(seed))
+}
+
+test "on their nights off, those parents nap, pump, are woken to nurse and step in" {
+  set_time_limit(120s)
+  var napping = 0, pumping = 0, woken = 0, stepping_in = 0, refused = 0
+  for seed in u64(0)..200 {
+    family = made_up.settling_family(seed, 5 * 60).with_nights_off(seed)
+    if refusal(family) is :uncovered(_, _, :nights_off) { refused += 1 }
+    for night in check(family) else continue {
+      for who, adult in family.adults {
+        if not adult.off.has(night.day) { continue }
+        if night.naps[who] is not none { napping += 1 }
+        if night.notes[who].size > 1 { pumping += 1 }
+        if night.shifts.any(((watch, _)) => watch.nurse == who) { woken += 1 }
+        if night.steps_in(family, who) { stepping_in += 1 }
+      }
+    }
+  }
+
+  expect [napping, pumping, woken, stepping_in, refused].all(count => count >= 5)
+}
+
+test "with the same shifts, a night off changes nothing on the sheet but its reminder" (seed: u64) {
+  set_time_limit(120s)
+  for usual in [made_up.alike_family(seed, 8 * 60), made_up.settling_family(seed, 5 * 60)] {
+    without = family_file.parse(usual.file())
+    household = family_file.parse(usual.with_nights_off(seed).file())
+
+    // The tests above cover families with no safe week.
+    planned = week.plan(household) catch _ { continue }
+    same = planned.map(plan => NightPlan { ..plan, night: Night(without, plan.night.day) })
+    expect poster.text(household, planned).lines().filter(line => not line.contains("night off"))
+      == poster.text(without, same).lines()
+  }
 }
 
 // The search shuns stepping in, so this tries rotas that it would never choose. They're safe, but

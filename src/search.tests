@@ -131,11 +131,14 @@ fn every_post(described: Family) -> List<Post> {
   found
 }
 
-// Takes the night with the most coming and going.
+// Takes the night with the most nights off, and then the most coming and going.
 fn compare_with_every_rota(described: Family, may_step_in: Bool) {
   family = family_file.parse(described.file())
   week = Day.all.map(day => Night(family, day))
-  night = week.max_by(each => natural_spans(each).size) else panic("a week has nights")
+  night = week.max_by(each => {
+    (described.adults.count(adult => adult.off.has(Int(each.day))), natural_spans(each).size)
+  }) else panic("a week has nights")
+
   found = choices(night, may_step_in)
   for index, choice in found {
     expect night.bottles_needed(choice.rota) == choice.bottles
@@ -186,4 +189,10 @@ test "the same holds with settling shifts" (seed: u64, may_step_in: Bool) {
   compare_with_every_rota(made_up.family(seed, 5 * 60).with_feeding(seed), may_step_in)
   compare_with_every_rota(made_up.demanding_family(seed, 5 * 60).with_feeding(seed), may_step_in)
   compare_with_every_rota(made_up.settling_family(seed, 4 * 60), may_step_in)
+}
+
+test "the same holds on a night off" (seed: u64, may_step_in: Bool) {
+  set_time_limit(120s)
+  compare_with_every_rota(made_up.family(seed, 5 * 60).with_nights_off(seed), may_step_in)
+  compare_with_every_rota(made_up.settling_family(seed, 4 * 60).with_nights_off(seed), may_step_in)
 }

@@ -219,4 +219,5 @@ test "before any swaps, a family has the best week that can be made of its night
   compare_with_every_week(made_up.family(seed, 8 * 60))
   compare_with_every_week(made_up.passing_family(seed, 4 * 60))
   compare_with_every_week(made_up.settling_family(seed, 4 * 60))
+  compare_with_every_week(made_up.settling_family(seed, 4 * 60).with_nights_off(seed))
 }
