@@ -12,6 +12,7 @@ parent Ana
   falls asleep in 20m
   pumps 20m after 5h       # once 5h pass without nursing or pumping
   naps 90m                 # at most, outside sleeping hours
+  # off Sat                # no shift on the night that begins that day
 
 parent Ben
   feeds bottle

@@ -50,7 +50,8 @@ test "only a parent has nights off" {
 }
 
 test "every kind of line in the example is read" {
-  family = parse(example.utf8_lossy().replace("starts Mon", "starts Thu").replace("90m", "1h"))
+  changed = example.utf8_lossy().replace("starts Mon", "starts Thu").replace("90m", "1h")
+  family = parse(changed.replace("# off", "off"))
   expect family.first_day == :thursday and family.feeding_takes == 20
   expect family.bottles_by(0) == 6 and family.bottles_by(6) == 12
   expect family.logs.map(log => log.size) == [4, 5, 5, 5, 4]
@@ -60,6 +61,7 @@ test "every kind of line in the example is read" {
     falls_asleep_in: 20,
     longest_nap: 60,
     pumping: Pumping { length: 20, gap: 300 },
+    nights_off: [:saturday],
   }
 
   expect family.people[1].work.size == 5

@@ -29,7 +29,17 @@ timeout 120 "$PROGRAM" large.txt > out
 grep -q 'tried against 60 logged nights' out
 grep -q 'Sunday night' out
 
-# The same, but with parents who only nurse, and logs that disagree about who can give the first
+# The same, with nights off for each parent, and one for both, which the helpers stay all day for.
+awk '{ print }
+  /^parent Ana/ { print "off Wed-Sat" }
+  /^parent Bea/ { print "off Sat-Tue" }
+  /^helper/ { print "visits Sat noon-noon" }' large.txt > off.txt
+
+timeout 120 "$PROGRAM" off.txt > out
+grep -q 'Ana has the night off on Wed, Thu, Fri, Sat' out
+grep -q 'Bea has the night off on Mon, Tue, Sat, Sun' out
+
+# The first, but with parents who only nurse, and logs that disagree about who can give the first
 # feeding. So every night has stepping in.
 sed 's/breast, bottle/breast/; s/bottles 25/bottles 40/; s/1pm-11am/noon-noon/' large.txt |
   awk '/^log/ { sub(/25m/, NR % 2 ? "25m breast-only" : "25m bottle-only") } { print }' > mixed.txt

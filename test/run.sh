@@ -29,6 +29,12 @@ woken='- Woken to nurse? Go back to bed when the baby has fed. Whoever is on dut
 [ "$(wc -l < out)" -le 66 ]
 [ "$(grep -vxF -- "$woken" out | wc -L)" -le 80 ]
 
+# The example's night off is only a comment, and works once the # is gone.
+[ "$(grep -c 'night off' out)" = 0 ]
+sed 's/# off/off/' family.txt > off.txt
+expect_exit 0 timeout 1 "$PROGRAM" off.txt
+expect_text out '- Ana has the night off on Sat.'
+
 printf 'night 9pm-7am\nlog 2am\nparent Ben\nfeeds bottle\n' > dry.txt
 expect_exit 1 "$PROGRAM" dry.txt
 expect_text err 'no safe plan'
