@@ -220,6 +220,11 @@ fn Night.may_wake(self, carer: Size, woken: Size) -> Bool {
 // Every post that the family could fill, with the ordinary ones first.
 pub fn Night.posts(self) -> List<Post> {
   claim every carer in 0..@family.people.size { result.has(Post { carer }) }
+  claim every carer in 0..@family.people.size {
+    every woken in 0..@family.people.size {
+      if @may_wake(carer, woken) { result.has(Post { carer, wakes: woken }) }
+    }
+  }
 
   everyone = List.filled_by(@family.people.size, carer => carer)
   settling = everyone.flat_map(carer => {

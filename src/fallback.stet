@@ -37,15 +37,15 @@ pub spec fn is_thriftiest(night: Night, rota: Rota) -> Bool {
 }
 
 // Whether someone may be on duty at one minute doesn't depend on who has the others. So choosing
-// minute by minute finds a rota if there is one, and preferring those who nurse takes the fewest
-// bottles that any rota can.
+// minute by minute finds a rota if there is one, and preferring posts that have someone nurse takes
+// the fewest bottles that any rota can.
 pub fn thriftiest(night: Night) -> Rota {
   claim if succeeds { is_thriftiest(night, result) } else { has_no_safe_rota(night) }
 
   // It gives up only on a minute that nobody could safely take.
   claim if fails Uncovered { minute, .. } {
-    night.family.hours.covers(minute) and every carer in 0..night.family.people.size {
-      not night.can_take(Shift { carer, span: Span { start: minute, end: minute + 1 } })
+    night.family.hours.covers(minute) and every post: Post {
+      not night.can_take(post.during(Span { start: minute, end: minute + 1 }))
     }
   }
 
@@ -90,8 +90,8 @@ pub fn thriftiest_at(night: Night, times: [Minute], may_step_in: Bool) -> Rota? 
 // current one.
 fn thriftiest_post(night: Night, span: Span, current: Post?, may_step_in: Bool) -> Post? {
   claim if may_step_in and result is none {
-    every carer: Size {
-      not duty.is_safe_shift(night.family, night.day, Shift { carer, span })
+    every post: Post {
+      not duty.is_safe_shift(night.family, night.day, post.during(span))
     }
   }
 

@@ -1,7 +1,7 @@
 // Lays out a week's plan for the refrigerator door.
 import unicode
 import ./answering
-import ./clock { Length }
+import ./clock { Day, Length }
 import ./forecast { Forecast }
 import ./household { Household, Person }
 import ./pumping
@@ -195,8 +195,34 @@ fn reminders(family: Household, week: [NightPlan]) -> List<Text> {
   lines
 }
 
+// The days that this person's reminder lists, in the week's order.
+fn days_off(family: Household, nights: [NightPlan], carer: Size) -> List<Day> {
+  require carer < family.people.size
+
+  // They're just the ones that were asked for, and on those nights the person has no shift.
+  claim if week.is_sound(family, nights) {
+    every day: Day { result.has(day) == family.people[carer].nights_off.has(day) }
+  }
+
+  claim if week.is_sound(family, nights) {
+    every plan in nights {
+      every shift in plan.rota.shifts {
+        if result.has(plan.night.day) { shift.carer != carer }
+      }
+    }
+  }
+
+  prove if week.is_sound(family, nights) {
+    every day: Day {
+      nights[(Int(day) - Int(family.first_day)).floor_mod(7)].night.day == day
+    }
+  }
+
+  nights.map(plan => plan.night.day).filter(day => family.people[carer].nights_off.has(day))
+}
+
 fn night_off_reminder(family: Household, week: [NightPlan], carer: Size) -> List<Text> {
-  days = week.filter(plan => plan.night.is_off(carer)).map(plan => plan.night.day.short_title())
+  days = days_off(family, week, carer).map(day => day.short_title())
   if days.is_empty() { return [] }
   ["{family.people[carer].name} has the night off on {days.join(", ")}."]
 }

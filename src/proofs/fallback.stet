@@ -9,14 +9,16 @@ spec fn may_have(night: Night, post: Post, minute: Int) -> Bool {
     }))
 }
 
-// `post` may have this minute, and has someone nurse unless nobody who may have it can.
+// An ordinary shift of someone who can't nurse.
+spec fn has_only_bottles(night: Night, post: Post) -> Bool {
+  post.wakes is none and night.family.people.get(post.carer)?.feeds == :bottle
+}
+
+// `post` may have this minute, and has someone nurse unless no post that may have it does.
 spec fn is_thrifty(night: Night, post: Post, minute: Int) -> Bool {
-  person = night.family.people.get(post.carer) else return false
-  may_have(night, post, minute) and every other, rival in night.family.people {
-    if person.feeds == :bottle
-        and post.wakes is none
-        and may_have(night, Post { carer: other }, minute) {
-      rival.feeds == :bottle
+  may_have(night, post, minute) and every other: Post {
+    if has_only_bottles(night, post) and may_have(night, other, minute) {
+      has_only_bottles(night, other)
     }
   }
 }
@@ -27,14 +29,20 @@ spec fn is_all_thrifty(night: Night, rota: Rota) -> Bool {
   }
 }
 
-// Whoever is woken in a settling shift could have been on duty herself.
 proof fn has_a_carer(night: Night, rota: Rota, minute: Minute) {
   require night.family.hours.covers(minute)
   claim if night.is_covered_by(rota) {
     any shift in rota.shifts {
-      shift.span.covers(minute)
-        and may_have(night, Post { carer: shift.wakes else shift.carer }, minute)
+      shift.span.covers(minute) and may_have(night, shift.post(), minute)
     }
+  }
+
+  if night.is_covered_by(rota) {
+    prove every shift in rota.shifts {
+      if shift.span.covers(minute) { may_have(night, shift.post(), minute) }
+    }
+
+    prove may_have(night, rota.post_at(minute), minute)
   }
 }
 
