@@ -36,6 +36,10 @@ duty does. Someone who can't nurse may then get a settling shift, even with no b
 the adult who is named for each feeding that isn't bottle-only, and she goes back to bed when the
 baby has fed.
 
+A parent with a night off gets no shift on it, and earlier nights save the bottles that this takes.
+They're off duty at home, so they may still nap, pump, be woken to nurse or step in. The sheet lists
+each parent's nights off. If there's no safe way to give one, you're told why and get no plan.
+
 As a last resort, a plan has someone step in, when the one on duty can't give a feeding or has to
 leave during a waking. The sheet ends by saying who may have to, and on which nights.
 
@@ -44,7 +48,7 @@ may use your last one while someone who can't nurse still has an ordinary shift 
 then says who may run out, and on which nights.
 
 Two parents take turns with the worse night, where swapping their shifts costs little. A night with
-a settling shift isn't swapped.
+a settling shift isn't swapped, and nor is one that either of them has off.
 
 It exits with 1 and says why if no plan is safe, with 2 for a mistake in the file or the command
 line, and with 3 if the output couldn't be written.
@@ -66,6 +70,7 @@ line, and with 3 if the output couldn't be written.
 | `pumps 20m after 5h` | Pumps once that long has passed without nursing or pumping. | doesn't pump |
 | `naps 1h`, `naps none` | The longest nap that a parent can take. | 90m |
 | `works Mon-Fri 7am-6pm` | Time away, including getting ready and travel. May be repeated. | none |
+| `off Wed, Sat` | Whole nights on which a parent gets no shift, by the day on which they begin. May be repeated. | none |
 | `visits Wed 7pm-8am` | When a helper is here. May be repeated. | required for a helper |
 
 Write times as `7:30pm`, `19:30`, `noon` or `midnight`, and days as `Wed`, `Mon-Fri` or `daily`.
@@ -115,11 +120,14 @@ before they're lined up and printed. They don't say that a run never crashes, or
 - Each night's rows give its bottles, each shift beside its carer, whom it wakes, and the nap and
   best sleep of each parent who is there. The table has each person's own figures, in the order of
   the nights.
+- In a plan that passes the check, the days picked for a parent's reminder about nights off are just
+  those that they asked for, and they have no shift on any of them.
 
 **Checked on every run,** before any sheet is made, by a check that's proved to pass only weeks
 like this. If the search ever came up with another, the program would crash and print no plan.
 - Each rota covers the whole night. Whoever is on duty is home, and at every minute of each logged
   waking, so is someone who can give what the baby needs then.
+- Nobody has a shift of either kind on their night off.
 - A settling shift goes only to someone who can't nurse, in a file with a `feeding takes` line. It
   names someone who can nurse, and who is home for all of it.
 - At every minute of every logged night, someone who can nurse is home or a bottle is in the house.
@@ -129,12 +137,13 @@ like this. If the search ever came up with another, the program would crash and 
 
 **Only tested,** by examples and against a slow model. The model's made-up families have up to
 three adults and four logs, with any hours, first day, waking times, length of feeding, pumping
-routine and naps.
+routine, naps and nights off.
 - Reading the file, and putting its work, visits and deliveries together into who and what is home
   each night. The proofs and the check take those as given.
 - The lines that say who may run out of bottles, and who may have to step in.
-- How times are written, the list of pumping times, the headings and reminders, and lining up and
-  printing the rows.
+- How times are written, the list of pumping times, the headings and reminders (but for which days
+  are nights off), and lining up and printing the rows.
+- That with the same shifts, a night off changes nothing on the sheet but its reminder.
 - That a run finishes, with a plan whenever a safe one exists, and the reason given when none does.
 - That handovers fall only on the half hour or as someone comes or goes, and that no safe week with
   such handovers has stepping in on fewer nights.
