@@ -93,40 +93,14 @@ A time from `10:00` to `12:59` needs its am or pm, unless its line also has a ti
 
 ## How sure it is
 
-The proofs start from the family as it was read from the file, and stop at the rows of the sheet,
-before they're lined up and printed. They don't say that a run never crashes, or how long it takes.
+The check and the proofs start from the family as it was read from the file. They stop at the rows
+of the sheet, before those are put together and printed. They don't say that a run never crashes, or
+how long it takes.
 
-**Proved**
-- A rota has exactly one adult on duty at each of its minutes.
-- You're told that no plan is safe only if none is, with any handovers and any sharing of bottles.
-  "Safe" means passing the check below, which is strict: one rota has to do for every logged night.
-- In a plan that passes the check, every minute of a logged waking is answered by someone at home
-  who is chosen by the rules in NOTES.md. Only the settling is ever left to someone who can't give
-  the feeding. It's counted as one bottle exactly if any part of it is by bottle.
-- In such a plan, whoever a settling shift wakes for a feeding is home, can nurse and has the baby
-  as it starts.
-- On each logged night, a parent pumps at a minute exactly if it's due, by the rules in NOTES.md,
-  and they aren't answering a waking. None of their stretches of sleep is longer than the time that
-  they can go without pumping.
-- A minute counts as sleep exactly if the person has been lying down for as long as they take to
-  fall asleep: in the night, in their sleeping hours or nap, at home, and neither up for a waking
-  nor pumping. Whoever has the baby is up, and so is the one on duty who can't give what it needs.
-  With a `feeding takes` line, the one on duty is up for every waking, until they have to leave. So
-  sleep that's interrupted is never one stretch, and none goes uncounted.
-- A nap is a parent's, lies in the night and at least 30m from their sleeping hours, is no longer
-  than they can take, and isn't in their own shift or time away.
-- The likely and worst figures are the middle and the least of the longest stretches, over all the
-  logged nights, under that night's own rota and the nap that's shown.
-- Each night's rows give its bottles, each shift beside its carer, whom it wakes, and the nap and
-  best sleep of each parent who is there. The table has each person's own figures, in the order of
-  the nights.
-- In a plan that passes the check, the days picked for a parent's reminder about nights off are just
-  those that they asked for, and they have no shift on any of them.
-
-**Checked on every run,** before any sheet is made, by a check that's proved to pass only weeks
-like this. If the search ever came up with another, the program would crash and print no plan.
-- Each rota covers the whole night. Whoever is on duty is home, and at every minute of each logged
-  waking, so is someone who can give what the baby needs then.
+**Checked on every run.** A plan is "safe" if it keeps all of these rules. The check is proved to
+pass no other, and if the search ever came up with one, the program would crash and print no plan.
+- The shifts cover the whole night, and whoever is on duty is home.
+- At every minute of each logged waking, someone is home who can give what the baby needs then.
 - Nobody has a shift of either kind on their night off.
 - A settling shift goes only to someone who can't nurse, in a file with a `feeding takes` line. It
   names someone who can nurse, and who is home for all of it.
@@ -135,14 +109,45 @@ like this. If the search ever came up with another, the program would crash and 
   nurse has an ordinary shift. No night counts on a bottle that hasn't arrived or that an earlier
   night was given.
 
+**Proved of the plan**
+- Exactly one adult is on duty at each minute.
+- You're told that no plan is safe only if none is, with any handovers and any sharing of bottles.
+  The rules above are strict, though: a night's shifts have to do for every logged night.
+- Every minute of a logged waking is answered by someone at home, who is chosen by the rules in
+  NOTES.md. Only the settling is ever left to someone who can't give the feeding.
+- A feeding counts as one bottle if any part of it is by bottle, and otherwise as none.
+- Whoever is woken to nurse is home, can nurse, and takes the baby as the feeding starts.
+- The days picked for a parent's reminder about nights off are just those that they asked for, and
+  they have no shift on any of them.
+
+**Proved of the sleep figures,** which come from replaying each logged night under the plan
+- Sleep is counted only in the night, at home, and in a person's sleeping hours or nap. Within
+  those, every minute counts, except while they're up for a waking, pumping or falling asleep.
+- Being up for a waking or pumping always ends a stretch of sleep. A handover doesn't.
+- Whoever has the baby is up. So is the one on duty as a waking starts, if they can't give what it
+  needs. With a `feeding takes` line, the one on duty is instead up for every waking that starts in
+  their shift, until they have to leave.
+- Someone who pumps does so whenever it's due by the rules in NOTES.md, unless they have the baby,
+  and at no other time. None of their stretches is longer than they can go without pumping.
+- Only a parent gets a nap. It lies in the night, at least 30m from their sleeping hours, and is no
+  longer than they can take. It's never in their own shift or time away.
+- Each logged night gives a person one longest stretch, under the shifts and the nap that are shown.
+  "Likely" is the middle one of those, and "at worst" is the shortest.
+
+**Proved of the sheet's rows**
+- A night's rows include its bottles, each shift with who has it and whom they wake, and the nap and
+  best sleep of each parent who is there.
+- The table has each person's own figures, in the order of the nights.
+
 **Only tested,** by examples and against a slow model. The model's made-up families have up to
 three adults and four logs, with any hours, first day, waking times, length of feeding, pumping
 routine, naps and nights off.
 - Reading the file, and putting its work, visits and deliveries together into who and what is home
   each night. The proofs and the check take those as given.
 - The lines that say who may run out of bottles, and who may have to step in.
-- How times are written, the list of pumping times, the headings and reminders (but for which days
-  are nights off), and lining up and printing the rows.
+- That the printed sheet has all of the rows above, and shows no other shifts.
+- How times and lengths are written, the list of pumping times, the headings, and writing out the
+  reminders, including those about pumping and nights off.
 - That with the same shifts, a night off changes nothing on the sheet but its reminder.
 - That a run finishes, with a plan whenever a safe one exists, and the reason given when none does.
 - That handovers fall only on the half hour or as someone comes or goes, and that no safe week with
