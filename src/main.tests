@@ -748,3 +748,26 @@ test "nights off are listed in the order of the file, and then of the week" with
 
   expect_sheet(family, printed)
 }
+
+const leaving_at_five = """
+  night 9pm-7am
+  bottles 30
+  parent Ana
+  feeds bottle
+  parent Ben
+  feeds bottle
+  works daily 5am-1pm
+  log 10pm, 1am, 4:30am
+  log 10:15pm, 1:50am, 4:30am
+  """
+
+test "whoever leaves for work is told to see that someone can hear the baby" with scenarios {
+  with_tool(() => {
+    printed = run_command("", input: leaving_at_five).stdout
+    expect printed.contains("Ben  ON DUTY 1:30am-5am\n")
+    expect printed.contains("""
+      - Don't wake anyone just to hand over, and finish any feeding that you start.
+      - Leaving the house? First make sure that someone at home can hear the baby.
+      """)
+  })
+}
