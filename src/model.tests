@@ -469,7 +469,14 @@ fn bottle_warning(family: Family, nights: [Printed], who: Int) -> Text? {
 }
 
 fn check_reminders(family: Family, nights: [Printed], block: Str) {
-  var expected = List<Text>()
+  // The second and third would leave nobody to hear the baby, if it weren't for the fourth.
+  var expected: List<Text> = [
+    "- Feed the baby when the baby is hungry, whatever this sheet says.",
+    "- On duty? Sleep when the baby does. Off duty? Sleep out of earshot.",
+    "- Don't wake anyone just to hand over, and finish any feeding that you start.",
+    "- Leaving the house? First make sure that someone at home can hear the baby.",
+  ]
+
   if nights.any(night => night.has_settling_shift()) {
     expected.push(
       "- Woken to nurse? Go back to bed when the baby has fed. Whoever is on duty does the rest."
@@ -511,7 +518,7 @@ fn check_reminders(family: Family, nights: [Printed], block: Str) {
     }
   }
 
-  expect block.lines()[4..].join("\n") == expected.join("\n")
+  expect block.lines()[1..].join("\n") == expected.join("\n")
 }
 
 fn check_sheet(family: Family, sheet: Str) -> List<Printed> {
