@@ -42,6 +42,8 @@
 - Someone who can't nurse has only settling shifts on a night with no bottle set aside. They may
   have an ordinary shift after the last is gone if someone who can nurse is home, and the sheet then
   warns them.
+- Every sheet's fourth reminder tells whoever leaves the house to make sure first that someone at
+  home can hear the baby. The sleep figures don't count that as waking anyone.
 - A parent who pumps is taken to have nursed or pumped just before the night begins. If off duty at
   bedtime, they pump just before it, unless they did either in the hour before that.
 - A waking that they answer interrupts or puts off their pumping, which is still due afterward
@@ -83,7 +85,7 @@ With a line such as `feeding takes 20m`:
   about running out.
 - Settling shifts are chosen for sleep like any other. A change of kind, or of who is woken, is a
   handover and starts a new row.
-- If the week has a settling shift, the sheet's fourth reminder is for whoever is woken to nurse.
+- If the week has a settling shift, the sheet's fifth reminder is for whoever is woken to nurse.
 
 With a line such as `off Wed`:
 - Under a helper, with no days or with hours, it's a mistake in the file. A night that's named twice

@@ -82,8 +82,8 @@ A time from `10:00` to `12:59` needs its am or pm, unless its line also has a ti
 - Only the night that you name is planned, naps included. Sleep at other times isn't counted, so a
   parent who works nights can't enter `sleeps 9am-3pm`.
 - Milk that's pumped at night isn't a bottle, unless you list it in a `bottles … more` line.
-- A handover is counted as waking nobody. If someone has to get up to change rooms, the figures are
-  too high.
+- A handover is counted as waking nobody. If someone has to get up to change rooms, or to be in
+  earshot when the other leaves the house, the figures are too high.
 - Only a parent who is off duty at bedtime pumps before bed. So a partner may get a shift, and a
   bottle, whose only use is to allow that session.
 - The search tries every rota with up to two handovers, and then improves on the best. It may miss a

@@ -85,6 +85,7 @@ fn sheet(title: Str, bottles: Str, nights: [List<Text>], figures: [Text], last: 
     - Feed the baby when the baby is hungry, whatever this sheet says.
     - On duty? Sleep when the baby does. Off duty? Sleep out of earshot.
     - Don't wake anyone just to hand over, and finish any feeding that you start.
+    - Leaving the house? First make sure that someone at home can hear the baby.
     {last.join("\n")}
 
     """
@@ -740,6 +741,7 @@ test "nights off are listed in the order of the file, and then of the week" with
     - Feed the baby when the baby is hungry, whatever this sheet says.
     - On duty? Sleep when the baby does. Off duty? Sleep out of earshot.
     - Don't wake anyone just to hand over, and finish any feeding that you start.
+    - Leaving the house? First make sure that someone at home can hear the baby.
     - Kim has the night off on Sat, Mon.
     - Lee has the night off on Fri, Sat.
     - This plan sets aside 21 of the week's 30 bottles.

@@ -178,6 +178,7 @@ fn reminders(family: Household, week: [NightPlan]) -> List<Text> {
     "Feed the baby when the baby is hungry, whatever this sheet says.",
     "On duty? Sleep when the baby does. Off duty? Sleep out of earshot.",
     "Don't wake anyone just to hand over, and finish any feeding that you start.",
+    "Leaving the house? First make sure that someone at home can hear the baby.",
   ]
 
   if week.any(plan => plan.rota.has_settling_shift()) {

@@ -38,6 +38,7 @@ test "two nights, worked out by hand" {
     - Feed the baby when the baby is hungry, whatever this sheet says.
     - On duty? Sleep when the baby does. Off duty? Sleep out of earshot.
     - Don't wake anyone just to hand over, and finish any feeding that you start.
+    - Leaving the house? First make sure that someone at home can hear the baby.
     - Ana: nurse or pump just before 8pm. Pump for 20m after 4h without either.
     - Ana: off duty at 11pm? Pump at 10:40pm, unless you did either after 9:40pm.
     - This plan sets aside 1 of the week's 2 bottles.
