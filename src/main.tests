@@ -64,6 +64,7 @@ test "a reader that goes away ends the tool with 141" with scenarios {
 }
 
 const ana_and_ben = "parent Ana\nfeeds breast\nparent Ben\nfeeds bottle\n"
+const keep_one_all_week = "- Keep 1 more bottle in the house on Mon, Tue, Wed, Thu, Fri, Sat, Sun."
 
 // A whole sheet from Monday. `nights` are each night's rows, and start over if there are too few.
 fn sheet(title: Str, bottles: Str, nights: [List<Text>], figures: [Text], last: [Text]) -> Text {
@@ -764,12 +765,69 @@ const leaving_at_five = """
   """
 
 test "whoever leaves for work is told to see that someone can hear the baby" with scenarios {
-  with_tool(() => {
-    printed = run_command("", input: leaving_at_five).stdout
-    expect printed.contains("Ben  ON DUTY 1:30am-5am\n")
-    expect printed.contains("""
-      - Don't wake anyone just to hand over, and finish any feeding that you start.
-      - Leaving the house? First make sure that someone at home can hear the baby.
-      """)
-  })
+  rows: List<Text> = [
+    "Ana  ON DUTY 9pm-1:30am",
+    "Ben  ON DUTY 1:30am-5am",
+    "Ana  ON DUTY 5am-7am",
+    "Ana  best sleep about 1:45am-7am",
+    "Ben  best sleep about 9:15pm-1:50am",
+  ]
+
+  figures: List<Text> = [
+    "            Mon   Tue   Wed   Thu   Fri   Sat   Sun",
+    "Ana         5h15  5h15  5h15  5h15  5h15  5h15  5h15",
+    "  at worst  5h15  5h15  5h15  5h15  5h15  5h15  5h15",
+    "Ben         4h35  4h35  4h35  4h35  4h35  4h35  4h35",
+    "  at worst  4h35  4h35  4h35  4h35  4h35  4h35  4h35",
+  ]
+
+  last: List<Text> = ["- This plan sets aside 21 of the week's 30 bottles.", keep_one_all_week]
+  expect_sheet(
+    leaving_at_five,
+    sheet("9pm-7am (tried against 2 logged nights)", "3 bottles", [rows], figures, last),
+  )
+}
+
+test "the sheet names the nights that keep a bottle back" with scenarios {
+  family = """
+    night 9pm-7am
+    bottles 3
+    parent Ana
+    feeds breast
+    works Wed, Sun 11pm-7am
+    parent Ben
+    feeds bottle
+    log 10:30pm, 3am
+    """
+
+  usual: List<Text> = [
+    "Ana  ON DUTY 9pm-7am",
+    "Ana  best sleep about 11:15pm-3am",
+    "Ben  best sleep about 9:15pm-7am",
+  ]
+
+  working: List<Text> = [
+    "Ana  ON DUTY 9pm-11pm",
+    "Ben  ON DUTY 11pm-7am",
+    "Ana  best sleep about 9:15pm-10:30pm",
+    "Ben  best sleep about 9:15pm-3am",
+  ]
+
+  figures: List<Text> = [
+    "     Mon   Tue   Wed   Thu   Fri   Sat   Sun",
+    "Ana  3h45  3h45  1h15  3h45  3h45  3h45  1h15",
+    "Ben  9h45  9h45  5h45  9h45  9h45  9h45  5h45",
+  ]
+
+  last: List<Text> = [
+    "- This plan sets aside 2 of the week's 3 bottles.",
+    "- Keep 1 more bottle in the house on Wed, Sun.",
+  ]
+
+  nights = [usual, usual, working, usual, usual, usual, working]
+  expect_sheet(
+    family,
+    sheet("9pm-7am (tried against 1 logged night)", "0 bottles", nights, figures, last)
+      .replace("0 bottles        Ben  ON", "1 bottle         Ben  ON"),
+  )
 }
