@@ -247,6 +247,7 @@ data BeforeBed { bedtime: Int, start: Int, since: Int }
 data Printed {
   day: Int,
   bottles: Int,
+  keeps_one_more: Bool,
   shifts: List<(Watch, Period)>,
   naps: List<Period?>,
   notes: List<List<Text>>,
@@ -318,7 +319,10 @@ fn read_night(day: Int, block: Str, reminders: Str) -> Printed {
   }
 
   before_bed = List.filled_by(3, who => read_before_bed(who, reminders))
-  Printed { day, bottles: number(lines[1].cut(' ').0), shifts, naps, notes, before_bed }
+  bottles = number(lines[1].cut(' ').0)
+  keeps_one_more =
+    reminders.lines().any(line => line.starts_with("- Keep 1 more") and line.contains(days[day]))
+  Printed { day, bottles, keeps_one_more, shifts, naps, notes, before_bed }
 }
 
 // The stretches of one adult's sleep, and when they start each session of pumping.
@@ -435,13 +439,16 @@ fn check_sleep(family: Family, night: Printed, who: Int) -> (Text, Text) {
   (length_text(likely), length_text(lives.map(lived => lived.longest()).sorted()[0]))
 }
 
-// The minutes of one of the week's nights at which, on some logged night, no bottle is in the
-// house.
-fn minutes_without(family: Family, nights: [Printed], index: Int) -> List<Int> {
-  night = nights[index]
+// The bottles in the house as one of the week's nights begins, if none is used by day.
+fn stock_at(family: Family, nights: [Printed], index: Int) -> Int {
+  family.bottles_by(index) - nights[..index].sum(earlier => earlier.bottles)
+}
+
+// The minutes at which, on some logged night that begins with `stock`, no bottle is in the house.
+fn minutes_without(family: Family, night: Printed, stock: Int) -> List<Int> {
   var found = List<Int>()
   for log in family.logs {
-    var left = family.bottles_by(index) - nights[..index].sum(earlier => earlier.bottles)
+    var left = stock
     gone_at = log.filter_map(event => bottle_gone_at(family, event, night.hands(family, event)))
     for minute in family.hours.from..family.hours.to {
       left -= gone_at.count(time => time == minute)
@@ -452,13 +459,17 @@ fn minutes_without(family: Family, nights: [Printed], index: Int) -> List<Int> {
   found
 }
 
+fn can_always_feed(family: Family, night: Printed, stock: Int) -> Bool {
+  minutes_without(family, night, stock).all(minute => can_be_nursed(family, night.day, minute))
+}
+
 // Nobody who can't nurse is ever in an ordinary shift with no bottle in the house, unless the sheet
 // warns them.
 fn bottle_warning(family: Family, nights: [Printed], who: Int) -> Text? {
   if family.adults[who].skill != :bottle { return none }
   var risky = List<Text>()
   for index, night in nights {
-    if minutes_without(family, nights, index)
+    if minutes_without(family, night, stock_at(family, nights, index))
         .any(minute => night.on_duty(minute) == Watch { who }) {
       risky.push(days[night.day])
     }
@@ -507,6 +518,13 @@ fn check_reminders(family: Family, nights: [Printed], block: Str) {
   used = nights.sum(night => night.bottles)
   total = family.bottles_by(6).with_noun("bottle", "bottles")
   expected.push("- This plan sets aside {used} of the week's {total}.")
+  keeping = nights
+    .filter(night => not can_always_feed(family, night, night.bottles))
+    .map(night => days[night.day])
+  if not keeping.is_empty() {
+    expected.push("- Keep 1 more bottle in the house on {keeping.join(", ")}.")
+  }
+
   for who in 0..family.adults.size {
     if bottle_warning(family, nights, who) is some(warning) { expected.push(warning) }
   }
@@ -536,10 +554,12 @@ fn check_sheet(family: Family, sheet: Str) -> List<Printed> {
     check_shifts(family, night)
     used += night.bottles
     expect used <= family.bottles_by(index)
+    expect can_always_feed(family, night, stock_at(family, nights, index))
 
-    // The baby could always be fed.
-    expect minutes_without(family, nights, index)
-      .all(minute => can_be_nursed(family, night.day, minute))
+    // The same goes for a family that uses by day every bottle that the sheet doesn't mention.
+    mentioned = night.bottles + if night.keeps_one_more { 1 } else { 0 }
+    expect mentioned <= stock_at(family, nights, index)
+    expect can_always_feed(family, night, mentioned)
   }
 
   var rows: List<Text> = [nights.map(night => days[night.day]).join(" ")]
