@@ -6,7 +6,8 @@
 2. Every logged waking is answered when it starts, for as long as it lasts, and only its settling is
    ever left to someone who can't give the feeding. No feeding is delayed or dropped, and nobody
    who's up for a waking is counted as asleep.
-3. The plan never counts on a bottle that we won't have by that night.
+3. The plan never counts on a bottle that we won't have by that night, or that the sheet doesn't
+   tell us of.
 4. Sleep that a feeding or pumping interrupts is never counted as one stretch, and the time that it
    takes to fall asleep again isn't counted as sleep.
 5. Nobody is told to nap while on duty or away, and the sheet gives every rule of pumping that its
@@ -39,6 +40,8 @@
 - A night's bottles are counted as gone, even if a quieter night would leave some over.
 - A bottle is gone when its feeding ends. One that's kept back for rule 1 isn't set aside, so it
   serves the next night too, but a refusal counts it among those needed.
+- Just after the reminder on bottles set aside, another lists the nights that keep one back, in the
+  week's order. It's left out if none does.
 - Someone who can't nurse has only settling shifts on a night with no bottle set aside. They may
   have an ordinary shift after the last is gone if someone who can nurse is home, and the sheet then
   warns them.

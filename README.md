@@ -43,9 +43,10 @@ each parent's nights off. If there's no safe way to give one, you're told why an
 As a last resort, a plan has someone step in, when the one on duty can't give a feeding or has to
 leave during a waking. The sheet ends by saying who may have to, and on which nights.
 
-While nobody who can nurse is home, the plan always leaves a bottle in the house. At other times it
-may use your last one while someone who can't nurse still has an ordinary shift ahead. The sheet
-then says who may run out, and on which nights.
+While nobody who can nurse is home, the plan always leaves a bottle in the house. If that takes
+one more than a night's own, the sheet says on which nights to keep it. At other times the plan may
+use your last one while someone who can't nurse still has an ordinary shift ahead. The sheet then
+says who may run out, and on which nights.
 
 Two parents take turns with the worse night, where swapping their shifts costs little. A night with
 a settling shift isn't swapped, and nor is one that either of them has off.
@@ -117,6 +118,8 @@ pass no other, and if the search ever came up with one, the program would crash 
   NOTES.md. Only the settling is ever left to someone who can't give the feeding.
 - A feeding counts as one bottle if any part of it is by bottle, and otherwise as none.
 - Whoever is woken to nurse is home, can nurse, and takes the baby as the feeding starts.
+- A night's own bottles, and one more on the days picked for the reminder to keep one, are enough
+  for the baby always to be fed.
 - The days picked for a parent's reminder about nights off are just those that they asked for, and
   they have no shift on any of them.
 

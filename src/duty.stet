@@ -178,6 +178,12 @@ pub spec fn gone_by(family: Household, day: Day, rota: Rota, log: Log, minute: I
   })
 }
 
+// A safe night never has to keep back more than one.
+pub proof fn one_more_is_enough(family: Household, day: Day, rota: Rota, bottles: Size) {
+  require is_safe(family, day, rota, bottles)
+  claim can_always_feed(family, day, rota, bottles + 1)
+}
+
 pub spec fn Night.allows(self, rota: Rota, bottles: Int) -> Bool {
   is_safe(@family, @day, rota, bottles)
 }

@@ -124,6 +124,7 @@ test "a feeding is finished by whoever gets home as the other leaves" with scena
 
   last: List<Text> = [
     "- This plan sets aside 7 of the week's 8 bottles.",
+    keep_one_all_week,
     "- Ben may have to step in on Mon, Tue, Wed, Thu, Fri, Sat, Sun.",
   ]
 
@@ -184,7 +185,7 @@ test "there's no plan that leaves the baby with nothing to eat" with scenarios {
 
     // The one that's kept back serves every night.
     expect run_command("", input: family + "bottles 8").stdout
-      .ends_with("- This plan sets aside 7 of the week's 8 bottles.\n")
+      .ends_with("- This plan sets aside 7 of the week's 8 bottles.\n{keep_one_all_week}\n")
   })
 }
 
@@ -240,7 +241,7 @@ test "parents who are alike take turns with the worse night" with scenarios {
   ]
 
   title = "9pm-8am (tried against 3 logged nights)"
-  last: List<Text> = ["- This plan sets aside 7 of the week's 20 bottles."]
+  last: List<Text> = ["- This plan sets aside 7 of the week's 20 bottles.", keep_one_all_week]
   expect_sheet(
     "night 9pm-8am\nbottles 20\n{alike}log 2am\nlog 2:30am\nlog 3am\n",
     sheet(title, "1 bottle", [anas_night, bens_night], figures, last),
@@ -269,7 +270,7 @@ test "so do parents who are nearly alike" with scenarios {
   ]
 
   title = "9pm-8am (tried against 1 logged night)"
-  last: List<Text> = ["- This plan sets aside 21 of the week's 30 bottles."]
+  last: List<Text> = ["- This plan sets aside 21 of the week's 30 bottles.", keep_one_all_week]
   expect_sheet(
     "night 9pm-8am\nbottles 30\n{alike}falls asleep in 20m\nlog 11pm, 2am, 5am\n",
     sheet(title, "3 bottles", [ana_first, ben_first], figures, last),
@@ -746,6 +747,7 @@ test "nights off are listed in the order of the file, and then of the week" with
     - Kim has the night off on Sat, Mon.
     - Lee has the night off on Fri, Sat.
     - This plan sets aside 21 of the week's 30 bottles.
+    - Keep 1 more bottle in the house on Thu, Fri, Sat, Sun, Mon, Tue, Wed.
 
     """
 

@@ -2,6 +2,7 @@
 import unicode
 import ./answering
 import ./clock { Day, Length }
+import ./duty
 import ./forecast { Forecast }
 import ./household { Household, Person }
 import ./pumping
@@ -191,9 +192,34 @@ fn reminders(family: Household, week: [NightPlan]) -> List<Text> {
   for carer in 0..family.people.size { lines.append(night_off_reminder(family, week, carer)) }
   used = week.sum(plan => plan.bottles)
   lines.push("This plan sets aside {used} of the week's {bottles(family.bottles_by(6))}.")
+  keeping = days_keeping_a_bottle(week)
+  if not keeping.is_empty() {
+    lines.push("Keep 1 more bottle in the house on {days_text(keeping)}.")
+  }
+
   for carer in 0..family.people.size { lines.append(bottle_warning(family, week, carer)) }
   for carer in 0..family.people.size { lines.append(step_in_warning(family, week, carer)) }
   lines
+}
+
+fn days_text(days: [Day]) -> Text { days.map(day => day.short_title()).join(", ") }
+
+// The nights that need a bottle in the house besides their own, in the week's order.
+fn days_keeping_a_bottle(nights: [NightPlan]) -> List<Day> {
+  // The bottles that the sheet mentions are enough for the baby always to be fed.
+  claim every plan in nights {
+    NightPlan { night, rota, bottles: set_aside } = plan
+    mentioned = set_aside + if result.has(night.day) { 1 } else { 0 }
+    if duty.is_safe(night.family, night.day, rota, set_aside) {
+      duty.can_always_feed(night.family, night.day, rota, mentioned)
+    }
+  } by {
+    if duty.is_safe(plan.night.family, plan.night.day, plan.rota, plan.bottles) {
+      duty.one_more_is_enough(plan.night.family, plan.night.day, plan.rota, plan.bottles)
+    }
+  }
+
+  nights.filter(plan => plan.kept_back() > 0).map(plan => plan.night.day)
 }
 
 // The days that this person's reminder lists, in the week's order.
@@ -223,31 +249,31 @@ fn days_off(family: Household, nights: [NightPlan], carer: Size) -> List<Day> {
 }
 
 fn night_off_reminder(family: Household, week: [NightPlan], carer: Size) -> List<Text> {
-  days = days_off(family, week, carer).map(day => day.short_title())
+  days = days_off(family, week, carer)
   if days.is_empty() { return [] }
-  ["{family.people[carer].name} has the night off on {days.join(", ")}."]
+  ["{family.people[carer].name} has the night off on {days_text(days)}."]
 }
 
 fn step_in_warning(family: Household, week: [NightPlan], carer: Size) -> List<Text> {
   days = week
     .filter(plan => not answering.step_ins(plan.night, plan.rota, carer).is_empty())
-    .map(plan => plan.night.day.short_title())
+    .map(plan => plan.night.day)
 
   if days.is_empty() { return [] }
-  ["{family.people[carer].name} may have to step in on {days.join(", ")}."]
+  ["{family.people[carer].name} may have to step in on {days_text(days)}."]
 }
 
 // A night's bottles do for the logged feedings, but may leave none in the house for another.
 fn bottle_warning(family: Household, week: [NightPlan], carer: Size) -> List<Text> {
-  var days = List<Text>(), gone = 0
+  var days = List<Day>(), gone = 0
   for index, plan in week {
     stock = family.bottles_by(index) - gone
-    if plan.night.runs_out(plan.rota, carer, stock) { days.push(plan.night.day.short_title()) }
+    if plan.night.runs_out(plan.rota, carer, stock) { days.push(plan.night.day) }
     gone += plan.bottles
   }
 
   if days.is_empty() { return [] }
-  ["{family.people[carer].name} may run out of bottles on {days.join(", ")}. Keep a spare."]
+  ["{family.people[carer].name} may run out of bottles on {days_text(days)}. Keep a spare."]
 }
 
 // The figures count on each of these rules, even where the likely night doesn't show it.

@@ -84,7 +84,7 @@ pub fn passes_check(family: Household, week: [NightPlan]) -> Bool {
   }
 }
 
-fn NightPlan.kept_back(self) -> Size { @night.kept_back(@rota, @bottles) }
+pub fn NightPlan.kept_back(self) -> Size { @night.kept_back(@rota, @bottles) }
 
 // All the bottles that the week needs by one of its nights. One that an earlier night kept back is
 // still there, so it doesn't count.
