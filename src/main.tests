@@ -833,3 +833,15 @@ test "the sheet names the nights that keep a bottle back" with scenarios {
       .replace("0 bottles        Ben  ON", "1 bottle         Ben  ON"),
   )
 }
+
+test "a line doesn't vanish into the comment before it" with scenarios {
+  with_tool(() => {
+    ben = "parent Ben\nfeeds bottle # formula\u{2028}works daily 9pm-7am\n"
+    family =
+      "night 9pm-7am\nbottles 30\nparent Ana\nfeeds breast\n{ben}log 10:30pm, 1:30am, 4:45am\n"
+    expect run_command("", input: family) == refusal(
+      2,
+      "line 6: text follows an unusual line break in this comment, so retype the break",
+    )
+  })
+}
