@@ -109,6 +109,41 @@ test "a damaged file is read or refused, without a panic" (position: u16, patch:
   _ = complaint(concat([example[..cut], patch, example[cut + 1..]]).utf8_lossy())
 }
 
+// Besides LF and CR LF, these are what Unicode says must end a line.
+const unusual_breaks: List<Text> = ["\r", "\u{b}", "\u{c}", "\u{85}", "\u{2028}", "\u{2029}"]
+
+test "whatever ends a line, the next is read, or else the file is refused there" {
+  lines = example.utf8_lossy().lines().filter(line => not line.is_empty())
+  meant = parse(lines.join("\n"))
+  ending = each("", " # a note", "#") + each(unusual_breaks)
+  for count in 1..lines.size {
+    text = lines[..count].join("\n") + ending + lines[count..].join("\n")
+    family = parse(text) catch e {
+      expect e.line == count
+      continue
+    }
+
+    expect family == meant
+  }
+}
+
+test "a comment may hold anything but text after a line break" (before: Text, after: Text) {
+  comment = "#{before}{each(unusual_breaks)}{after}".replace("\n", "")
+  var has_broken = false, hides_text = false
+  for char in comment.chars {
+    if unusual_breaks.has("{char}") { has_broken = true }
+    if has_broken and not "{char}".is_blank() { hides_text = true }
+  }
+
+  found = complaint("{smallest}{comment}{each("", "\n", "\r\n")}")
+  expect if hides_text { found.starts_with("5: text follows") } else { found == "no complaint" }
+}
+
+test "a break at the end of a comment hides nothing" {
+  ending = "# a note{each(unusual_breaks)}{each("", " \t", "\r", "\u{2028}\u{a0}")}\n"
+  expect parse(smallest.replace("\n", ending)) == parse(smallest)
+}
+
 test "a time from 10:00 to 12:59 isn't guessed to be in the daytime" {
   unclear = "could be day or night, so add am or pm"
   expect complaint(smallest + "helper Jo\nfeeds bottle\nvisits Wed 6pm-10:30")
