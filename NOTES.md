@@ -26,6 +26,8 @@
   breast or bottle will do.
 - Wakings that overlap, start outside the night or run past noon are mistakes in the file, as is a
   time like "7:30" that could be morning or evening.
+- A line ends with LF or CRLF. If more text follows a lone CR, a vertical tab, a form feed, U+0085,
+  U+2028 or U+2029 in a comment, that's a mistake on that line. White space alone isn't text.
 - Each night's plan has to be safe for every logged night, and not just for most.
 - Whoever starts on a waking finishes it, even past a handover, unless they have to leave. Then
   someone at home who can give it steps in, is up from then, and carries on by the same rule.

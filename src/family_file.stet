@@ -41,10 +41,23 @@ fn unreadable(keyword: Str) -> Mistake {
   wording.expected("night, week, bottles, {about_people}, feeding or log", keyword)
 }
 
+// Some editors start a new line at each of these, so what follows doesn't look like a comment.
+fn hides_a_line(comment: Str) -> Bool {
+  ["\r", "\u{b}", "\u{c}", "\u{85}", "\u{2028}", "\u{2029}"].any(line_break => {
+    comment.cut_text(line_break).1 is some(rest) and not rest.is_blank()
+  })
+}
+
 pub fn parse(text: Str) -> Household {
   var draft = Draft {}
   for index, whole_line in text.trim_prefix("\u{feff}").lines() {
-    line = whole_line.cut('#').0.trim()
+    (before_comment, comment) = whole_line.cut('#')
+    if comment is some(ignored) and hides_a_line(ignored) {
+      message = "text follows an unusual line break in this comment, so retype the break"
+      fail Mistake { message, line: index + 1 }
+    }
+
+    line = before_comment.trim()
     first_word = line.words().first() else continue
     draft.add_line(index + 1, first_word.lower_ascii(), line[first_word.size..].trim()) catch e {
       fail Mistake { ..e, line: index + 1 }
