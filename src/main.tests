@@ -487,21 +487,8 @@ test "the sleep of a night off counts toward who is behind" with scenarios {
     log 10:30pm, 1:40am, 4:30am
     """
 
-  usual: List<Text> = [
-    "Ben  ON DUTY 9pm-2am",
-    "Ana  ON DUTY 2am-7am",
-    "Ana  best sleep about 9:15pm-2:20am",
-    "Ben  best sleep about 2:30am-7am",
-  ]
-
-  var nights = List.filled(7, usual)
-  nights[0] = [
-    "Ana  ON DUTY 9pm-2am",
-    "Ben  ON DUTY 2am-7am",
-    "Ana  best sleep about 2:25am-7am",
-    "Ben  best sleep about 9:20pm-2:20am",
-  ]
-
+  var nights = List.filled(7, ben_until_two())
+  nights[0] = ana_until_two()
   nights[2] = [
     "Ana  ON DUTY 9pm-7am",
     "Ana  best sleep about 11:15pm-1:40am",
@@ -844,4 +831,99 @@ test "a line doesn't vanish into the comment before it" with scenarios {
       "line 6: text follows an unusual line break in this comment, so retype the break",
     )
   })
+}
+
+test "a helper who comes for part of the night has all of it" with scenarios {
+  family = """
+    night 9pm-7am
+    bottles 30
+    parent Ana
+    feeds breast
+    helper Jo
+    feeds bottle
+    visits daily 10pm-6am
+    log 2:30am, 5:15am
+    """
+
+  rows: List<Text> = [
+    "Ana  ON DUTY 9pm-10pm",
+    "Jo   ON DUTY 10pm-6am",
+    "Ana  ON DUTY 6am-7am",
+    "Ana  best sleep about 9:15pm-7am",
+  ]
+
+  figures: List<Text> = [
+    "     Mon   Tue   Wed   Thu   Fri   Sat   Sun",
+    "Ana  9h45  9h45  9h45  9h45  9h45  9h45  9h45",
+    "Jo   4h15  4h15  4h15  4h15  4h15  4h15  4h15",
+  ]
+
+  last: List<Text> = ["- This plan sets aside 14 of the week's 30 bottles."]
+  expect_sheet(
+    family,
+    sheet("9pm-7am (tried against 1 logged night)", "2 bottles", [rows], figures, last),
+  )
+}
+
+const two_logs = "log 10:50pm, 2:20am, 5:30am\nlog 10:30pm, 1:40am, 4:30am\n"
+
+// How Ana, and Ben who takes 20m to fall asleep, split a night with those logs.
+fn ana_until_two() -> List<Text> {
+  [
+    "Ana  ON DUTY 9pm-2am",
+    "Ben  ON DUTY 2am-7am",
+    "Ana  best sleep about 2:25am-7am",
+    "Ben  best sleep about 9:20pm-2:20am",
+  ]
+}
+
+fn ben_until_two() -> List<Text> {
+  [
+    "Ben  ON DUTY 9pm-2am",
+    "Ana  ON DUTY 2am-7am",
+    "Ana  best sleep about 9:15pm-2:20am",
+    "Ben  best sleep about 2:30am-7am",
+  ]
+}
+
+test "a helper takes over as she arrives, even off the half hour" with scenarios {
+  family = """
+    night 9pm-7am
+    bottles 30
+    parent Ana
+    feeds breast, bottle
+    parent Ben
+    feeds bottle
+    falls asleep in 20m
+    helper Jo
+    feeds bottle
+    visits Wed 10:45pm-5am
+    {two_logs}
+    """
+
+  var nights = List.filled(7, ben_until_two())
+  for index in [0, 6] { nights[index] = ana_until_two() }
+  nights[2] = [
+    "Ana  ON DUTY 9pm-10:45pm",
+    "Jo   ON DUTY 10:45pm-5am",
+    "Ana  ON DUTY 5am-7am",
+    "Ana  best sleep about 11:15pm-7am",
+    "Ben  best sleep about 9:20pm-7am",
+  ]
+
+  figures: List<Text> = [
+    "            Mon   Tue   Wed   Thu   Fri   Sat   Sun",
+    "Ana         4h35  5h05  7h45  5h05  5h05  5h05  4h35",
+    "  at worst  4h35  5h05  7h45  5h05  5h05  5h05  4h35",
+    "Ben         5h    4h30  9h40  4h30  4h30  4h30  5h",
+    "  at worst  5h    4h30  9h40  4h30  4h30  4h30  5h",
+    "Jo          -     -     2h40  -     -     -     -",
+    "  at worst  -     -     2h40  -     -     -     -",
+  ]
+
+  last: List<Text> = ["- This plan sets aside 14 of the week's 30 bottles."]
+  expect_sheet(
+    family,
+    sheet("9pm-7am (tried against 2 logged nights)", "2 bottles", nights, figures, last),
+  )
 }
