@@ -237,6 +237,25 @@ pub fn alike_family(seed: u64, longest: Int) -> Family {
   }
 }
 
+// One or two parents, and helpers who come for part of each night, often off the half hour.
+pub fn helped_family(seed: u64, longest: Int) -> Family {
+  var dice = Dice { rng: random.new(seed), grain: 15 }
+  hours = Period { from: 21 * 60, to: 21 * 60 + longest }
+  adults = List.filled_by(dice.pick([2, 3, 3]), who => {
+    is_helper = who == 1 or (who == 2 and dice.one_in(3))
+    adult = Adult { ..dice.adult(hours, is_helper), bed: hours }
+    visits = adult.visits.map(_ => {
+      from = dice.minutes(hours.from, hours.to - 60)
+      Trip { first_day: 0, nights: 7, time: Period { from, to: dice.minutes(from + 30, hours.to) } }
+    })
+
+    Adult { ..adult, visits, work: if who == 0 { [] } else { adult.work } }
+  })
+
+  logs = List.filled_by(dice.pick([1, 2, 3]), _ => dice.log(hours, 4))
+  Family { hours, first_day: 0, adults, logs, bottles: 30, deliveries: [], writes_24_hours: false }
+}
+
 // The same family, with a length for its feedings. One often ends just as someone comes or goes.
 pub fn Family.with_feeding(self, seed: u64) -> Family {
   var dice = Dice { rng: random.new(~seed), grain: 5 }

@@ -79,15 +79,28 @@ fn is_natural(night: Night, time: Minute) -> Bool {
   })
 }
 
+// Whether the handover at this time is to a helper who arrives, or from one who leaves.
+fn is_at_the_door(night: Night, rota: Rota, time: Minute) -> Bool {
+  before = night.family.people[rota.carer_at(time - 1)]
+  after = night.family.people[rota.carer_at(time)]
+  (after.role == :helper and not after.is_home(night.day, time - 1))
+    or (before.role == :helper and not before.is_home(night.day, time))
+}
+
 fn plain_cost(night: Night, rota: Rota, bottles: Size) -> Int {
   var each_night = bottles * bottle_cost
   for shift in rota.shifts[1..] {
     time = shift.span.start
     expect is_natural(night, time)
+    if is_at_the_door(night, rota, time) { continue }
     each_night += handover_cost + if time % 30 == 0 { 0 } else { odd_time_cost }
   }
 
-  var cost = each_night * night.family.logs.size
+  each_night * night.family.logs.size + plain_weariness(night, rota)
+}
+
+fn plain_weariness(night: Night, rota: Rota) -> Int {
+  var cost = 0
   for carer, person in night.family.people {
     if person.role == :parent { cost += outlook.best(night, rota, carer).weariness }
   }
@@ -195,4 +208,26 @@ test "the same holds on a night off" (seed: u64, may_step_in: Bool) {
   set_time_limit(120s)
   compare_with_every_rota(made_up.family(seed, 5 * 60).with_nights_off(seed), may_step_in)
   compare_with_every_rota(made_up.settling_family(seed, 4 * 60).with_nights_off(seed), may_step_in)
+}
+
+test "the same holds with helpers who come for part of the night" (seed: u64, may_step_in: Bool) {
+  set_time_limit(120s)
+  compare_with_every_rota(made_up.helped_family(seed, 6 * 60), may_step_in)
+  compare_with_every_rota(made_up.helped_family(seed, 4 * 60).with_feeding(seed), may_step_in)
+}
+
+// This looks only at the parents' sleep, and knows nothing of what a handover costs.
+test "the parents would never sleep better if a helper had the whole of a visit" (seed: u64) {
+  set_time_limit(120s)
+  night = Night(family_file.parse(made_up.helped_family(seed, 10 * 60).file()), :monday)
+  best = choices(night, may_step_in: true).min_by(choice => choice.cost) else return
+  for carer, person in night.family.people {
+    if person.role == :parent { continue }
+    for visit in clock.spans_where(minute => person.is_home(night.day, minute)) {
+      helped = best.rota.reassigned(visit.within(night.family.hours) else continue, Post { carer })
+      bottles = night.bottles_needed(helped) else panic("she's home for all of it")
+      tie = (bottles - best.bottles) * bottle_cost * night.family.logs.size
+      expect plain_weariness(night, best.rota) <= plain_weariness(night, helped) + tie
+    }
+  }
 }
