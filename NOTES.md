@@ -59,6 +59,9 @@
 - The aim is six unbroken hours for each parent, and then eight in total, favoring whoever has less.
   Helpers' sleep is shown, but doesn't affect the plan.
 - Fewer handovers are preferred. They fall only on the half hour, or as someone comes or goes.
+- Handing over to a helper as they arrive, or from one as they leave, doesn't count against a plan,
+  even off the half hour. That goes for a helper's own work too, and for either kind of shift. A
+  change of who is woken to nurse still counts, even as a helper comes or goes.
 - With exactly two parents, the nights are then taken in order. A parent is behind if their likely
   longest sleeps on the earlier nights add up to less, and a night away counts as none. The two
   parents' shifts are swapped, and naps chosen afresh, if all of these hold:

@@ -130,7 +130,7 @@ fn Search.consider(edit self, rota: Rota) {
 
 // The cost of the handovers and the bottles, over all the logged nights.
 fn Search.bother(self, rota: Rota, bottles: Size) -> Int {
-  handovers = rota.shifts[1..].sum(shift => cost_to_hand_over(shift.span.start))
+  handovers = rota.shifts[1..].sum(shift => cost_to_hand_over(@night, rota, shift.span.start))
   (handovers + bottles * bottle_cost) * @night.family.logs.size
 }
 
@@ -165,6 +165,14 @@ fn jobs_of(rota: Rota, person: Size) -> List<(Job, Span)> {
   jobs
 }
 
-fn cost_to_hand_over(time: Minute) -> Int {
+// Handing over to a helper as they arrive, or from one as they leave, costs nothing.
+fn cost_to_hand_over(night: Night, rota: Rota, time: Minute) -> Int {
+  if is_helper_away(night, rota.carer_at(time), time - 1) { return 0 }
+  if is_helper_away(night, rota.carer_at(time - 1), time) { return 0 }
   if time % handover_step == 0 { handover_cost } else { handover_cost + odd_time_cost }
+}
+
+fn is_helper_away(night: Night, carer: Size, minute: Minute) -> Bool {
+  night.family.people[carer].role == :helper
+    and not night.is_home(carer, Span { start: minute, end: minute + 1 })
 }

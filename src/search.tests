@@ -63,12 +63,20 @@ test "feedings in one half hour that need different parents take stepping in" {
   expect best_choice(night, may_step_in: true).rota.shifts.size == 1
 }
 
-test "a handover may fall as someone arrives, but the half hour is preferred" {
-  helper = "helper Jo; feeds breast; visits Tue 2:15am-8am"
-  expect best_choice(monday("{ana}; {helper}; log 2:20am")).rota
+test "a handover may fall as a parent gets home, but the half hour is preferred" {
+  kim = "parent Kim; feeds breast; works Mon 8pm-2:15am; sleeps 7am-8am; naps none"
+  expect best_choice(monday("{ana}; {kim}; log 2:20am")).rota == shifts([(0, "2:15am"), (1, "8am")])
+  expect best_choice(monday("{ana}; {kim}; log 2:40am")).rota == shifts([(0, "2:30am"), (1, "8am")])
+}
+
+test "a helper doesn't wait for the half hour to take over, or to hand back" {
+  arriving = "helper Jo; feeds breast; visits Tue 2:15am-8am"
+  expect best_choice(monday("{ana}; {arriving}; log {each("2:20am", "2:40am")}")).rota
     == shifts([(0, "2:15am"), (1, "8am")])
-  expect best_choice(monday("{ana}; {helper}; log 2:40am")).rota
-    == shifts([(0, "2:30am"), (1, "8am")])
+
+  leaving = "helper Jo; feeds breast; visits Mon 8pm-3:45am"
+  expect best_choice(monday("{ana}; {leaving}; log 2am")).rota
+    == shifts([(1, "3:45am"), (0, "8am")])
 }
 
 // The rest of this file tries every rota that README.md says is tried, and scores each one afresh.
