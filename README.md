@@ -40,6 +40,9 @@ A parent with a night off gets no shift on it, and earlier nights save the bottl
 They're off duty at home, so they may still nap, pump, be woken to nurse or step in. The sheet lists
 each parent's nights off. If there's no safe way to give one, you're told why and get no plan.
 
+Plans with fewer handovers are preferred, but it costs nothing to hand over to a helper as they
+arrive, or from one as they leave.
+
 As a last resort, a plan has someone step in, when the one on duty can't give a feeding or has to
 leave during a waking. The sheet ends by saying who may have to, and on which nights.
 
@@ -87,8 +90,9 @@ A time from `10:00` to `12:59` needs its am or pm, unless its line also has a ti
   earshot when the other leaves the house, the figures are too high.
 - Only a parent who is off duty at bedtime pumps before bed. So a partner may get a shift, and a
   bottle, whose only use is to allow that session.
-- The search tries every rota with up to two handovers, and then improves on the best. It may miss a
-  more restful one with three or more.
+- The search tries every rota with up to two handovers, or with three if two are to a helper who
+  arrives or from one who leaves. It then improves on the best, and may miss a more restful one with
+  more handovers.
 - Settling shifts give the search more to try. Six adults with 60 whole-day logs can take about
   two minutes.
 
@@ -157,7 +161,8 @@ routine, naps and nights off.
   such handovers has stepping in on fewer nights.
 - That two parents' shifts are swapped just when the rules in NOTES.md say.
 
-**How restful the plan is** is only tested. On made-up families, tests try every rota with up to two
-handovers, with and without stepping in and settling shifts, and every way to share the bottles
-among the week's best ones. They find nothing that scores better than the week before any swaps. The
+**How restful the plan is** is only tested. On made-up families, tests try every rota that Limits
+says is tried, with and without stepping in and settling shifts, and every way to share the bottles
+among the week's best ones. They find nothing that scores better than the week before any swaps, and
+no night whose best rota would give the parents more rest if a helper had the whole of a visit. The
 score itself, and which naps are tried, are tested by examples alone.

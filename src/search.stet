@@ -36,13 +36,16 @@ type Search {
 }
 
 // The best rota found for each number of bottles set aside and kept back. One takes as few of both
-// as any can. It tries every rota with up to two handovers, and then improves on the best of them.
+// as any can. It tries every rota with up to two handovers, and then those with three of which two
+// are free, and each time improves on the best of them.
 pub fn choices(night: Night, may_step_in: Bool) -> List<Choice> {
   times = natural_times(night)
   thriftiest = fallback.thriftiest_at(night, times, may_step_in) else return []
   var search = Search { night, may_step_in, posts: night.posts(), times }
   search.consider(thriftiest)
   search.try_three_shifts()
+  search.improve()
+  search.try_four_shifts(Rota(night.family.hours.start), helpers_times(night))
   search.improve()
 
   // Of two that tie, the one that keeps a bottle back was found first, and the earlier is chosen.
@@ -56,6 +59,21 @@ fn natural_times(night: Night) -> List<Minute> {
   var times = List<Minute>()
   for time in hours.start..=hours.end {
     if time % handover_step == 0 or spans.any(span => time == span.start or time == span.end) {
+      times.push(time)
+    }
+  }
+
+  times
+}
+
+// Each time in the night that a helper comes or goes.
+fn helpers_times(night: Night) -> List<Minute> {
+  hours = night.family.hours
+  var times = List<Minute>()
+  for time in hours.start + 1..hours.end {
+    if any carer in 0..night.family.people.size {
+      is_helper_away(night, carer, time) != is_helper_away(night, carer, time - 1)
+    } {
       times.push(time)
     }
   }
@@ -89,6 +107,20 @@ fn Search.try_three_shifts(edit self) {
       for three in @extensions(two, [hours.end]) { @consider(three) }
     }
   }
+}
+
+// Every way to finish `rota` in four shifts, with at most one handover that costs anything. Without
+// this, a helper's visit would use up both of the handovers that are tried above.
+fn Search.try_four_shifts(edit self, rota: Rota, free_times: [Minute]) {
+  paid = rota.shifts.count(shift => cost_to_begin(@night, rota, shift) > 0)
+  if paid > 1 { return }
+  if rota.shifts.size == 4 { return @consider(rota) }
+
+  // After the one that's paid for, the next handover has to be free.
+  if paid == 1 and not free_times.has(rota.end) { return }
+  last: List<Minute> = [@night.family.hours.end]
+  ends = if rota.shifts.size == 3 { last[..] } else if paid == 1 { free_times } else { @times[..] }
+  for longer in @extensions(rota, ends) { @try_four_shifts(longer, free_times) }
 }
 
 // Gives each span of a best rota to each post in turn, until that finds nothing better.
@@ -130,7 +162,7 @@ fn Search.consider(edit self, rota: Rota) {
 
 // The cost of the handovers and the bottles, over all the logged nights.
 fn Search.bother(self, rota: Rota, bottles: Size) -> Int {
-  handovers = rota.shifts[1..].sum(shift => cost_to_hand_over(@night, rota, shift.span.start))
+  handovers = rota.shifts.sum(shift => cost_to_begin(@night, rota, shift))
   (handovers + bottles * bottle_cost) * @night.family.logs.size
 }
 
@@ -165,9 +197,11 @@ fn jobs_of(rota: Rota, person: Size) -> List<(Job, Span)> {
   jobs
 }
 
-// Handing over to a helper as they arrive, or from one as they leave, costs nothing.
-fn cost_to_hand_over(night: Night, rota: Rota, time: Minute) -> Int {
-  if is_helper_away(night, rota.carer_at(time), time - 1) { return 0 }
+// The cost of the handover that begins a shift. It's free if it's to a helper as they arrive, or
+// from one as they leave.
+fn cost_to_begin(night: Night, rota: Rota, shift: Shift) -> Int {
+  time = shift.span.start
+  if time == rota.start or is_helper_away(night, shift.carer, time - 1) { return 0 }
   if is_helper_away(night, rota.carer_at(time - 1), time) { return 0 }
   if time % handover_step == 0 { handover_cost } else { handover_cost + odd_time_cost }
 }

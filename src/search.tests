@@ -79,11 +79,43 @@ test "a helper doesn't wait for the half hour to take over, or to hand back" {
     == shifts([(1, "3:45am"), (0, "8am")])
 }
 
+// No single change to the best rota with two handovers leads to this one.
+test "a helper's arrival and leaving don't use up the handovers that are tried" {
+  night = Night(
+    family_file.parse("""
+      night 9pm-8am
+      parent Ana
+      feeds breast, bottle
+      parent Ben
+      feeds bottle
+      falls asleep in 20m
+      works daily 5am-3pm
+      helper Jo
+      feeds bottle
+      visits daily 1:30am-3:45am
+      log 9:25pm, 11:55pm, 2:10am, 3:50am, 6:15am
+      log 11:05pm, 1:25am, 4:25am, 6:30am
+      log 9pm, 10:45pm, 1:40am, 5am, 7:05am
+      """),
+    :monday,
+  )
+
+  expect best_choice(night).rota.shifts.map(shift => "{shift.carer} {shift.span.text()}")
+    == ["0 9pm-1:30am", "2 1:30am-3:45am", "1 3:45am-4:30am", "0 4:30am-8am"]
+}
+
 // The rest of this file tries every rota that README.md says is tried, and scores each one afresh.
 
 fn is_natural(night: Night, time: Minute) -> Bool {
   time % 30 == 0 or night.family.people.any(person => {
     person.is_home(night.day, time) != person.is_home(night.day, time - 1)
+  })
+}
+
+fn helper_comes_or_goes(night: Night, time: Minute) -> Bool {
+  night.family.people.any(person => {
+    person.role == :helper
+      and person.is_home(night.day, time) != person.is_home(night.day, time - 1)
   })
 }
 
@@ -173,7 +205,8 @@ fn compare_with_every_rota(described: Family, may_step_in: Bool) {
 
   posts = every_post(described)
   count = posts.size
-  for middle in natural_spans(night) {
+  spans = natural_spans(night)
+  for middle in spans {
     // The first or last shift may be empty, and a post may repeat, which leaves fewer handovers.
     for code in 0..count.pow(3) {
       var rota = Rota(family.hours.start)
@@ -186,6 +219,25 @@ fn compare_with_every_rota(described: Family, may_step_in: Bool) {
     for choice in found {
       for post in posts {
         expect_no_better(night, found, choice.rota.reassigned(middle, post), may_step_in)
+      }
+    }
+
+    // Three handovers are tried too, if two of them are as a helper comes or goes.
+    for last in spans.filter(span => span.start > middle.end and span.end == family.hours.end) {
+      times = [middle.start, middle.end, last.start]
+      if times.count(time => time > family.hours.start and helper_comes_or_goes(night, time)) < 2 {
+        continue
+      }
+
+      for code in 0..count.pow(4) {
+        var rota = Rota(family.hours.start)
+        for index, end in [middle.start, middle.end, last.start, last.end] {
+          rota.extend(posts[code / count.pow(index) % count], end)
+        }
+
+        if rota.shifts[1..].count(shift => not is_at_the_door(night, rota, shift.span.start)) < 2 {
+          expect_no_better(night, found, rota, may_step_in)
+        }
       }
     }
   }
