@@ -36,7 +36,8 @@ pub data Adult {
   pumping: Routine?,
   work: List<Trip>,
   visits: List<Trip>,
-  off: List<Int> = [],  // The days of their nights off, in any order and perhaps repeated.
+  off: List<Int> = [],       // The days of their nights off, in any order and perhaps repeated.
+  given_up: List<Int> = [],  // Those of them that the model finds too few bottles for.
 }
 
 pub data Family {
@@ -61,6 +62,8 @@ pub fn Adult.is_home(self, day: Int, minute: Int) -> Bool {
   if @is_helper and not @visits.any(trip => trip.has(day, minute)) { return false }
   not @work.any(trip => trip.has(day, minute))
 }
+
+pub fn Adult.is_off(self, day: Int) -> Bool { @off.has(day) and not @given_up.has(day) }
 
 pub fn Family.day_of(self, night: Int) -> Int { (@first_day + night) % 7 }
 
@@ -262,20 +265,20 @@ pub fn Family.with_feeding(self, seed: u64) -> Family {
   Family { ..self, feeding: dice.pick([1, 5, 10, 10, 15, 20, 20, 30, 45]) }
 }
 
-// The same family, with nights off for its parents. Two may have the same night only if there's a
-// third adult, or once in a while, since that mostly ends in a refusal.
+// The same family, with nights off for its parents. Two may have the same night.
 pub fn Family.with_nights_off(self, seed: u64) -> Family {
   var dice = Dice { rng: random.new(seed ^ 0xff), grain: 5 }
-  var made = copy self, taken = List<Int>()
-  may_share = dice.one_in(if @adults.size > 2 { 2 } else { 8 })
+  var made = copy self
   for edit adult in made.adults {
     if adult.is_helper { continue }
     adult.off = List.filled_by(dice.pick([0, 1, 1, 2, 4]), _ => dice.rng.below(7))
-    if not may_share { adult.off.retain(day => not taken.has(day)) }
-    taken.extend(adult.off)
   }
 
   made
+}
+
+pub fn Family.without_nights_off(self) -> Family {
+  Family { ..self, adults: @adults.map(adult => Adult { ..adult, off: [] }) }
 }
 
 // Adults who come and go, of whom one can nurse and one can't, with feedings that are mostly short

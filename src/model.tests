@@ -117,9 +117,16 @@ fn has_only_bottles(family: Family, watch: Watch) -> Bool {
   family.adults[watch.nurse else watch.who].skill == :bottle
 }
 
-// What one shift takes, or none if it isn't safe.
+// What one shift takes, or none if it isn't safe or needlessly breaks into a night off.
 fn tally_of(family: Family, day: Int, watch: Watch, shift: Period) -> Tally? {
-  if not watches(family).has(watch) or family.adults[watch.who].off.has(day) { return none }
+  if not watches(family).has(watch) { return none }
+  if family.adults[watch.who].is_off(day) {
+    free = family.adults.filter(adult => not adult.is_off(day))
+    if any minute in shift.from..shift.to { free.any(adult => adult.is_home(day, minute)) } {
+      return none
+    }
+  }
+
   for who in [watch.who, watch.nurse else watch.who] {
     if any minute in shift.from..shift.to { not family.adults[who].is_home(day, minute) } {
       return none
@@ -186,14 +193,7 @@ type Refusal =
   | too_few_bottles(day: Int, needed: Int, available: Int)
 
 fn obstacle(family: Family, day: Int, minute: Int) -> Obstacle {
-  var found = Obstacle.nobody_home
-  for adult in family.adults {
-    if not adult.is_home(day, minute) { continue }
-    if not adult.off.has(day) { return :waking }
-    found = :nights_off
-  }
-
-  found
+  if family.adults.any(adult => adult.is_home(day, minute)) { :waking } else { :nobody_home }
 }
 
 // Why there's no safe week, even with handovers at odd times, if there isn't.
@@ -217,6 +217,24 @@ fn refusal(family: Family) -> Refusal? {
   }
 
   shortage
+}
+
+// Marks the nights off that have to be given up.
+fn giving_up(asked: Family) -> Family {
+  if asked.adults.all(adult => adult.off.is_empty()) or refusal(asked) is none { return asked }
+  var family = copy asked
+  for edit adult in family.adults { adult.given_up = adult.off }
+  for night in 0..7 {
+    day = asked.day_of(night)
+    for who, adult in asked.adults {
+      if not adult.off.has(day) { continue }
+      var tried = copy family
+      tried.adults[who].given_up.retain(other => other != day)
+      if refusal(tried) is none { family = tried }
+    }
+  }
+
+  family
 }
 
 // The fewest nights with stepping in that any safe week has, by trying them all.
@@ -259,6 +277,8 @@ fn Printed.on_duty(self, minute: Int) -> Watch? {
 }
 
 fn Printed.has_settling_shift(self) -> Bool { @shifts.any(((watch, _)) => watch.nurse is not none) }
+
+fn Printed.has_shift(self, who: Int) -> Bool { @shifts.any(((watch, _)) => watch.who == who) }
 
 fn Printed.is_off_duty(self, who: Int, minute: Int) -> Bool {
   @on_duty(minute) is some(watch) and watch.who != who
@@ -509,10 +529,25 @@ fn check_reminders(family: Family, nights: [Printed], block: Str) {
   }
 
   for who, adult in family.adults {
-    if adult.off.is_empty() { continue }
-    free = nights.filter(night => adult.off.has(night.day))
-    expect free.all(night => night.shifts.all(((watch, _)) => watch.who != who))
-    expected.push("- P{who} has the night off on {free.map(night => days[night.day]).join(", ")}.")
+    var free = List<Text>(), alone = List<Text>(), short = List<Text>()
+    for night in nights.filter(night => adult.off.has(night.day)) {
+      if not night.has_shift(who) {
+        free.push(days[night.day])
+      } else if adult.given_up.has(night.day) {
+        short.push(days[night.day])
+      } else {
+        alone.push(days[night.day])
+      }
+    }
+
+    if not free.is_empty() {
+      expected.push("- P{who} has the night off on {free.join(", ")}.")
+    }
+
+    for (needed, reason) in [(alone, "nobody else is free"), (short, "bottles are short")] {
+      if needed.is_empty() { continue }
+      expected.push("- P{who} is needed on {needed.join(", ")} after all, as {reason}.")
+    }
   }
 
   used = nights.sum(night => night.bottles)
@@ -631,9 +666,11 @@ fn due_swap(family: Family, earlier: [Printed], night: Printed) -> List<(Watch, 
 }
 
 // Returns the nights on the sheet, or none if the family was rightly refused.
-fn check(family: Family) -> List<Printed>? {
-  household = family_file.parse(family.file())
-  expected = refusal(family)
+fn check(asked: Family) -> List<Printed>? {
+  household = family_file.parse(asked.file())
+
+  // No night off decides whether there's a plan, or the reason that's given.
+  expected = refusal(asked.without_nights_off())
   planned = week.plan(household) catch e {
     expect expected == match e {
       Uncovered(gap) => :uncovered(Int(gap.day), 12 * 60 + gap.minute, gap.obstacle)
@@ -644,6 +681,7 @@ fn check(family: Family) -> List<Printed>? {
   }
 
   expect expected is none
+  family = giving_up(asked)
   nights = check_sheet(family, poster.text(household, planned))
 
   // Stepping in is a last resort.
@@ -779,15 +817,52 @@ test "it holds with nights off and few bottles, with settling shifts and without
   check_with_fewest_bottles(made_up.settling_family(seed, 5 * 60).with_nights_off(seed))
 }
 
+// Parents of whom only the first can nurse, with too few bottles for many nights off.
+fn short_family(seed: u64) -> Family {
+  var family = made_up.alike_family(seed, 4 * 60)
+  for who, edit adult in family.adults {
+    adult.skill = if who == 0 { :both } else { :bottle }
+    adult.is_helper = false
+    adult.visits = []
+  }
+
+  Family { ..family, bottles: family.bottles % 8 }.with_nights_off(seed)
+}
+
+test "it holds when the bottles cover only some of the nights off" (seed: u64) {
+  set_time_limit(120s)
+  _ = check(short_family(seed))
+}
+
+test "those nights off are given in full, broken into and given up, even in one week" {
+  set_time_limit(120s)
+  var kept_beside = 0, broken_into = 0
+  for seed in u64(0)..150 {
+    family = giving_up(short_family(seed))
+    nights = check(short_family(seed)) else continue
+    for who, adult in family.adults {
+      off = nights.filter(night => adult.is_off(night.day))
+      if off.any(night => night.has_shift(who)) { broken_into += 1 }
+      if not off.is_empty() and not adult.given_up.is_empty() { kept_beside += 1 }
+    }
+  }
+
+  expect kept_beside >= 5 and broken_into >= 5
+}
+
 test "on their nights off, those parents nap, pump, are woken to nurse and step in" {
   set_time_limit(120s)
-  var napping = 0, pumping = 0, woken = 0, stepping_in = 0, refused = 0
+  var napping = 0, pumping = 0, woken = 0, stepping_in = 0, needed = 0
   for seed in u64(0)..200 {
     family = made_up.settling_family(seed, 5 * 60).with_nights_off(seed)
-    if refusal(family) is :uncovered(_, _, :nights_off) { refused += 1 }
     for night in check(family) else continue {
       for who, adult in family.adults {
         if not adult.off.has(night.day) { continue }
+        if night.has_shift(who) {
+          needed += 1
+          continue
+        }
+
         if night.naps[who] is not none { napping += 1 }
         if night.notes[who].size > 1 { pumping += 1 }
         if night.shifts.any(((watch, _)) => watch.nurse == who) { woken += 1 }
@@ -796,7 +871,7 @@ test "on their nights off, those parents nap, pump, are woken to nurse and step 
     }
   }
 
-  expect [napping, pumping, woken, stepping_in, refused].all(count => count >= 5)
+  expect [napping, pumping, woken, stepping_in, needed].all(count => count >= 5)
 }
 
 test "with the same shifts, a night off changes nothing on the sheet but its reminder" (seed: u64) {
@@ -808,7 +883,9 @@ test "with the same shifts, a night off changes nothing on the sheet but its rem
     // The tests above cover families with no safe week.
     planned = week.plan(household) catch _ { continue }
     same = planned.map(plan => NightPlan { ..plan, night: Night(without, plan.night.day) })
-    expect poster.text(household, planned).lines().filter(line => not line.contains("night off"))
+    printed = poster.text(household, planned)
+    expect printed.lines()
+        .filter(line => not line.contains("night off") and not line.contains("after all"))
       == poster.text(without, same).lines()
   }
 }
