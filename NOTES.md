@@ -12,10 +12,11 @@
    takes to fall asleep again isn't counted as sleep.
 5. Nobody is told to nap while on duty or away, and the sheet gives every rule of pumping that its
    figures count on.
-6. If there's a safe plan, we get one. If there isn't, we're told why, and get no plan.
+6. If there's a safe plan, we get one, whatever nights off we ask for. If there isn't, we're told
+   why, and get no plan.
 7. Nobody is told to wake someone who is away or can't nurse.
-8. A parent gets no shift of either kind on a night off, and the reminder about nights off agrees
-   with the sheet's rows.
+8. A parent gets no shift of either kind on a night off, unless it gives way as below, and the
+   reminders about nights off agree with the sheet's rows.
 9. A night off changes who has the shifts, and never what counts as sleep.
 
 ## Other rules that a user would notice
@@ -65,7 +66,7 @@
 - With exactly two parents, the nights are then taken in order. A parent is behind if their likely
   longest sleeps on the earlier nights add up to less, and a night away counts as none. The two
   parents' shifts are swapped, and naps chosen afresh, if all of these hold:
-  - The night has no settling shift, and neither parent has it off.
+  - The night has no settling shift, and neither parent asked to have it off.
   - One is behind, and the swap lengthens their likely longest sleep.
   - Neither the longer nor the shorter of the night's two likely figures falls by more than 30m.
   - The week stays safe, the night takes no more bottles, and it has stepping in only if it did.
@@ -102,7 +103,14 @@ With a line such as `off Wed`:
   nurse or step in, and their sleep is shown and counts toward who is behind.
 - A night off doesn't change who is picked to step in, even if someone without one is home.
 - A night off comes before avoiding stepping in, and earlier nights save the bottles that it takes.
-- A night off is never given up to make a plan. If the bottles can't cover it, or at some minute
-  everyone who is home has it off, there's no safe plan.
-- Just before the reminder on bottles set aside, each such parent has one, in the file's order, that
-  lists their nights off in the week's order. A night that just happens to be free isn't listed.
+- At times when everyone who is home has the night off, any of them may have a shift, chosen as
+  usual.
+- If the bottles still fall short, the nights off are taken in the week's order, and then the
+  file's. Each is kept if a safe week is possible with it and those already kept. Otherwise it's
+  given up, and that night's shifts are chosen as if that parent hadn't asked. So they count as
+  free, and take the shifts of anyone whose night off is kept.
+- If there's no safe plan even so, the refusal is the one that we'd get without the `off` lines.
+- Just before the reminder on bottles set aside, each such parent has up to three, in the file's
+  order. They list, in the week's order, the nights asked for on which the parent has no shift, then
+  those on which nobody else is free, and then those with a shift that were given up. One with no
+  nights is left out, and a night that just happens to be free isn't listed.

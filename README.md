@@ -38,7 +38,11 @@ baby has fed.
 
 A parent with a night off gets no shift on it, and earlier nights save the bottles that this takes.
 They're off duty at home, so they may still nap, pump, be woken to nurse or step in. The sheet lists
-each parent's nights off. If there's no safe way to give one, you're told why and get no plan.
+each parent's nights off.
+
+A night off is a wish, and never loses you the week. While everyone who is home has it, any of them
+may be on duty. If the bottles can't cover them all, the earlier ones come first, and those that
+don't fit are given up. The sheet says who is needed after all, on which nights, and why.
 
 Plans with fewer handovers are preferred, but it costs nothing to hand over to a helper as they
 arrive, or from one as they leave.
@@ -52,7 +56,7 @@ use your last one while someone who can't nurse still has an ordinary shift ahea
 says who may run out, and on which nights.
 
 Two parents take turns with the worse night, where swapping their shifts costs little. A night with
-a settling shift isn't swapped, and nor is one that either of them has off.
+a settling shift isn't swapped, and nor is one that either of them asked to have off.
 
 It exits with 1 and says why if no plan is safe, with 2 for a mistake in the file or the command
 line, and with 3 if the output couldn't be written.
@@ -74,7 +78,7 @@ line, and with 3 if the output couldn't be written.
 | `pumps 20m after 5h` | Pumps once that long has passed without nursing or pumping. | doesn't pump |
 | `naps 1h`, `naps none` | The longest nap that a parent can take. | 90m |
 | `works Mon-Fri 7am-6pm` | Time away, including getting ready and travel. May be repeated. | none |
-| `off Wed, Sat` | Whole nights on which a parent gets no shift, by the day on which they begin. May be repeated. | none |
+| `off Wed, Sat` | Whole nights on which a parent would like no shift, by the day on which they begin. May be repeated. | none |
 | `visits Wed 7pm-8am` | When a helper is here. May be repeated. | required for a helper |
 
 Write times as `7:30pm`, `19:30`, `noon` or `midnight`, and days as `Wed`, `Mon-Fri` or `daily`.

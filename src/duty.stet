@@ -1,5 +1,5 @@
 // Decides whether a rota is safe for the baby, and how many bottles it takes.
-import ./clock { Day, Span, day_minutes }
+import ./clock { Day, Minute, Span, day_minutes }
 import ./household { Feeds, Household, Log, Need, Person, Waking }
 import ./rota { Post, Rota, Shift }
 
@@ -7,6 +7,7 @@ import ./rota { Post, Rota, Shift }
 pub type Night {
   pub readonly family: Household,
   pub readonly day: Day,
+  pub readonly given_up: List<Size>,  // Those whose night off is planned as if they hadn't asked.
   pub readonly absences: List<List<Span>>,  // For each person, worked out once for the search.
 
   // For each need, the times when nobody who can give it is home.
@@ -20,12 +21,12 @@ pub type Night {
   claim @gaps.size == Need.all.size
   claim every need: Need { are_gaps(@gaps[Int(need)], @family, @day, need) }
 
-pub fn Night.new(take family: Household, day: Day) -> Night {
-  claim result.family == old family and result.day == day
+pub fn Night.new(take family: Household, day: Day, take given_up: List<Size> = []) -> Night {
+  claim result.family == old family and result.day == day and result.given_up == old given_up
 
   absences = family.people.map(person => person.absences(day))
   gaps = Need.all.map(need => gaps_in(family, day, need))
-  Night { family, day, absences, gaps }
+  Night { family, day, given_up, absences, gaps }
 }
 
 fn gaps_in(family: Household, day: Day, need: Need) -> List<Span> {
@@ -113,12 +114,11 @@ spec fn wakes_rightly(family: Household, day: Day, shift: Shift) -> Bool {
     and stays_home(nurse, day, shift.span)
 }
 
-// The adult doesn't have the night off and is home for the whole shift, and someone can answer
-// every minute of each waking that starts in it.
+// The adult is home for the whole shift, and someone can answer every minute of each waking that
+// starts in it.
 pub spec fn is_safe_shift(family: Household, day: Day, shift: Shift) -> Bool {
   person = family.people.get(shift.carer) else return false
-  not person.nights_off.has(day)
-    and stays_home(person, day, shift.span)
+  stays_home(person, day, shift.span)
     and wakes_rightly(family, day, shift)
     and every log in family.logs {
       every waking in log {
@@ -184,15 +184,21 @@ pub proof fn one_more_is_enough(family: Household, day: Day, rota: Rota, bottles
   claim can_always_feed(family, day, rota, bottles + 1)
 }
 
-pub spec fn Night.allows(self, rota: Rota, bottles: Int) -> Bool {
-  is_safe(@family, @day, rota, bottles)
+// The shift is safe, and breaks into a night off only where it has to.
+pub spec fn Night.permits(self, shift: Shift) -> Bool {
+  is_safe_shift(@family, @day, shift) and @respects_nights_off(shift)
 }
 
-// The rota is safe if there are plenty of bottles.
+pub spec fn Night.allows(self, rota: Rota, bottles: Int) -> Bool {
+  is_safe(@family, @day, rota, bottles)
+    and every shift in rota.shifts { @respects_nights_off(shift) }
+}
+
+// The rota is allowed if there are plenty of bottles.
 pub spec fn Night.is_covered_by(self, rota: Rota) -> Bool {
   rota.start == @family.hours.start
     and rota.end == @family.hours.end
-    and every shift in rota.shifts { is_safe_shift(@family, @day, shift) }
+    and every shift in rota.shifts { @permits(shift) }
 }
 
 pub fn Night.is_home(self, carer: Size, span: Span) -> Bool {
@@ -204,7 +210,23 @@ pub fn Night.is_home(self, carer: Size, span: Span) -> Bool {
   false
 }
 
-pub fn Night.is_off(self, carer: Size) -> Bool { @family.people[carer].nights_off.has(@day) }
+// Whether this person asked for the night off, and it hasn't been given up.
+pub fn Night.is_off(self, carer: Size) -> Bool {
+  @family.people.get(carer) is some(person)
+    and person.nights_off.has(@day)
+    and not @given_up.has(carer)
+}
+
+// Whether anyone is home at this minute who doesn't have the night off.
+pub fn Night.has_someone_free(self, minute: Minute) -> Bool {
+  any carer, person in @family.people { not @is_off(carer) and person.is_home(@day, minute) }
+}
+
+// Someone with the night off may be on duty only while everyone who is home has it too.
+pub fn Night.respects_nights_off(self, shift: Shift) -> Bool {
+  not @is_off(shift.carer)
+    or every minute in shift.span.start..shift.span.end { not @has_someone_free(minute) }
+}
 
 // Whether a waking goes as this post plans it, even past the end of the shift, with nobody stepping
 // in.
@@ -262,13 +284,13 @@ fn Night.has_answer_to(self, waking: Waking) -> Bool {
   @has_on_hand(waking.need, @family.feeding(waking).span) and @has_on_hand(:settle, settling.span)
 }
 
-// Whether the shift is safe. Unless others may step in, each waking has to go as planned.
+// Whether the shift is permitted. Unless others may step in, each waking has to go as planned.
 pub fn Night.can_take(self, shift: Shift, may_step_in: Bool = true) -> Bool {
-  claim if may_step_in { result == is_safe_shift(@family, @day, shift) }
+  claim if may_step_in { result == @permits(shift) }
 
   shift.carer < @family.people.size
-    and not @is_off(shift.carer)
     and @is_home(shift.carer, shift.span)
+    and @respects_nights_off(shift)
     and (shift.wakes is not some(woken)
       or (@may_wake(shift.carer, woken) and @is_home(woken, shift.span)))
     and @family.logs.all(log => log.all(waking => {
@@ -295,14 +317,14 @@ fn Night.is_by_bottle(self, rota: Rota, waking: Waking) -> Bool {
   }
 }
 
-// The bottles to set aside for this rota, or none if no number of them would make it safe.
+// The bottles to set aside for this rota, or none if no number of them would allow it.
 pub fn Night.bottles_needed(self, rota: Rota) -> Size? {
   claim (result is not none) == @is_covered_by(rota)
-  claim if result is some(bottles) { is_safe(@family, @day, rota, bottles) }
+  claim if result is some(bottles) { @allows(rota, bottles) }
 
-  // No safe rota is refused, and none is asked for more bottles than it needs.
+  // No rota that's allowed is refused, and none is asked for more bottles than it needs.
   claim every enough: Size {
-    if is_safe(@family, @day, rota, enough) { result is some(bottles) and bottles <= enough }
+    if @allows(rota, enough) { result is some(bottles) and bottles <= enough }
   }
 
   if rota.start != @family.hours.start or rota.end != @family.hours.end { return none }

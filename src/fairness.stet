@@ -27,11 +27,11 @@ pub fn take_turns(family: Household, restful: [NightPlan]) -> List<NightPlan> {
   nights
 }
 
-// The night with the parents' shifts swapped, if that helps `behind` and costs nobody too much. A
-// swap that gave anyone a shift on their night off would be unsafe, so such a night stays as it is.
+// The night with the parents' shifts swapped, if that helps `behind` and costs nobody too much.
 fn swapped(plan: NightPlan, behind: Size, ahead: Size) -> NightPlan? {
-  if plan.rota.has_settling_shift() { return none }
   night = plan.night
+  if plan.rota.has_settling_shift() { return none }
+  if not night.family.asking_off(night.day).is_empty() { return none }
   rota = plan.rota.swapped(behind, ahead)
   bottles = try night.bottles_needed(rota)
   if bottles > plan.bottles { return none }

@@ -45,6 +45,10 @@ test "a night off isn't swapped, but its sleep counts" {
   expect turns("{ana}; {ben}; off Tue; log 2am") == "AABBABA"
 }
 
+test "nor is one that both asked for, though either may have a shift on it" {
+  expect turns("{ana}; off Tue; {ben}; off Tue; log 2am") == "AABBABA"
+}
+
 test "a night away counts as no sleep" {
   expect turns("{ana}; {ben}; works Mon 8pm-8am; log 2am") == "AABABAB"
 }

@@ -9,9 +9,8 @@ import ./rota { Post, Rota, Shift }
 // Nobody can be on duty at this minute.
 pub data Uncovered { day: Day, minute: Minute, obstacle: Obstacle }
 
-// Nobody is home, everyone who is has the night off, or they can't answer a waking that starts
-// then.
-pub type Obstacle = nobody_home | nights_off | waking
+// Nobody is home, or those who are can't answer a waking that starts then.
+pub type Obstacle = nobody_home | waking
 
 pub spec fn has_no_safe_rota(night: Night) -> Bool {
   every rota: Rota { not night.is_covered_by(rota) }
@@ -102,7 +101,5 @@ fn thriftiest_post(night: Night, span: Span, current: Post?, may_step_in: Bool) 
 // Why nobody can take this span.
 fn obstacle_to(night: Night, span: Span) -> Obstacle {
   everyone = List.filled_by(night.family.people.size, carer => carer)
-  at_home = everyone.filter(carer => night.is_home(carer, span))
-  if at_home.is_empty() { return :nobody_home }
-  if at_home.all(carer => night.is_off(carer)) { :nights_off } else { :waking }
+  if everyone.any(carer => night.is_home(carer, span)) { :waking } else { :nobody_home }
 }

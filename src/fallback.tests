@@ -25,9 +25,9 @@ test "a feeding that nobody at home can give isn't dropped" {
   expect thriftiest(night) fails Uncovered { minute: 840, obstacle: :waking, .. }
 }
 
-test "a minute is named if only those with the night off are home" {
+test "on her night off she has just the minutes that nobody else is home" {
   night = monday("{ana}; off Mon; {ben}; works Tue 6am-3pm; log 2am")
-  expect thriftiest(night) fails Uncovered { minute: 1080, obstacle: :nights_off, .. }
+  expect thriftiest(night) == shifts([(1, "6am"), (0, "8am")])
 }
 
 test "a night off isn't blamed for a feeding that nobody at home can give" {

@@ -64,7 +64,7 @@ pub data Person {
   pumping: Pumping? = none,
   work: List<WeeklyHours> = [],
   visits: List<WeeklyHours> = [],
-  nights_off: List<Day> = [],  // They get no shift on these, but are home as usual.
+  nights_off: List<Day> = [],  // They'd like no shift on these, but are home as usual.
 }
 
 pub fn Person.is_home(self, night: Day, minute: Minute) -> Bool {
@@ -103,6 +103,15 @@ pub data Household {
     every log in logs {
       every waking in log { hours.covers(waking.span.start) }
     }
+
+// Those who asked for the night of `day` off, in the file's order.
+pub fn Household.asking_off(self, day: Day) -> List<Size> {
+  claim every carer, person in @people { result.has(carer) == person.nights_off.has(day) }
+
+  List<Size>
+    .filled_by(@people.size, carer => carer)
+    .filter(carer => @people[carer].nights_off.has(day))
+}
 
 // What the baby needs at one minute of a waking.
 pub spec fn Household.need_at(self, waking: Waking, minute: Int) -> Need {

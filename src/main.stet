@@ -44,7 +44,6 @@ fn uncovered_text(gap: Uncovered) -> Text {
   moment = "at {clock.time_text(gap.minute)} on {gap.day.title} night"
   match gap.obstacle {
     :nobody_home => "nobody is home {moment}"
-    :nights_off => "everyone who is home {moment} has the night off"
     :waking =>
       "nobody who is home {moment} can both give what the log needs then and stay to finish"
   }

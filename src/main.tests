@@ -25,8 +25,6 @@ test "without a safe plan, there's a reason and no plan" with scenarios {
   with_tool(() => {
     expect run_command("", input: alone + "feeds breast\nworks Thu 6am-2pm")
       == refusal(1, "no safe plan: nobody is home at 6am on Wednesday night")
-    expect run_command("", input: alone + "feeds breast\noff Thu")
-      == refusal(1, "no safe plan: everyone who is home at 9pm on Thursday night has the night off")
     expect run_command("", input: alone + "feeds bottle\nbottles 3")
       == refusal(1, "no safe plan: by Wednesday night you need 4 bottles in all, and have 3")
 
@@ -1036,6 +1034,27 @@ test "the nights off that the bottles can't cover are given up" with scenarios {
     sheet("9pm-7am (tried against 1 logged night)", "0 bottles", nights, figures, last)
       .replace("Ben  ON DUTY 9pm-7am\n0", "Ben  ON DUTY 9pm-7am\n3"),
   )
+}
+
+test "a lone parent's night off doesn't lose her the week" with scenarios {
+  with_tool(() => {
+    expect run_command("", input: alone + "feeds breast\noff Thu").stdout
+      .contains("- Ana is needed on Thu after all, as nobody else is free.\n")
+  })
+}
+
+test "a parent's reminders about nights off come together" with scenarios {
+  with_tool(() => {
+    ana = "feeds breast\noff Mon, Wed, Fri\nbottles 1 more Wed\n"
+    ben = "parent Ben\nfeeds bottle\nworks Thu 6am-3pm\noff Sun\nbottles 1 more Fri\n"
+    expect run_command("", input: alone + ana + ben).stdout.contains("""
+      - Ana has the night off on Fri.
+      - Ana is needed on Wed after all, as nobody else is free.
+      - Ana is needed on Mon after all, as bottles are short.
+      - Ben has the night off on Sun.
+      - This plan sets aside 2 of the week's 2 bottles.
+      """)
+  })
 }
 
 test "a refusal is the one that we'd get without the nights off" with scenarios {

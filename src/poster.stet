@@ -189,7 +189,7 @@ fn reminders(family: Household, week: [NightPlan]) -> List<Text> {
   }
 
   for carer in 0..family.people.size { lines.append(pumping_reminders(family, week, carer)) }
-  for carer in 0..family.people.size { lines.append(night_off_reminder(family, week, carer)) }
+  for carer in 0..family.people.size { lines.append(night_off_reminders(family, week, carer)) }
   used = week.sum(plan => plan.bottles)
   lines.push("This plan sets aside {used} of the week's {bottles(family.bottles_by(6))}.")
   keeping = days_keeping_a_bottle(week)
@@ -222,36 +222,39 @@ fn days_keeping_a_bottle(nights: [NightPlan]) -> List<Day> {
   nights.filter(plan => plan.kept_back() > 0).map(plan => plan.night.day)
 }
 
-// The days that this person's reminder lists, in the week's order.
-fn days_off(family: Household, nights: [NightPlan], carer: Size) -> List<Day> {
-  require carer < family.people.size
+// What has become of a night that a parent asked to have off.
+type Wish = granted | nobody_else | bottles_short
 
-  // They're just the ones that were asked for, and on those nights the person has no shift.
-  claim if week.is_sound(family, nights) {
-    every day: Day { result.has(day) == family.people[carer].nights_off.has(day) }
-  }
-
-  claim if week.is_sound(family, nights) {
-    every plan in nights {
-      every shift in plan.rota.shifts {
-        if result.has(plan.night.day) { shift.carer != carer }
-      }
-    }
-  }
-
-  prove if week.is_sound(family, nights) {
-    every day: Day {
-      nights[(Int(day) - Int(family.first_day)).floor_mod(7)].night.day == day
-    }
-  }
-
-  nights.map(plan => plan.night.day).filter(day => family.people[carer].nights_off.has(day))
+fn wish_in(plan: NightPlan, carer: Size) -> Wish {
+  if plan.rota.shifts.all(shift => shift.carer != carer) { return :granted }
+  if plan.night.given_up.has(carer) { :bottles_short } else { :nobody_else }
 }
 
-fn night_off_reminder(family: Household, week: [NightPlan], carer: Size) -> List<Text> {
-  days = days_off(family, week, carer)
-  if days.is_empty() { return [] }
-  ["{family.people[carer].name} has the night off on {days_text(days)}."]
+// The days that one of this person's reminders about nights off lists, in the week's order.
+fn days_off(family: Household, nights: [NightPlan], carer: Size, wish: Wish) -> List<Day> {
+  require carer < family.people.size
+
+  nights
+    .filter(
+      plan => family.people[carer].nights_off.has(plan.night.day) and wish_in(plan, carer) == wish
+    )
+    .map(plan => plan.night.day)
+}
+
+fn night_off_reminders(family: Household, week: [NightPlan], carer: Size) -> List<Text> {
+  name = family.people[carer].name
+  var lines = List<Text>()
+  for wish in Wish.all {
+    days = days_off(family, week, carer, wish)
+    if days.is_empty() { continue }
+    lines.push(match wish {
+      :granted => "{name} has the night off on {days_text(days)}."
+      :nobody_else => "{name} is needed on {days_text(days)} after all, as nobody else is free."
+      :bottles_short => "{name} is needed on {days_text(days)} after all, as bottles are short."
+    })
+  }
+
+  lines
 }
 
 fn step_in_warning(family: Household, week: [NightPlan], carer: Size) -> List<Text> {

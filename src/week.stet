@@ -36,33 +36,53 @@ pub fn most_restful(family: Household) -> List<NightPlan> {
     every other: List<NightPlan> { not is_sound(family, other) }
   }
 
-  nights = List.filled_by(7, index => Night(family, family.first_day.plus(index)))
-  thriftiest = nights.map(night => thriftiest_plan(night))
-  if first_shortage(family, thriftiest) is some(index) {
-    prove every other: List<NightPlan> { not is_sound(family, other) } by {
-      if is_sound(family, other) { never_runs_short(family, thriftiest, other, index) }
-    }
-
-    needed = needed_by(thriftiest, index)
-    fail TooFewBottles { day: nights[index].day, needed, available: family.bottles_by(index) }
-  }
-
+  thriftiest = with_nights_off(family)
   chosen = choose(family, thriftiest)
   List.filled_by(7, index => NightPlan {
-    night: nights[index],
+    night: thriftiest[index].night,
     rota: chosen[index].rota,
     bottles: chosen[index].bottles,
   })
 }
 
+// The thriftiest week that has every night off. If the bottles fall short of that, it has each one,
+// in the week's order and then the file's, that they cover along with those before it.
+fn with_nights_off(family: Household) -> List<NightPlan> {
+  claim if fails {
+    every other: List<NightPlan> { not is_sound(family, other) }
+  }
+
+  days = List.filled_by(7, index => family.first_day.plus(index))
+  wished = days.map(day => thriftiest_plan(Night(copy family, day)))
+  if first_shortage(family, wished) is none { return wished }
+
+  var week =
+    days.map(day => thriftiest_plan(Night(copy family, day, given_up: family.asking_off(day))))
+  if first_shortage(family, week) is some(index) {
+    needed = needed_by(week, index)
+    fail TooFewBottles { day: days[index], needed, available: family.bottles_by(index) }
+  }
+
+  for index, day in days {
+    for parent in family.asking_off(day) {
+      given_up = week[index].night.given_up.filter(other => other != parent)
+      var tried = copy week
+      tried[index] = thriftiest_plan(Night(copy family, day, given_up))
+      if first_shortage(family, tried) is none { week = tried }
+    }
+  }
+
+  week
+}
+
 // Each of the seven nights is safe with the bottles set aside for it, and those have all arrived by
 // then, with none promised twice. With those that earlier nights leave, the baby could always be
-// fed.
+// fed. A night off that isn't given up is broken into only while nobody else is free.
 pub spec fn is_sound(family: Household, week: [NightPlan]) -> Bool {
   week.size == 7 and every index, each in week {
     each.night.family == family
       and each.night.day == family.first_day.plus(index)
-      and duty.is_safe(family, each.night.day, each.rota, each.bottles)
+      and each.night.allows(each.rota, each.bottles)
       and week[..index + 1].sum(earlier => earlier.bottles) <= family.bottles_by(index)
       and duty.can_always_feed(
         family,
