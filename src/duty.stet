@@ -154,11 +154,15 @@ spec fn are_enough(bottles: Int, family: Household, day: Day, rota: Rota) -> Boo
   }
 }
 
-pub spec fn is_safe(family: Household, day: Day, rota: Rota, bottles: Int) -> Bool {
+// The rota is safe if there are plenty of bottles.
+pub spec fn is_covered(family: Household, day: Day, rota: Rota) -> Bool {
   rota.start == family.hours.start
     and rota.end == family.hours.end
-    and (every shift in rota.shifts { is_safe_shift(family, day, shift) })
-    and are_enough(bottles, family, day, rota)
+    and every shift in rota.shifts { is_safe_shift(family, day, shift) }
+}
+
+pub spec fn is_safe(family: Household, day: Day, rota: Rota, bottles: Int) -> Bool {
+  is_covered(family, day, rota) and are_enough(bottles, family, day, rota)
 }
 
 // With `stock` bottles in the house as the night begins, at every minute of every logged night

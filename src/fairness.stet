@@ -8,6 +8,9 @@ const most_lost = 30
 
 // Takes the nights in order, and swaps the parents' shifts where that helps whoever is behind.
 pub fn take_turns(family: Household, restful: [NightPlan]) -> List<NightPlan> {
+  claim result.size == restful.size
+  claim every index, plan in result { plan.night == restful[index].night }
+
   var nights = copy restful
   everyone = List.filled_by(family.people.size, carer => carer)
   [one, other] = everyone.filter(carer => family.people[carer].role == :parent) else return nights

@@ -12,8 +12,9 @@ pub data Uncovered { day: Day, minute: Minute, obstacle: Obstacle }
 // Nobody is home, or those who are can't answer a waking that starts then.
 pub type Obstacle = nobody_home | waking
 
+// That's so whatever the bottles, and whoever has the night off.
 pub spec fn has_no_safe_rota(night: Night) -> Bool {
-  every rota: Rota { not night.is_covered_by(rota) }
+  every rota: Rota { not duty.is_covered(night.family, night.day, rota) }
 }
 
 // The rota is safe with any number of bottles, set aside or in the house, that would do for any
@@ -41,11 +42,9 @@ pub spec fn is_thriftiest(night: Night, rota: Rota) -> Bool {
 pub fn thriftiest(night: Night) -> Rota {
   claim if succeeds { is_thriftiest(night, result) } else { has_no_safe_rota(night) }
 
-  // It gives up only on a minute that nobody could safely take.
+  // It gives up only on a minute that nobody could safely take, even on their night off.
   claim if fails Uncovered { minute, .. } {
-    night.family.hours.covers(minute) and every post: Post {
-      not night.can_take(post.during(Span { start: minute, end: minute + 1 }))
-    }
+    night.family.hours.covers(minute) and every post: Post { not is_safe_at(night, post, minute) }
   }
 
   hours = night.family.hours
@@ -56,8 +55,12 @@ pub fn thriftiest(night: Night) -> Rota {
 
     span = Span { start: minute, end: minute + 1 }
     chosen = thriftiest_post(night, span, rota.shifts.last()?.post(), may_step_in: true) else {
-      prove every other: Rota { not night.is_covered_by(other) } by {
-        has_a_carer(night, other, minute)
+      prove every post: Post { not is_safe_at(night, post, minute) } by {
+        someone_may_have(night, post, minute)
+      }
+
+      prove every other: Rota { not duty.is_covered(night.family, night.day, other) } by {
+        has_a_safe_carer(night, other, minute)
       }
 
       fail Uncovered { day: night.day, minute, obstacle: obstacle_to(night, span) }
@@ -89,12 +92,15 @@ pub fn thriftiest_at(night: Night, times: [Minute], may_step_in: Bool) -> Rota? 
 // current one.
 fn thriftiest_post(night: Night, span: Span, current: Post?, may_step_in: Bool) -> Post? {
   claim if may_step_in and result is none {
-    every post: Post {
-      not duty.is_safe_shift(night.family, night.day, post.during(span))
-    }
+    every post: Post { not night.permits(post.during(span)) }
   }
 
-  able = night.posts().filter(post => night.can_take(post.during(span), may_step_in))
+  posts = night.posts()
+  prove every post: Post {
+    if duty.is_safe_shift(night.family, night.day, post.during(span)) { posts.has(post) }
+  }
+
+  able = posts.filter(post => night.can_take(post.during(span), may_step_in))
   try able.min_by(post => (night.relies_on_bottles(post), current != post))
 }
 

@@ -225,6 +225,19 @@ fn days_keeping_a_bottle(nights: [NightPlan]) -> List<Day> {
 // What has become of a night that a parent asked to have off.
 type Wish = granted | nobody_else | bottles_short
 
+spec fn is_so(wish: Wish, plan: NightPlan, carer: Size) -> Bool {
+  has_shift = any shift in plan.rota.shifts { shift.carer == carer }
+  match wish {
+    :granted => not has_shift
+    :nobody_else => has_shift and plan.night.is_off(carer) and every shift in plan.rota.shifts {
+      every minute in shift.span.start..shift.span.end {
+        if shift.carer == carer { not plan.night.has_someone_free(minute) }
+      }
+    }
+    :bottles_short => has_shift and plan.night.given_up.has(carer)
+  }
+}
+
 fn wish_in(plan: NightPlan, carer: Size) -> Wish {
   if plan.rota.shifts.all(shift => shift.carer != carer) { return :granted }
   if plan.night.given_up.has(carer) { :bottles_short } else { :nobody_else }
@@ -233,6 +246,14 @@ fn wish_in(plan: NightPlan, carer: Size) -> Wish {
 // The days that one of this person's reminders about nights off lists, in the week's order.
 fn days_off(family: Household, nights: [NightPlan], carer: Size, wish: Wish) -> List<Day> {
   require carer < family.people.size
+
+  // Each night that was asked for is in just one of them, and what that says is so.
+  claim if week.is_sound(family, nights) {
+    every plan in nights {
+      result.has(plan.night.day)
+        == (family.people[carer].nights_off.has(plan.night.day) and is_so(wish, plan, carer))
+    }
+  }
 
   nights
     .filter(

@@ -16,12 +16,12 @@ pub data NightPlan { night: Night, rota: Rota, bottles: Size }
 pub data TooFewBottles { day: Day, needed: Int, available: Int }
 
 pub fn plan(family: Household) -> List<NightPlan> {
-  claim if succeeds { is_sound(family, result) }
-
-  // If there's a safe week, it isn't refused.
-  claim if fails {
-    every other: List<NightPlan> { not is_sound(family, other) }
+  claim if succeeds {
+    is_sound(family, result) and gives_way_rightly(family, result)
   }
+
+  // If there's a safe week, it isn't refused, even if it has to give up every night off.
+  claim if fails { has_no_safe_week(family) }
 
   week = fairness.take_turns(family, most_restful(family))
 
@@ -32,47 +32,75 @@ pub fn plan(family: Household) -> List<NightPlan> {
 
 // The best week if each night is scored alone.
 pub fn most_restful(family: Household) -> List<NightPlan> {
-  claim if fails {
-    every other: List<NightPlan> { not is_sound(family, other) }
-  }
+  claim if succeeds { gives_way_rightly(family, result) } else { has_no_safe_week(family) }
 
   thriftiest = with_nights_off(family)
   chosen = choose(family, thriftiest)
-  List.filled_by(7, index => NightPlan {
+  week = List.filled_by(7, index => NightPlan {
     night: thriftiest[index].night,
     rota: chosen[index].rota,
     bottles: chosen[index].bottles,
   })
+
+  proof gives_way_as_before(family, thriftiest, week)
+  week
 }
 
 // The thriftiest week that has every night off. If the bottles fall short of that, it has each one,
 // in the week's order and then the file's, that they cover along with those before it.
 fn with_nights_off(family: Household) -> List<NightPlan> {
-  claim if fails {
-    every other: List<NightPlan> { not is_sound(family, other) }
+  claim if succeeds {
+    result.size == 7 and gives_way_rightly(family, result)
+  } else {
+    has_no_safe_week(family)
   }
 
-  days = List.filled_by(7, index => family.first_day.plus(index))
-  wished = days.map(day => thriftiest_plan(Night(copy family, day)))
+  wished = List.filled_by(7, index => thriftiest_plan(family, index, given_up: []))
   if first_shortage(family, wished) is none { return wished }
 
-  var week =
-    days.map(day => thriftiest_plan(Night(copy family, day, given_up: family.asking_off(day))))
+  var week = List.filled_by(7, index => {
+    thriftiest_plan(family, index, given_up: family.asking_off(family.first_day.plus(index)))
+  })
+
   if first_shortage(family, week) is some(index) {
     needed = needed_by(week, index)
-    fail TooFewBottles { day: days[index], needed, available: family.bottles_by(index) }
+    fail TooFewBottles { day: week[index].night.day, needed, available: family.bottles_by(index) }
   }
 
-  for index, day in days {
-    for parent in family.asking_off(day) {
-      given_up = week[index].night.given_up.filter(other => other != parent)
-      var tried = copy week
-      tried[index] = thriftiest_plan(Night(copy family, day, given_up))
-      if first_shortage(family, tried) is none { week = tried }
+  prove cannot_keep_all(family)
+  for index in 0..7 {
+    invariant is_decided_up_to(family, week, index, 0)
+
+    for carer in 0..family.people.size {
+      invariant is_decided_up_to(family, week, index, carer)
+
+      keep_if_possible(family, edit week, index, carer)
     }
   }
 
   week
+}
+
+// Gives this person their night off, if they asked for it and the bottles allow.
+fn keep_if_possible(family: Household, edit week: List<NightPlan>, index: Size, carer: Size) {
+  proved require index < 7 and carer < family.people.size
+  proved require is_decided_up_to(family, week, index, carer)
+  claim if succeeds {
+    is_decided_up_to(family, week, index, carer + 1)
+  } else {
+    has_no_safe_week(family)
+  }
+
+  given_up = week[index].night.given_up
+  if not given_up.has(carer) { return }
+  var tried = copy week
+  tried[index] = thriftiest_plan(family, index, given_up.filter(other => other != carer))
+  if first_shortage(family, tried) is none {
+    proof goes_on_with(family, week, tried, index, carer)
+    week = tried
+  } else {
+    proof goes_on_without(family, week, tried, index, carer)
+  }
 }
 
 // Each of the seven nights is safe with the bottles set aside for it, and those have all arrived by
@@ -91,6 +119,59 @@ pub spec fn is_sound(family: Household, week: [NightPlan]) -> Bool {
         family.bottles_by(index) - week[..index].sum(earlier => earlier.bottles),
       )
   }
+}
+
+spec fn has_no_safe_week(family: Household) -> Bool {
+  every week: List<NightPlan> { not is_sound(family, week) }
+}
+
+// A night off is given up only if no safe week has them all, and none has it with those that were
+// kept before it.
+spec fn gives_way_rightly(family: Household, week: [NightPlan]) -> Bool {
+  every index, each in week {
+    every parent in 0..family.people.size {
+      if each.night.given_up.has(parent) {
+        cannot_keep_all(family) and cannot_keep(family, week, index, parent)
+      }
+    }
+  }
+}
+
+spec fn cannot_keep_all(family: Household) -> Bool {
+  every other: List<NightPlan> {
+    not (is_sound(family, other) and every each in other { each.night.given_up.is_empty() })
+  }
+}
+
+spec fn cannot_keep(family: Household, week: [NightPlan], night: Int, parent: Int) -> Bool {
+  every other: List<NightPlan> {
+    not (is_sound(family, other) and adds_one(family, other, week, night, parent))
+  }
+}
+
+// The nights off in `other` are this parent's, and those that come before it in `week`.
+spec fn adds_one(
+  family: Household,
+  other: [NightPlan],
+  week: [NightPlan],
+  night: Int,
+  parent: Int,
+) -> Bool {
+  other.size == week.size and every index, each in week {
+    every carer in 0..family.people.size {
+      other[index].night.is_off(carer)
+        == if is_before(index, carer, night, parent) {
+          each.night.is_off(carer)
+        } else {
+          index == night and carer == parent
+        }
+    }
+  }
+}
+
+// In the week's order, and then the file's.
+spec fn is_before(index: Int, carer: Int, night: Int, parent: Int) -> Bool {
+  index < night or (index == night and carer < parent)
 }
 
 pub fn passes_check(family: Household, week: [NightPlan]) -> Bool {
@@ -114,22 +195,38 @@ fn needed_by(week: [NightPlan], index: Size) -> Int {
 
 // The first night by which the bottles run out.
 fn first_shortage(family: Household, week: [NightPlan]) -> Size? {
+  claim if result is some(index) { index < week.size }
+  claim if result is not none and is_thriftiest(family, week) { is_ruled_out(family, week) }
+
   for index in 0..week.size {
-    if needed_by(week, index) > family.bottles_by(index) { return index }
+    if needed_by(week, index) <= family.bottles_by(index) { continue }
+    prove every other: List<NightPlan> {
+      not (is_thriftiest(family, week)
+        and is_sound(family, other)
+        and every night in 0..7 { binds(week[night].night, other[night].night) })
+    } by {
+      if is_thriftiest(family, week)
+          and is_sound(family, other)
+          and every night in 0..7 { binds(week[night].night, other[night].night) } {
+        never_runs_short(family, week, other, index)
+      }
+    }
+
+    return index
   }
 
   none
 }
 
-fn thriftiest_plan(night: Night) -> NightPlan {
+fn thriftiest_plan(family: Household, index: Size, given_up: [Size]) -> NightPlan {
+  require index < 7
   claim if succeeds {
-    result.night == night
-      and fallback.is_thriftiest(night, result.rota)
-      and night.bottles_needed(result.rota) == result.bottles
+    is_thriftiest_on(family, index, result) and result.night.given_up == given_up
   } else {
-    fallback.has_no_safe_rota(night)
+    has_no_safe_week(family)
   }
 
+  night = Night(family, family.first_day.plus(index), given_up)
   rota = fallback.thriftiest(night)
   bottles = night.bottles_needed(rota) else panic("the thriftiest rota is safe")
   NightPlan { night, rota, bottles }

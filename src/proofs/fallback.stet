@@ -1,12 +1,33 @@
 // Why choosing a minute at a time gives a safe rota, with the fewest bottles.
 part of fallback
 
-spec fn may_have(night: Night, post: Post, minute: Int) -> Bool {
+spec fn is_safe_at(night: Night, post: Post, minute: Int) -> Bool {
   night.family.hours.covers(minute)
     and duty.is_safe_shift(night.family, night.day, post.during(Span {
       start: minute,
       end: minute + 1,
     }))
+}
+
+spec fn may_have(night: Night, post: Post, minute: Int) -> Bool {
+  night.family.hours.covers(minute)
+    and night.permits(post.during(Span { start: minute, end: minute + 1 }))
+}
+
+// A night off never leaves a minute with nobody to take it.
+proof fn someone_may_have(night: Night, post: Post, minute: Minute) {
+  claim if is_safe_at(night, post, minute) {
+    any other: Post { may_have(night, other, minute) }
+  }
+
+  if is_safe_at(night, post, minute) and not may_have(night, post, minute) {
+    prove night.has_someone_free(minute)
+    prove every carer, person in night.family.people {
+      if not night.is_off(carer) and person.is_home(night.day, minute) {
+        may_have(night, Post { carer }, minute)
+      }
+    }
+  }
 }
 
 // An ordinary shift of someone who can't nurse.
@@ -26,6 +47,20 @@ spec fn is_thrifty(night: Night, post: Post, minute: Int) -> Bool {
 spec fn is_all_thrifty(night: Night, rota: Rota) -> Bool {
   every shift in rota.shifts {
     every minute in shift.span.start..shift.span.end { is_thrifty(night, shift.post(), minute) }
+  }
+}
+
+proof fn has_a_safe_carer(night: Night, rota: Rota, minute: Minute) {
+  require night.family.hours.covers(minute)
+  claim if duty.is_covered(night.family, night.day, rota) {
+    any shift in rota.shifts { is_safe_at(night, shift.post(), minute) }
+  }
+
+  if duty.is_covered(night.family, night.day, rota) {
+    prove any shift in rota.shifts { shift.span.covers(minute) }
+    prove every shift in rota.shifts {
+      if shift.span.covers(minute) { is_safe_at(night, shift.post(), minute) }
+    }
   }
 }
 
@@ -84,7 +119,7 @@ proof fn takes_no_more(night: Night, rota: Rota, other: Rota, bottles: Size) {
 
 proof fn is_safe_throughout(night: Night, shift: Shift) {
   require every minute in shift.span.start..shift.span.end { may_have(night, shift.post(), minute) }
-  claim duty.is_safe_shift(night.family, night.day, shift)
+  claim night.permits(shift)
 
   prove every log in night.family.logs {
     every waking in log {
@@ -104,9 +139,7 @@ proof fn thrifty_is_thriftiest(night: Night, rota: Rota) {
   require is_all_thrifty(night, rota)
   claim is_thriftiest(night, rota)
 
-  prove every shift in rota.shifts { duty.is_safe_shift(night.family, night.day, shift) } by {
-    is_safe_throughout(night, shift)
-  }
+  prove every shift in rota.shifts { night.permits(shift) } by { is_safe_throughout(night, shift) }
 
   prove every other: Rota {
     every bottles: Size {
