@@ -1,5 +1,11 @@
 # Notes
 
+## Open question
+- Should a night that both parents ask for be taken as one, when the bottles fall short? Today it's
+  taken a parent at a time, as the ticket says. Say that Ana nurses, Ben can't, and both ask for
+  Saturday. If the bottles cover the week's nights off, they share that night as usual. But if any
+  other night off falls short, one may be given all of Saturday off, and the other all of its duty.
+
 ## Rules that must always hold
 1. At every minute of the night, exactly one of us is on duty and is at home, and the baby could be
    fed: on every logged night, someone who can nurse is home or a bottle is in the house.

@@ -85,6 +85,9 @@ Write times as `7:30pm`, `19:30`, `noon` or `midnight`, and days as `Wed`, `Mon-
 A time from `10:00` to `12:59` needs its am or pm, unless its line also has a time like `19:30` or
 `06:00`. Work and visits go by the calendar, so `visits Wed midnight-6am` is part of Tuesday night.
 
+A `#` begins a comment, which runs to the next ordinary line break (LF or CRLF). Text after any
+other kind of break in a comment is refused, since it may look like a line of its own.
+
 ## Limits
 
 - Only the night that you name is planned, naps included. Sleep at other times isn't counted, so a
@@ -110,7 +113,6 @@ how long it takes.
 pass no other, and if the search ever came up with one, the program would crash and print no plan.
 - The shifts cover the whole night, and whoever is on duty is home.
 - At every minute of each logged waking, someone is home who can give what the baby needs then.
-- Nobody has a shift of either kind on their night off.
 - A settling shift goes only to someone who can't nurse, in a file with a `feeding takes` line. It
   names someone who can nurse, and who is home for all of it.
 - At every minute of every logged night, someone who can nurse is home or a bottle is in the house.
@@ -118,18 +120,25 @@ pass no other, and if the search ever came up with one, the program would crash 
   nurse has an ordinary shift. No night counts on a bottle that hasn't arrived or that an earlier
   night was given.
 
+The same check sees that a parent has a shift on a night off only while everyone who is home has it
+too, unless it was given up.
+
 **Proved of the plan**
 - Exactly one adult is on duty at each minute.
-- You're told that no plan is safe only if none is, with any handovers and any sharing of bottles.
-  The rules above are strict, though: a night's shifts have to do for every logged night.
+- You're told that no plan is safe only if none is, with any handovers, any sharing of bottles and
+  no nights off. The rules above are strict, though: a night's shifts have to do for every logged
+  night.
+- A night off is given up only if no safe week has them all, and none has it along with those that
+  were kept before it.
 - Every minute of a logged waking is answered by someone at home, who is chosen by the rules in
   NOTES.md. Only the settling is ever left to someone who can't give the feeding.
 - A feeding counts as one bottle if any part of it is by bottle, and otherwise as none.
 - Whoever is woken to nurse is home, can nurse, and takes the baby as the feeding starts.
 - A night's own bottles, and one more on the days picked for the reminder to keep one, are enough
   for the baby always to be fed.
-- The days picked for a parent's reminder about nights off are just those that they asked for, and
-  they have no shift on any of them.
+- Each night that a parent asked for, and no other, is picked for one of their reminders about
+  nights off. They have no shift on those that they "have off". On the others they have one, either
+  because the night was given up, or only while nobody else is free.
 
 **Proved of the sleep figures,** which come from replaying each logged night under the plan
 - Sleep is counted only in the night, at home, and in a person's sleeping hours or nap. Within
@@ -155,14 +164,16 @@ three adults and four logs, with any hours, first day, waking times, length of f
 routine, naps and nights off.
 - Reading the file, and putting its work, visits and deliveries together into who and what is home
   each night. The proofs and the check take those as given.
-- The lines that say who may run out of bottles, and who may have to step in.
+- The lines that say who may run out of bottles, and who may have to step in, and that no night is
+  told to keep a bottle that it doesn't need.
 - That the printed sheet has all of the rows above, and shows no other shifts.
 - How times and lengths are written, the list of pumping times, the headings, and writing out the
   reminders, including those about pumping and nights off.
-- That with the same shifts, a night off changes nothing on the sheet but its reminder.
-- That a run finishes, with a plan whenever a safe one exists, and the reason given when none does.
+- That with the same shifts, a night off changes nothing on the sheet but its reminders.
+- That a run finishes, with a plan whenever a safe one exists, and the reason given when none does,
+  which no night off changes.
 - That handovers fall only on the half hour or as someone comes or goes, and that no safe week with
-  such handovers has stepping in on fewer nights.
+  such handovers and the same nights off has stepping in on fewer nights.
 - That two parents' shifts are swapped just when the rules in NOTES.md say.
 
 **How restful the plan is** is only tested. On made-up families, tests try every rota that Limits
