@@ -21,7 +21,6 @@ proof fn someone_may_have(night: Night, post: Post, minute: Minute) {
   }
 
   if is_safe_at(night, post, minute) and not may_have(night, post, minute) {
-    prove night.has_someone_free(minute)
     prove every carer, person in night.family.people {
       if not night.is_off(carer) and person.is_home(night.day, minute) {
         may_have(night, Post { carer }, minute)
@@ -58,9 +57,6 @@ proof fn has_a_safe_carer(night: Night, rota: Rota, minute: Minute) {
 
   if duty.is_covered(night.family, night.day, rota) {
     prove any shift in rota.shifts { shift.span.covers(minute) }
-    prove every shift in rota.shifts {
-      if shift.span.covers(minute) { is_safe_at(night, shift.post(), minute) }
-    }
   }
 }
 

@@ -125,26 +125,12 @@ proof fn has_same_reason(
   }
 
   claim if cannot_keep(family, week, night, parent) { cannot_keep(family, changed, night, parent) }
-
-  prove every other: List<NightPlan> {
-    if adds_one(family, other, changed, night, parent) {
-      adds_one(family, other, week, night, parent)
-    }
-  }
 }
 
 proof fn gives_way_as_before(family: Household, week: [NightPlan], changed: [NightPlan]) {
   require gives_way_rightly(family, week) and changed.size == week.size
   require every index, each in week { changed[index].night == each.night }
   claim gives_way_rightly(family, changed)
-
-  prove every index in 0..week.size {
-    every parent in 0..family.people.size {
-      if cannot_keep(family, week, index, parent) { cannot_keep(family, changed, index, parent) }
-    }
-  } by {
-    has_same_reason(family, week, changed, index, parent)
-  }
 }
 
 proof fn goes_on_with(
@@ -165,8 +151,6 @@ proof fn goes_on_with(
     }
   } by {
     if each.night.given_up.has(carer) and is_before(index, carer, night, parent + 1) {
-      prove is_before(index, carer, night, parent) and week[index].night.given_up.has(carer)
-      prove cannot_keep(family, week, index, carer)
       has_same_reason(family, week, tried, index, carer)
     }
   }
@@ -187,6 +171,4 @@ proof fn goes_on_without(
       every index in 0..7 { binds(tried[index].night, other[index].night) }
     }
   }
-
-  prove cannot_keep(family, week, night, parent)
 }
