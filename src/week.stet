@@ -200,18 +200,7 @@ fn first_shortage(family: Household, week: [NightPlan]) -> Size? {
 
   for index in 0..week.size {
     if needed_by(week, index) <= family.bottles_by(index) { continue }
-    prove every other: List<NightPlan> {
-      not (is_thriftiest(family, week)
-        and is_sound(family, other)
-        and every night in 0..7 { binds(week[night].night, other[night].night) })
-    } by {
-      if is_thriftiest(family, week)
-          and is_sound(family, other)
-          and every night in 0..7 { binds(week[night].night, other[night].night) } {
-        never_runs_short(family, week, other, index)
-      }
-    }
-
+    proof rules_out(family, week, index)
     return index
   }
 

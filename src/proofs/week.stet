@@ -43,13 +43,15 @@ spec fn binds(night: Night, other: Night) -> Bool {
     or every carer in 0..night.family.people.size { night.is_off(carer) == other.is_off(carer) }
 }
 
-// No safe week has these nights off.
-spec fn is_ruled_out(family: Household, week: [NightPlan]) -> Bool {
-  every other: List<NightPlan> {
-    not (is_sound(family, other) and every index in 0..7 {
-      week.get(index) is some(each) and binds(each.night, other[index].night)
-    })
+// `other` is a safe week that has the nights off in `week`.
+spec fn is_bound_by(family: Household, other: [NightPlan], week: [NightPlan]) -> Bool {
+  is_sound(family, other) and every index in 0..7 {
+    week.get(index) is some(each) and binds(each.night, other[index].night)
   }
+}
+
+spec fn is_ruled_out(family: Household, week: [NightPlan]) -> Bool {
+  every other: List<NightPlan> { not is_bound_by(family, other, week) }
 }
 
 proof fn allows_as_much(night: Night, other: Night, rota: Rota, bottles: Size) {
@@ -85,6 +87,17 @@ proof fn never_runs_short(
   prove gone <= week[..last].sum(each => each.bottles)
   spec stock = family.bottles_by(last) - week[..last].sum(each => each.bottles)
   prove duty.can_always_feed(family, thriftiest[last].night.day, week[last].rota, stock)
+}
+
+proof fn rules_out(family: Household, week: [NightPlan], last: Size) {
+  require last < week.size and needed_by(week, last) > family.bottles_by(last)
+  claim if is_thriftiest(family, week) { is_ruled_out(family, week) }
+
+  if is_thriftiest(family, week) {
+    prove every other: List<NightPlan> { not is_bound_by(family, other, week) } by {
+      if is_bound_by(family, other, week) { never_runs_short(family, week, other, last) }
+    }
+  }
 }
 
 // `tried` is `week`, but with this parent's night off as well.
