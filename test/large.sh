@@ -39,13 +39,6 @@ timeout 120 "$PROGRAM" off.txt > out
 grep -q 'Ana has the night off on Wed, Thu, Fri, Sat' out
 grep -q 'Bea has the night off on Mon, Tue, Sat, Sun' out
 
-# The first, with every night off for both and too few bottles, so that each has to be tried in turn.
-awk '{ print } /^parent/ { print "off daily" }' large.txt > wishes.txt
-
-timeout 240 "$PROGRAM" wishes.txt > out
-grep -q 'Ana is needed on .* after all, as nobody else is free' out
-grep -q 'Bea is needed on .* after all, as bottles are short' out
-
 # The first, but with parents who only nurse, and logs that disagree about who can give the first
 # feeding. So every night has stepping in.
 sed 's/breast, bottle/breast/; s/bottles 25/bottles 40/; s/1pm-11am/noon-noon/' large.txt |
@@ -68,3 +61,11 @@ awk '{ print }
 
 timeout 600 "$PROGRAM" passing.txt > out
 grep -q 'Bea may have to step in' out
+
+# The first, with every night off for both and too few bottles, so that each has to be tried in turn.
+# It has no settling shifts, since with those a night off takes no bottles.
+awk '!/^feeding/ { print } /^parent/ { print "off daily" }' large.txt > wishes.txt
+
+timeout 240 "$PROGRAM" wishes.txt > out
+grep -q 'Ana is needed on .* after all, as nobody else is free' out
+grep -q 'Bea is needed on .* after all, as bottles are short' out
