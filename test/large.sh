@@ -62,7 +62,7 @@ awk '{ print }
 timeout 600 "$PROGRAM" passing.txt > out
 grep -q 'Bea may have to step in' out
 
-# The first, with every night off for both and too few bottles, so that each has to be tried in turn.
+# The first, with every night off for both and too few bottles, so that each is tried in turn.
 # It has no settling shifts, since with those a night off takes no bottles.
 awk '!/^feeding/ { print } /^parent/ { print "off daily" }' large.txt > wishes.txt
 
