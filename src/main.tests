@@ -64,14 +64,19 @@ test "a reader that goes away ends the tool with 141" with scenarios {
 const ana_and_ben = "parent Ana\nfeeds breast\nparent Ben\nfeeds bottle\n"
 const keep_one_all_week = "- Keep 1 more bottle in the house on Mon, Tue, Wed, Thu, Fri, Sat, Sun."
 
-// A whole sheet from Monday. `nights` are each night's rows, and start over if there are too few.
-fn sheet(title: Str, bottles: Str, nights: [List<Text>], figures: [Text], last: [Text]) -> Text {
+// One night's part of a sheet.
+data Block { bottles: Text, rows: List<Text> }
+
+fn night(bottles: Str, rows: [Text]) -> Block { Block { bottles, rows } }
+
+// A whole sheet from Monday. `nights` start over if there are too few, and `last` are the reminders
+// after the four that every sheet has.
+fn sheet(title: Str, nights: [Block], figures: [Text], last: [Text]) -> Text {
   var text = "WHO HAS THE BABY, {title}\n\n"
   for index, day in clock.Day.all {
+    Block { bottles, rows } = nights[index % nights.size]
     margin: List<Text> = ["{day.title} night", bottles]
-    for line, row in nights[index % nights.size] {
-      text += "{(margin.get(line) else "").pad_end(17)}{row}\n"
-    }
+    for line, row in rows { text += "{(margin.get(line) else "").pad_end(17)}{row}\n" }
 
     text += "\n"
   }
@@ -107,12 +112,12 @@ const swap_at_six = """
   """
 
 test "a feeding is finished by whoever gets home as the other leaves" with scenarios {
-  rows: List<Text> = [
+  each_night = night("1 bottle", [
     "Ana  ON DUTY 9pm-6am",
     "Ben  ON DUTY 6am-8am",
     "Ana  best sleep about 2:45am-5:45am",
     "Ben  best sleep about 6:30am-8am",
-  ]
+  ])
 
   figures: List<Text> = [
     "     Mon   Tue   Wed   Thu   Fri   Sat   Sun",
@@ -127,7 +132,7 @@ test "a feeding is finished by whoever gets home as the other leaves" with scena
   ]
 
   title = "9pm-8am (tried against 1 logged night)"
-  expect_sheet(swap_at_six, sheet(title, "1 bottle", [rows], figures, last))
+  expect_sheet(swap_at_six, sheet(title, [each_night], figures, last))
 }
 
 test "there's no plan if nobody at home can finish a feeding" with scenarios {
@@ -140,11 +145,11 @@ test "there's no plan if nobody at home can finish a feeding" with scenarios {
 
 test "a parent steps in for a feeding, and doesn't get a one-minute shift" with scenarios {
   logs = "log 2am breast-only\nlog 2:05am bottle-only\nlog 2:10am breast-only\n"
-  rows: List<Text> = [
+  each_night = night("1 bottle", [
     "Ana  ON DUTY 9pm-7am",
     "Ana  best sleep about 9:15pm-2:05am",
     "Ben  best sleep about 9:15pm-7am",
-  ]
+  ])
 
   figures: List<Text> = [
     "            Mon   Tue   Wed   Thu   Fri   Sat   Sun",
@@ -161,7 +166,7 @@ test "a parent steps in for a feeding, and doesn't get a one-minute shift" with 
 
   expect_sheet(
     "night 9pm-7am\nbottles 7\n{ana_and_ben}{logs}",
-    sheet("9pm-7am (tried against 3 logged nights)", "1 bottle", [rows], figures, last),
+    sheet("9pm-7am (tried against 3 logged nights)", [each_night], figures, last),
   )
 }
 
@@ -189,12 +194,12 @@ test "there's no plan that leaves the baby with nothing to eat" with scenarios {
 
 test "a warning is enough while someone who can nurse is home" with scenarios {
   logs = "log 10pm, 1am, 4am\nlog 10:30pm, 1:30am, 4:30am\n"
-  rows: List<Text> = [
+  each_night = night("1 bottle", [
     "Ana  ON DUTY 9pm-2am",
     "Ben  ON DUTY 2am-7am",
     "Ana  best sleep about 2:15am-7am",
     "Ben  best sleep about 9:15pm-4am",
-  ]
+  ])
 
   figures: List<Text> = [
     "            Mon   Tue   Wed   Thu   Fri   Sat   Sun",
@@ -211,24 +216,24 @@ test "a warning is enough while someone who can nurse is home" with scenarios {
 
   expect_sheet(
     "night 9pm-7am\nbottles 7\n{ana_and_ben}{logs}",
-    sheet("9pm-7am (tried against 2 logged nights)", "1 bottle", [rows], figures, last),
+    sheet("9pm-7am (tried against 2 logged nights)", [each_night], figures, last),
   )
 }
 
 const alike = "parent Ana\nfeeds bottle\nparent Ben\nfeeds bottle\n"
 
 test "parents who are alike take turns with the worse night" with scenarios {
-  anas_night: List<Text> = [
+  anas_night = night("1 bottle", [
     "Ana  ON DUTY 9pm-8am",
     "Ana  best sleep about 9:15pm-2:30am",
     "Ben  best sleep about 9:15pm-8am",
-  ]
+  ])
 
-  bens_night: List<Text> = [
+  bens_night = night("1 bottle", [
     "Ben  ON DUTY 9pm-8am",
     "Ana  best sleep about 9:15pm-8am",
     "Ben  best sleep about 9:15pm-2:30am",
-  ]
+  ])
 
   figures: List<Text> = [
     "            Mon    Tue    Wed    Thu    Fri    Sat    Sun",
@@ -242,24 +247,24 @@ test "parents who are alike take turns with the worse night" with scenarios {
   last: List<Text> = ["- This plan sets aside 7 of the week's 20 bottles.", keep_one_all_week]
   expect_sheet(
     "night 9pm-8am\nbottles 20\n{alike}log 2am\nlog 2:30am\nlog 3am\n",
-    sheet(title, "1 bottle", [anas_night, bens_night], figures, last),
+    sheet(title, [anas_night, bens_night], figures, last),
   )
 }
 
 test "so do parents who are nearly alike" with scenarios {
-  ana_first: List<Text> = [
+  ana_first = night("3 bottles", [
     "Ana  ON DUTY 9pm-2:30am",
     "Ben  ON DUTY 2:30am-8am",
     "Ana  best sleep about 2:45am-8am",
     "Ben  best sleep about 9:20pm-5am",
-  ]
+  ])
 
-  ben_first: List<Text> = [
+  ben_first = night("3 bottles", [
     "Ben  ON DUTY 9pm-2:30am",
     "Ana  ON DUTY 2:30am-8am",
     "Ana  best sleep about 9:15pm-5am",
     "Ben  best sleep about 2:50am-8am",
-  ]
+  ])
 
   figures: List<Text> = [
     "     Mon   Tue   Wed   Thu   Fri   Sat   Sun",
@@ -271,7 +276,7 @@ test "so do parents who are nearly alike" with scenarios {
   last: List<Text> = ["- This plan sets aside 21 of the week's 30 bottles.", keep_one_all_week]
   expect_sheet(
     "night 9pm-8am\nbottles 30\n{alike}falls asleep in 20m\nlog 11pm, 2am, 5am\n",
-    sheet(title, "3 bottles", [ana_first, ben_first], figures, last),
+    sheet(title, [ana_first, ben_first], figures, last),
   )
 }
 
@@ -289,12 +294,12 @@ const leaving_at_six = """
   """
 
 test "someone who can't give a feeding may step in to settle" with scenarios {
-  rows: List<Text> = [
+  each_night = night("1 bottle", [
     "Ana  ON DUTY 9pm-6am",
     "Ben  ON DUTY 6am-8am",
     "Ana  best sleep about 2:45am-5:40am",
     "Ben  best sleep about 6:40am-8am",
-  ]
+  ])
 
   figures: List<Text> = [
     "     Mon   Tue   Wed   Thu   Fri   Sat   Sun",
@@ -309,7 +314,7 @@ test "someone who can't give a feeding may step in to settle" with scenarios {
 
   expect_sheet(
     leaving_at_six + "log 11pm, 2am, 5:40am 45m breast-only\n",
-    sheet("9pm-8am (tried against 1 logged night)", "1 bottle", [rows], figures, last),
+    sheet("9pm-8am (tried against 1 logged night)", [each_night], figures, last),
   )
 }
 
@@ -324,11 +329,11 @@ test "but not for the last minute of the feeding" with scenarios {
 const split_night = "night 9pm-7am\nfeeding takes 20m\n"
 
 test "the wait until pumping runs from the end of the feeding" with scenarios {
-  rows: List<Text> = [
+  each_night = night("0 bottles", [
     "Ana  ON DUTY 9pm-7am",
     "Ana  best sleep about 12:15am-3:20am",
     "Ana  pumps around 3:20am",
-  ]
+  ])
 
   figures: List<Text> = [
     "     Mon   Tue   Wed   Thu   Fri   Sat   Sun",
@@ -342,7 +347,7 @@ test "the wait until pumping runs from the end of the feeding" with scenarios {
 
   expect_sheet(
     split_night + "parent Ana\nfeeds breast\npumps 20m after 4h\nlog 11pm 60m, 5am 60m\n",
-    sheet("9pm-7am (tried against 1 logged night)", "0 bottles", [rows], figures, last),
+    sheet("9pm-7am (tried against 1 logged night)", [each_night], figures, last),
   )
 }
 
@@ -372,12 +377,12 @@ test "with no bottles, one parent nurses and the other settles" with scenarios {
     log 10pm 50m, 1:10am 50m, 4:15am 50m
     """
 
-  rows: List<Text> = [
+  each_night = night("0 bottles", [
     "Ben  ON DUTY 9pm-1am, wakes Ana to nurse",
     "Ana  ON DUTY 1am-7am",
     "Ana  best sleep about 10:35pm-1:10am",
     "Ben  best sleep about 1:25am-7am",
-  ]
+  ])
 
   figures: List<Text> = [
     "            Mon   Tue   Wed   Thu   Fri   Sat   Sun",
@@ -390,7 +395,7 @@ test "with no bottles, one parent nurses and the other settles" with scenarios {
   last: List<Text> = [woken_reminder, "- This plan sets aside 0 of the week's 0 bottles."]
   expect_sheet(
     split_night + ana_and_ben + logs,
-    sheet("9pm-7am (tried against 2 logged nights)", "0 bottles", [rows], figures, last),
+    sheet("9pm-7am (tried against 2 logged nights)", [each_night], figures, last),
   )
 }
 
@@ -407,14 +412,17 @@ test "a helper may have both kinds of shift in one night" with scenarios {
     log 10:15pm 50m, 1:10am 50m, 2:45am 20m settle
     """
 
-  by_herself: List<Text> = ["Ana  ON DUTY 9pm-7am", "Ana  best sleep about 1:55am-4:30am"]
+  by_herself = night("0 bottles", ["Ana  ON DUTY 9pm-7am", "Ana  best sleep about 1:55am-4:30am"])
   var nights = List.filled(7, by_herself)
-  nights[2] = ["Jo   ON DUTY 9pm-7am, wakes Ana to nurse", "Ana  best sleep about 1:25am-4:30am"]
-  nights[5] = [
+  nights[2] = night("0 bottles", [
+    "Jo   ON DUTY 9pm-7am, wakes Ana to nurse",
+    "Ana  best sleep about 1:25am-4:30am",
+  ])
+  nights[5] = night("1 bottle", [
     "Jo   ON DUTY 9pm-1am, wakes Ana to nurse",
     "Jo   ON DUTY 1am-7am",
     "Ana  best sleep about 1:25am-7am",
-  ]
+  ])
 
   figures: List<Text> = [
     "            Mon   Tue   Wed   Thu   Fri   Sat   Sun",
@@ -432,18 +440,17 @@ test "a helper may have both kinds of shift in one night" with scenarios {
 
   expect_sheet(
     split_night + family,
-    sheet("9pm-7am (tried against 2 logged nights)", "0 bottles", nights, figures, last)
-      .replace("0 bottles        Jo ", "1 bottle         Jo "),
+    sheet("9pm-7am (tried against 2 logged nights)", nights, figures, last),
   )
 }
 
 test "being woken to nurse isn't stepping in" with scenarios {
   logs = "log 2am 50m breast-only\nlog 2:05am 50m bottle-only\nlog 2:10am 50m breast-only\n"
-  rows: List<Text> = [
+  each_night = night("1 bottle", [
     "Ben  ON DUTY 9pm-7am, wakes Ana to nurse",
     "Ana  best sleep about 9:15pm-2:10am",
     "Ben  best sleep about 9:15pm-2:05am",
-  ]
+  ])
 
   figures: List<Text> = [
     "            Mon   Tue   Wed   Thu   Fri   Sat   Sun",
@@ -456,7 +463,7 @@ test "being woken to nurse isn't stepping in" with scenarios {
   last: List<Text> = [woken_reminder, "- This plan sets aside 7 of the week's 7 bottles."]
   expect_sheet(
     "{split_night}bottles 7\n{ana_and_ben}{logs}",
-    sheet("9pm-7am (tried against 3 logged nights)", "1 bottle", [rows], figures, last),
+    sheet("9pm-7am (tried against 3 logged nights)", [each_night], figures, last),
   )
 }
 
@@ -487,11 +494,11 @@ test "the sleep of a night off counts toward who is behind" with scenarios {
 
   var nights = List.filled(7, ben_until_two())
   nights[0] = ana_until_two()
-  nights[2] = [
+  nights[2] = night("0 bottles", [
     "Ana  ON DUTY 9pm-7am",
     "Ana  best sleep about 11:15pm-1:40am",
     "Ben  best sleep about 9:20pm-7am",
-  ]
+  ])
 
   figures: List<Text> = [
     "            Mon   Tue   Wed   Thu   Fri   Sat   Sun",
@@ -506,11 +513,7 @@ test "the sleep of a night off counts toward who is behind" with scenarios {
     "- This plan sets aside 12 of the week's 30 bottles.",
   ]
 
-  expect_sheet(
-    family,
-    sheet("9pm-7am (tried against 2 logged nights)", "2 bottles", nights, figures, last)
-      .replace("9pm-7am\n2 bottles", "9pm-7am\n0 bottles"),
-  )
+  expect_sheet(family, sheet("9pm-7am (tried against 2 logged nights)", nights, figures, last))
 }
 
 test "earlier nights save the bottles that a night off takes" with scenarios {
@@ -526,19 +529,19 @@ test "earlier nights save the bottles that a night off takes" with scenarios {
     log 10:30pm, 1:30am, 4:45am
     """
 
-  usual: List<Text> = [
+  usual = night("0 bottles", [
     "Ana  ON DUTY 9pm-7am",
     "Ana  best sleep about 2:15am-4:45am",
     "Ben  best sleep about 9:15pm-7am",
-  ]
+  ])
 
   var nights = List.filled(7, usual)
-  nights[5] = [
+  nights[5] = night("3 bottles", [
     "Ben  ON DUTY 9pm-7am",
     "Ana  best sleep about 9:15pm-2am",
     "Ana  pumps around 2am",
     "Ben  best sleep about 2:15am-4:45am",
-  ]
+  ])
 
   figures: List<Text> = [
     "     Mon   Tue   Wed   Thu   Fri   Sat   Sun",
@@ -553,11 +556,7 @@ test "earlier nights save the bottles that a night off takes" with scenarios {
     "- Ben may run out of bottles on Sat. Keep a spare.",
   ]
 
-  expect_sheet(
-    family,
-    sheet("9pm-7am (tried against 1 logged night)", "0 bottles", nights, figures, last)
-      .replace("Ben  ON DUTY 9pm-7am\n0", "Ben  ON DUTY 9pm-7am\n3"),
-  )
+  expect_sheet(family, sheet("9pm-7am (tried against 1 logged night)", nights, figures, last))
 }
 
 test "a parent may be woken to nurse on her night off" with scenarios {
@@ -574,25 +573,25 @@ test "a parent may be woken to nurse on her night off" with scenarios {
     log 10pm 50m, 1:10am 50m, 4:15am 50m
     """
 
-  usual: List<Text> = [
+  usual = night("0 bottles", [
     "Ben  ON DUTY 9pm-1am, wakes Ana to nurse",
     "Ana  ON DUTY 1am-7am",
     "Ana  best sleep about 10:35pm-1:10am",
     "Ben  best sleep about 1:25am-7am",
-  ]
+  ])
 
   var nights = List.filled(7, usual)
-  nights[4] = [
+  nights[4] = night("0 bottles", [
     "Ben  ON DUTY 9pm-7am, wakes Ana to nurse",
     "Ana  best sleep about 10:35pm-1:10am",
     "Ben  best sleep about 3:35am-5:30am",
-  ]
+  ])
 
-  nights[6] = [
+  nights[6] = night("0 bottles", [
     "Ana  ON DUTY 9pm-7am",
     "Ana  best sleep about 3:35am-5:30am",
     "Ben  best sleep about 9:15pm-7am",
-  ]
+  ])
 
   figures: List<Text> = [
     "            Mon   Tue   Wed   Thu   Fri   Sat   Sun",
@@ -609,10 +608,7 @@ test "a parent may be woken to nurse on her night off" with scenarios {
     "- This plan sets aside 0 of the week's 0 bottles.",
   ]
 
-  expect_sheet(
-    family,
-    sheet("9pm-7am (tried against 2 logged nights)", "0 bottles", nights, figures, last),
-  )
+  expect_sheet(family, sheet("9pm-7am (tried against 2 logged nights)", nights, figures, last))
 }
 
 test "a night off comes before avoiding stepping in" with scenarios {
@@ -627,18 +623,18 @@ test "a night off comes before avoiding stepping in" with scenarios {
     log 11pm, 2am, 5:30am 20m breast-only
     """
 
-  usual: List<Text> = [
+  usual = night("0 bottles", [
     "Ana  ON DUTY 9pm-7am",
     "Ana  best sleep about 2:45am-5:30am",
     "Ben  best sleep about 9:15pm-7am",
-  ]
+  ])
 
   var nights = List.filled(7, usual)
-  nights[1] = [
+  nights[1] = night("2 bottles", [
     "Ben  ON DUTY 9pm-7am",
     "Ana  best sleep about 9:15pm-5:30am",
     "Ben  best sleep about 2:45am-5:30am",
-  ]
+  ])
 
   figures: List<Text> = [
     "     Mon   Tue   Wed   Thu   Fri   Sat   Sun",
@@ -653,11 +649,7 @@ test "a night off comes before avoiding stepping in" with scenarios {
     "- Ana may have to step in on Tue.",
   ]
 
-  expect_sheet(
-    family,
-    sheet("9pm-7am (tried against 1 logged night)", "0 bottles", nights, figures, last)
-      .replace("Ben  ON DUTY 9pm-7am\n0", "Ben  ON DUTY 9pm-7am\n2"),
-  )
+  expect_sheet(family, sheet("9pm-7am (tried against 1 logged night)", nights, figures, last))
 }
 
 test "nights off are listed in the order of the file, and then of the week" with scenarios {
@@ -752,13 +744,13 @@ const leaving_at_five = """
   """
 
 test "whoever leaves for work is told to see that someone can hear the baby" with scenarios {
-  rows: List<Text> = [
+  each_night = night("3 bottles", [
     "Ana  ON DUTY 9pm-1:30am",
     "Ben  ON DUTY 1:30am-5am",
     "Ana  ON DUTY 5am-7am",
     "Ana  best sleep about 1:45am-7am",
     "Ben  best sleep about 9:15pm-1:50am",
-  ]
+  ])
 
   figures: List<Text> = [
     "            Mon   Tue   Wed   Thu   Fri   Sat   Sun",
@@ -771,7 +763,7 @@ test "whoever leaves for work is told to see that someone can hear the baby" wit
   last: List<Text> = ["- This plan sets aside 21 of the week's 30 bottles.", keep_one_all_week]
   expect_sheet(
     leaving_at_five,
-    sheet("9pm-7am (tried against 2 logged nights)", "3 bottles", [rows], figures, last),
+    sheet("9pm-7am (tried against 2 logged nights)", [each_night], figures, last),
   )
 }
 
@@ -787,18 +779,18 @@ test "the sheet names the nights that keep a bottle back" with scenarios {
     log 10:30pm, 3am
     """
 
-  usual: List<Text> = [
+  usual = night("0 bottles", [
     "Ana  ON DUTY 9pm-7am",
     "Ana  best sleep about 11:15pm-3am",
     "Ben  best sleep about 9:15pm-7am",
-  ]
+  ])
 
-  working: List<Text> = [
+  working = night("1 bottle", [
     "Ana  ON DUTY 9pm-11pm",
     "Ben  ON DUTY 11pm-7am",
     "Ana  best sleep about 9:15pm-10:30pm",
     "Ben  best sleep about 9:15pm-3am",
-  ]
+  ])
 
   figures: List<Text> = [
     "     Mon   Tue   Wed   Thu   Fri   Sat   Sun",
@@ -812,11 +804,7 @@ test "the sheet names the nights that keep a bottle back" with scenarios {
   ]
 
   nights = [usual, usual, working, usual, usual, usual, working]
-  expect_sheet(
-    family,
-    sheet("9pm-7am (tried against 1 logged night)", "0 bottles", nights, figures, last)
-      .replace("0 bottles        Ben  ON", "1 bottle         Ben  ON"),
-  )
+  expect_sheet(family, sheet("9pm-7am (tried against 1 logged night)", nights, figures, last))
 }
 
 test "a line doesn't vanish into the comment before it" with scenarios {
@@ -843,12 +831,12 @@ test "a helper who comes for part of the night has all of it" with scenarios {
     log 2:30am, 5:15am
     """
 
-  rows: List<Text> = [
+  each_night = night("2 bottles", [
     "Ana  ON DUTY 9pm-10pm",
     "Jo   ON DUTY 10pm-6am",
     "Ana  ON DUTY 6am-7am",
     "Ana  best sleep about 9:15pm-7am",
-  ]
+  ])
 
   figures: List<Text> = [
     "     Mon   Tue   Wed   Thu   Fri   Sat   Sun",
@@ -857,31 +845,28 @@ test "a helper who comes for part of the night has all of it" with scenarios {
   ]
 
   last: List<Text> = ["- This plan sets aside 14 of the week's 30 bottles."]
-  expect_sheet(
-    family,
-    sheet("9pm-7am (tried against 1 logged night)", "2 bottles", [rows], figures, last),
-  )
+  expect_sheet(family, sheet("9pm-7am (tried against 1 logged night)", [each_night], figures, last))
 }
 
 const two_logs = "log 10:50pm, 2:20am, 5:30am\nlog 10:30pm, 1:40am, 4:30am\n"
 
 // How Ana, and Ben who takes 20m to fall asleep, split a night with those logs.
-fn ana_until_two() -> List<Text> {
-  [
+fn ana_until_two() -> Block {
+  night("2 bottles", [
     "Ana  ON DUTY 9pm-2am",
     "Ben  ON DUTY 2am-7am",
     "Ana  best sleep about 2:25am-7am",
     "Ben  best sleep about 9:20pm-2:20am",
-  ]
+  ])
 }
 
-fn ben_until_two() -> List<Text> {
-  [
+fn ben_until_two() -> Block {
+  night("2 bottles", [
     "Ben  ON DUTY 9pm-2am",
     "Ana  ON DUTY 2am-7am",
     "Ana  best sleep about 9:15pm-2:20am",
     "Ben  best sleep about 2:30am-7am",
-  ]
+  ])
 }
 
 test "a helper takes over as she arrives, even off the half hour" with scenarios {
@@ -901,13 +886,13 @@ test "a helper takes over as she arrives, even off the half hour" with scenarios
 
   var nights = List.filled(7, ben_until_two())
   for index in [0, 6] { nights[index] = ana_until_two() }
-  nights[2] = [
+  nights[2] = night("2 bottles", [
     "Ana  ON DUTY 9pm-10:45pm",
     "Jo   ON DUTY 10:45pm-5am",
     "Ana  ON DUTY 5am-7am",
     "Ana  best sleep about 11:15pm-7am",
     "Ben  best sleep about 9:20pm-7am",
-  ]
+  ])
 
   figures: List<Text> = [
     "            Mon   Tue   Wed   Thu   Fri   Sat   Sun",
@@ -920,10 +905,7 @@ test "a helper takes over as she arrives, even off the half hour" with scenarios
   ]
 
   last: List<Text> = ["- This plan sets aside 14 of the week's 30 bottles."]
-  expect_sheet(
-    family,
-    sheet("9pm-7am (tried against 2 logged nights)", "2 bottles", nights, figures, last),
-  )
+  expect_sheet(family, sheet("9pm-7am (tried against 2 logged nights)", nights, figures, last))
 }
 
 const both_able = """
@@ -941,9 +923,9 @@ const both_able = """
 test "a night off gives way for just the time that nobody else is home" with scenarios {
   var nights = List.filled(7, ana_until_two())
   sleep: List<Text> = ["Ana  best sleep about 9:15pm-7am", "Ben  best sleep about 11:20pm-1:40am"]
-  nights[1] = ["Ben  ON DUTY 9pm-6:30am", "Ana  ON DUTY 6:30am-7am"]
-  nights[5] = ["Ben  ON DUTY 9pm-7am"]
-  for index in [1, 5] { nights[index].extend(sleep) }
+  nights[1] = night("3 bottles", ["Ben  ON DUTY 9pm-6:30am", "Ana  ON DUTY 6:30am-7am"])
+  nights[5] = night("3 bottles", ["Ben  ON DUTY 9pm-7am"])
+  for index in [1, 5] { nights[index].rows.extend(sleep) }
 
   figures: List<Text> = [
     "            Mon   Tue   Wed   Thu   Fri   Sat   Sun",
@@ -961,9 +943,7 @@ test "a night off gives way for just the time that nobody else is home" with sce
 
   expect_sheet(
     both_able.replace("off Sat", "off Tue, Sat") + "works Wed 6:30am-3pm",
-    sheet("9pm-7am (tried against 2 logged nights)", "2 bottles", nights, figures, last)
-      .replace("6:30am\n2 bottles", "6:30am\n3 bottles")
-      .replace("9pm-7am\n2 bottles", "9pm-7am\n3 bottles"),
+    sheet("9pm-7am (tried against 2 logged nights)", nights, figures, last),
   )
 }
 
@@ -987,7 +967,7 @@ test "a night that both ask for is shared as usual, and isn't swapped" with scen
 
   expect_sheet(
     both_able + "off Sat",
-    sheet("9pm-7am (tried against 2 logged nights)", "2 bottles", nights, figures, last),
+    sheet("9pm-7am (tried against 2 logged nights)", nights, figures, last),
   )
 }
 
@@ -1003,18 +983,18 @@ test "the nights off that the bottles can't cover are given up" with scenarios {
     log 10:30pm, 1:30am, 4:45am
     """
 
-  usual: List<Text> = [
+  usual = night("0 bottles", [
     "Ana  ON DUTY 9pm-7am",
     "Ana  best sleep about 2:15am-4:45am",
     "Ben  best sleep about 9:15pm-7am",
-  ]
+  ])
 
   var nights = List.filled(7, usual)
-  nights[4] = [
+  nights[4] = night("3 bottles", [
     "Ben  ON DUTY 9pm-7am",
     "Ana  best sleep about 9:15pm-7am",
     "Ben  best sleep about 2:15am-4:45am",
-  ]
+  ])
 
   figures: List<Text> = [
     "     Mon   Tue   Wed   Thu   Fri   Sat   Sun",
@@ -1029,11 +1009,7 @@ test "the nights off that the bottles can't cover are given up" with scenarios {
     "- Ben may run out of bottles on Fri. Keep a spare.",
   ]
 
-  expect_sheet(
-    family,
-    sheet("9pm-7am (tried against 1 logged night)", "0 bottles", nights, figures, last)
-      .replace("Ben  ON DUTY 9pm-7am\n0", "Ben  ON DUTY 9pm-7am\n3"),
-  )
+  expect_sheet(family, sheet("9pm-7am (tried against 1 logged night)", nights, figures, last))
 }
 
 test "a lone parent's night off doesn't lose her the week" with scenarios {
