@@ -1,13 +1,17 @@
 // These tests run the real main on a simulated machine.
 import server/scenarios { CommandResult, run_command, start_command, write_file }
+import ./cases/fixtures {
+  ana_and_ben, ana_until_two, ben_until_two, expect_sheet, keep_one_all_week, night, sheet,
+  split_night, two_logs, woken_reminder,
+}
 
 const alone = "night 9pm-7am\nlog 2am\nparent Ana\n"
 
-fn with_tool(scene: fn()) {
+pub fn with_tool(scene: fn()) {
   scenarios.run(main, autostart: false, files: [("family.txt", alone + "feeds breast")], scene)
 }
 
-fn refusal(exit_code: u8, message: Str) -> CommandResult {
+pub fn refusal(exit_code: u8, message: Str) -> CommandResult {
   CommandResult { exit_code, stderr: "nights: {message}\n" }
 }
 
@@ -59,165 +63,6 @@ test "a reader that goes away ends the tool with 141" with scenarios {
     process.close_output()
     expect process.wait_for_exit(1m) == 141
   })
-}
-
-const ana_and_ben = "parent Ana\nfeeds breast\nparent Ben\nfeeds bottle\n"
-const keep_one_all_week = "- Keep 1 more bottle in the house on Mon, Tue, Wed, Thu, Fri, Sat, Sun."
-
-// One night's part of a sheet.
-data Block { bottles: Text, rows: List<Text> }
-
-fn night(bottles: Str, rows: [Text]) -> Block { Block { bottles, rows } }
-
-// A whole sheet from Monday. `nights` start over if there are too few, and `last` are the reminders
-// after the four that every sheet has.
-fn sheet(title: Str, nights: [Block], figures: [Text], last: [Text]) -> Text {
-  var text = "WHO HAS THE BABY, {title}\n\n"
-  for index, day in clock.Day.all {
-    Block { bottles, rows } = nights[index % nights.size]
-    margin: List<Text> = ["{day.title} night", bottles]
-    for line, row in rows { text += "{(margin.get(line) else "").pad_end(17)}{row}\n" }
-
-    text += "\n"
-  }
-
-  text + """
-    LIKELY LONGEST SLEEP
-    {figures.join("\n")}
-
-    REMEMBER
-    - Feed the baby when the baby is hungry, whatever this sheet says.
-    - On duty? Sleep when the baby does. Off duty? Sleep out of earshot.
-    - Don't wake anyone just to hand over, and finish any feeding that you start.
-    - Leaving the house? First make sure that someone at home can hear the baby.
-    {last.join("\n")}
-
-    """
-}
-
-fn expect_sheet(input: Str, stdout: Text) {
-  with_tool(() => { expect run_command("", input) == CommandResult { stdout } })
-}
-
-const swap_at_six = """
-  night 9pm-8am
-  bottles 8
-  parent Ana
-  feeds breast, bottle
-  works daily 6am-2pm
-  parent Ben
-  feeds bottle
-  works daily 9pm-6am
-  log 11pm, 2am, 5:45am
-  """
-
-test "a feeding is finished by whoever gets home as the other leaves" with scenarios {
-  each_night = night("1 bottle", [
-    "Ana  ON DUTY 9pm-6am",
-    "Ben  ON DUTY 6am-8am",
-    "Ana  best sleep about 2:45am-5:45am",
-    "Ben  best sleep about 6:30am-8am",
-  ])
-
-  figures: List<Text> = [
-    "     Mon   Tue   Wed   Thu   Fri   Sat   Sun",
-    "Ana  3h    3h    3h    3h    3h    3h    3h",
-    "Ben  1h30  1h30  1h30  1h30  1h30  1h30  1h30",
-  ]
-
-  last: List<Text> = [
-    "- This plan sets aside 7 of the week's 8 bottles.",
-    keep_one_all_week,
-    "- Ben may have to step in on Mon, Tue, Wed, Thu, Fri, Sat, Sun.",
-  ]
-
-  title = "9pm-8am (tried against 1 logged night)"
-  expect_sheet(swap_at_six, sheet(title, [each_night], figures, last))
-}
-
-test "there's no plan if nobody at home can finish a feeding" with scenarios {
-  with_tool(() => {
-    reason = "can both give what the log needs then and stay to finish"
-    expect run_command("", input: swap_at_six + " breast-only")
-      == refusal(1, "no safe plan: nobody who is home at 5:45am on Monday night {reason}")
-  })
-}
-
-test "a parent steps in for a feeding, and doesn't get a one-minute shift" with scenarios {
-  logs = "log 2am breast-only\nlog 2:05am bottle-only\nlog 2:10am breast-only\n"
-  each_night = night("1 bottle", [
-    "Ana  ON DUTY 9pm-7am",
-    "Ana  best sleep about 9:15pm-2:05am",
-    "Ben  best sleep about 9:15pm-7am",
-  ])
-
-  figures: List<Text> = [
-    "            Mon   Tue   Wed   Thu   Fri   Sat   Sun",
-    "Ana         4h50  4h50  4h50  4h50  4h50  4h50  4h50",
-    "  at worst  4h45  4h45  4h45  4h45  4h45  4h45  4h45",
-    "Ben         9h45  9h45  9h45  9h45  9h45  9h45  9h45",
-    "  at worst  4h50  4h50  4h50  4h50  4h50  4h50  4h50",
-  ]
-
-  last: List<Text> = [
-    "- This plan sets aside 7 of the week's 7 bottles.",
-    "- Ben may have to step in on Mon, Tue, Wed, Thu, Fri, Sat, Sun.",
-  ]
-
-  expect_sheet(
-    "night 9pm-7am\nbottles 7\n{ana_and_ben}{logs}",
-    sheet("9pm-7am (tried against 3 logged nights)", [each_night], figures, last),
-  )
-}
-
-test "there's no plan that leaves the baby with nothing to eat" with scenarios {
-  family = """
-    night 9pm-7am
-    parent Ana
-    feeds breast
-    works daily 11pm-8am
-    parent Ben
-    feeds bottle
-    log 10pm, 1am
-
-    """
-
-  with_tool(() => {
-    expect run_command("", input: family + "bottles 7")
-      == refusal(1, "no safe plan: by Sunday night you need 8 bottles in all, and have 7")
-
-    // The one that's kept back serves every night.
-    expect run_command("", input: family + "bottles 8").stdout
-      .ends_with("- This plan sets aside 7 of the week's 8 bottles.\n{keep_one_all_week}\n")
-  })
-}
-
-test "a warning is enough while someone who can nurse is home" with scenarios {
-  logs = "log 10pm, 1am, 4am\nlog 10:30pm, 1:30am, 4:30am\n"
-  each_night = night("1 bottle", [
-    "Ana  ON DUTY 9pm-2am",
-    "Ben  ON DUTY 2am-7am",
-    "Ana  best sleep about 2:15am-7am",
-    "Ben  best sleep about 9:15pm-4am",
-  ])
-
-  figures: List<Text> = [
-    "            Mon   Tue   Wed   Thu   Fri   Sat   Sun",
-    "Ana         4h45  4h45  4h45  4h45  4h45  4h45  4h45",
-    "  at worst  4h45  4h45  4h45  4h45  4h45  4h45  4h45",
-    "Ben         6h45  6h45  6h45  6h45  6h45  6h45  6h45",
-    "  at worst  6h45  6h45  6h45  6h45  6h45  6h45  6h45",
-  ]
-
-  last: List<Text> = [
-    "- This plan sets aside 7 of the week's 7 bottles.",
-    "- Ben may run out of bottles on Sun. Keep a spare.",
-  ]
-
-  expect_sheet(
-    "night 9pm-7am\nbottles 7\n{ana_and_ben}{logs}",
-    sheet("9pm-7am (tried against 2 logged nights)", [each_night], figures, last),
-  )
 }
 
 const alike = "parent Ana\nfeeds bottle\nparent Ben\nfeeds bottle\n"
@@ -280,54 +125,6 @@ test "so do parents who are nearly alike" with scenarios {
   )
 }
 
-const leaving_at_six = """
-  night 9pm-8am
-  feeding takes 20m
-  bottles 8
-  parent Ana
-  feeds breast, bottle
-  works daily 6am-2pm
-  parent Ben
-  feeds bottle
-  works daily 9pm-6am
-
-  """
-
-test "someone who can't give a feeding may step in to settle" with scenarios {
-  each_night = night("1 bottle", [
-    "Ana  ON DUTY 9pm-6am",
-    "Ben  ON DUTY 6am-8am",
-    "Ana  best sleep about 2:45am-5:40am",
-    "Ben  best sleep about 6:40am-8am",
-  ])
-
-  figures: List<Text> = [
-    "     Mon   Tue   Wed   Thu   Fri   Sat   Sun",
-    "Ana  2h55  2h55  2h55  2h55  2h55  2h55  2h55",
-    "Ben  1h20  1h20  1h20  1h20  1h20  1h20  1h20",
-  ]
-
-  last: List<Text> = [
-    "- This plan sets aside 7 of the week's 8 bottles.",
-    "- Ben may have to step in on Mon, Tue, Wed, Thu, Fri, Sat, Sun.",
-  ]
-
-  expect_sheet(
-    leaving_at_six + "log 11pm, 2am, 5:40am 45m breast-only\n",
-    sheet("9pm-8am (tried against 1 logged night)", [each_night], figures, last),
-  )
-}
-
-test "but not for the last minute of the feeding" with scenarios {
-  with_tool(() => {
-    reason = "can both give what the log needs then and stay to finish"
-    expect run_command("", input: leaving_at_six + "log 11pm, 2am, 5:41am 45m breast-only\n")
-      == refusal(1, "no safe plan: nobody who is home at 5:41am on Monday night {reason}")
-  })
-}
-
-const split_night = "night 9pm-7am\nfeeding takes 20m\n"
-
 test "the wait until pumping runs from the end of the feeding" with scenarios {
   each_night = night("0 bottles", [
     "Ana  ON DUTY 9pm-7am",
@@ -351,15 +148,6 @@ test "the wait until pumping runs from the end of the feeding" with scenarios {
   )
 }
 
-test "a bottle is gone when the feeding ends, before the baby is settled" with scenarios {
-  with_tool(() => {
-    family = "bottles 7\nparent Ben\nfeeds bottle\nlog 6:30am 50m\n"
-    expect run_command("", input: split_night + family)
-      == refusal(1, "no safe plan: by Sunday night you need 8 bottles in all, and have 7")
-    expect run_command("", input: "night 9pm-7am\n" + family).exit_code == 0
-  })
-}
-
 test "a feeding can't take no time" with scenarios {
   with_tool(() => {
     family = "night 9pm-7am\nfeeding takes 0m\nparent Ana\nfeeds breast\nlog 2am\n"
@@ -367,9 +155,6 @@ test "a feeding can't take no time" with scenarios {
       == refusal(2, "line 2: write this line like \"feeding takes 20m\"")
   })
 }
-
-const woken_reminder =
-  "- Woken to nurse? Go back to bed when the baby has fed. Whoever is on duty does the rest."
 
 test "with no bottles, one parent nurses and the other settles" with scenarios {
   logs = """
@@ -767,46 +552,6 @@ test "whoever leaves for work is told to see that someone can hear the baby" wit
   )
 }
 
-test "the sheet names the nights that keep a bottle back" with scenarios {
-  family = """
-    night 9pm-7am
-    bottles 3
-    parent Ana
-    feeds breast
-    works Wed, Sun 11pm-7am
-    parent Ben
-    feeds bottle
-    log 10:30pm, 3am
-    """
-
-  usual = night("0 bottles", [
-    "Ana  ON DUTY 9pm-7am",
-    "Ana  best sleep about 11:15pm-3am",
-    "Ben  best sleep about 9:15pm-7am",
-  ])
-
-  working = night("1 bottle", [
-    "Ana  ON DUTY 9pm-11pm",
-    "Ben  ON DUTY 11pm-7am",
-    "Ana  best sleep about 9:15pm-10:30pm",
-    "Ben  best sleep about 9:15pm-3am",
-  ])
-
-  figures: List<Text> = [
-    "     Mon   Tue   Wed   Thu   Fri   Sat   Sun",
-    "Ana  3h45  3h45  1h15  3h45  3h45  3h45  1h15",
-    "Ben  9h45  9h45  5h45  9h45  9h45  9h45  5h45",
-  ]
-
-  last: List<Text> = [
-    "- This plan sets aside 2 of the week's 3 bottles.",
-    "- Keep 1 more bottle in the house on Wed, Sun.",
-  ]
-
-  nights = [usual, usual, working, usual, usual, usual, working]
-  expect_sheet(family, sheet("9pm-7am (tried against 1 logged night)", nights, figures, last))
-}
-
 test "a line doesn't vanish into the comment before it" with scenarios {
   with_tool(() => {
     ben = "parent Ben\nfeeds bottle # formula\u{2028}works daily 9pm-7am\n"
@@ -846,27 +591,6 @@ test "a helper who comes for part of the night has all of it" with scenarios {
 
   last: List<Text> = ["- This plan sets aside 14 of the week's 30 bottles."]
   expect_sheet(family, sheet("9pm-7am (tried against 1 logged night)", [each_night], figures, last))
-}
-
-const two_logs = "log 10:50pm, 2:20am, 5:30am\nlog 10:30pm, 1:40am, 4:30am\n"
-
-// How Ana, and Ben who takes 20m to fall asleep, split a night with those logs.
-fn ana_until_two() -> Block {
-  night("2 bottles", [
-    "Ana  ON DUTY 9pm-2am",
-    "Ben  ON DUTY 2am-7am",
-    "Ana  best sleep about 2:25am-7am",
-    "Ben  best sleep about 9:20pm-2:20am",
-  ])
-}
-
-fn ben_until_two() -> Block {
-  night("2 bottles", [
-    "Ben  ON DUTY 9pm-2am",
-    "Ana  ON DUTY 2am-7am",
-    "Ana  best sleep about 9:15pm-2:20am",
-    "Ben  best sleep about 2:30am-7am",
-  ])
 }
 
 test "a helper takes over as she arrives, even off the half hour" with scenarios {
