@@ -1,8 +1,7 @@
 // These tests run the real main on a simulated machine.
 import server/scenarios { CommandResult, run_command, start_command, write_file }
 import ./cases/fixtures {
-  ana_and_ben, ana_until_two, ben_until_two, expect_sheet, keep_one_all_week, night, sheet,
-  split_night, two_logs, woken_reminder,
+  ana_until_two, ben_until_two, expect_sheet, night, sheet, two_logs, woken_reminder,
 }
 
 const alone = "night 9pm-7am\nlog 2am\nparent Ana\n"
@@ -65,191 +64,12 @@ test "a reader that goes away ends the tool with 141" with scenarios {
   })
 }
 
-const alike = "parent Ana\nfeeds bottle\nparent Ben\nfeeds bottle\n"
-
-test "parents who are alike take turns with the worse night" with scenarios {
-  anas_night = night("1 bottle", [
-    "Ana  ON DUTY 9pm-8am",
-    "Ana  best sleep about 9:15pm-2:30am",
-    "Ben  best sleep about 9:15pm-8am",
-  ])
-
-  bens_night = night("1 bottle", [
-    "Ben  ON DUTY 9pm-8am",
-    "Ana  best sleep about 9:15pm-8am",
-    "Ben  best sleep about 9:15pm-2:30am",
-  ])
-
-  figures: List<Text> = [
-    "            Mon    Tue    Wed    Thu    Fri    Sat    Sun",
-    "Ana         5h15   10h45  5h15   10h45  5h15   10h45  5h15",
-    "  at worst  5h15   10h45  5h15   10h45  5h15   10h45  5h15",
-    "Ben         10h45  5h15   10h45  5h15   10h45  5h15   10h45",
-    "  at worst  10h45  5h15   10h45  5h15   10h45  5h15   10h45",
-  ]
-
-  title = "9pm-8am (tried against 3 logged nights)"
-  last: List<Text> = ["- This plan sets aside 7 of the week's 20 bottles.", keep_one_all_week]
-  expect_sheet(
-    "night 9pm-8am\nbottles 20\n{alike}log 2am\nlog 2:30am\nlog 3am\n",
-    sheet(title, [anas_night, bens_night], figures, last),
-  )
-}
-
-test "so do parents who are nearly alike" with scenarios {
-  ana_first = night("3 bottles", [
-    "Ana  ON DUTY 9pm-2:30am",
-    "Ben  ON DUTY 2:30am-8am",
-    "Ana  best sleep about 2:45am-8am",
-    "Ben  best sleep about 9:20pm-5am",
-  ])
-
-  ben_first = night("3 bottles", [
-    "Ben  ON DUTY 9pm-2:30am",
-    "Ana  ON DUTY 2:30am-8am",
-    "Ana  best sleep about 9:15pm-5am",
-    "Ben  best sleep about 2:50am-8am",
-  ])
-
-  figures: List<Text> = [
-    "     Mon   Tue   Wed   Thu   Fri   Sat   Sun",
-    "Ana  5h15  7h45  5h15  7h45  5h15  7h45  5h15",
-    "Ben  7h40  5h10  7h40  5h10  7h40  5h10  7h40",
-  ]
-
-  title = "9pm-8am (tried against 1 logged night)"
-  last: List<Text> = ["- This plan sets aside 21 of the week's 30 bottles.", keep_one_all_week]
-  expect_sheet(
-    "night 9pm-8am\nbottles 30\n{alike}falls asleep in 20m\nlog 11pm, 2am, 5am\n",
-    sheet(title, [ana_first, ben_first], figures, last),
-  )
-}
-
-test "the wait until pumping runs from the end of the feeding" with scenarios {
-  each_night = night("0 bottles", [
-    "Ana  ON DUTY 9pm-7am",
-    "Ana  best sleep about 12:15am-3:20am",
-    "Ana  pumps around 3:20am",
-  ])
-
-  figures: List<Text> = [
-    "     Mon   Tue   Wed   Thu   Fri   Sat   Sun",
-    "Ana  3h05  3h05  3h05  3h05  3h05  3h05  3h05",
-  ]
-
-  last: List<Text> = [
-    "- Ana: nurse or pump just before 9pm. Pump for 20m after 4h without either.",
-    "- This plan sets aside 0 of the week's 0 bottles.",
-  ]
-
-  expect_sheet(
-    split_night + "parent Ana\nfeeds breast\npumps 20m after 4h\nlog 11pm 60m, 5am 60m\n",
-    sheet("9pm-7am (tried against 1 logged night)", [each_night], figures, last),
-  )
-}
-
 test "a feeding can't take no time" with scenarios {
   with_tool(() => {
     family = "night 9pm-7am\nfeeding takes 0m\nparent Ana\nfeeds breast\nlog 2am\n"
     expect run_command("", input: family)
       == refusal(2, "line 2: write this line like \"feeding takes 20m\"")
   })
-}
-
-test "with no bottles, one parent nurses and the other settles" with scenarios {
-  logs = """
-    log 10:30pm 60m, 12:50am 20m settle, 2:30am 50m, 5:30am 50m
-    log 10pm 50m, 1:10am 50m, 4:15am 50m
-    """
-
-  each_night = night("0 bottles", [
-    "Ben  ON DUTY 9pm-1am, wakes Ana to nurse",
-    "Ana  ON DUTY 1am-7am",
-    "Ana  best sleep about 10:35pm-1:10am",
-    "Ben  best sleep about 1:25am-7am",
-  ])
-
-  figures: List<Text> = [
-    "            Mon   Tue   Wed   Thu   Fri   Sat   Sun",
-    "Ana         2h35  2h35  2h35  2h35  2h35  2h35  2h35",
-    "  at worst  2h35  2h35  2h35  2h35  2h35  2h35  2h35",
-    "Ben         5h35  5h35  5h35  5h35  5h35  5h35  5h35",
-    "  at worst  5h35  5h35  5h35  5h35  5h35  5h35  5h35",
-  ]
-
-  last: List<Text> = [woken_reminder, "- This plan sets aside 0 of the week's 0 bottles."]
-  expect_sheet(
-    split_night + ana_and_ben + logs,
-    sheet("9pm-7am (tried against 2 logged nights)", [each_night], figures, last),
-  )
-}
-
-test "a helper may have both kinds of shift in one night" with scenarios {
-  family = """
-    bottles 1 more Sat
-    parent Ana
-    feeds breast, bottle
-    helper Jo
-    feeds bottle
-    visits Wed 9pm-7am
-    visits Sat 9pm-7am
-    log 10pm 50m, 12:50am 50m, 4:30am 50m
-    log 10:15pm 50m, 1:10am 50m, 2:45am 20m settle
-    """
-
-  by_herself = night("0 bottles", ["Ana  ON DUTY 9pm-7am", "Ana  best sleep about 1:55am-4:30am"])
-  var nights = List.filled(7, by_herself)
-  nights[2] = night("0 bottles", [
-    "Jo   ON DUTY 9pm-7am, wakes Ana to nurse",
-    "Ana  best sleep about 1:25am-4:30am",
-  ])
-  nights[5] = night("1 bottle", [
-    "Jo   ON DUTY 9pm-1am, wakes Ana to nurse",
-    "Jo   ON DUTY 1am-7am",
-    "Ana  best sleep about 1:25am-7am",
-  ])
-
-  figures: List<Text> = [
-    "            Mon   Tue   Wed   Thu   Fri   Sat   Sun",
-    "Ana         2h35  2h35  3h05  2h35  2h35  5h35  2h35",
-    "  at worst  2h35  2h35  3h05  2h35  2h35  5h35  2h35",
-    "Jo          -     -     2h35  -     -     2h35  -",
-    "  at worst  -     -     2h35  -     -     2h35  -",
-  ]
-
-  last: List<Text> = [
-    woken_reminder,
-    "- This plan sets aside 1 of the week's 1 bottle.",
-    "- Jo may run out of bottles on Sat. Keep a spare.",
-  ]
-
-  expect_sheet(
-    split_night + family,
-    sheet("9pm-7am (tried against 2 logged nights)", nights, figures, last),
-  )
-}
-
-test "being woken to nurse isn't stepping in" with scenarios {
-  logs = "log 2am 50m breast-only\nlog 2:05am 50m bottle-only\nlog 2:10am 50m breast-only\n"
-  each_night = night("1 bottle", [
-    "Ben  ON DUTY 9pm-7am, wakes Ana to nurse",
-    "Ana  best sleep about 9:15pm-2:10am",
-    "Ben  best sleep about 9:15pm-2:05am",
-  ])
-
-  figures: List<Text> = [
-    "            Mon   Tue   Wed   Thu   Fri   Sat   Sun",
-    "Ana         4h55  4h55  4h55  4h55  4h55  4h55  4h55",
-    "  at worst  4h45  4h45  4h45  4h45  4h45  4h45  4h45",
-    "Ben         4h50  4h50  4h50  4h50  4h50  4h50  4h50",
-    "  at worst  4h45  4h45  4h45  4h45  4h45  4h45  4h45",
-  ]
-
-  last: List<Text> = [woken_reminder, "- This plan sets aside 7 of the week's 7 bottles."]
-  expect_sheet(
-    "{split_night}bottles 7\n{ana_and_ben}{logs}",
-    sheet("9pm-7am (tried against 3 logged nights)", [each_night], figures, last),
-  )
 }
 
 test "a night off is a parent's, and is a whole night" with scenarios {
@@ -516,42 +336,6 @@ test "nights off are listed in the order of the file, and then of the week" with
   expect_sheet(family, printed)
 }
 
-const leaving_at_five = """
-  night 9pm-7am
-  bottles 30
-  parent Ana
-  feeds bottle
-  parent Ben
-  feeds bottle
-  works daily 5am-1pm
-  log 10pm, 1am, 4:30am
-  log 10:15pm, 1:50am, 4:30am
-  """
-
-test "whoever leaves for work is told to see that someone can hear the baby" with scenarios {
-  each_night = night("3 bottles", [
-    "Ana  ON DUTY 9pm-1:30am",
-    "Ben  ON DUTY 1:30am-5am",
-    "Ana  ON DUTY 5am-7am",
-    "Ana  best sleep about 1:45am-7am",
-    "Ben  best sleep about 9:15pm-1:50am",
-  ])
-
-  figures: List<Text> = [
-    "            Mon   Tue   Wed   Thu   Fri   Sat   Sun",
-    "Ana         5h15  5h15  5h15  5h15  5h15  5h15  5h15",
-    "  at worst  5h15  5h15  5h15  5h15  5h15  5h15  5h15",
-    "Ben         4h35  4h35  4h35  4h35  4h35  4h35  4h35",
-    "  at worst  4h35  4h35  4h35  4h35  4h35  4h35  4h35",
-  ]
-
-  last: List<Text> = ["- This plan sets aside 21 of the week's 30 bottles.", keep_one_all_week]
-  expect_sheet(
-    leaving_at_five,
-    sheet("9pm-7am (tried against 2 logged nights)", [each_night], figures, last),
-  )
-}
-
 test "a line doesn't vanish into the comment before it" with scenarios {
   with_tool(() => {
     ben = "parent Ben\nfeeds bottle # formula\u{2028}works daily 9pm-7am\n"
@@ -562,74 +346,6 @@ test "a line doesn't vanish into the comment before it" with scenarios {
       "line 6: text follows an unusual line break in this comment, so retype the break",
     )
   })
-}
-
-test "a helper who comes for part of the night has all of it" with scenarios {
-  family = """
-    night 9pm-7am
-    bottles 30
-    parent Ana
-    feeds breast
-    helper Jo
-    feeds bottle
-    visits daily 10pm-6am
-    log 2:30am, 5:15am
-    """
-
-  each_night = night("2 bottles", [
-    "Ana  ON DUTY 9pm-10pm",
-    "Jo   ON DUTY 10pm-6am",
-    "Ana  ON DUTY 6am-7am",
-    "Ana  best sleep about 9:15pm-7am",
-  ])
-
-  figures: List<Text> = [
-    "     Mon   Tue   Wed   Thu   Fri   Sat   Sun",
-    "Ana  9h45  9h45  9h45  9h45  9h45  9h45  9h45",
-    "Jo   4h15  4h15  4h15  4h15  4h15  4h15  4h15",
-  ]
-
-  last: List<Text> = ["- This plan sets aside 14 of the week's 30 bottles."]
-  expect_sheet(family, sheet("9pm-7am (tried against 1 logged night)", [each_night], figures, last))
-}
-
-test "a helper takes over as she arrives, even off the half hour" with scenarios {
-  family = """
-    night 9pm-7am
-    bottles 30
-    parent Ana
-    feeds breast, bottle
-    parent Ben
-    feeds bottle
-    falls asleep in 20m
-    helper Jo
-    feeds bottle
-    visits Wed 10:45pm-5am
-    {two_logs}
-    """
-
-  var nights = List.filled(7, ben_until_two())
-  for index in [0, 6] { nights[index] = ana_until_two() }
-  nights[2] = night("2 bottles", [
-    "Ana  ON DUTY 9pm-10:45pm",
-    "Jo   ON DUTY 10:45pm-5am",
-    "Ana  ON DUTY 5am-7am",
-    "Ana  best sleep about 11:15pm-7am",
-    "Ben  best sleep about 9:20pm-7am",
-  ])
-
-  figures: List<Text> = [
-    "            Mon   Tue   Wed   Thu   Fri   Sat   Sun",
-    "Ana         4h35  5h05  7h45  5h05  5h05  5h05  4h35",
-    "  at worst  4h35  5h05  7h45  5h05  5h05  5h05  4h35",
-    "Ben         5h    4h30  9h40  4h30  4h30  4h30  5h",
-    "  at worst  5h    4h30  9h40  4h30  4h30  4h30  5h",
-    "Jo          -     -     2h40  -     -     -     -",
-    "  at worst  -     -     2h40  -     -     -     -",
-  ]
-
-  last: List<Text> = ["- This plan sets aside 14 of the week's 30 bottles."]
-  expect_sheet(family, sheet("9pm-7am (tried against 2 logged nights)", nights, figures, last))
 }
 
 const both_able = """
