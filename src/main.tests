@@ -26,6 +26,8 @@ test "without a safe plan, there's a reason and no plan" with scenarios {
   with_tool(() => {
     expect run_command("", input: alone + "feeds breast\nworks Thu 6am-2pm")
       == refusal(1, "no safe plan: nobody is home at 6am on Wednesday night")
+    expect run_command("", input: alone + "feeds breast\nworks Thu 6:15am-2pm")
+      == refusal(1, "no safe plan: nobody is home at 6:15am on Wednesday night")
     expect run_command("", input: alone + "feeds bottle\nbottles 3")
       == refusal(1, "no safe plan: by Wednesday night you need 4 bottles in all, and have 3")
 

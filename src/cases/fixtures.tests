@@ -1,6 +1,6 @@
 // What the cases in this folder share. Each file here runs the real main on one subject.
 import server/scenarios { CommandResult, run_command }
-import ../clock
+import ../clock { Day }
 import ../main { with_tool }
 
 pub const ana_and_ben = "parent Ana\nfeeds breast\nparent Ben\nfeeds bottle\n"
@@ -17,13 +17,19 @@ pub data Block { bottles: Text, rows: List<Text> }
 
 pub fn night(bottles: Str, rows: [Text]) -> Block { Block { bottles, rows } }
 
-// A whole sheet from Monday. `nights` start over if there are too few, and `last` are the reminders
+// A whole sheet for a week. `nights` start over if there are too few, and `last` are the reminders
 // after the four that every sheet has.
-pub fn sheet(title: Str, nights: [Block], figures: [Text], last: [Text]) -> Text {
+pub fn sheet(
+  title: Str,
+  nights: [Block],
+  figures: [Text],
+  last: [Text],
+  first_day: Day = :monday,
+) -> Text {
   var text = "WHO HAS THE BABY, {title}\n\n"
-  for index, day in clock.Day.all {
+  for index in 0..7 {
     Block { bottles, rows } = nights[index % nights.size]
-    margin: List<Text> = ["{day.title} night", bottles]
+    margin: List<Text> = ["{first_day.plus(index).title} night", bottles]
     for line, row in rows { text += "{(margin.get(line) else "").pad_end(17)}{row}\n" }
 
     text += "\n"

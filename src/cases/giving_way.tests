@@ -114,6 +114,39 @@ test "the nights off that the bottles can't cover are given up" with scenarios {
   expect_sheet(family, sheet("9pm-7am (tried against 1 logged night)", nights, figures, last))
 }
 
+test "when bottles are short, a night that both ask for goes a parent at a time" with scenarios {
+  family = """
+    night 9pm-7am
+    parent Ana
+    feeds breast
+    off Sat, Sun
+    parent Ben
+    feeds bottle
+    off Sat
+    log 11pm, 2am, 5am
+    """
+
+  each_night = night("0 bottles", [
+    "Ana  ON DUTY 9pm-7am",
+    "Ana  best sleep about 11:45pm-2am",
+    "Ben  best sleep about 9:15pm-7am",
+  ])
+
+  figures: List<Text> = [
+    "     Mon   Tue   Wed   Thu   Fri   Sat   Sun",
+    "Ana  2h15  2h15  2h15  2h15  2h15  2h15  2h15",
+    "Ben  9h45  9h45  9h45  9h45  9h45  9h45  9h45",
+  ]
+
+  last: List<Text> = [
+    "- Ana is needed on Sat, Sun after all, as bottles are short.",
+    "- Ben has the night off on Sat.",
+    "- This plan sets aside 0 of the week's 0 bottles.",
+  ]
+
+  expect_sheet(family, sheet("9pm-7am (tried against 1 logged night)", [each_night], figures, last))
+}
+
 test "a parent's reminders about nights off come together" with scenarios {
   with_tool(() => {
     ana = "feeds breast\noff Mon, Wed, Fri\nbottles 1 more Wed\n"

@@ -107,3 +107,47 @@ test "whoever leaves for work is told to see that someone can hear the baby" wit
     sheet("9pm-7am (tried against 2 logged nights)", [each_night], figures, last),
   )
 }
+
+test "a night may have three handovers, if two are as a helper comes and goes" with scenarios {
+  family = """
+    night 9pm-8am
+    bottles 30
+    parent Ana
+    feeds breast, bottle
+    parent Ben
+    feeds bottle
+    falls asleep in 20m
+    works daily 5am-3pm
+    helper Jo
+    feeds bottle
+    visits daily 1:30am-3:45am
+    log 9:25pm, 11:55pm, 2:10am, 3:50am, 6:15am
+    log 11:05pm, 1:25am, 4:25am, 6:30am
+    log 9pm, 10:45pm, 1:40am, 5am, 7:05am
+    """
+
+  each_night = night("2 bottles", [
+    "Ana  ON DUTY 9pm-1:30am",
+    "Jo   ON DUTY 1:30am-3:45am",
+    "Ben  ON DUTY 3:45am-4:30am",
+    "Ana  ON DUTY 4:30am-8am",
+    "Ana  best sleep about 11:30pm-5am",
+    "Ben  best sleep about 9:20pm-4:25am",
+  ])
+
+  figures: List<Text> = [
+    "            Mon   Tue   Wed   Thu   Fri   Sat   Sun",
+    "Ana         5h30  5h30  5h30  5h30  5h30  5h30  5h30",
+    "  at worst  4h20  4h20  4h20  4h20  4h20  4h20  4h20",
+    "Ben         7h05  7h05  7h05  7h05  7h05  7h05  7h05",
+    "  at worst  6h30  6h30  6h30  6h30  6h30  6h30  6h30",
+    "Jo          1h20  1h20  1h20  1h20  1h20  1h20  1h20",
+    "  at worst  50m   50m   50m   50m   50m   50m   50m",
+  ]
+
+  last: List<Text> = ["- This plan sets aside 14 of the week's 30 bottles."]
+  expect_sheet(
+    family,
+    sheet("9pm-8am (tried against 3 logged nights)", [each_night], figures, last),
+  )
+}
