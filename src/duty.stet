@@ -7,7 +7,8 @@ import ./rota { Post, Rota, Shift }
 pub type Night {
   pub readonly family: Household,
   pub readonly day: Day,
-  pub readonly given_up: List<Size>,  // Those whose night off is planned as if they hadn't asked.
+  // Planned as if they hadn't asked to have it off.
+  pub readonly parents_giving_up: List<Size>,
   pub readonly absences: List<List<Span>>,  // For each person, worked out once for the search.
 
   // For each need, the times when nobody who can give it is home.
@@ -21,12 +22,18 @@ pub type Night {
   claim @gaps.size == Need.all.size
   claim every need: Need { are_gaps(@gaps[Int(need)], @family, @day, need) }
 
-pub fn Night.new(take family: Household, day: Day, take given_up: List<Size> = []) -> Night {
-  claim result.family == old family and result.day == day and result.given_up == old given_up
+pub fn Night.new(
+  take family: Household,
+  day: Day,
+  take parents_giving_up: List<Size> = [],
+) -> Night {
+  claim result.family == old family
+    and result.day == day
+    and result.parents_giving_up == old parents_giving_up
 
   absences = family.people.map(person => person.absences(day))
   gaps = Need.all.map(need => gaps_in(family, day, need))
-  Night { family, day, given_up, absences, gaps }
+  Night { family, day, parents_giving_up, absences, gaps }
 }
 
 fn gaps_in(family: Household, day: Day, need: Need) -> List<Span> {
@@ -188,21 +195,18 @@ pub proof fn one_more_is_enough(family: Household, day: Day, rota: Rota, bottles
   claim can_always_feed(family, day, rota, bottles + 1)
 }
 
-// The shift is safe, and breaks into a night off only where it has to.
-pub spec fn Night.permits(self, shift: Shift) -> Bool {
+// These three are `is_safe_shift`, `is_covered` and `is_safe`, with the nights off respected too.
+pub spec fn Night.is_safe_shift_with_nights_off(self, shift: Shift) -> Bool {
   is_safe_shift(@family, @day, shift) and @respects_nights_off(shift)
 }
 
-pub spec fn Night.allows(self, rota: Rota, bottles: Int) -> Bool {
-  is_safe(@family, @day, rota, bottles)
-    and every shift in rota.shifts { @respects_nights_off(shift) }
+pub spec fn Night.is_covered_with_nights_off(self, rota: Rota) -> Bool {
+  is_covered(@family, @day, rota) and every shift in rota.shifts { @respects_nights_off(shift) }
 }
 
-// The rota is allowed if there are plenty of bottles.
-pub spec fn Night.is_covered_by(self, rota: Rota) -> Bool {
-  rota.start == @family.hours.start
-    and rota.end == @family.hours.end
-    and every shift in rota.shifts { @permits(shift) }
+pub spec fn Night.is_safe_with_nights_off(self, rota: Rota, bottles: Int) -> Bool {
+  is_safe(@family, @day, rota, bottles)
+    and every shift in rota.shifts { @respects_nights_off(shift) }
 }
 
 pub fn Night.is_home(self, carer: Size, span: Span) -> Bool {
@@ -215,20 +219,22 @@ pub fn Night.is_home(self, carer: Size, span: Span) -> Bool {
 }
 
 // Whether this person asked for the night off, and it hasn't been given up.
-pub fn Night.is_off(self, carer: Size) -> Bool {
+pub fn Night.keeps_night_off(self, carer: Size) -> Bool {
   @family.people.get(carer) is some(person)
     and person.nights_off.has(@day)
-    and not @given_up.has(carer)
+    and not @parents_giving_up.has(carer)
 }
 
-// Whether anyone is home at this minute who doesn't have the night off.
+// Whether anyone is home at this minute who doesn't keep the night off.
 pub fn Night.has_someone_free(self, minute: Minute) -> Bool {
-  any carer, person in @family.people { not @is_off(carer) and person.is_home(@day, minute) }
+  any carer, person in @family.people {
+    not @keeps_night_off(carer) and person.is_home(@day, minute)
+  }
 }
 
-// Someone with the night off may be on duty only while everyone who is home has it too.
+// Someone who keeps the night off may be on duty only while everyone who is home keeps it too.
 pub fn Night.respects_nights_off(self, shift: Shift) -> Bool {
-  not @is_off(shift.carer)
+  not @keeps_night_off(shift.carer)
     or every minute in shift.span.start..shift.span.end { not @has_someone_free(minute) }
 }
 
@@ -288,9 +294,10 @@ fn Night.has_answer_to(self, waking: Waking) -> Bool {
   @has_on_hand(waking.need, @family.feeding(waking).span) and @has_on_hand(:settle, settling.span)
 }
 
-// Whether the shift is permitted. Unless others may step in, each waking has to go as planned.
+// Whether the shift is safe and respects the nights off. Unless others may step in, each waking has
+// to go as planned too.
 pub fn Night.can_take(self, shift: Shift, may_step_in: Bool = true) -> Bool {
-  claim if may_step_in { result == @permits(shift) }
+  claim if may_step_in { result == @is_safe_shift_with_nights_off(shift) }
 
   shift.carer < @family.people.size
     and @is_home(shift.carer, shift.span)
@@ -321,14 +328,15 @@ fn Night.is_by_bottle(self, rota: Rota, waking: Waking) -> Bool {
   }
 }
 
-// The bottles to set aside for this rota, or none if no number of them would allow it.
+// The bottles to set aside for this rota, or none if it's unsafe with any number of them, or
+// breaks into a night off.
 pub fn Night.bottles_needed(self, rota: Rota) -> Size? {
-  claim (result is not none) == @is_covered_by(rota)
-  claim if result is some(bottles) { @allows(rota, bottles) }
+  claim (result is not none) == @is_covered_with_nights_off(rota)
+  claim if result is some(bottles) { @is_safe_with_nights_off(rota, bottles) }
 
-  // No rota that's allowed is refused, and none is asked for more bottles than it needs.
+  // No rota is asked for more bottles than it needs.
   claim every enough: Size {
-    if @allows(rota, enough) { result is some(bottles) and bottles <= enough }
+    if @is_safe_with_nights_off(rota, enough) { result is some(bottles) and bottles <= enough }
   }
 
   if rota.start != @family.hours.start or rota.end != @family.hours.end { return none }

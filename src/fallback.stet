@@ -20,15 +20,17 @@ pub spec fn has_no_safe_rota(night: Night) -> Bool {
 // The rota is safe with any number of bottles, set aside or in the house, that would do for any
 // other.
 pub spec fn is_thriftiest(night: Night, rota: Rota) -> Bool {
-  night.is_covered_by(rota)
+  night.is_covered_with_nights_off(rota)
     and every other: Rota {
       every bottles: Size {
-        if night.allows(other, bottles) { night.allows(rota, bottles) }
+        if night.is_safe_with_nights_off(other, bottles) {
+          night.is_safe_with_nights_off(rota, bottles)
+        }
       }
     }
     and every other: Rota {
       every stock: Int {
-        if night.is_covered_by(other)
+        if night.is_covered_with_nights_off(other)
             and duty.can_always_feed(night.family, night.day, other, stock) {
           duty.can_always_feed(night.family, night.day, rota, stock)
         }
@@ -92,7 +94,7 @@ pub fn thriftiest_at(night: Night, times: [Minute], may_step_in: Bool) -> Rota? 
 // current one.
 fn thriftiest_post(night: Night, span: Span, current: Post?, may_step_in: Bool) -> Post? {
   claim if may_step_in and result is none {
-    every post: Post { not night.permits(post.during(span)) }
+    every post: Post { not night.is_safe_shift_with_nights_off(post.during(span)) }
   }
 
   posts = night.posts()

@@ -63,7 +63,7 @@ pub fn Adult.is_home(self, day: Int, minute: Int) -> Bool {
   not @work.any(trip => trip.has(day, minute))
 }
 
-pub fn Adult.is_off(self, day: Int) -> Bool { @off.has(day) and not @given_up.has(day) }
+pub fn Adult.keeps_night_off(self, day: Int) -> Bool { @off.has(day) and not @given_up.has(day) }
 
 pub fn Family.day_of(self, night: Int) -> Int { (@first_day + night) % 7 }
 

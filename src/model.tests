@@ -120,8 +120,8 @@ fn has_only_bottles(family: Family, watch: Watch) -> Bool {
 // What one shift takes, or none if it isn't safe or needlessly breaks into a night off.
 fn tally_of(family: Family, day: Int, watch: Watch, shift: Period) -> Tally? {
   if not watches(family).has(watch) { return none }
-  if family.adults[watch.who].is_off(day) {
-    free = family.adults.filter(adult => not adult.is_off(day))
+  if family.adults[watch.who].keeps_night_off(day) {
+    free = family.adults.filter(adult => not adult.keeps_night_off(day))
     if any minute in shift.from..shift.to { free.any(adult => adult.is_home(day, minute)) } {
       return none
     }
@@ -841,7 +841,7 @@ test "those nights off are given in full, broken into and given up, even in one 
     family = giving_up(short_family(seed))
     nights = check(short_family(seed)) else continue
     for who, adult in family.adults {
-      off = nights.filter(night => adult.is_off(night.day))
+      off = nights.filter(night => adult.keeps_night_off(night.day))
       if off.any(night => night.has_shift(who)) { broken_into += 1 }
       if not off.is_empty() and not adult.given_up.is_empty() { kept_beside += 1 }
     }

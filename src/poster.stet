@@ -229,18 +229,20 @@ spec fn is_so(wish: Wish, plan: NightPlan, carer: Size) -> Bool {
   has_shift = any shift in plan.rota.shifts { shift.carer == carer }
   match wish {
     :granted => not has_shift
-    :nobody_else => has_shift and plan.night.is_off(carer) and every shift in plan.rota.shifts {
-      every minute in shift.span.start..shift.span.end {
-        if shift.carer == carer { not plan.night.has_someone_free(minute) }
+    :nobody_else => has_shift
+      and plan.night.keeps_night_off(carer)
+      and every shift in plan.rota.shifts {
+        every minute in shift.span.start..shift.span.end {
+          if shift.carer == carer { not plan.night.has_someone_free(minute) }
+        }
       }
-    }
-    :bottles_short => has_shift and plan.night.given_up.has(carer)
+    :bottles_short => has_shift and plan.night.parents_giving_up.has(carer)
   }
 }
 
 fn wish_in(plan: NightPlan, carer: Size) -> Wish {
   if plan.rota.shifts.all(shift => shift.carer != carer) { return :granted }
-  if plan.night.given_up.has(carer) { :bottles_short } else { :nobody_else }
+  if plan.night.parents_giving_up.has(carer) { :bottles_short } else { :nobody_else }
 }
 
 // The days that one of this person's reminders about nights off lists, in the week's order.

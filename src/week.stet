@@ -55,11 +55,15 @@ fn with_nights_off(family: Household) -> List<NightPlan> {
     has_no_safe_week(family)
   }
 
-  wished = List.filled_by(7, index => thriftiest_plan(family, index, given_up: []))
+  wished = List.filled_by(7, index => thriftiest_plan(family, index, parents_giving_up: []))
   if first_shortage(family, wished) is none { return wished }
 
   var week = List.filled_by(7, index => {
-    thriftiest_plan(family, index, given_up: family.asking_off(family.first_day.plus(index)))
+    thriftiest_plan(
+      family,
+      index,
+      parents_giving_up: family.asking_off(family.first_day.plus(index)),
+    )
   })
 
   if first_shortage(family, week) is some(index) {
@@ -91,10 +95,10 @@ fn keep_if_possible(family: Household, edit week: List<NightPlan>, index: Size, 
     has_no_safe_week(family)
   }
 
-  given_up = week[index].night.given_up
-  if not given_up.has(carer) { return }
+  parents_giving_up = week[index].night.parents_giving_up
+  if not parents_giving_up.has(carer) { return }
   var tried = copy week
-  tried[index] = thriftiest_plan(family, index, given_up.filter(other => other != carer))
+  tried[index] = thriftiest_plan(family, index, parents_giving_up.filter(other => other != carer))
   if first_shortage(family, tried) is none {
     proof goes_on_with(family, week, tried, index, carer)
     week = tried
@@ -110,7 +114,7 @@ pub spec fn is_sound(family: Household, week: [NightPlan]) -> Bool {
   week.size == 7 and every index, each in week {
     each.night.family == family
       and each.night.day == family.first_day.plus(index)
-      and each.night.allows(each.rota, each.bottles)
+      and each.night.is_safe_with_nights_off(each.rota, each.bottles)
       and week[..index + 1].sum(earlier => earlier.bottles) <= family.bottles_by(index)
       and duty.can_always_feed(
         family,
@@ -130,7 +134,7 @@ spec fn has_no_safe_week(family: Household) -> Bool {
 spec fn gives_way_rightly(family: Household, week: [NightPlan]) -> Bool {
   every index, each in week {
     every parent in 0..family.people.size {
-      if each.night.given_up.has(parent) {
+      if each.night.parents_giving_up.has(parent) {
         cannot_keep_all(family) and cannot_keep(family, week, index, parent)
       }
     }
@@ -139,7 +143,8 @@ spec fn gives_way_rightly(family: Household, week: [NightPlan]) -> Bool {
 
 spec fn cannot_keep_all(family: Household) -> Bool {
   every other: List<NightPlan> {
-    not (is_sound(family, other) and every each in other { each.night.given_up.is_empty() })
+    not (is_sound(family, other)
+      and every each in other { each.night.parents_giving_up.is_empty() })
   }
 }
 
@@ -159,9 +164,9 @@ spec fn adds_one(
 ) -> Bool {
   other.size == week.size and every index, each in week {
     every carer in 0..family.people.size {
-      other[index].night.is_off(carer)
+      other[index].night.keeps_night_off(carer)
         == if is_before(index, carer, night, parent) {
-          each.night.is_off(carer)
+          each.night.keeps_night_off(carer)
         } else {
           index == night and carer == parent
         }
@@ -207,15 +212,15 @@ fn first_shortage(family: Household, week: [NightPlan]) -> Size? {
   none
 }
 
-fn thriftiest_plan(family: Household, index: Size, given_up: [Size]) -> NightPlan {
+fn thriftiest_plan(family: Household, index: Size, parents_giving_up: [Size]) -> NightPlan {
   require index < 7
   claim if succeeds {
-    is_thriftiest_on(family, index, result) and result.night.given_up == given_up
+    is_thriftiest_on(family, index, result) and result.night.parents_giving_up == parents_giving_up
   } else {
     has_no_safe_week(family)
   }
 
-  night = Night(family, family.first_day.plus(index), given_up)
+  night = Night(family, family.first_day.plus(index), parents_giving_up)
   rota = fallback.thriftiest(night)
   bottles = night.bottles_needed(rota) else panic("the thriftiest rota is safe")
   NightPlan { night, rota, bottles }

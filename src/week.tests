@@ -11,7 +11,7 @@ fn set_aside(lines: Str) -> List<Int> { plan(monday(lines).family).map(each => I
 fn given_up(lines: Str) -> Text {
   family = monday(lines).family
   plan(family)
-    .flat_map(each => each.night.given_up.map(parent => {
+    .flat_map(each => each.night.parents_giving_up.map(parent => {
       "{each.night.day.short_title()} {family.people[parent].name}"
     }))
     .join(", ")

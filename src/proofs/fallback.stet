@@ -9,21 +9,21 @@ spec fn is_safe_at(night: Night, post: Post, minute: Int) -> Bool {
     }))
 }
 
-spec fn may_have(night: Night, post: Post, minute: Int) -> Bool {
+spec fn is_safe_with_nights_off_at(night: Night, post: Post, minute: Int) -> Bool {
   night.family.hours.covers(minute)
-    and night.permits(post.during(Span { start: minute, end: minute + 1 }))
+    and night.is_safe_shift_with_nights_off(post.during(Span { start: minute, end: minute + 1 }))
 }
 
 // A night off never leaves a minute with nobody to take it.
 proof fn someone_may_have(night: Night, post: Post, minute: Minute) {
   claim if is_safe_at(night, post, minute) {
-    any other: Post { may_have(night, other, minute) }
+    any other: Post { is_safe_with_nights_off_at(night, other, minute) }
   }
 
-  if is_safe_at(night, post, minute) and not may_have(night, post, minute) {
+  if is_safe_at(night, post, minute) and not is_safe_with_nights_off_at(night, post, minute) {
     prove every carer, person in night.family.people {
-      if not night.is_off(carer) and person.is_home(night.day, minute) {
-        may_have(night, Post { carer }, minute)
+      if not night.keeps_night_off(carer) and person.is_home(night.day, minute) {
+        is_safe_with_nights_off_at(night, Post { carer }, minute)
       }
     }
   }
@@ -36,8 +36,8 @@ spec fn has_only_bottles(night: Night, post: Post) -> Bool {
 
 // `post` may have this minute, and has someone nurse unless no post that may have it does.
 spec fn is_thrifty(night: Night, post: Post, minute: Int) -> Bool {
-  may_have(night, post, minute) and every other: Post {
-    if has_only_bottles(night, post) and may_have(night, other, minute) {
+  is_safe_with_nights_off_at(night, post, minute) and every other: Post {
+    if has_only_bottles(night, post) and is_safe_with_nights_off_at(night, other, minute) {
       has_only_bottles(night, other)
     }
   }
@@ -62,24 +62,24 @@ proof fn has_a_safe_carer(night: Night, rota: Rota, minute: Minute) {
 
 proof fn has_a_carer(night: Night, rota: Rota, minute: Minute) {
   require night.family.hours.covers(minute)
-  claim if night.is_covered_by(rota) {
+  claim if night.is_covered_with_nights_off(rota) {
     any shift in rota.shifts {
-      shift.span.covers(minute) and may_have(night, shift.post(), minute)
+      shift.span.covers(minute) and is_safe_with_nights_off_at(night, shift.post(), minute)
     }
   }
 
-  if night.is_covered_by(rota) {
+  if night.is_covered_with_nights_off(rota) {
     prove every shift in rota.shifts {
-      if shift.span.covers(minute) { may_have(night, shift.post(), minute) }
+      if shift.span.covers(minute) { is_safe_with_nights_off_at(night, shift.post(), minute) }
     }
 
-    prove may_have(night, rota.post_at(minute), minute)
+    prove is_safe_with_nights_off_at(night, rota.post_at(minute), minute)
   }
 }
 
 // Wherever a thrifty rota takes a bottle, so does any other.
 proof fn feeds_no_more(night: Night, rota: Rota, other: Rota, waking: Waking) {
-  require is_all_thrifty(night, rota) and night.is_covered_by(other)
+  require is_all_thrifty(night, rota) and night.is_covered_with_nights_off(other)
   require night.family.hours.covers(waking.span.start)
   claim if duty.is_bottle_fed(night.family, night.day, rota.shifts, waking) {
     duty.is_bottle_fed(night.family, night.day, other.shifts, waking)
@@ -89,9 +89,9 @@ proof fn feeds_no_more(night: Night, rota: Rota, other: Rota, waking: Waking) {
 }
 
 proof fn takes_no_more(night: Night, rota: Rota, other: Rota, bottles: Size) {
-  require night.is_covered_by(rota) and is_all_thrifty(night, rota)
-  require night.allows(other, bottles)
-  claim night.allows(rota, bottles)
+  require night.is_covered_with_nights_off(rota) and is_all_thrifty(night, rota)
+  require night.is_safe_with_nights_off(other, bottles)
+  claim night.is_safe_with_nights_off(rota, bottles)
 
   spec people = night.family.people
   prove every shift in rota.shifts {
@@ -114,8 +114,11 @@ proof fn takes_no_more(night: Night, rota: Rota, other: Rota, bottles: Size) {
 }
 
 proof fn is_safe_throughout(night: Night, shift: Shift) {
-  require every minute in shift.span.start..shift.span.end { may_have(night, shift.post(), minute) }
-  claim night.permits(shift)
+  require every minute in shift.span.start..shift.span.end {
+    is_safe_with_nights_off_at(night, shift.post(), minute)
+  }
+
+  claim night.is_safe_shift_with_nights_off(shift)
 
   prove every log in night.family.logs {
     every waking in log {
@@ -125,7 +128,7 @@ proof fn is_safe_throughout(night: Night, shift: Shift) {
     }
   } by {
     if shift.span.covers(waking.span.start) {
-      prove may_have(night, shift.post(), waking.span.start)
+      prove is_safe_with_nights_off_at(night, shift.post(), waking.span.start)
     }
   }
 }
@@ -135,11 +138,15 @@ proof fn thrifty_is_thriftiest(night: Night, rota: Rota) {
   require is_all_thrifty(night, rota)
   claim is_thriftiest(night, rota)
 
-  prove every shift in rota.shifts { night.permits(shift) } by { is_safe_throughout(night, shift) }
+  prove every shift in rota.shifts { night.is_safe_shift_with_nights_off(shift) } by {
+    is_safe_throughout(night, shift)
+  }
 
   prove every other: Rota {
     every bottles: Size {
-      if night.allows(other, bottles) { night.allows(rota, bottles) }
+      if night.is_safe_with_nights_off(other, bottles) {
+        night.is_safe_with_nights_off(rota, bottles)
+      }
     }
   } by {
     takes_no_more(night, rota, other, bottles)

@@ -18,10 +18,10 @@ spec fn is_decided_up_to(family: Household, week: [NightPlan], night: Int, paren
     and has_reasons(family, week, night, parent)
     and every index, each in week {
       every carer, person in family.people {
-        if each.night.given_up.has(carer) {
+        if each.night.parents_giving_up.has(carer) {
           person.nights_off.has(each.night.day)
         } else {
-          is_before(index, carer, night, parent) or not each.night.is_off(carer)
+          is_before(index, carer, night, parent) or not each.night.keeps_night_off(carer)
         }
       }
     }
@@ -30,7 +30,7 @@ spec fn is_decided_up_to(family: Household, week: [NightPlan], night: Int, paren
 spec fn has_reasons(family: Household, week: [NightPlan], night: Int, parent: Int) -> Bool {
   every index, each in week {
     every carer in 0..family.people.size {
-      if each.night.given_up.has(carer) and is_before(index, carer, night, parent) {
+      if each.night.parents_giving_up.has(carer) and is_before(index, carer, night, parent) {
         cannot_keep(family, week, index, carer)
       }
     }
@@ -39,8 +39,10 @@ spec fn has_reasons(family: Household, week: [NightPlan], night: Int, parent: In
 
 // Either nobody has `night` off, or the same people have `other` off.
 spec fn binds(night: Night, other: Night) -> Bool {
-  (every carer in 0..night.family.people.size { not night.is_off(carer) })
-    or every carer in 0..night.family.people.size { night.is_off(carer) == other.is_off(carer) }
+  (every carer in 0..night.family.people.size { not night.keeps_night_off(carer) })
+    or every carer in 0..night.family.people.size {
+      night.keeps_night_off(carer) == other.keeps_night_off(carer)
+    }
 }
 
 // `other` is a safe week that has the nights off in `week`.
@@ -56,8 +58,8 @@ spec fn is_ruled_out(family: Household, week: [NightPlan]) -> Bool {
 
 proof fn allows_as_much(night: Night, other: Night, rota: Rota, bottles: Size) {
   require night.family == other.family and night.day == other.day and binds(night, other)
-  require other.allows(rota, bottles)
-  claim night.allows(rota, bottles)
+  require other.is_safe_with_nights_off(rota, bottles)
+  claim night.is_safe_with_nights_off(rota, bottles)
 }
 
 proof fn never_runs_short(
@@ -71,7 +73,7 @@ proof fn never_runs_short(
   claim needed_by(thriftiest, last) <= family.bottles_by(last)
 
   prove every index in 0..7 {
-    thriftiest[index].night.allows(week[index].rota, week[index].bottles)
+    thriftiest[index].night.is_safe_with_nights_off(week[index].rota, week[index].bottles)
   } by {
     allows_as_much(
       thriftiest[index].night,
@@ -112,11 +114,12 @@ spec fn is_tried(
     and is_thriftiest(family, tried)
     and 0 <= night < 7
     and 0 <= parent < family.people.size
-    and week[night].night.given_up.has(parent)
+    and week[night].night.parents_giving_up.has(parent)
     and every index in 0..7 {
       every carer in 0..family.people.size {
-        tried[index].night.given_up.has(carer)
-          == (week[index].night.given_up.has(carer) and (index != night or carer != parent))
+        tried[index].night.parents_giving_up.has(carer)
+          == (week[index].night.parents_giving_up.has(carer)
+            and (index != night or carer != parent))
       }
     }
 }
@@ -132,7 +135,7 @@ proof fn has_same_reason(
   require changed.size == week.size and every index, each in week {
     every carer in 0..family.people.size {
       if is_before(index, carer, night, parent) {
-        changed[index].night.is_off(carer) == each.night.is_off(carer)
+        changed[index].night.keeps_night_off(carer) == each.night.keeps_night_off(carer)
       }
     }
   }
@@ -158,12 +161,12 @@ proof fn goes_on_with(
 
   prove every index, each in tried {
     every carer in 0..family.people.size {
-      if each.night.given_up.has(carer) and is_before(index, carer, night, parent + 1) {
+      if each.night.parents_giving_up.has(carer) and is_before(index, carer, night, parent + 1) {
         cannot_keep(family, tried, index, carer)
       }
     }
   } by {
-    if each.night.given_up.has(carer) and is_before(index, carer, night, parent + 1) {
+    if each.night.parents_giving_up.has(carer) and is_before(index, carer, night, parent + 1) {
       has_same_reason(family, week, tried, index, carer)
     }
   }
