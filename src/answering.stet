@@ -5,6 +5,7 @@ import ./clock { Minute, Span }
 import ./duty { Night }
 import ./household { Need, Person, Waking }
 import ./rota { Post, Rota, Shift }
+import ./safety
 
 // The specification, minute by minute. It says nothing of how the functions below work.
 
@@ -15,15 +16,15 @@ pub spec fn nurses(person: Person, need: Need) -> Bool {
 
 spec fn is_able(night: Night, carer: Size, need: Need, minute: Int) -> Bool {
   person = night.family.people.get(carer) else return false
-  duty.is_able(person, night.day, need, minute)
+  safety.is_able(person, night.day, need, minute)
 }
 
 // Of those at home who can give it, one who would nurse, and then the first in the file.
 spec fn first_choice(night: Night, need: Need, minute: Int) -> Size? {
   people = night.family.people
   people.find_where(
-    person => duty.is_able(person, night.day, need, minute) and nurses(person, need)
-  ) else people.find_where(person => duty.is_able(person, night.day, need, minute))
+    person => safety.is_able(person, night.day, need, minute) and nurses(person, need)
+  ) else people.find_where(person => safety.is_able(person, night.day, need, minute))
 }
 
 // Who has the baby at a minute of one stage of a waking, which is its feeding or its settling. It
@@ -49,7 +50,7 @@ pub spec fn has_stayed(night: Night, carer: Size, waking: Waking, minute: Int) -
 pub spec fn answerer(night: Night, post: Post, waking: Waking, minute: Int) -> Size? {
   feeding = night.family.feeding(waking)
   fed_at = feeding.span.end
-  feeder = duty.planned_feeder(post, waking.need)
+  feeder = safety.planned_feeder(post, waking.need)
   if minute < fed_at { return holder(night, feeder, feeding, minute) }
 
   settler = if has_stayed(night, post.carer, waking, fed_at) {
@@ -67,23 +68,23 @@ pub spec fn attends(night: Night, on_duty: Size, waking: Waking, minute: Int) ->
   person = night.family.people.get(on_duty) else return false
   waking.span.covers(minute)
     and if night.family.feeding_takes is none {
-      not duty.can_give(person, waking.need)
+      not safety.can_give(person, waking.need)
     } else {
       has_stayed(night, on_duty, waking, minute)
     }
 }
 
-// What `duty` calls safe leaves no minute of a waking without someone at home who can give what the
-// baby needs then.
+// What `safety` calls safe leaves no minute of a waking without someone at home who can give what
+// the baby needs then.
 pub proof fn is_always_answered(night: Night, post: Post, waking: Waking, minute: Int) {
-  require duty.is_answerable(night.family, night.day, waking) and waking.span.covers(minute)
+  require safety.is_answerable(night.family, night.day, waking) and waking.span.covers(minute)
   claim answerer(night, post, waking, minute) is some(carer)
     and is_able(night, carer, night.family.need_at(waking, minute), minute)
 }
 
 // In a safe shift, nobody is woken in vain: they're home, and take the baby at once to nurse it.
 pub proof fn is_woken_to_nurse(night: Night, shift: Shift, woken: Size, waking: Waking) {
-  require duty.is_safe_shift(night.family, night.day, shift) and shift.wakes == woken
+  require safety.is_safe_shift(night.family, night.day, shift) and shift.wakes == woken
   require shift.span.covers(waking.span.start) and waking.need is :feed | :breast_only
   claim answerer(night, shift.post(), waking, waking.span.start) == woken
   claim night.family.people.get(woken) is some(person)
@@ -94,16 +95,16 @@ pub proof fn is_woken_to_nurse(night: Night, shift: Shift, woken: Size, waking: 
 spec fn has_bottle_at(night: Night, post: Post, waking: Waking, minute: Int) -> Bool {
   answerer(night, post, waking, minute) is some(carer)
     and night.family.people.get(carer) is some(person)
-    and duty.takes_bottle(person, night.family.need_at(waking, minute))
+    and safety.takes_bottle(person, night.family.need_at(waking, minute))
 }
 
-// `duty` counts a bottle for a waking exactly if some part of it is by bottle.
+// `safety` counts a bottle for a waking exactly if some part of it is by bottle.
 pub proof fn takes_one_bottle(night: Night, rota: Rota, shift: Shift, waking: Waking) {
   require rota.shifts.has(shift) and shift.span.covers(waking.span.start)
-  require night.family.people.get(duty.planned_feeder(shift.post(), waking.need)) is some(person)
+  require night.family.people.get(safety.planned_feeder(shift.post(), waking.need)) is some(person)
     and person.is_home(night.day, waking.span.start)
-  require duty.is_answerable(night.family, night.day, waking)
-  claim duty.is_bottle_fed(night.family, night.day, rota.shifts, waking)
+  require safety.is_answerable(night.family, night.day, waking)
+  claim safety.is_bottle_fed(night.family, night.day, rota.shifts, waking)
     == any minute in waking.span.start..waking.span.end {
       has_bottle_at(night, shift.post(), waking, minute)
     }

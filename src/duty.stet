@@ -1,7 +1,8 @@
 // Decides whether a rota is safe for the baby, and how many bottles it takes.
 import ./clock { Day, Minute, Span, day_minutes }
-import ./household { Feeds, Household, Log, Need, Person, Waking }
+import ./household { Feeds, Household, Need, Person, Waking }
 import ./rota { Post, Rota, Shift }
+import ./safety
 
 // One night of the week that's being planned.
 pub type Night {
@@ -36,6 +37,12 @@ pub fn Night.new(
   Night { family, day, parents_giving_up, absences, gaps }
 }
 
+spec fn are_gaps(spans: [Span], family: Household, day: Day, need: Need) -> Bool {
+  every minute in 0..day_minutes {
+    safety.can_be_given(family, day, need, minute) == not spans.any(span => span.covers(minute))
+  }
+}
+
 fn gaps_in(family: Household, day: Day, need: Need) -> List<Span> {
   claim are_gaps(result, family, day, need)
 
@@ -58,160 +65,29 @@ pub table method(feeds: Feeds, need: Need) -> Method? {
 
 // Whom a waking goes to first.
 pub fn first_called(post: Post, need: Need) -> Size {
-  claim result == planned_feeder(post, need)
+  claim result == safety.planned_feeder(post, need)
 
   if need is :bottle_only | :settle { post.carer } else { post.wakes else post.carer }
 }
 
-// The specification, minute by minute. It says nothing of how the functions below work.
-
-spec fn stays_home(person: Person, day: Day, span: Span) -> Bool {
-  every minute in span.start..span.end { person.is_home(day, minute) }
-}
-
-pub spec fn can_give(person: Person, need: Need) -> Bool {
-  not (need == :breast_only and person.feeds == :bottle)
-    and not (need == :bottle_only and person.feeds == :breast)
-}
-
-pub spec fn is_able(person: Person, day: Day, need: Need, minute: Int) -> Bool {
-  0 <= minute < day_minutes and can_give(person, need) and person.is_home(day, minute)
-}
-
-pub spec fn takes_bottle(person: Person, need: Need) -> Bool {
-  need == :bottle_only or (need == :feed and person.feeds == :bottle)
-}
-
-// In a settling shift, whoever is woken nurses each feeding that isn't bottle-only.
-pub spec fn planned_feeder(post: Post, need: Need) -> Size {
-  if post.wakes is some(woken) and need is :feed | :breast_only { woken } else { post.carer }
-}
-
-// Someone who can give it is home at this minute.
-pub spec fn can_be_given(family: Household, day: Day, need: Need, minute: Int) -> Bool {
-  any person in family.people { is_able(person, day, need, minute) }
-}
-
-spec fn are_gaps(spans: [Span], family: Household, day: Day, need: Need) -> Bool {
-  every minute in 0..day_minutes {
-    can_be_given(family, day, need, minute) == not spans.any(span => span.covers(minute))
-  }
-}
-
-pub spec fn is_on_hand(family: Household, day: Day, need: Need, span: Span) -> Bool {
-  every minute in span.start..span.end { can_be_given(family, day, need, minute) }
-}
-
-// At every minute of a waking, someone is home who can give what the baby needs then.
-pub spec fn is_answerable(family: Household, day: Day, waking: Waking) -> Bool {
-  every minute in waking.span.start..waking.span.end {
-    can_be_given(family, day, family.need_at(waking, minute), minute)
-  }
-}
-
-// Only a family that tells feeding from settling has settling shifts. In one, someone who can't
-// nurse wakes someone who can, and who is home for all of it.
-spec fn wakes_rightly(family: Household, day: Day, shift: Shift) -> Bool {
-  woken = shift.wakes else return true
-  person = family.people.get(shift.carer) else return false
-  nurse = family.people.get(woken) else return false
-  family.feeding_takes is not none
-    and person.feeds == :bottle
-    and nurse.feeds != :bottle
-    and stays_home(nurse, day, shift.span)
-}
-
-// The adult is home for the whole shift, and someone can answer every minute of each waking that
-// starts in it.
-pub spec fn is_safe_shift(family: Household, day: Day, shift: Shift) -> Bool {
-  person = family.people.get(shift.carer) else return false
-  stays_home(person, day, shift.span)
-    and wakes_rightly(family, day, shift)
-    and every log in family.logs {
-      every waking in log {
-        if shift.span.covers(waking.span.start) { is_answerable(family, day, waking) }
-      }
-    }
-}
-
-// It starts with a bottle, or goes on to one because nobody who can nurse is home.
-pub spec fn is_bottle_fed(family: Household, day: Day, shifts: [Shift], waking: Waking) -> Bool {
-  (waking.need == :feed and not is_on_hand(family, day, :breast_only, family.feeding(waking).span))
-    or any shift in shifts {
-      shift.span.covers(waking.span.start)
-        and family.people.get(planned_feeder(shift.post(), waking.need)) is some(person)
-        and takes_bottle(person, waking.need)
-    }
-}
-
-// The bottles would do for any logged night, and there's at least one if anyone who can't nurse
-// has an ordinary shift. It may be gone before that's over, which `can_always_feed` and `runs_out`
-// are about.
-spec fn are_enough(bottles: Int, family: Household, day: Day, rota: Rota) -> Bool {
-  covers_logs = every log in family.logs {
-    log.count(waking => is_bottle_fed(family, day, rota.shifts, waking)) <= bottles
-  }
-
-  covers_logs and every shift in rota.shifts {
-    if family.people.get(shift.carer) is some(person)
-        and person.feeds == :bottle
-        and shift.wakes is none {
-      bottles >= 1
-    }
-  }
-}
-
-// The rota is safe if there are plenty of bottles.
-pub spec fn is_covered(family: Household, day: Day, rota: Rota) -> Bool {
-  rota.start == family.hours.start
-    and rota.end == family.hours.end
-    and every shift in rota.shifts { is_safe_shift(family, day, shift) }
-}
-
-pub spec fn is_safe(family: Household, day: Day, rota: Rota, bottles: Int) -> Bool {
-  is_covered(family, day, rota) and are_enough(bottles, family, day, rota)
-}
-
-// With `stock` bottles in the house as the night begins, at every minute of every logged night
-// someone who can nurse is home or a bottle is left. A bottle is gone when its feeding ends.
-pub spec fn can_always_feed(family: Household, day: Day, rota: Rota, stock: Int) -> Bool {
-  every log in family.logs {
-    every minute in family.hours.start..family.hours.end {
-      can_be_given(family, day, :breast_only, minute)
-        or gone_by(family, day, rota, log, minute) < stock
-    }
-  }
-}
-
-pub spec fn gone_by(family: Household, day: Day, rota: Rota, log: Log, minute: Int) -> Int {
-  log.count(waking => {
-    family.feeding(waking).span.end <= minute and is_bottle_fed(family, day, rota.shifts, waking)
-  })
-}
-
-// A safe night never has to keep back more than one.
-pub proof fn one_more_is_enough(family: Household, day: Day, rota: Rota, bottles: Size) {
-  require is_safe(family, day, rota, bottles)
-  claim can_always_feed(family, day, rota, bottles + 1)
-}
-
 // These three are `is_safe_shift`, `is_covered` and `is_safe`, with the nights off respected too.
 pub spec fn Night.is_safe_shift_with_nights_off(self, shift: Shift) -> Bool {
-  is_safe_shift(@family, @day, shift) and @respects_nights_off(shift)
+  safety.is_safe_shift(@family, @day, shift) and @respects_nights_off(shift)
 }
 
 pub spec fn Night.is_covered_with_nights_off(self, rota: Rota) -> Bool {
-  is_covered(@family, @day, rota) and every shift in rota.shifts { @respects_nights_off(shift) }
+  safety.is_covered(@family, @day, rota)
+    and every shift in rota.shifts { @respects_nights_off(shift) }
 }
 
 pub spec fn Night.is_safe_with_nights_off(self, rota: Rota, bottles: Int) -> Bool {
-  is_safe(@family, @day, rota, bottles)
+  safety.is_safe(@family, @day, rota, bottles)
     and every shift in rota.shifts { @respects_nights_off(shift) }
 }
 
 pub fn Night.is_home(self, carer: Size, span: Span) -> Bool {
   require carer < @family.people.size
-  claim result == stays_home(@family.people[carer], @day, span)
+  claim result == safety.stays_home(@family.people[carer], @day, span)
 
   clash = @absences[carer].first_where(absence => absence.overlaps(span)) else return true
   prove not @family.people[carer].is_home(@day, max(clash.start, span.start))
@@ -278,15 +154,15 @@ pub fn Night.relies_on_bottles(self, post: Post) -> Bool {
 }
 
 fn Night.has_on_hand(self, need: Need, span: Span) -> Bool {
-  claim result == is_on_hand(@family, @day, need, span)
+  claim result == safety.is_on_hand(@family, @day, need, span)
 
   gap = @gaps[Int(need)].first_where(gap => gap.overlaps(span)) else return true
-  prove not can_be_given(@family, @day, need, max(gap.start, span.start))
+  prove not safety.can_be_given(@family, @day, need, max(gap.start, span.start))
   false
 }
 
 fn Night.has_answer_to(self, waking: Waking) -> Bool {
-  claim result == is_answerable(@family, @day, waking)
+  claim result == safety.is_answerable(@family, @day, waking)
 
   // Whoever can give the feeding can settle too, and the search asks this very often.
   if @has_on_hand(waking.need, waking.span) { return true }
@@ -318,7 +194,7 @@ pub fn Night.has_stepping_in(self, rota: Rota) -> Bool {
 // Whoever steps in nurses if they can, so it doesn't matter here who that is.
 fn Night.is_by_bottle(self, rota: Rota, waking: Waking) -> Bool {
   require rota.start <= waking.span.start < rota.end
-  claim result == is_bottle_fed(@family, @day, rota.shifts, waking)
+  claim result == safety.is_bottle_fed(@family, @day, rota.shifts, waking)
 
   feeds = @family.people[first_called(rota.post_at(waking.span.start), waking.need)].feeds
   match waking.need {
@@ -352,8 +228,8 @@ pub fn Night.bottles_needed(self, rota: Rota) -> Size? {
 // The most bottles that are gone by this minute of any logged night.
 fn Night.most_gone_by(self, rota: Rota, minute: Int) -> Size {
   require rota.start == @family.hours.start and rota.end == @family.hours.end
-  claim every log in @family.logs { gone_by(@family, @day, rota, log, minute) <= result }
-  claim any log in @family.logs { gone_by(@family, @day, rota, log, minute) == result }
+  claim every log in @family.logs { safety.gone_by(@family, @day, rota, log, minute) <= result }
+  claim any log in @family.logs { safety.gone_by(@family, @day, rota, log, minute) == result }
 
   counts = @family.logs.map(
     log => log.count(
@@ -368,7 +244,7 @@ pub fn Night.kept_back(self, rota: Rota, set_aside: Size) -> Size {
   require rota.start == @family.hours.start and rota.end == @family.hours.end
   claim every stock: Int {
     if stock >= set_aside {
-      can_always_feed(@family, @day, rota, stock) == (stock >= set_aside + result)
+      safety.can_always_feed(@family, @day, rota, stock) == (stock >= set_aside + result)
     }
   }
 

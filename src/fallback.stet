@@ -5,6 +5,7 @@ import ./clock { Day, Minute, Span }
 import ./duty { Night }
 import ./household { Waking }
 import ./rota { Post, Rota, Shift }
+import ./safety
 
 // Nobody can be on duty at this minute.
 pub data Uncovered { day: Day, minute: Minute, obstacle: Obstacle }
@@ -14,7 +15,7 @@ pub type Obstacle = nobody_home | waking
 
 // That's so whatever the bottles, and whoever has the night off.
 pub spec fn has_no_safe_rota(night: Night) -> Bool {
-  every rota: Rota { not duty.is_covered(night.family, night.day, rota) }
+  every rota: Rota { not safety.is_covered(night.family, night.day, rota) }
 }
 
 // The rota is safe with any number of bottles, set aside or in the house, that would do for any
@@ -31,8 +32,8 @@ pub spec fn is_thriftiest(night: Night, rota: Rota) -> Bool {
     and every other: Rota {
       every stock: Int {
         if night.is_covered_with_nights_off(other)
-            and duty.can_always_feed(night.family, night.day, other, stock) {
-          duty.can_always_feed(night.family, night.day, rota, stock)
+            and safety.can_always_feed(night.family, night.day, other, stock) {
+          safety.can_always_feed(night.family, night.day, rota, stock)
         }
       }
     }
@@ -61,7 +62,7 @@ pub fn thriftiest(night: Night) -> Rota {
         someone_may_have(night, post, minute)
       }
 
-      prove every other: Rota { not duty.is_covered(night.family, night.day, other) } by {
+      prove every other: Rota { not safety.is_covered(night.family, night.day, other) } by {
         has_a_safe_carer(night, other, minute)
       }
 
@@ -99,7 +100,7 @@ fn thriftiest_post(night: Night, span: Span, current: Post?, may_step_in: Bool) 
 
   posts = night.posts()
   prove every post: Post {
-    if duty.is_safe_shift(night.family, night.day, post.during(span)) { posts.has(post) }
+    if safety.is_safe_shift(night.family, night.day, post.during(span)) { posts.has(post) }
   }
 
   able = posts.filter(post => night.can_take(post.during(span), may_step_in))

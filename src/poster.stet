@@ -2,11 +2,11 @@
 import unicode
 import ./answering
 import ./clock { Day, Length }
-import ./duty
 import ./forecast { Forecast }
 import ./household { Household, Person }
 import ./pumping
 import ./rota { Shift }
+import ./safety
 import ./sleep
 import ./week { NightPlan }
 
@@ -210,12 +210,12 @@ fn days_keeping_a_bottle(nights: [NightPlan]) -> List<Day> {
   claim every plan in nights {
     NightPlan { night, rota, bottles: set_aside } = plan
     mentioned = set_aside + if result.has(night.day) { 1 } else { 0 }
-    if duty.is_safe(night.family, night.day, rota, set_aside) {
-      duty.can_always_feed(night.family, night.day, rota, mentioned)
+    if safety.is_safe(night.family, night.day, rota, set_aside) {
+      safety.can_always_feed(night.family, night.day, rota, mentioned)
     }
   } by {
-    if duty.is_safe(plan.night.family, plan.night.day, plan.rota, plan.bottles) {
-      duty.one_more_is_enough(plan.night.family, plan.night.day, plan.rota, plan.bottles)
+    if safety.is_safe(plan.night.family, plan.night.day, plan.rota, plan.bottles) {
+      safety.one_more_is_enough(plan.night.family, plan.night.day, plan.rota, plan.bottles)
     }
   }
 

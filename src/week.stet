@@ -7,6 +7,7 @@ import ./fairness
 import ./fallback
 import ./household { Household }
 import ./rota { Rota }
+import ./safety
 import ./search { Choice }
 
 pub data NightPlan { night: Night, rota: Rota, bottles: Size }
@@ -116,7 +117,7 @@ pub spec fn is_sound(family: Household, week: [NightPlan]) -> Bool {
       and each.night.day == family.first_day.plus(index)
       and each.night.is_safe_with_nights_off(each.rota, each.bottles)
       and week[..index + 1].sum(earlier => earlier.bottles) <= family.bottles_by(index)
-      and duty.can_always_feed(
+      and safety.can_always_feed(
         family,
         each.night.day,
         each.rota,

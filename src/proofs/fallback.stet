@@ -3,7 +3,7 @@ part of fallback
 
 spec fn is_safe_at(night: Night, post: Post, minute: Int) -> Bool {
   night.family.hours.covers(minute)
-    and duty.is_safe_shift(night.family, night.day, post.during(Span {
+    and safety.is_safe_shift(night.family, night.day, post.during(Span {
       start: minute,
       end: minute + 1,
     }))
@@ -51,11 +51,11 @@ spec fn is_all_thrifty(night: Night, rota: Rota) -> Bool {
 
 proof fn has_a_safe_carer(night: Night, rota: Rota, minute: Minute) {
   require night.family.hours.covers(minute)
-  claim if duty.is_covered(night.family, night.day, rota) {
+  claim if safety.is_covered(night.family, night.day, rota) {
     any shift in rota.shifts { is_safe_at(night, shift.post(), minute) }
   }
 
-  if duty.is_covered(night.family, night.day, rota) {
+  if safety.is_covered(night.family, night.day, rota) {
     prove any shift in rota.shifts { shift.span.covers(minute) }
   }
 }
@@ -81,8 +81,8 @@ proof fn has_a_carer(night: Night, rota: Rota, minute: Minute) {
 proof fn feeds_no_more(night: Night, rota: Rota, other: Rota, waking: Waking) {
   require is_all_thrifty(night, rota) and night.is_covered_with_nights_off(other)
   require night.family.hours.covers(waking.span.start)
-  claim if duty.is_bottle_fed(night.family, night.day, rota.shifts, waking) {
-    duty.is_bottle_fed(night.family, night.day, other.shifts, waking)
+  claim if safety.is_bottle_fed(night.family, night.day, rota.shifts, waking) {
+    safety.is_bottle_fed(night.family, night.day, other.shifts, waking)
   }
 
   has_a_carer(night, other, waking.span.start)
@@ -101,11 +101,12 @@ proof fn takes_no_more(night: Night, rota: Rota, other: Rota, bottles: Size) {
   }
 
   prove every log in night.family.logs {
-    log.count(waking => duty.is_bottle_fed(night.family, night.day, rota.shifts, waking)) <= bottles
+    log.count(waking => safety.is_bottle_fed(night.family, night.day, rota.shifts, waking))
+      <= bottles
   } by {
     prove every waking in log {
-      if duty.is_bottle_fed(night.family, night.day, rota.shifts, waking) {
-        duty.is_bottle_fed(night.family, night.day, other.shifts, waking)
+      if safety.is_bottle_fed(night.family, night.day, rota.shifts, waking) {
+        safety.is_bottle_fed(night.family, night.day, other.shifts, waking)
       }
     } by {
       feeds_no_more(night, rota, other, waking)
@@ -123,7 +124,7 @@ proof fn is_safe_throughout(night: Night, shift: Shift) {
   prove every log in night.family.logs {
     every waking in log {
       if shift.span.covers(waking.span.start) {
-        duty.is_answerable(night.family, night.day, waking)
+        safety.is_answerable(night.family, night.day, waking)
       }
     }
   } by {

@@ -88,7 +88,7 @@ proof fn never_runs_short(
   spec gone = thriftiest[..last].sum(each => each.bottles)
   prove gone <= week[..last].sum(each => each.bottles)
   spec stock = family.bottles_by(last) - week[..last].sum(each => each.bottles)
-  prove duty.can_always_feed(family, thriftiest[last].night.day, week[last].rota, stock)
+  prove safety.can_always_feed(family, thriftiest[last].night.day, week[last].rota, stock)
 }
 
 proof fn rules_out(family: Household, week: [NightPlan], last: Size) {
