@@ -1,4 +1,7 @@
-// Decides whether a rota is safe for the baby, and how many bottles it takes.
+// Decides who can take a shift on one night, by the rules in safety.stet. Its parts add the nights
+// off, and count a rota's bottles.
+part duty/nights_off, duty/bottles
+
 import ./clock { Day, Minute, Span, day_minutes }
 import ./household { Feeds, Household, Need, Person, Waking }
 import ./rota { Post, Rota, Shift }
@@ -8,9 +11,10 @@ import ./safety
 pub type Night {
   pub readonly family: Household,
   pub readonly day: Day,
-  // Planned as if they hadn't asked to have it off.
-  pub readonly parents_giving_up: List<Size>,
   pub readonly absences: List<List<Span>>,  // For each person, worked out once for the search.
+
+  // Those who asked for this night off, but are planned as if they hadn't.
+  pub readonly parents_giving_up: List<Size>,
 
   // For each need, the times when nobody who can give it is home.
   gaps: List<List<Span>>,
@@ -70,21 +74,6 @@ pub fn first_called(post: Post, need: Need) -> Size {
   if need is :bottle_only | :settle { post.carer } else { post.wakes else post.carer }
 }
 
-// These three are `is_safe_shift`, `is_covered` and `is_safe`, with the nights off respected too.
-pub spec fn Night.is_safe_shift_with_nights_off(self, shift: Shift) -> Bool {
-  safety.is_safe_shift(@family, @day, shift) and @respects_nights_off(shift)
-}
-
-pub spec fn Night.is_covered_with_nights_off(self, rota: Rota) -> Bool {
-  safety.is_covered(@family, @day, rota)
-    and every shift in rota.shifts { @respects_nights_off(shift) }
-}
-
-pub spec fn Night.is_safe_with_nights_off(self, rota: Rota, bottles: Int) -> Bool {
-  safety.is_safe(@family, @day, rota, bottles)
-    and every shift in rota.shifts { @respects_nights_off(shift) }
-}
-
 pub fn Night.is_home(self, carer: Size, span: Span) -> Bool {
   require carer < @family.people.size
   claim result == safety.stays_home(@family.people[carer], @day, span)
@@ -92,26 +81,6 @@ pub fn Night.is_home(self, carer: Size, span: Span) -> Bool {
   clash = @absences[carer].first_where(absence => absence.overlaps(span)) else return true
   prove not @family.people[carer].is_home(@day, max(clash.start, span.start))
   false
-}
-
-// Whether this person asked for the night off, and it hasn't been given up.
-pub fn Night.keeps_night_off(self, carer: Size) -> Bool {
-  @family.people.get(carer) is some(person)
-    and person.nights_off.has(@day)
-    and not @parents_giving_up.has(carer)
-}
-
-// Whether anyone is home at this minute who doesn't keep the night off.
-pub fn Night.has_someone_free(self, minute: Minute) -> Bool {
-  any carer, person in @family.people {
-    not @keeps_night_off(carer) and person.is_home(@day, minute)
-  }
-}
-
-// Someone who keeps the night off may be on duty only while everyone who is home keeps it too.
-pub fn Night.respects_nights_off(self, shift: Shift) -> Bool {
-  not @keeps_night_off(shift.carer)
-    or every minute in shift.span.start..shift.span.end { not @has_someone_free(minute) }
 }
 
 // Whether a waking goes as this post plans it, even past the end of the shift, with nobody stepping
@@ -146,11 +115,6 @@ pub fn Night.posts(self) -> List<Post> {
   })
 
   everyone.map(carer => Post { carer }) + settling
-}
-
-// Whether this post calls for a bottle at any feeding.
-pub fn Night.relies_on_bottles(self, post: Post) -> Bool {
-  post.wakes is none and @family.people[post.carer].feeds == :bottle
 }
 
 fn Night.has_on_hand(self, need: Need, span: Span) -> Bool {
@@ -189,76 +153,4 @@ pub fn Night.can_take(self, shift: Shift, may_step_in: Bool = true) -> Bool {
 // Whether, under a safe rota, anyone has to step in on any logged night.
 pub fn Night.has_stepping_in(self, rota: Rota) -> Bool {
   not rota.shifts.all(shift => @can_take(shift, may_step_in: false))
-}
-
-// Whoever steps in nurses if they can, so it doesn't matter here who that is.
-fn Night.is_by_bottle(self, rota: Rota, waking: Waking) -> Bool {
-  require rota.start <= waking.span.start < rota.end
-  claim result == safety.is_bottle_fed(@family, @day, rota.shifts, waking)
-
-  feeds = @family.people[first_called(rota.post_at(waking.span.start), waking.need)].feeds
-  match waking.need {
-    :bottle_only => true
-    :feed => feeds == :bottle or not @has_on_hand(:breast_only, @family.feeding(waking).span)
-    :breast_only | :settle => false
-  }
-}
-
-// The bottles to set aside for this rota, or none if it's unsafe with any number of them, or
-// breaks into a night off.
-pub fn Night.bottles_needed(self, rota: Rota) -> Size? {
-  claim (result is not none) == @is_covered_with_nights_off(rota)
-  claim if result is some(bottles) { @is_safe_with_nights_off(rota, bottles) }
-
-  // No rota is asked for more bottles than it needs.
-  claim every enough: Size {
-    if @is_safe_with_nights_off(rota, enough) { result is some(bottles) and bottles <= enough }
-  }
-
-  if rota.start != @family.hours.start or rota.end != @family.hours.end { return none }
-  if not rota.shifts.all(shift => @can_take(shift)) { return none }
-
-  // Even if no logged feeding fell in their shift, tonight's might.
-  needs_spare = rota.shifts.any(shift => @relies_on_bottles(shift.post()))
-  spare: Size = if needs_spare { 1 } else { 0 }
-  counts = @family.logs.map(log => log.count(waking => @is_by_bottle(rota, waking)))
-  max(spare, counts.max() else 0)
-}
-
-// The most bottles that are gone by this minute of any logged night.
-fn Night.most_gone_by(self, rota: Rota, minute: Int) -> Size {
-  require rota.start == @family.hours.start and rota.end == @family.hours.end
-  claim every log in @family.logs { safety.gone_by(@family, @day, rota, log, minute) <= result }
-  claim any log in @family.logs { safety.gone_by(@family, @day, rota, log, minute) == result }
-
-  counts = @family.logs.map(
-    log => log.count(
-      waking => @family.feeding(waking).span.end <= minute and @is_by_bottle(rota, waking)
-    )
-  )
-  counts.max() else panic("there's always a log")
-}
-
-// How many bottles the house needs beyond those set aside, so that the baby could always be fed.
-pub fn Night.kept_back(self, rota: Rota, set_aside: Size) -> Size {
-  require rota.start == @family.hours.start and rota.end == @family.hours.end
-  claim every stock: Int {
-    if stock >= set_aside {
-      safety.can_always_feed(@family, @day, rota, stock) == (stock >= set_aside + result)
-    }
-  }
-
-  // Bottles only go down, so the last minute with nobody to nurse is the one that matters.
-  hours = @family.hours
-  last = @gaps[Int(Need.breast_only)].filter(gap => gap.overlaps(hours)).max_by(gap => gap.end)
-    else return 0
-  max(@most_gone_by(rota, min(last.end, hours.end) - 1) + 1 - set_aside, 0)
-}
-
-// Whether, on some logged night, someone who can't nurse is still in an ordinary shift once all of
-// `stock` has been given.
-pub fn Night.runs_out(self, rota: Rota, carer: Size, stock: Int) -> Bool {
-  last = rota.shifts.last_where(shift => shift.carer == carer and @relies_on_bottles(shift.post()))
-    else return false
-  stock <= @most_gone_by(rota, last.span.end - 1)
 }
