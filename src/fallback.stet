@@ -1,4 +1,5 @@
-// Finds a safe rota whenever there is one, with no thought for anybody's sleep.
+// Finds a safe rota whenever there is one. It respects the nights off, and has no other thought for
+// anybody's sleep.
 part proofs/fallback
 
 import ./clock { Day, Minute, Span }
@@ -18,8 +19,8 @@ pub spec fn has_no_safe_rota(night: Night) -> Bool {
   every rota: Rota { not safety.is_covered(night.family, night.day, rota) }
 }
 
-// The rota is safe with any number of bottles, set aside or in the house, that would do for any
-// other.
+// Of the safe rotas that respect the nights off, this one does with any number of bottles, set
+// aside or in the house, that would do for another.
 pub spec fn is_thriftiest(night: Night, rota: Rota) -> Bool {
   night.is_covered_with_nights_off(rota)
     and every other: Rota {
@@ -59,11 +60,11 @@ pub fn thriftiest(night: Night) -> Rota {
     span = Span { start: minute, end: minute + 1 }
     chosen = thriftiest_post(night, span, rota.shifts.last()?.post(), may_step_in: true) else {
       prove every post: Post { not is_safe_at(night, post, minute) } by {
-        someone_may_have(night, post, minute)
+        nights_off_leave_a_post(night, post, minute)
       }
 
       prove every other: Rota { not safety.is_covered(night.family, night.day, other) } by {
-        has_a_safe_carer(night, other, minute)
+        has_a_safe_post(night, other, minute)
       }
 
       fail Uncovered { day: night.day, minute, obstacle: obstacle_to(night, span) }
@@ -78,7 +79,7 @@ pub fn thriftiest(night: Night) -> Rota {
 }
 
 // The same, but with handovers only at `times`, which are in order and end with the night's end.
-// Returns none if no such rota is safe, or if each needs stepping in and that isn't allowed.
+// Returns none if there's no such rota, or if each needs stepping in and that isn't allowed.
 pub fn thriftiest_at(night: Night, times: [Minute], may_step_in: Bool) -> Rota? {
   var rota = Rota(night.family.hours.start)
   for end in times {

@@ -1,21 +1,22 @@
-// Why choosing a minute at a time gives a safe rota, with the fewest bottles.
+// Why choosing a minute at a time gives a safe rota that respects the nights off, with the fewest
+// bottles.
 part of fallback
+
+spec fn during_minute(post: Post, minute: Minute) -> Shift {
+  post.during(Span { start: minute, end: minute + 1 })
+}
 
 spec fn is_safe_at(night: Night, post: Post, minute: Int) -> Bool {
   night.family.hours.covers(minute)
-    and safety.is_safe_shift(night.family, night.day, post.during(Span {
-      start: minute,
-      end: minute + 1,
-    }))
+    and safety.is_safe_shift(night.family, night.day, during_minute(post, minute))
 }
 
 spec fn is_safe_with_nights_off_at(night: Night, post: Post, minute: Int) -> Bool {
-  night.family.hours.covers(minute)
-    and night.is_safe_shift_with_nights_off(post.during(Span { start: minute, end: minute + 1 }))
+  is_safe_at(night, post, minute) and night.respects_nights_off(during_minute(post, minute))
 }
 
 // A night off never leaves a minute with nobody to take it.
-proof fn someone_may_have(night: Night, post: Post, minute: Minute) {
+proof fn nights_off_leave_a_post(night: Night, post: Post, minute: Minute) {
   claim if is_safe_at(night, post, minute) {
     any other: Post { is_safe_with_nights_off_at(night, other, minute) }
   }
@@ -49,31 +50,26 @@ spec fn is_all_thrifty(night: Night, rota: Rota) -> Bool {
   }
 }
 
-proof fn has_a_safe_carer(night: Night, rota: Rota, minute: Minute) {
+// What holds of a whole rota holds of each of its minutes.
+proof fn has_a_safe_post(night: Night, rota: Rota, minute: Minute) {
   require night.family.hours.covers(minute)
   claim if safety.is_covered(night.family, night.day, rota) {
-    any shift in rota.shifts { is_safe_at(night, shift.post(), minute) }
+    any shift in rota.shifts {
+      shift.span.covers(minute) and is_safe_at(night, shift.post(), minute)
+    }
   }
 
-  if safety.is_covered(night.family, night.day, rota) {
-    prove any shift in rota.shifts { shift.span.covers(minute) }
-  }
-}
-
-proof fn has_a_carer(night: Night, rota: Rota, minute: Minute) {
-  require night.family.hours.covers(minute)
   claim if night.is_covered_with_nights_off(rota) {
     any shift in rota.shifts {
       shift.span.covers(minute) and is_safe_with_nights_off_at(night, shift.post(), minute)
     }
   }
 
-  if night.is_covered_with_nights_off(rota) {
+  if safety.is_covered(night.family, night.day, rota) {
+    prove any shift in rota.shifts { shift.span.covers(minute) }
     prove every shift in rota.shifts {
-      if shift.span.covers(minute) { is_safe_with_nights_off_at(night, shift.post(), minute) }
+      if shift.span.covers(minute) { is_safe_at(night, shift.post(), minute) }
     }
-
-    prove is_safe_with_nights_off_at(night, rota.post_at(minute), minute)
   }
 }
 
@@ -85,7 +81,7 @@ proof fn feeds_no_more(night: Night, rota: Rota, other: Rota, waking: Waking) {
     safety.is_bottle_fed(night.family, night.day, other.shifts, waking)
   }
 
-  has_a_carer(night, other, waking.span.start)
+  has_a_safe_post(night, other, waking.span.start)
 }
 
 proof fn takes_no_more(night: Night, rota: Rota, other: Rota, bottles: Size) {
@@ -97,7 +93,7 @@ proof fn takes_no_more(night: Night, rota: Rota, other: Rota, bottles: Size) {
   prove every shift in rota.shifts {
     if people[shift.carer].feeds == :bottle and shift.wakes is none { bottles >= 1 }
   } by {
-    has_a_carer(night, other, shift.span.start)
+    has_a_safe_post(night, other, shift.span.start)
   }
 
   prove every log in night.family.logs {
