@@ -1,7 +1,8 @@
 // Has two parents take turns, so that the same one doesn't get the worse night all week.
 import ./forecast
 import ./household { Household }
-import ./week { NightPlan }
+import ./last_check
+import ./night_plan { NightPlan }
 
 // How many minutes a swap may take off the longer, or the shorter, of a night's likely sleeps.
 const most_lost = 30
@@ -21,7 +22,7 @@ pub fn take_turns(family: Household, restful: [NightPlan]) -> List<NightPlan> {
     if lead != 0 and swapped(nights[index], behind, ahead) is some(plan) {
       var tried = copy nights
       tried[index] = plan
-      if week.passes_check(family, tried) { nights = tried }
+      if last_check.passes_check(family, tried) { nights = tried }
     }
 
     lead += likely_minutes(nights[index], one) - likely_minutes(nights[index], other)

@@ -1,9 +1,9 @@
 // What one person can expect from a planned night.
 import ./clock { Length, Span }
+import ./night_plan { NightPlan }
 import ./outlook
 import ./replay { Replay }
 import ./sleep { Rest }
-import ./week { NightPlan }
 
 pub data Forecast {
   nap: Span?,

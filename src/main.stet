@@ -7,6 +7,7 @@ import system
 import ./clock
 import ./fallback { Uncovered }
 import ./family_file
+import ./last_check
 import ./poster
 import ./week { TooFewBottles }
 import ./wording { Mistake }
@@ -23,7 +24,7 @@ data Options {
 Options is cli.Cli { file as "FILE" }
 
 // No sheet is ever made of a week that hasn't passed the check.
-claim before poster.text(family, planned) { week.is_sound(family, planned) }
+claim before poster.text(family, planned) { last_check.is_sound(family, planned) }
 
 const no_safe_plan: u8 = 1
 const bad_input: u8 = 2

@@ -7,9 +7,10 @@ import ./duty { Night }
 import ./fallback { Obstacle, Uncovered }
 import ./family_file
 import ./made_up { Adult, Cry, Event, Family, Period, days, time_text }
+import ./night_plan { NightPlan }
 import ./poster
 import ./rota { Post, Rota }
-import ./week { NightPlan, TooFewBottles }
+import ./week { TooFewBottles }
 
 const longest_night = 10 * 60
 const punctuation = ascii_set("?,.")

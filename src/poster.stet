@@ -4,11 +4,12 @@ import ./answering
 import ./clock { Day, Length }
 import ./forecast { Forecast }
 import ./household { Household, Person }
+import ./last_check
+import ./night_plan { NightPlan }
 import ./pumping
 import ./rota { Shift }
 import ./safety
 import ./sleep
-import ./week { NightPlan }
 
 // One forecast for each person, in order, and each is right for this plan.
 spec fn are_right(forecasts: [Forecast?], plan: NightPlan) -> Bool {
@@ -250,7 +251,7 @@ fn days_off(family: Household, nights: [NightPlan], carer: Size, wish: Wish) -> 
   require carer < family.people.size
 
   // Each night that was asked for is in just one of them, and what that says is so.
-  claim if week.is_sound(family, nights) {
+  claim if last_check.is_sound(family, nights) {
     every plan in nights {
       result.has(plan.night.day)
         == (family.people[carer].nights_off.has(plan.night.day) and is_so(wish, plan, carer))

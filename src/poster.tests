@@ -1,5 +1,6 @@
 import ./duty { Night }
 import ./samples { monday, settling, shifts }
+import ./week
 
 test "two nights, worked out by hand" {
   ana = "parent Ana; feeds breast; sleeps 11pm-7am; pumps 20m after 4h"

@@ -6,11 +6,11 @@ import ./duty { Night }
 import ./fairness
 import ./fallback
 import ./household { Household }
+import ./last_check { has_no_safe_week, is_sound, passes_check }
+import ./night_plan { NightPlan, needed_by }
 import ./rota { Rota }
 import ./safety
 import ./search { Choice }
-
-pub data NightPlan { night: Night, rota: Rota, bottles: Size }
 
 // Even the thriftiest nights take `needed` bottles by the night of `day`, with any that's kept
 // back.
@@ -108,28 +108,6 @@ fn keep_if_possible(family: Household, edit week: List<NightPlan>, index: Size, 
   }
 }
 
-// Each of the seven nights is safe with the bottles set aside for it, and those have all arrived by
-// then, with none promised twice. With those that earlier nights leave, the baby could always be
-// fed. A night off that isn't given up is broken into only while nobody else is free.
-pub spec fn is_sound(family: Household, week: [NightPlan]) -> Bool {
-  week.size == 7 and every index, each in week {
-    each.night.family == family
-      and each.night.day == family.first_day.plus(index)
-      and each.night.is_safe_with_nights_off(each.rota, each.bottles)
-      and week[..index + 1].sum(earlier => earlier.bottles) <= family.bottles_by(index)
-      and safety.can_always_feed(
-        family,
-        each.night.day,
-        each.rota,
-        family.bottles_by(index) - week[..index].sum(earlier => earlier.bottles),
-      )
-  }
-}
-
-spec fn has_no_safe_week(family: Household) -> Bool {
-  every week: List<NightPlan> { not is_sound(family, week) }
-}
-
 // A night off is given up only if no safe week has them all, and none has it with those that were
 // kept before it.
 spec fn gives_way_rightly(family: Household, week: [NightPlan]) -> Bool {
@@ -178,25 +156,6 @@ spec fn adds_one(
 // In the week's order, and then the file's.
 spec fn is_before(index: Int, carer: Int, night: Int, parent: Int) -> Bool {
   index < night or (index == night and carer < parent)
-}
-
-pub fn passes_check(family: Household, week: [NightPlan]) -> Bool {
-  claim if result { is_sound(family, week) }
-
-  week.size == 7 and every index, each in week {
-    each.night.family == family
-      and each.night.day == family.first_day.plus(index)
-      and each.night.bottles_needed(each.rota) == each.bottles
-      and needed_by(week, index) <= family.bottles_by(index)
-  }
-}
-
-pub fn NightPlan.kept_back(self) -> Size { @night.kept_back(@rota, @bottles) }
-
-// All the bottles that the week needs by one of its nights. One that an earlier night kept back is
-// still there, so it doesn't count.
-fn needed_by(week: [NightPlan], index: Size) -> Int {
-  week[..index + 1].sum(each => each.bottles) + week[index].kept_back()
 }
 
 // The first night by which the bottles run out.

@@ -1,6 +1,6 @@
 import ./family_file
 import ./made_up
-import ./samples { monday, shifts }
+import ./samples { monday }
 
 const couple = "parent Ana; feeds breast; parent Ben; feeds bottle"
 const log = "log 11pm, 2am, 5am"
@@ -87,37 +87,6 @@ test "a bottle that gains nobody any sleep is left in the refrigerator" {
   expect set_aside("parent Ana; feeds breast; {helpers}; {log}; bottles 21") == [0; 7]
 }
 
-test "the last check refuses a week that's wrong" {
-  family = monday("{couple}; {log}; bottles 1").family
-  week = plan(family)
-  expect passes_check(family, week)
-  expect not passes_check(family, week[..6])
-  expect not passes_check(family, week.reversed())
-
-  // These are: a rota that stops early, a bottle that isn't set aside, and ones that don't exist.
-  for (rota, bottles) in [
-    (shifts([(0, "7am")]), 0),
-    (shifts([(1, "1am"), (0, "8am")]), 0),
-    (shifts([(1, "8am")]), 3),
-  ] {
-    var changed = copy week
-    changed[6] = NightPlan { night: week[6].night, rota, bottles }
-    expect not passes_check(family, changed)
-  }
-}
-
-test "the last check refuses a week in which the baby could be left with nothing" {
-  family = monday("parent Ben; feeds bottle; log 2am; bottles 8").family
-  week = plan(family)
-  expect passes_check(family, week)
-
-  short = Household { ..family, bottles_on_hand: 7 }
-  expect not passes_check(short, week.map(each => NightPlan {
-    ..each,
-    night: Night(short, each.night.day),
-  }))
-}
-
 // The search once handed over at 2:36am here, because no single change led to a better rota.
 test "there's no odd handover time if the bottles allow a week without one" {
   file = """
@@ -173,6 +142,7 @@ fn lowest_rank(choices: [List<Choice>], available: [Int], used: Int = 0) -> (Int
 }
 
 type Few = Int where 0 <= it <= 2
+
 type Cost = Int where 0 <= it <= 9
 
 data Terms { cost: Cost, keeps_one_back: Bool, has_stepping_in: Bool }
