@@ -7,9 +7,10 @@ import system
 import ./clock
 import ./fallback { Uncovered }
 import ./family_file
+import ./giving_way { TooFewBottles }
 import ./last_check
 import ./poster
-import ./week { TooFewBottles }
+import ./week
 import ./wording { Mistake }
 
 const example_file: [u8] = embed "../example.txt"

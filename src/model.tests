@@ -6,11 +6,12 @@ import ./clock { Day }
 import ./duty { Night }
 import ./fallback { Obstacle, Uncovered }
 import ./family_file
+import ./giving_way { TooFewBottles }
 import ./made_up { Adult, Cry, Event, Family, Period, days, time_text }
 import ./night_plan { NightPlan }
 import ./poster
 import ./rota { Post, Rota }
-import ./week { TooFewBottles }
+import ./week
 
 const longest_night = 10 * 60
 const punctuation = ascii_set("?,.")

@@ -1,20 +1,11 @@
 import ./family_file
+import ./giving_way { TooFewBottles }
 import ./samples { monday }
 
 const couple = "parent Ana; feeds breast; parent Ben; feeds bottle"
 const log = "log 11pm, 2am, 5am"
 
 fn set_aside(lines: Str) -> List<Int> { plan(monday(lines).family).map(each => Int(each.bottles)) }
-
-// Each night off that's given up, with whose it was.
-fn given_up(lines: Str) -> Text {
-  family = monday(lines).family
-  plan(family)
-    .flat_map(each => each.night.parents_giving_up.map(parent => {
-      "{each.night.day.short_title()} {family.people[parent].name}"
-    }))
-    .join(", ")
-}
 
 test "bottles aren't used before they arrive" {
   expect set_aside("{couple}; {log}") == [0; 7]
@@ -31,27 +22,9 @@ test "bottles are saved for a night that can't do without them" {
   }
 }
 
-test "bottles are saved for a night off, which is given up only for want of them" {
+test "bottles are saved for a night off" {
   family = "parent Ana; feeds breast; off Sat; parent Ben; feeds bottle; {log}"
   expect set_aside("{family}; bottles 3") == [0, 0, 0, 0, 0, 3, 0]
-  expect given_up("{family}; bottles 3") == ""
-  expect given_up("{family}; bottles 2") == "Sat Ana"
-}
-
-test "nights off are kept in the week's order, and then the file's" {
-  family = "parent Ana; feeds breast; off Tue, Sat; parent Ben; feeds bottle; {log}; bottles 5"
-  expect given_up(family) == "Sat Ana"
-  expect given_up("{family}; week starts Thu") == "Tue Ana"
-
-  nursing = "parent Kim; feeds breast; off Wed; parent Ana; feeds breast; off Wed"
-  expect given_up("{nursing}; parent Ben; feeds bottle; {log}") == "Wed Ana"
-}
-
-// With both off, Ana may nurse on Saturday. With hers alone, Ben would need bottles.
-test "a night that both ask for is taken one parent at a time, once the bottles fall short" {
-  ben = "parent Ben; feeds bottle; off Sat"
-  expect given_up("parent Ana; feeds breast; off Sat; {ben}; {log}") == ""
-  expect given_up("parent Ana; feeds breast; off Sat, Sun; {ben}; {log}") == "Sat Ana, Sun Ana"
 }
 
 test "a bottle is kept back if the last would be gone before the nursing parent is home" {

@@ -1,5 +1,5 @@
 // Why a week is refused, or a night off given up, only if no safe week has enough bottles.
-part of week
+part of giving_way
 
 spec fn is_thriftiest_on(family: Household, index: Size, plan: NightPlan) -> Bool {
   plan.night.family == family
@@ -143,7 +143,7 @@ proof fn has_same_reason(
   claim if cannot_keep(family, week, night, parent) { cannot_keep(family, changed, night, parent) }
 }
 
-proof fn gives_way_as_before(family: Household, week: [NightPlan], changed: [NightPlan]) {
+pub proof fn gives_way_as_before(family: Household, week: [NightPlan], changed: [NightPlan]) {
   require gives_way_rightly(family, week) and changed.size == week.size
   require every index, each in week { changed[index].night == each.night }
   claim gives_way_rightly(family, changed)
