@@ -15,13 +15,22 @@ import ./safety
 // back.
 pub data TooFewBottles { day: Day, needed: Int, available: Int }
 
+// One parent's request for one night off. `index` is the night's position in the week, and `parent`
+// is theirs in the file. A helper has a position too, but never asks.
+data Request { index: Size, parent: Size }
+
+// In the week's order, and then the file's.
+spec fn Request.is_before(self, other: Request) -> Bool {
+  @index < other.index or (@index == other.index and @parent < other.parent)
+}
+
 // A night off is given up only if no safe week has them all, and none has it with those that were
 // kept before it.
 pub spec fn gives_way_rightly(family: Household, week: [NightPlan]) -> Bool {
   every index, each in week {
     every parent in 0..family.people.size {
       if each.night.parents_giving_up.has(parent) {
-        cannot_keep_all(family) and cannot_keep(family, week, index, parent)
+        cannot_keep_all(family) and cannot_keep(family, week, Request { index, parent })
       }
     }
   }
@@ -34,40 +43,34 @@ spec fn cannot_keep_all(family: Household) -> Bool {
   }
 }
 
-spec fn cannot_keep(family: Household, week: [NightPlan], night: Int, parent: Int) -> Bool {
+spec fn cannot_keep(family: Household, week: [NightPlan], request: Request) -> Bool {
   every other: List<NightPlan> {
-    not (is_sound(family, other) and adds_one(family, other, week, night, parent))
+    not (is_sound(family, other) and keeps_just_this_and_earlier(family, other, week, request))
   }
 }
 
-// The nights off in `other` are this parent's, and those that come before it in `week`.
-spec fn adds_one(
+// `other` keeps the requested night off, those that `week` keeps before it, and no more.
+spec fn keeps_just_this_and_earlier(
   family: Household,
   other: [NightPlan],
   week: [NightPlan],
-  night: Int,
-  parent: Int,
+  request: Request,
 ) -> Bool {
   other.size == week.size and every index, each in week {
-    every carer in 0..family.people.size {
-      other[index].night.keeps_night_off(carer)
-        == if is_before(index, carer, night, parent) {
-          each.night.keeps_night_off(carer)
+    every parent in 0..family.people.size {
+      other[index].night.keeps_night_off(parent)
+        == if Request { index, parent }.is_before(request) {
+          each.night.keeps_night_off(parent)
         } else {
-          index == night and carer == parent
+          Request { index, parent } == request
         }
     }
   }
 }
 
-// In the week's order, and then the file's.
-spec fn is_before(index: Int, carer: Int, night: Int, parent: Int) -> Bool {
-  index < night or (index == night and carer < parent)
-}
-
 // The thriftiest week that has every night off. If the bottles fall short of that, it has each one,
 // in the week's order and then the file's, that they cover along with those before it.
-pub fn with_nights_off(family: Household) -> List<NightPlan> {
+pub fn thriftiest_week(family: Household) -> List<NightPlan> {
   claim if succeeds {
     result.size == 7 and gives_way_rightly(family, result)
   } else {
@@ -92,44 +95,47 @@ pub fn with_nights_off(family: Household) -> List<NightPlan> {
 
   prove cannot_keep_all(family)
   for index in 0..7 {
-    invariant is_decided_up_to(family, week, index, 0)
+    invariant is_decided_before(family, week, Request { index, parent: 0 })
 
-    for carer in 0..family.people.size {
-      invariant is_decided_up_to(family, week, index, carer)
+    for parent in 0..family.people.size {
+      invariant is_decided_before(family, week, Request { index, parent })
 
-      keep_if_possible(family, edit week, index, carer)
+      keep_if_possible(family, edit week, Request { index, parent })
     }
   }
 
   week
 }
 
-// Gives this person their night off, if they asked for it and the bottles allow.
-fn keep_if_possible(family: Household, edit week: List<NightPlan>, index: Size, carer: Size) {
-  proved require index < 7 and carer < family.people.size
-  proved require is_decided_up_to(family, week, index, carer)
+// Gives this parent their night off, if they asked for it and the bottles allow.
+fn keep_if_possible(family: Household, edit week: List<NightPlan>, request: Request) {
+  proved require request.index < 7 and request.parent < family.people.size
+  proved require is_decided_before(family, week, request)
   claim if succeeds {
-    is_decided_up_to(family, week, index, carer + 1)
+    is_decided_before(family, week, request.next())
   } else {
     has_no_safe_week(family)
   }
 
+  Request { index, parent } = request
   parents_giving_up = week[index].night.parents_giving_up
-  if not parents_giving_up.has(carer) { return }
+  if not parents_giving_up.has(parent) { return }
   var tried = copy week
-  tried[index] = thriftiest_plan(family, index, parents_giving_up.filter(other => other != carer))
+  tried[index] = thriftiest_plan(family, index, parents_giving_up.filter(other => other != parent))
   if first_shortage(family, tried) is none {
-    proof goes_on_with(family, week, tried, index, carer)
+    proof keeping_decides_it(family, week, tried, request)
     week = tried
   } else {
-    proof goes_on_without(family, week, tried, index, carer)
+    proof giving_up_decides_it(family, week, tried, request)
   }
 }
 
 // The first night by which the bottles run out.
 fn first_shortage(family: Household, week: [NightPlan]) -> Size? {
   claim if result is some(index) { index < week.size }
-  claim if result is not none and is_thriftiest(family, week) { is_ruled_out(family, week) }
+  claim if result is not none and is_thriftiest_each_night(family, week) {
+    is_ruled_out(family, week)
+  }
 
   for index in 0..week.size {
     if needed_by(week, index) <= family.bottles_by(index) { continue }

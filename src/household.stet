@@ -139,17 +139,17 @@ pub fn Household.settling(self, waking: Waking) -> Waking? {
   Waking { span: Span { start, end: waking.span.end }, need: :settle }
 }
 
-// Whether `day` has been one of the week's nights by this one, where night 0 is the first.
-fn Household.has_come(self, day: Day, night: Size) -> Bool {
-  claim result == any earlier in 0..=night { @first_day.plus(earlier) == day }
+// Whether `day` has been one of the week's nights by the one at `index`, which starts at 0.
+fn Household.has_come(self, day: Day, index: Size) -> Bool {
+  claim result == any earlier in 0..=index { @first_day.plus(earlier) == day }
 
   first_time = (Int(day) - Int(@first_day)).floor_mod(7)
   prove @first_day.plus(first_time) == day
-  first_time <= night
+  first_time <= index
 }
 
-// All the bottles that there have been by a night of the week.
-pub fn Household.bottles_by(self, night: Size) -> Int {
-  arrived = @deliveries.filter(delivery => @has_come(delivery.day, night))
+// All the bottles that there have been by the night at this position in the week.
+pub fn Household.bottles_by(self, index: Size) -> Int {
+  arrived = @deliveries.filter(delivery => @has_come(delivery.day, index))
   Int(@bottles_on_hand) + arrived.sum(delivery => Int(delivery.bottles))
 }

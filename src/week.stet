@@ -26,7 +26,7 @@ pub fn plan(family: Household) -> List<NightPlan> {
 pub fn most_restful(family: Household) -> List<NightPlan> {
   claim if succeeds { gives_way_rightly(family, result) } else { has_no_safe_week(family) }
 
-  thriftiest = giving_way.with_nights_off(family)
+  thriftiest = giving_way.thriftiest_week(family)
   chosen = bottle_sharing.choose(family, thriftiest)
   week = List.filled_by(7, index => NightPlan {
     night: thriftiest[index].night,
