@@ -14,7 +14,14 @@ const handover_cost = 15_000
 const odd_time_cost = 3_000
 const bottle_cost = 1
 
-// A safe rota. A lower cost is better.
+// How many handovers a rota may have, and how many of those may be ones that aren't free.
+data Limit { handovers: Size, paid: Size }
+
+// Each round tries every rota within its limit, and then improves on the best. Without the second,
+// a helper's visit would use up both handovers.
+const rounds: List<Limit> = [Limit { handovers: 2, paid: 2 }, Limit { handovers: 3, paid: 1 }]
+
+// A rota that's safe and respects the nights off. A lower cost is better.
 pub data Choice { rota: Rota, bottles: Size, kept_back: Size, has_stepping_in: Bool, cost: Int }
 
 // What a shift asks of one person. It makes no difference to their sleep who the other one is.
@@ -28,6 +35,7 @@ type Search {
   may_step_in: Bool,
   posts: List<Post>,
   times: List<Minute>,  // When a shift may start or end, in order.
+  helpers_times: List<Minute>,  // Those of them at which a helper comes or goes.
   best: Map<(Size, Size), Choice> = Map(),  // By the bottles set aside and kept back.
   unexplored: List<Rota> = [],  // Rotas that were the best of their kind when they were found.
 
@@ -35,20 +43,27 @@ type Search {
   weariness: Map<Lot, Int> = Map(),
 }
 
-// The best rota found for each number of bottles set aside and kept back. One takes as few of both
-// as any can. It tries every rota with up to two handovers, and then those with three of which two
-// are free, and each time improves on the best of them.
+// The best rota found for each number of bottles set aside and kept back. The search starts from
+// the thriftiest rota, so even a week that's short of bottles has a choice that it can afford.
 pub fn choices(night: Night, may_step_in: Bool) -> List<Choice> {
   times = natural_times(night)
   thriftiest = fallback.thriftiest_at(night, times, may_step_in) else return []
-  var search = Search { night, may_step_in, posts: night.posts(), times }
-  search.consider(thriftiest)
-  search.try_three_shifts()
-  search.improve()
-  search.try_four_shifts(Rota(night.family.hours.start), helpers_times(night))
-  search.improve()
+  var search = Search {
+    night,
+    may_step_in,
+    posts: night.posts(),
+    times,
+    helpers_times: helpers_times(night),
+  }
 
-  // Of two that tie, the one that keeps a bottle back was found first, and the earlier is chosen.
+  search.consider(thriftiest)
+  for limit in rounds {
+    search.try_every_way_to_finish(Rota(night.family.hours.start), limit)
+    search.improve()
+  }
+
+  // Of two that set aside as many, the one that keeps a bottle back goes first. If they cost the
+  // same, it was also found first, and sharing the bottles gives a tie to the earlier in this list.
   search.best.values().sorted_by(choice => (choice.bottles, -choice.kept_back))
 }
 
@@ -81,14 +96,27 @@ fn helpers_times(night: Night) -> List<Minute> {
   times
 }
 
-// Every way to add one safe shift to the end of `rota`, finishing at one of `ends`.
-fn Search.extensions(self, rota: Rota, ends: [Minute]) -> List<Rota> {
+// Considers each whole rota that begins as this one does, and stays within the limit.
+fn Search.try_every_way_to_finish(edit self, rota: Rota, limit: Limit) {
+  if rota.end == @night.family.hours.end { return @consider(rota) }
+  for longer in @extensions(rota, limit) { @try_every_way_to_finish(longer, limit) }
+}
+
+// Every way to add one shift to the end of `rota`, within the limit.
+fn Search.extensions(self, rota: Rota, limit: Limit) -> List<Rota> {
+  paid_so_far =
+    rota.shifts.count(shift => cost_to_begin(@night, rota, shift.carer, shift.span.start) > 0)
   var found = List<Rota>()
   for post in @posts {
     if rota.shifts.last()?.post() == post { continue }
-    for end in ends.filter(end => end > rota.end) {
-      span = Span { start: rota.end, end }
-      if not @night.can_take(post.during(span), @may_step_in) { break }
+    paid = paid_so_far + if cost_to_begin(@night, rota, post.carer, rota.end) > 0 { 1 } else { 0 }
+    if paid > limit.paid { continue }
+    left = Limit { handovers: limit.handovers - rota.shifts.size, paid: limit.paid - paid }
+    for end in @times {
+      if end <= rota.end or not @may_end_shift_at(end, left) { continue }
+
+      // Whoever can't take a span can't take a longer one either.
+      if not @night.can_take(post.during(Span { start: rota.end, end }), @may_step_in) { break }
       var longer = copy rota
       longer.extend(post, end)
       found.push(longer)
@@ -98,29 +126,11 @@ fn Search.extensions(self, rota: Rota, ends: [Minute]) -> List<Rota> {
   found
 }
 
-fn Search.try_three_shifts(edit self) {
-  hours = @night.family.hours
-  for one in @extensions(Rota(hours.start), @times) {
-    @consider(one)
-    for two in @extensions(one, @times) {
-      @consider(two)
-      for three in @extensions(two, [hours.end]) { @consider(three) }
-    }
-  }
-}
-
-// Every way to finish `rota` in four shifts, with at most one handover that costs anything. Without
-// this, a helper's visit would use up both of the handovers that are tried above.
-fn Search.try_four_shifts(edit self, rota: Rota, free_times: [Minute]) {
-  paid = rota.shifts.count(shift => cost_to_begin(@night, rota, shift) > 0)
-  if paid > 1 { return }
-  if rota.shifts.size == 4 { return @consider(rota) }
-
-  // After the one that's paid for, the next handover has to be free.
-  if paid == 1 and not free_times.has(rota.end) { return }
-  last: List<Minute> = [@night.family.hours.end]
-  ends = if rota.shifts.size == 3 { last[..] } else if paid == 1 { free_times } else { @times[..] }
-  for longer in @extensions(rota, ends) { @try_four_shifts(longer, free_times) }
+// A shift that ends before the night does takes one of the handovers that are `left`. That can be
+// free only as a helper comes or goes.
+fn Search.may_end_shift_at(self, time: Minute, left: Limit) -> Bool {
+  time == @night.family.hours.end
+    or (left.handovers > 0 and (left.paid > 0 or @helpers_times.has(time)))
 }
 
 // Gives each span of a best rota to each post in turn, until that finds nothing better.
@@ -144,17 +154,20 @@ fn Search.improve(edit self) {
   }
 }
 
-// Keeps the rota if it's whole, safe and the best yet for its number of bottles.
+// Keeps the rota if it's safe, respects the nights off, and is the best yet for its bottles.
 fn Search.consider(edit self, rota: Rota) {
   bottles = @night.bottles_needed(rota) else return
   kept_back = @night.kept_back(rota, bottles)
+
+  // It has to beat those that set aside as many bottles, and keep back no more. A night keeps back
+  // at most one, so that's the best that keeps none, and the best that keeps as many as this.
   to_beat = [0, kept_back].filter_map(kept => @best.get((bottles, kept))?.cost).min()
 
   // If the handovers alone cost too much, there's no need to replay the logs.
   bother = @bother(rota, bottles)
-  if to_beat is some(limit) and bother >= limit { return }
+  if to_beat is some(rival) and bother >= rival { return }
   cost = bother + @parents_weariness(rota)
-  if to_beat is some(limit) and cost >= limit { return }
+  if to_beat is some(rival) and cost >= rival { return }
   has_stepping_in = @night.has_stepping_in(rota)
   @best[(bottles, kept_back)] = Choice { rota, bottles, kept_back, has_stepping_in, cost }
   @unexplored.push(rota)
@@ -162,7 +175,7 @@ fn Search.consider(edit self, rota: Rota) {
 
 // The cost of the handovers and the bottles, over all the logged nights.
 fn Search.bother(self, rota: Rota, bottles: Size) -> Int {
-  handovers = rota.shifts.sum(shift => cost_to_begin(@night, rota, shift))
+  handovers = rota.shifts.sum(shift => cost_to_begin(@night, rota, shift.carer, shift.span.start))
   (handovers + bottles * bottle_cost) * @night.family.logs.size
 }
 
@@ -197,11 +210,10 @@ fn jobs_of(rota: Rota, person: Size) -> List<(Job, Span)> {
   jobs
 }
 
-// The cost of the handover that begins a shift. It's free if it's to a helper as they arrive, or
-// from one as they leave.
-fn cost_to_begin(night: Night, rota: Rota, shift: Shift) -> Int {
-  time = shift.span.start
-  if time == rota.start or is_helper_away(night, shift.carer, time - 1) { return 0 }
+// The cost of handing over to `carer` at this time. It's free if it's to a helper as they arrive,
+// or from one as they leave.
+fn cost_to_begin(night: Night, rota: Rota, carer: Size, time: Minute) -> Int {
+  if time == rota.start or is_helper_away(night, carer, time - 1) { return 0 }
   if is_helper_away(night, rota.carer_at(time - 1), time) { return 0 }
   if time % handover_step == 0 { handover_cost } else { handover_cost + odd_time_cost }
 }
