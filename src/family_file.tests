@@ -49,6 +49,37 @@ test "only a parent has nights off" {
   expect complaint("off Wed") == "1: this line has to come after a parent or helper line"
 }
 
+test "each line about a person is for a parent, a helper or both, and some may be repeated" {
+  (line, refused_for, may_repeat) = each(
+    ("feeds bottle", "", false),
+    ("sleeps 10pm-6am", "", false),
+    ("falls asleep in 5m", "", false),
+    ("pumps 20m after 5h", "", false),
+    ("naps 1h", "helper", false),
+    ("works Mon 9am-5pm", "", true),
+    ("off Wed", "helper", true),
+    ("visits Sat 7pm-8am", "parent", true),
+  )
+
+  role = each("parent", "helper")
+  keyword = line.cut(' ').0
+  text = "{smallest}{role} Jo\n{line}\n{line}\n"
+  if role == refused_for {
+    article = if keyword == "off" { "an" } else { "a" }
+    expect complaint(text) == "6: a {role} can't have {article} \"{keyword}\" line"
+  } else if may_repeat {
+    expect complaint(text).starts_with("0: say how Jo can feed")
+  } else {
+    expect complaint(text) == "7: an earlier \"{keyword}\" line already says this"
+  }
+}
+
+test "a line that begins with an unknown word is told all the known ones" {
+  about_people = "parent, helper, feeds, sleeps, falls, pumps, naps, works, off, visits"
+  expect complaint("Baby Kit")
+    == "1: expected night, week, bottles, {about_people}, feeding or log, but found \"baby\""
+}
+
 test "every kind of line in the example is read" {
   changed = example.utf8_lossy().replace("starts Mon", "starts Thu").replace("90m", "1h")
   family = parse(changed.replace("# off", "off"))
