@@ -6,6 +6,7 @@ import ./family_file
 
 const noon = 12 * 60
 const whole_day = 24 * 60
+
 pub const days: List<Text> = ["Mon", "Tue", "Wed", "Thu", "Fri", "Sat", "Sun"]
 
 pub data Period { from: Int, to: Int }
@@ -25,6 +26,7 @@ pub data Event { time: Period, cry: Cry }
 pub data Trip { first_day: Int, nights: Int, time: Period }
 
 pub type Skill = breast | bottle | both
+
 pub data Routine { length: Int, gap: Int }
 
 pub data Adult {
@@ -301,6 +303,18 @@ pub fn settling_family(seed: u64, longest: Int) -> Family {
   }
 
   made
+}
+
+// Parents of whom only the first can nurse, with too few bottles for many nights off.
+pub fn short_family(seed: u64) -> Family {
+  var made = alike_family(seed, 4 * 60)
+  for who, edit adult in made.adults {
+    adult.skill = if who == 0 { :both } else { :bottle }
+    adult.is_helper = false
+    adult.visits = []
+  }
+
+  Family { ..made, bottles: made.bottles % 8 }.with_nights_off(seed)
 }
 
 pub fn time_text(minute: Int) -> Text {

@@ -720,17 +720,17 @@ test "the made-up families include refusals, handovers, naps and pumping" {
   expect weeks.count(nights => nights.any(night => night.notes.any(notes => notes.size > 1))) >= 30
 }
 
-test "the same holds for a baby who often needs one parent in particular" (seed: u64) {
+test "the sheet matches the model for a baby who often needs one parent" (seed: u64) {
   set_time_limit(120s)
   _ = check(made_up.demanding_family(seed, longest_night))
 }
 
-test "the same holds for adults who come and go during feedings" (seed: u64) {
+test "the sheet matches the model for adults who come and go during feedings" (seed: u64) {
   set_time_limit(120s)
   _ = check(made_up.passing_family(seed, longest_night))
 }
 
-test "those families include weeks with stepping in on no night, on some and on all" {
+test "families who come and go have weeks with stepping in on no night, on some and on all" {
   set_time_limit(120s)
   counts = List
     .filled_by(100, seed => made_up.passing_family(u64(seed), 6 * 60))
@@ -750,17 +750,17 @@ fn check_with_fewest_bottles(described: Family) {
   _ = check(family)
 }
 
-test "the same holds with just enough bottles, and with one too few" (seed: u64) {
+test "the sheet matches the model with just enough bottles, and one too few" (seed: u64) {
   set_time_limit(120s)
   check_with_fewest_bottles(made_up.passing_family(seed, 6 * 60))
 }
 
-test "the same holds for parents who are much alike" (seed: u64) {
+test "the sheet matches the model for parents who are much alike" (seed: u64) {
   set_time_limit(120s)
   _ = check(made_up.alike_family(seed, longest_night))
 }
 
-test "a whole day, from noon to noon" {
+test "the sheet matches the model for a whole day, from noon to noon" {
   set_time_limit(120s)
   hours = Period { from: 12 * 60, to: 36 * 60 }
   sheets =
@@ -768,28 +768,28 @@ test "a whole day, from noon to noon" {
   expect sheets.count(sheet => sheet is not none) >= 3
 }
 
-test "all of that holds when the file says how long a feeding takes" (seed: u64) {
+test "the sheet matches the model when the file says how long a feeding takes" (seed: u64) {
   set_time_limit(120s)
   _ = check(made_up.family(seed, longest_night).with_feeding(seed))
   _ = check(made_up.demanding_family(seed, 6 * 60).with_feeding(seed))
   _ = check(made_up.alike_family(seed, 8 * 60).with_feeding(seed))
 }
 
-test "it holds too for adults who come and go during feeding and settling" (seed: u64) {
+test "the sheet matches the model for adults who come and go during settling" (seed: u64) {
   set_time_limit(120s)
   family = made_up.passing_family(seed, 6 * 60).with_feeding(seed)
   _ = check(family)
   check_with_fewest_bottles(family)
 }
 
-test "it holds for families that call for settling shifts" (seed: u64) {
+test "the sheet matches the model for families that call for settling shifts" (seed: u64) {
   set_time_limit(120s)
   family = made_up.settling_family(seed, 6 * 60)
   _ = check(family)
   check_with_fewest_bottles(family)
 }
 
-test "those families include settling shifts, beside other kinds and with stepping in" {
+test "made-up families get settling shifts, beside other kinds and with stepping in" {
   set_time_limit(120s)
   var settling = 0, both_kinds = 0, stepping_in = 0
   for seed in u64(0)..250 {
@@ -806,42 +806,30 @@ test "those families include settling shifts, beside other kinds and with steppi
   expect settling >= 15 and both_kinds >= 5 and stepping_in >= 5
 }
 
-test "all of that holds with nights off" (seed: u64) {
+test "the sheet matches the model with nights off" (seed: u64) {
   set_time_limit(120s)
   _ = check(made_up.family(seed, longest_night).with_nights_off(seed))
   _ = check(made_up.demanding_family(seed, 6 * 60).with_nights_off(seed))
   _ = check(made_up.alike_family(seed, 8 * 60).with_nights_off(seed))
 }
 
-test "it holds with nights off and few bottles, with settling shifts and without" (seed: u64) {
+test "the sheet matches the model with nights off and few bottles" (seed: u64) {
   set_time_limit(120s)
   check_with_fewest_bottles(made_up.passing_family(seed, 5 * 60).with_nights_off(seed))
   check_with_fewest_bottles(made_up.settling_family(seed, 5 * 60).with_nights_off(seed))
 }
 
-// Parents of whom only the first can nurse, with too few bottles for many nights off.
-fn short_family(seed: u64) -> Family {
-  var family = made_up.alike_family(seed, 4 * 60)
-  for who, edit adult in family.adults {
-    adult.skill = if who == 0 { :both } else { :bottle }
-    adult.is_helper = false
-    adult.visits = []
-  }
-
-  Family { ..family, bottles: family.bottles % 8 }.with_nights_off(seed)
-}
-
-test "it holds when the bottles cover only some of the nights off" (seed: u64) {
+test "the sheet matches the model when the bottles cover only some nights off" (seed: u64) {
   set_time_limit(120s)
-  _ = check(short_family(seed))
+  _ = check(made_up.short_family(seed))
 }
 
-test "those nights off are given in full, broken into and given up, even in one week" {
+test "families short of bottles have nights off broken into, and kept beside ones given up" {
   set_time_limit(120s)
   var kept_beside = 0, broken_into = 0
   for seed in u64(0)..150 {
-    family = giving_up(short_family(seed))
-    nights = check(short_family(seed)) else continue
+    family = giving_up(made_up.short_family(seed))
+    nights = check(made_up.short_family(seed)) else continue
     for who, adult in family.adults {
       off = nights.filter(night => adult.keeps_night_off(night.day))
       if off.any(night => night.has_shift(who)) { broken_into += 1 }
@@ -852,7 +840,7 @@ test "those nights off are given in full, broken into and given up, even in one 
   expect kept_beside >= 5 and broken_into >= 5
 }
 
-test "on their nights off, those parents nap, pump, are woken to nurse and step in" {
+test "on their nights off, made-up parents nap, pump, are woken to nurse and step in" {
   set_time_limit(120s)
   var napping = 0, pumping = 0, woken = 0, stepping_in = 0, needed = 0
   for seed in u64(0)..200 {

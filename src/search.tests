@@ -104,7 +104,8 @@ test "a helper's arrival and leaving don't use up the handovers that are tried" 
     == ["0 9pm-1:30am", "2 1:30am-3:45am", "1 3:45am-4:30am", "0 4:30am-8am"]
 }
 
-// The rest of this file tries every rota that README.md says is tried, and scores each one afresh.
+// The rest of this file tries every rota within the limits that README.md gives, and scores each
+// one afresh. That's up to two handovers, or three if two of them are free.
 
 fn is_natural(night: Night, time: Minute) -> Bool {
   time % 30 == 0 or night.family.people.any(person => {
@@ -243,34 +244,38 @@ fn compare_with_every_rota(described: Family, may_step_in: Bool) {
   }
 }
 
-test "no rota with up to two handovers is better, and nor is giving one span to someone else" (
-  seed: u64,
-) {
+test "no rota within the limits beats the search, and nor does reassigning a span" (seed: u64) {
   set_time_limit(120s)
   compare_with_every_rota(made_up.family(seed, 7 * 60), may_step_in: false)
   compare_with_every_rota(made_up.demanding_family(seed, 5 * 60), may_step_in: false)
 }
 
-test "the same holds on a night with stepping in" (seed: u64) {
+test "no rota within the limits beats the search on a night with stepping in" (seed: u64) {
   set_time_limit(120s)
   compare_with_every_rota(made_up.demanding_family(seed, 5 * 60), may_step_in: true)
   compare_with_every_rota(made_up.passing_family(seed, 4 * 60), may_step_in: true)
 }
 
-test "the same holds with settling shifts" (seed: u64, may_step_in: Bool) {
+test "no rota within the limits beats the search with settling shifts" (
+  seed: u64,
+  may_step_in: Bool,
+) {
   set_time_limit(120s)
   compare_with_every_rota(made_up.family(seed, 5 * 60).with_feeding(seed), may_step_in)
   compare_with_every_rota(made_up.demanding_family(seed, 5 * 60).with_feeding(seed), may_step_in)
   compare_with_every_rota(made_up.settling_family(seed, 4 * 60), may_step_in)
 }
 
-test "the same holds on a night off" (seed: u64, may_step_in: Bool) {
+test "no rota within the limits beats the search on a night off" (seed: u64, may_step_in: Bool) {
   set_time_limit(120s)
   compare_with_every_rota(made_up.family(seed, 5 * 60).with_nights_off(seed), may_step_in)
   compare_with_every_rota(made_up.settling_family(seed, 4 * 60).with_nights_off(seed), may_step_in)
 }
 
-test "the same holds with helpers who come for part of the night" (seed: u64, may_step_in: Bool) {
+test "no rota within the limits beats the search with helpers for part of the night" (
+  seed: u64,
+  may_step_in: Bool,
+) {
   set_time_limit(120s)
   compare_with_every_rota(made_up.helped_family(seed, 6 * 60), may_step_in)
   compare_with_every_rota(made_up.helped_family(seed, 4 * 60).with_feeding(seed), may_step_in)
