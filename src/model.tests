@@ -1,304 +1,26 @@
-// Compares the printed sheet with a slow model, for made-up families. The model works from the
-// family's own description and calls none of the planner's code. It takes the shifts and the naps
-// from the sheet, checks that they're allowed, and works out everything else a minute at a time.
+// Compares the printed sheet with the slow model in model/, for made-up families.
 import random
 import ./clock { Day }
 import ./duty { Night }
-import ./fallback { Obstacle, Uncovered }
+import ./fallback { Uncovered }
 import ./family_file
 import ./giving_way { TooFewBottles }
-import ./made_up { Adult, Cry, Event, Family, Period, days, time_text }
+import ./made_up { Adult, Family, Period, days, time_text }
 import ./night_plan { NightPlan }
 import ./poster
 import ./rota { Post, Rota }
 import ./week
+import ./model/living {
+  BeforeBed, Lived, Printed, can_always_feed, has_stepping_in, likely_sleep, live, minutes_without,
+  stock_at,
+}
+import ./model/rules {
+  Tally, Watch, fewest_nights_stepping_in, giving_up, has_only_bottles, is_natural, pieces, refusal,
+  tally_of, watches,
+}
 
 const longest_night = 10 * 60
 const punctuation = ascii_set("?,.")
-
-fn nurses(adult: Adult, cry: Cry) -> Bool { adult.skill != :bottle and cry is :hungry | :nursing }
-
-fn takes_bottle(adult: Adult, cry: Cry) -> Bool { cry != :fussy and not nurses(adult, cry) }
-
-fn can_give(adult: Adult, cry: Cry) -> Bool {
-  not (takes_bottle(adult, cry) and (cry == :nursing or adult.skill == :breast))
-}
-
-// Who is on duty, and whom they wake to nurse if it's a settling shift.
-data Watch { who: Int, nurse: Int? = none }
-
-// Every kind of shift that the family could be given.
-fn watches(family: Family) -> List<Watch> {
-  var found = List<Watch>()
-  for who, adult in family.adults {
-    found.push(Watch { who })
-    if family.feeding is none or adult.skill != :bottle { continue }
-    for nurse, other in family.adults {
-      if other.skill != :bottle { found.push(Watch { who, nurse }) }
-    }
-  }
-
-  found
-}
-
-// Who has the baby at one minute of a waking, what for, and whether they step in just then.
-data Hand { who: Int, cry: Cry, steps_in: Bool }
-
-// Each minute of a waking, or none if there's one when nobody can have the baby.
-fn hands(family: Family, day: Int, watch: Watch, event: Event) -> List<Hand>? {
-  adults = family.adults
-  on_duty = watch.who
-  var found = List<Hand>(), who = on_duty, cry = event.cry, has_left = false
-  if watch.nurse is some(nurse) and nurses(adults[nurse], cry) { who = nurse }
-  for minute in event.time.from..event.time.to {
-    var steps_in = false
-    if not adults[on_duty].is_home(day, minute) { has_left = true }
-    if cry != :fussy and found.size == family.feeding {
-      cry = :fussy
-      if has_left { steps_in = true } else { who = on_duty }
-    }
-
-    if not (can_give(adults[who], cry) and adults[who].is_home(day, minute)) {
-      able = List<Int>
-        .filled_by(adults.size, other => other)
-        .filter(other => can_give(adults[other], cry) and adults[other].is_home(day, minute))
-      who = try (able.first_where(other => nurses(adults[other], cry)) else able.first())
-      steps_in = true
-    }
-
-    found.push(Hand { who, cry, steps_in })
-  }
-
-  found
-}
-
-// When the waking's bottle is gone, if it takes one.
-fn bottle_gone_at(family: Family, event: Event, held: [Hand]) -> Int? {
-  if not held.any(hand => takes_bottle(family.adults[hand.who], hand.cry)) { return none }
-  event.time.from + held.count(hand => hand.cry != :fussy)
-}
-
-fn can_be_nursed(family: Family, day: Int, minute: Int) -> Bool {
-  family.adults.any(adult => adult.skill != :bottle and adult.is_home(day, minute))
-}
-
-// The last minute of the night at which only a bottle would do.
-fn last_unnursed(family: Family, day: Int) -> Int? {
-  for minute in reverse family.hours.from..family.hours.to {
-    if not can_be_nursed(family, day, minute) { return minute }
-  }
-
-  none
-}
-
-// What some shifts take: bottles for each logged night, a spare for whoever can't nurse, and
-// perhaps someone to step in. `gone` are the bottles that are finished by `last_unnursed`.
-data Tally { used: List<Int>, gone: List<Int>, spare: Int = 0, has_stepping_in: Bool = false }
-
-fn Tally.new(family: Family) -> Tally {
-  Tally { used: family.logs.map(_ => 0), gone: family.logs.map(_ => 0) }
-}
-
-fn Tally.plus(self, more: Tally) -> Tally {
-  Tally {
-    used: List.filled_by(@used.size, log => @used[log] + more.used[log]),
-    gone: List.filled_by(@gone.size, log => @gone[log] + more.gone[log]),
-    spare: max(@spare, more.spare),
-    has_stepping_in: @has_stepping_in or more.has_stepping_in,
-  }
-}
-
-fn Tally.bottles(self) -> Int { max(@spare, @used.max() else 0) }
-
-// The bottles that a whole night has to start with.
-fn Tally.stock(self) -> Int {
-  if @gone.any(gone => gone > 0 and gone == @bottles()) { @bottles() + 1 } else { @bottles() }
-}
-
-fn has_only_bottles(family: Family, watch: Watch) -> Bool {
-  family.adults[watch.nurse else watch.who].skill == :bottle
-}
-
-// What one shift takes, or none if it isn't safe or needlessly breaks into a night off.
-fn tally_of(family: Family, day: Int, watch: Watch, shift: Period) -> Tally? {
-  if not watches(family).has(watch) { return none }
-  if family.adults[watch.who].keeps_night_off(day) {
-    free = family.adults.filter(adult => not adult.keeps_night_off(day))
-    if any minute in shift.from..shift.to { free.any(adult => adult.is_home(day, minute)) } {
-      return none
-    }
-  }
-
-  for who in [watch.who, watch.nurse else watch.who] {
-    if any minute in shift.from..shift.to { not family.adults[who].is_home(day, minute) } {
-      return none
-    }
-  }
-
-  last = last_unnursed(family, day)
-  var tally = Tally { ..Tally(family), spare: if has_only_bottles(family, watch) { 1 } else { 0 } }
-  for index, log in family.logs {
-    for event in log.filter(event => shift.has(event.time.from)) {
-      held = try hands(family, day, watch, event)
-      if held.any(hand => hand.steps_in) { tally.has_stepping_in = true }
-      if bottle_gone_at(family, event, held) is some(gone_at) {
-        tally.used[index] += 1
-        if last is some(minute) and gone_at <= minute { tally.gone[index] += 1 }
-      }
-    }
-  }
-
-  tally
-}
-
-// Tries every way to give out the pieces of a night. Ways that have the same tally are merged.
-fn ways(family: Family, day: Int, pieces: [Period]) -> Set<Tally> {
-  var tallies = Set.of([Tally(family)])
-  for piece in pieces {
-    var next = Set<Tally>()
-    for watch in watches(family) {
-      more = tally_of(family, day, watch, piece) else continue
-      for tally in tallies { _ = next.add(tally.plus(more)) }
-    }
-
-    tallies = next
-  }
-
-  tallies
-}
-
-fn comes_or_goes(family: Family, day: Int, minute: Int) -> Bool {
-  family.adults.any(adult => adult.is_home(day, minute) != adult.is_home(day, minute - 1))
-}
-
-fn is_natural(family: Family, day: Int, minute: Int) -> Bool {
-  minute % 30 == 0 or comes_or_goes(family, day, minute)
-}
-
-// The night, cut wherever a handover is allowed. Odd times only matter next to a waking's start.
-fn pieces(family: Family, day: Int, has_odd_times: Bool) -> List<Period> {
-  starts = family.logs.flat_map(log => log.map(event => event.time.from))
-  var found = List<Period>(), from = family.hours.from
-  for to in from + 1..=family.hours.to {
-    is_odd_cut = has_odd_times and (starts.has(to) or starts.has(to - 1))
-    if to == family.hours.to or is_natural(family, day, to) or is_odd_cut {
-      found.push(Period { from, to })
-      from = to
-    }
-  }
-
-  found
-}
-
-type Refusal =
-  | uncovered(day: Int, minute: Int, obstacle: Obstacle)
-  | too_few_bottles(day: Int, needed: Int, available: Int)
-
-fn obstacle(family: Family, day: Int, minute: Int) -> Obstacle {
-  if family.adults.any(adult => adult.is_home(day, minute)) { :waking } else { :nobody_home }
-}
-
-// Why there's no safe week, even with handovers at odd times, if there isn't.
-fn refusal(family: Family) -> Refusal? {
-  var gone = 0, shortage: Refusal? = none
-  for night in 0..7 {
-    day = family.day_of(night)
-    cut = pieces(family, day, has_odd_times: true)
-    for piece in cut {
-      if watches(family).all(watch => tally_of(family, day, watch, piece) is none) {
-        return :uncovered(day, piece.from, obstacle(family, day, piece.from))
-      }
-    }
-
-    tallies = ways(family, day, cut)
-    needed = gone + (tallies.map(tally => tally.stock()).min() else panic("each piece has a carer"))
-    gone += tallies.map(tally => tally.bottles()).min() else panic("each piece has a carer")
-    if shortage is none and needed > family.bottles_by(night) {
-      shortage = :too_few_bottles(day, needed, family.bottles_by(night))
-    }
-  }
-
-  shortage
-}
-
-// Marks the nights off that have to be given up.
-fn giving_up(asked: Family) -> Family {
-  if asked.adults.all(adult => adult.off.is_empty()) or refusal(asked) is none { return asked }
-  var family = copy asked
-  for edit adult in family.adults { adult.given_up = adult.off }
-  for night in 0..7 {
-    day = asked.day_of(night)
-    for who, adult in asked.adults {
-      if not adult.off.has(day) { continue }
-      var tried = copy family
-      tried.adults[who].given_up.retain(other => other != day)
-      if refusal(tried) is none { family = tried }
-    }
-  }
-
-  family
-}
-
-// The fewest nights with stepping in that any safe week has, by trying them all.
-fn fewest_nights_stepping_in(family: Family) -> Int? {
-  var weeks = Set<(Int, Int)>.of([(0, 0)])  // The bottles that are gone, and those nights.
-  for night in 0..7 {
-    day = family.day_of(night)
-    var next = Set<(Int, Int)>()
-    for tally in ways(family, day, pieces(family, day, has_odd_times: false)) {
-      for (gone, nights) in weeks {
-        if gone + tally.stock() > family.bottles_by(night) { continue }
-        _ = next.add(
-          (gone + tally.bottles(), if tally.has_stepping_in { nights + 1 } else { nights })
-        )
-      }
-    }
-
-    weeks = next
-  }
-
-  weeks.map(((_, nights)) => nights).min()
-}
-
-// The sheet's reminder to pump at `start` if off duty at `bedtime`, unless emptied after `since`.
-data BeforeBed { bedtime: Int, start: Int, since: Int }
-
-// One night as the sheet gives it. `notes` are each adult's lines about sleep and pumping.
-data Printed {
-  day: Int,
-  bottles: Int,
-  keeps_one_more: Bool,
-  shifts: List<(Watch, Period)>,
-  naps: List<Period?>,
-  notes: List<List<Text>>,
-  before_bed: List<BeforeBed?>,
-}
-
-fn Printed.on_duty(self, minute: Int) -> Watch? {
-  @shifts.first_where(((_, time)) => time.has(minute))?.0
-}
-
-fn Printed.has_settling_shift(self) -> Bool { @shifts.any(((watch, _)) => watch.nurse is not none) }
-
-fn Printed.has_shift(self, who: Int) -> Bool { @shifts.any(((watch, _)) => watch.who == who) }
-
-fn Printed.is_off_duty(self, who: Int, minute: Int) -> Bool {
-  @on_duty(minute) is some(watch) and watch.who != who
-}
-
-fn Printed.first_called(self, event: Event) -> Watch {
-  @on_duty(event.time.from) else panic("nobody is on duty")
-}
-
-fn Printed.hands(self, family: Family, event: Event) -> List<Hand> {
-  hands(family, @day, @first_called(event), event) else panic("a waking goes unanswered")
-}
-
-fn Printed.steps_in(self, family: Family, who: Int) -> Bool {
-  family.logs.any(log => log.any(event => {
-    @hands(family, event).any(hand => hand.who == who and hand.steps_in)
-  }))
-}
 
 fn number(digits: Str) -> Int { digits.to_int() else panic("not a number") }
 
@@ -345,53 +67,6 @@ fn read_night(day: Int, block: Str, reminders: Str) -> Printed {
   keeps_one_more =
     reminders.lines().any(line => line.starts_with("- Keep 1 more") and line.contains(days[day]))
   Printed { day, bottles, keeps_one_more, shifts, naps, notes, before_bed }
-}
-
-// The stretches of one adult's sleep, and when they start each session of pumping.
-data Lived { stretches: List<Period> = [], pumps: List<Int> = [] }
-
-fn Lived.longest(self) -> Int { @stretches.map(sleep => sleep.to - sleep.from).max() else 0 }
-
-// Lives through a night a minute at a time, pumping only as the sheet says to.
-fn live(family: Family, night: Printed, who: Int, log: [Event]) -> Lived {
-  adult = family.adults[who]
-  held = log.map(event => night.hands(family, event))
-  var lived = Lived {}, emptied_at = family.hours.from, pumped_for = 0, lain = 0
-  for minute in family.hours.from..family.hours.to {
-    var task: Cry? = none, is_woken = false
-    for index, event in log {
-      if not event.time.has(minute) { continue }
-      hand = held[index][minute - event.time.from]
-      if hand.who == who { task = hand.cry }
-      is_woken = night.first_called(event).who == who
-        and if family.feeding is none {
-          not can_give(adult, event.cry)
-        } else {
-          every since in event.time.from..=minute { adult.is_home(night.day, since) }
-        }
-    }
-
-    is_due = (adult.pumping is some(routine) and minute >= emptied_at + routine.gap)
-      or (night.before_bed[who] is some(told)
-        and night.is_off_duty(who, told.bedtime)
-        and minute >= told.start
-        and emptied_at <= told.since)
-
-    pumped_for = if is_due and task is none { pumped_for + 1 } else { 0 }
-    if pumped_for == 1 { lived.pumps.push(minute) }
-    is_up = task is not none or is_woken or pumped_for > 0 or not adult.is_home(night.day, minute)
-    if pumped_for == adult.pumping?.length or (task is some(cry) and nurses(adult, cry)) {
-      emptied_at = minute + 1
-      pumped_for = 0
-    }
-
-    is_napping = night.naps[who] is some(nap) and nap.has(minute)
-    lain = if (adult.bed.has(minute) or is_napping) and not is_up { lain + 1 } else { 0 }
-    if lain == adult.delay + 1 { lived.stretches.push(Period { from: minute, to: minute }) }
-    if lain > adult.delay { lived.stretches[lived.stretches.size - 1].to = minute + 1 }
-  }
-
-  lived
 }
 
 fn period_text(period: Period) -> Text { "{time_text(period.from)}-{time_text(period.to)}" }
@@ -459,30 +134,6 @@ fn check_sleep(family: Family, night: Printed, who: Int) -> (Text, Text) {
   fair = likely_lives.flat_map(lived => fair_notes(adult, night.naps[who], lived))
   expect fair.has(night.notes[who])
   (length_text(likely), length_text(lives.map(lived => lived.longest()).sorted()[0]))
-}
-
-// The bottles in the house as one of the week's nights begins, if none is used by day.
-fn stock_at(family: Family, nights: [Printed], index: Int) -> Int {
-  family.bottles_by(index) - nights[..index].sum(earlier => earlier.bottles)
-}
-
-// The minutes at which, on some logged night that begins with `stock`, no bottle is in the house.
-fn minutes_without(family: Family, night: Printed, stock: Int) -> List<Int> {
-  var found = List<Int>()
-  for log in family.logs {
-    var left = stock
-    gone_at = log.filter_map(event => bottle_gone_at(family, event, night.hands(family, event)))
-    for minute in family.hours.from..family.hours.to {
-      left -= gone_at.count(time => time == minute)
-      if left <= 0 { found.push(minute) }
-    }
-  }
-
-  found
-}
-
-fn can_always_feed(family: Family, night: Printed, stock: Int) -> Bool {
-  minutes_without(family, night, stock).all(minute => can_be_nursed(family, night.day, minute))
 }
 
 // Nobody who can't nurse is ever in an ordinary shift with no bottle in the house, unless the sheet
@@ -609,15 +260,6 @@ fn check_sheet(family: Family, sheet: Str) -> List<Printed> {
   expect blocks[8].lines()[1..].map(line => line.words().list().join(" ")) == rows
   check_reminders(family, nights, blocks[9])
   nights
-}
-
-fn has_stepping_in(family: Family, night: Printed) -> Bool {
-  any who in 0..family.adults.size { night.steps_in(family, who) }
-}
-
-fn likely_sleep(family: Family, night: Printed, who: Int) -> Int {
-  lengths = family.logs.map(log => live(family, night, who, log).longest()).sorted().reversed()
-  lengths[lengths.size / 2]
 }
 
 // The same night with other shifts. The model has no way to choose naps, so it asks for a sheet.
