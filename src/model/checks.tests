@@ -1,73 +1,20 @@
-// Compares the printed sheet with the slow model in model/, for made-up families.
-import random
-import ./clock { Day }
-import ./duty { Night }
-import ./fallback { Uncovered }
-import ./family_file
-import ./giving_way { TooFewBottles }
-import ./made_up { Adult, Family, Period, days, time_text }
-import ./night_plan { NightPlan }
-import ./poster
-import ./rota { Post, Rota }
-import ./week
-import ./model/living {
-  BeforeBed, Lived, Printed, can_always_feed, has_stepping_in, likely_sleep, live, minutes_without,
-  stock_at,
+// Checks the planner's answer against the model. Unlike the model, this calls the planner: `check`
+// for the answer, and `reprinted` for the naps that would go with other shifts.
+import ../clock { Day }
+import ../duty { Night }
+import ../fallback { Uncovered }
+import ../family_file
+import ../giving_way { TooFewBottles }
+import ../made_up { Adult, Family, Period, days, time_text }
+import ../night_plan { NightPlan }
+import ../poster
+import ../rota { Post, Rota }
+import ../week
+import ./living {
+  Lived, Printed, can_always_feed, has_stepping_in, likely_sleep, live, minutes_without, stock_at,
 }
-import ./model/rules {
-  Tally, Watch, fewest_nights_stepping_in, giving_up, has_only_bottles, is_natural, pieces, refusal,
-  tally_of, watches,
-}
-
-const longest_night = 10 * 60
-const punctuation = ascii_set("?,.")
-
-fn number(digits: Str) -> Int { digits.to_int() else panic("not a number") }
-
-fn minute_of(time: Str, noon: Int) -> Int {
-  if time == "noon" { return noon }
-  if time == "midnight" { return 24 * 60 }
-  (hour, rest) = time[..time.size - 2].cut(':')
-  (number(hour) % 12 + if time.ends_with("pm") { 12 } else { 24 }) * 60 + number(rest else "0")
-}
-
-fn period_after(label: Str, note: Str) -> Period? {
-  (from, to) = (try note.strip_prefix(label)).cut(',').0.cut('-')
-  Period { from: minute_of(from, noon: 12 * 60), to: minute_of(try to, noon: 36 * 60) }
-}
-
-fn read_before_bed(who: Int, reminders: Str) -> BeforeBed? {
-  line = try reminders.lines().first_where(line => line.starts_with("- P{who}: off duty at "))
-  words = line.words().list()
-  times = [words[5], words[8], words[14]].map(
-    word => minute_of(word.trim_chars(punctuation), noon: 12 * 60)
-  )
-  BeforeBed { bedtime: times[0], start: times[1], since: times[2] }
-}
-
-fn read_night(day: Int, block: Str, reminders: Str) -> Printed {
-  lines = block.lines()
-  var shifts = List<(Watch, Period)>(), naps = List<Period?>.filled(3, none)
-  var notes = List.filled(3, List<Text>())
-  for line in lines {
-    row = line.cut_text("  P").1 else continue
-    who = number(row[..1])
-    note = row[1..].trim()
-    if period_after("naps ", note) is some(nap) { naps[who] = nap }
-    if period_after("ON DUTY ", note) is some(time) {
-      nurse = note.cut_text(", wakes P").1.map(rest => number(rest.trim_suffix(" to nurse")))
-      shifts.push((Watch { who, nurse }, time))
-    } else {
-      notes[who].push(note)
-    }
-  }
-
-  before_bed = List.filled_by(3, who => read_before_bed(who, reminders))
-  bottles = number(lines[1].cut(' ').0)
-  keeps_one_more =
-    reminders.lines().any(line => line.starts_with("- Keep 1 more") and line.contains(days[day]))
-  Printed { day, bottles, keeps_one_more, shifts, naps, notes, before_bed }
-}
+import ./reader { read_night }
+import ./rules { Tally, Watch, fewest_nights_stepping_in, giving_up, is_natural, refusal, tally_of }
 
 fn period_text(period: Period) -> Text { "{time_text(period.from)}-{time_text(period.to)}" }
 
@@ -227,7 +174,7 @@ fn check_reminders(family: Family, nights: [Printed], block: Str) {
   expect block.lines()[1..].join("\n") == expected.join("\n")
 }
 
-fn check_sheet(family: Family, sheet: Str) -> List<Printed> {
+pub fn check_sheet(family: Family, sheet: Str) -> List<Printed> {
   blocks = sheet.split_text("\n\n").list()
   expect blocks.size == 10
   expect blocks[0].contains(
@@ -310,7 +257,7 @@ fn due_swap(family: Family, earlier: [Printed], night: Printed) -> List<(Watch, 
 }
 
 // Returns the nights on the sheet, or none if the family was rightly refused.
-fn check(asked: Family) -> List<Printed>? {
+pub fn check(asked: Family) -> List<Printed>? {
   household = family_file.parse(asked.file())
 
   // No night off decides whether there's a plan, or the reason that's given.
@@ -346,43 +293,7 @@ fn check(asked: Family) -> List<Printed>? {
   nights
 }
 
-test "there's a sheet exactly when a safe week exists, and all that it says is so" (seed: u64) {
-  set_time_limit(120s)
-  _ = check(made_up.family(seed, longest_night))
-}
-
-// These run every time, and show that the made-up families reach what the model is there to check.
-test "the made-up families include refusals, handovers, naps and pumping" {
-  set_time_limit(120s)
-  sheets = List.filled_by(200, seed => check(made_up.family(u64(seed), longest_night)))
-  weeks = sheets.filter_map(sheet => sheet)
-  expect 50 <= weeks.size <= 150
-  expect weeks.count(nights => nights.any(night => night.shifts.size > 1)) >= 30
-  expect weeks.count(nights => nights.any(night => night.naps.any(nap => nap is not none))) >= 30
-  expect weeks.count(nights => nights.any(night => night.notes.any(notes => notes.size > 1))) >= 30
-}
-
-test "the sheet matches the model for a baby who often needs one parent" (seed: u64) {
-  set_time_limit(120s)
-  _ = check(made_up.demanding_family(seed, longest_night))
-}
-
-test "the sheet matches the model for adults who come and go during feedings" (seed: u64) {
-  set_time_limit(120s)
-  _ = check(made_up.passing_family(seed, longest_night))
-}
-
-test "families who come and go have weeks with stepping in on no night, on some and on all" {
-  set_time_limit(120s)
-  counts = List
-    .filled_by(100, seed => made_up.passing_family(u64(seed), 6 * 60))
-    .filter_map(family => (try check(family)).count(night => has_stepping_in(family, night)))
-  expect counts.count(nights => nights == 0) >= 5
-  expect counts.count(nights => 0 < nights < 7) >= 5
-  expect counts.count(nights => nights == 7) >= 5
-}
-
-fn check_with_fewest_bottles(described: Family) {
+pub fn check_with_fewest_bottles(described: Family) {
   var family = Family { ..described, bottles: 0 }
   while refusal(family) is :too_few_bottles(_, needed, _) {
     _ = check(Family { ..family, bottles: needed - 1 })
@@ -390,160 +301,4 @@ fn check_with_fewest_bottles(described: Family) {
   }
 
   _ = check(family)
-}
-
-test "the sheet matches the model with just enough bottles, and one too few" (seed: u64) {
-  set_time_limit(120s)
-  check_with_fewest_bottles(made_up.passing_family(seed, 6 * 60))
-}
-
-test "the sheet matches the model for parents who are much alike" (seed: u64) {
-  set_time_limit(120s)
-  _ = check(made_up.alike_family(seed, longest_night))
-}
-
-test "the sheet matches the model for a whole day, from noon to noon" {
-  set_time_limit(120s)
-  hours = Period { from: 12 * 60, to: 36 * 60 }
-  sheets =
-    List.filled_by(12, seed => check(Family { ..made_up.family(u64(seed), longest_night), hours }))
-  expect sheets.count(sheet => sheet is not none) >= 3
-}
-
-test "the sheet matches the model when the file says how long a feeding takes" (seed: u64) {
-  set_time_limit(120s)
-  _ = check(made_up.family(seed, longest_night).with_feeding(seed))
-  _ = check(made_up.demanding_family(seed, 6 * 60).with_feeding(seed))
-  _ = check(made_up.alike_family(seed, 8 * 60).with_feeding(seed))
-}
-
-test "the sheet matches the model for adults who come and go during settling" (seed: u64) {
-  set_time_limit(120s)
-  family = made_up.passing_family(seed, 6 * 60).with_feeding(seed)
-  _ = check(family)
-  check_with_fewest_bottles(family)
-}
-
-test "the sheet matches the model for families that call for settling shifts" (seed: u64) {
-  set_time_limit(120s)
-  family = made_up.settling_family(seed, 6 * 60)
-  _ = check(family)
-  check_with_fewest_bottles(family)
-}
-
-test "made-up families get settling shifts, beside other kinds and with stepping in" {
-  set_time_limit(120s)
-  var settling = 0, both_kinds = 0, stepping_in = 0
-  for seed in u64(0)..250 {
-    family = made_up.settling_family(seed, 6 * 60)
-    nights = (check(family) else continue).filter(night => night.has_settling_shift())
-    if not nights.is_empty() { settling += 1 }
-    if nights.any(night => night.shifts.any(((watch, _)) => has_only_bottles(family, watch))) {
-      both_kinds += 1
-    }
-
-    if nights.any(night => has_stepping_in(family, night)) { stepping_in += 1 }
-  }
-
-  expect settling >= 15 and both_kinds >= 5 and stepping_in >= 5
-}
-
-test "the sheet matches the model with nights off" (seed: u64) {
-  set_time_limit(120s)
-  _ = check(made_up.family(seed, longest_night).with_nights_off(seed))
-  _ = check(made_up.demanding_family(seed, 6 * 60).with_nights_off(seed))
-  _ = check(made_up.alike_family(seed, 8 * 60).with_nights_off(seed))
-}
-
-test "the sheet matches the model with nights off and few bottles" (seed: u64) {
-  set_time_limit(120s)
-  check_with_fewest_bottles(made_up.passing_family(seed, 5 * 60).with_nights_off(seed))
-  check_with_fewest_bottles(made_up.settling_family(seed, 5 * 60).with_nights_off(seed))
-}
-
-test "the sheet matches the model when the bottles cover only some nights off" (seed: u64) {
-  set_time_limit(120s)
-  _ = check(made_up.short_family(seed))
-}
-
-test "families short of bottles have nights off broken into, and kept beside ones given up" {
-  set_time_limit(120s)
-  var kept_beside = 0, broken_into = 0
-  for seed in u64(0)..150 {
-    family = giving_up(made_up.short_family(seed))
-    nights = check(made_up.short_family(seed)) else continue
-    for who, adult in family.adults {
-      off = nights.filter(night => adult.keeps_night_off(night.day))
-      if off.any(night => night.has_shift(who)) { broken_into += 1 }
-      if not off.is_empty() and not adult.given_up.is_empty() { kept_beside += 1 }
-    }
-  }
-
-  expect kept_beside >= 5 and broken_into >= 5
-}
-
-test "on their nights off, made-up parents nap, pump, are woken to nurse and step in" {
-  set_time_limit(120s)
-  var napping = 0, pumping = 0, woken = 0, stepping_in = 0, needed = 0
-  for seed in u64(0)..200 {
-    family = made_up.settling_family(seed, 5 * 60).with_nights_off(seed)
-    for night in check(family) else continue {
-      for who, adult in family.adults {
-        if not adult.off.has(night.day) { continue }
-        if night.has_shift(who) {
-          needed += 1
-          continue
-        }
-
-        if night.naps[who] is not none { napping += 1 }
-        if night.notes[who].size > 1 { pumping += 1 }
-        if night.shifts.any(((watch, _)) => watch.nurse == who) { woken += 1 }
-        if night.steps_in(family, who) { stepping_in += 1 }
-      }
-    }
-  }
-
-  expect [napping, pumping, woken, stepping_in, needed].all(count => count >= 5)
-}
-
-test "with the same shifts, a night off changes nothing on the sheet but its reminder" (seed: u64) {
-  set_time_limit(120s)
-  for usual in [made_up.alike_family(seed, 8 * 60), made_up.settling_family(seed, 5 * 60)] {
-    without = family_file.parse(usual.file())
-    household = family_file.parse(usual.with_nights_off(seed).file())
-
-    // The tests above cover families with no safe week.
-    planned = week.plan(household) catch _ { continue }
-    same = planned.map(plan => NightPlan { ..plan, night: Night(without, plan.night.day) })
-    printed = poster.text(household, planned)
-    expect printed.lines()
-        .filter(line => not line.contains("night off") and not line.contains("after all"))
-      == poster.text(without, same).lines()
-  }
-}
-
-// The search shuns stepping in, so this tries rotas that it would never choose. They're safe, but
-// otherwise drawn at random.
-test "the sheet is right for any safe rota, of either kind of shift" (seed: u64) {
-  set_time_limit(120s)
-  family = Family { ..made_up.settling_family(seed, 6 * 60), bottles: 99 }
-  household = family_file.parse(family.file())
-  var rng = random.new(seed), planned = List<NightPlan>()
-  for day in 0..7 {
-    night = Night(household, Day.all[day])
-    var rota = Rota(household.hours.start)
-    for piece in pieces(family, day, has_odd_times: false) {
-      safe = watches(family).filter(watch => tally_of(family, day, watch, piece) is not none)
-      watch = rng.choice(safe) else return
-      rota.extend(Post { carer: watch.who, wakes: watch.nurse }, piece.to - 12 * 60)
-    }
-
-    bottles = night.bottles_needed(rota) else panic("the model finds it safe")
-    planned.push(NightPlan { night, rota, bottles })
-  }
-
-  for index, night in check_sheet(family, poster.text(household, planned)) {
-    expect planned[index].night.has_stepping_in(planned[index].rota)
-      == has_stepping_in(family, night)
-  }
 }
