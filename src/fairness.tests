@@ -45,7 +45,7 @@ test "a night off isn't swapped, but its sleep counts" {
   expect turns("{ana}; {ben}; off Tue; log 2am") == "AABBABA"
 }
 
-test "nor is one that both asked for, though either may have a shift on it" {
+test "a night that both asked for isn't swapped, though either may have a shift on it" {
   expect turns("{ana}; off Tue; {ben}; off Tue; log 2am") == "AABBABA"
 }
 
