@@ -35,8 +35,8 @@ These are the ones that SPEC.md and README.md don't give.
 - Someone who can nurse does, unless the feeding is bottle-only. In a settling shift, the one on
   duty gives that feeding.
 - With `feeding takes 20m`, the feeding is the first 20m of a waking for food, or all of a shorter
-  one. Whoever is on duty as the waking begins is up for all of it, and anyone else who fed the baby
-  goes back to bed.
+  one. Whoever is on duty as the waking begins is up for all of it, until they have to leave, and
+  anyone else who fed the baby goes back to bed.
 - Whoever starts on a waking finishes it, even past a handover, unless they have to leave.
 - Someone at home steps in when the one who should have the baby can't give what it needs, or leaves
   with some of their part still to do. They're up from then, and carry on by the same rules. If the

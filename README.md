@@ -1,14 +1,21 @@
 # nights
 
-Divides a week of night duty with a newborn between parents and helpers, so that each parent gets
-one unbroken stretch of sleep. It tries handover times and naps against your own log of recent
-nights, and prints one sheet for the refrigerator door.
+`nights` is for parents of a newborn who both keep waking for every feeding. It divides a week of
+night duty between the parents and any helpers, so that each parent gets one unbroken stretch of
+sleep. You write a short file that says who you are and when the baby woke on recent nights. The
+program tries handover times and naps against those nights, and prints one sheet for the
+refrigerator door.
 
-    stet release -o out/nights          # builds it
-    out/nights --example > family.txt   # change this file to fit your family
+## Planning a week
+
+Build the program, save its example file, and plan for that family:
+
+    stet release -o out/nights
+    out/nights --example > family.txt
     out/nights family.txt
 
-Part of the sheet for [example.txt](example.txt):
+That file is [example.txt](example.txt). Ana nurses and pumps, Ben gives bottles and works on
+weekdays, and Grandma Jo stays over on Wednesday. These are parts of their sheet:
 
     Tuesday night    Ben         ON DUTY 7pm-2am
     2 bottles        Ana         ON DUTY 2am-8am
@@ -28,65 +35,81 @@ Part of the sheet for [example.txt](example.txt):
     Ana         4h30  4h25  4h40  4h25  4h25  4h25  4h25
       at worst  3h25  3h40  4h40  3h40  3h40  3h40  3h40
 
-"Likely" is the middle one of your logged nights under that plan, and "at worst" is the worst of
-them. The baby hasn't read the log, so feed the baby whenever the baby is hungry.
+Now change family.txt to fit your own family, and run the last command again. The baby hasn't read
+your log, so feed the baby whenever the baby is hungry, whatever the sheet says.
 
-If the file says how long a feeding takes, the rest of each waking is settling, which the one on
-duty does. Someone who can't nurse may then get a settling shift, even with no bottles: they wake
-the adult who is named for each feeding that isn't bottle-only, and she goes back to bed when the
-baby has fed.
-
-A parent with a night off gets no shift on it, and earlier nights save the bottles that this takes.
-They're off duty at home, so they may still nap, pump, be woken to nurse or step in. The sheet lists
-each parent's nights off.
-
-A night off is a wish, and never loses you the week. While everyone who is home has it, any of them
-may be on duty. If the bottles can't cover them all, the earlier ones come first, and those that
-don't fit are given up. The sheet says who is needed after all, on which nights, and why.
-
-Plans with fewer handovers are preferred, but it costs nothing to hand over to a helper as they
-arrive, or from one as they leave.
-
-As a last resort, a plan has someone step in, when the one on duty can't give a feeding or has to
-leave during a waking. The sheet ends by saying who may have to, and on which nights.
-
-While nobody who can nurse is home, the plan always leaves a bottle in the house. If that takes
-one more than a night's own, the sheet says on which nights to keep it. At other times the plan may
-use your last one while someone who can't nurse still has an ordinary shift ahead. The sheet then
-says who may run out, and on which nights.
-
-Two parents take turns with the worse night, where swapping their shifts costs little. A night with
-a settling shift isn't swapped, and nor is one that either of them asked to have off.
-
-It exits with 1 and says why if no plan is safe, with 2 for a mistake in the file or the command
-line, and with 3 if the output couldn't be written.
+If no plan is safe, the program says why and exits with 1. It exits with 2 for a mistake in the file
+or the command line, and with 3 if the output couldn't be written.
 
 ## The file
+
+These lines are about the whole family, and may stand anywhere in the file.
 
 | Line | Meaning | If left out |
 |-|-|-|
 | `night 7pm-8am` | The hours to plan, between one noon and the next. The log has to cover them. | required |
-| `log 11pm, 2am 20m breast-only` | One recent night, or `log none`. Each waking has a time, and may have a length and one of `breast-only`, `bottle-only` and `settle`. | at least one |
+| `log 11pm, 2am 20m breast-only` | One recent night, or `log none`. Each waking has a time, and may have a length. Breast or bottle will do for it, unless you add `breast-only`, `bottle-only`, or `settle` if it wasn't hunger. May be repeated. | at least one |
 | `week starts Thu` | The first night. | Mon |
 | `bottles 5` | Bottles on hand. A bottle is one feeding. | 0 |
 | `bottles 2 more Wed, Sat` | Bottles that are ready before each of those nights. May be repeated. | none |
-| `feeding takes 20m` | How much of a waking for food is the feeding. The rest is settling, which anyone can do. | all of it, and no settling shifts |
-| `parent Ana`, `helper Jo` | Begins a person, whom the lines below describe. | one parent is required |
+| `feeding takes 20m` | How much of a waking for food is the feeding. The rest is settling the baby, which anyone can do. | all of it |
+
+A line such as `parent Ana` or `helper Jo` begins a person, and there has to be at least one parent.
+These lines describe the person who was named last.
+
+| Line | Meaning | If left out |
+|-|-|-|
 | `feeds breast, bottle` | `breast`, `bottle`, or the two together. | required |
 | `sleeps 10pm-7am` | From the earliest bedtime to the latest time to get up. | 9pm-8am |
 | `falls asleep in 20m` | At bedtime, and after each time up. | 15m |
 | `pumps 20m after 5h` | Pumps once that long has passed without nursing or pumping. | doesn't pump |
-| `naps 1h`, `naps none` | The longest nap that a parent can take. | 90m |
 | `works Mon-Fri 7am-6pm` | Time away, including getting ready and travel. May be repeated. | none |
-| `off Wed, Sat` | Whole nights on which a parent would like no shift, by the day on which they begin. May be repeated. | none |
-| `visits Wed 7pm-8am` | When a helper is here. May be repeated. | required for a helper |
+| `naps 1h`, `naps none` | For a parent only: the longest nap that they can take. | 90m |
+| `off Wed, Sat` | For a parent only: whole nights on which they'd like no shift. May be repeated. | none |
+| `visits Wed 7pm-8am` | For a helper only: when they're here. May be repeated. | required |
+
+A line can be given only once, unless its table says that it may be repeated.
 
 Write times as `7:30pm`, `19:30`, `noon` or `midnight`, and days as `Wed`, `Mon-Fri` or `daily`.
 A time from `10:00` to `12:59` needs its am or pm, unless its line also has a time like `19:30` or
-`06:00`. Work and visits go by the calendar, so `visits Wed midnight-6am` is part of Tuesday night.
+`06:00`. A night is named for the day on which it begins, but work and visits go by the calendar, so
+`visits Wed midnight-6am` is part of Tuesday night.
 
 A `#` begins a comment, which runs to the next ordinary line break (LF or CRLF). Text after any
 other kind of break in a comment is refused, since it may look like a line of its own.
+
+## Reading the sheet
+
+**Shifts.** Each `ON DUTY` row is a shift. In an ordinary shift, that person gets up when the baby
+wakes, feeds the baby and settles the baby back to sleep, while the others sleep on. A change of
+shift is a handover. Plans with fewer handovers are preferred, but it costs nothing to hand over to
+a helper as they arrive, or from one as they leave.
+
+**Settling shifts.** A row that ends "wakes Ana to nurse" is a settling shift. It lets someone who
+can't nurse be on duty, even with no bottles. They wake Ana for each feeding that isn't bottle-only,
+she goes back to bed when the baby has fed, and they do the settling. You get these shifts only if
+your file has a `feeding takes` line.
+
+**Stepping in.** Sometimes the one on duty can't give a feeding, or has to leave for work in the
+middle of a waking. Someone else at home then has to get up and take the baby, which is called
+stepping in. It's a last resort, and the sheet ends by saying who may have to, and on which nights.
+
+**Bottles.** Under each night's name are the bottles to set aside for it. While nobody who can nurse
+is home, the plan always leaves a bottle in the house. If that takes one more than the night's own,
+the sheet says to keep one back. At other times the plan may use your last bottle while someone who
+can't nurse still has an ordinary shift ahead, and the sheet then says who may run out, and when.
+
+**Sleep.** The table gives each person's longest unbroken sleep. The "likely" figure comes from the
+middle one of your logged nights under that plan, and "at worst" comes from the worst of them. Two
+parents take turns with the worse night, where swapping their shifts costs little.
+
+**Nights off.** A parent with a night off gets no shift on it, and earlier nights save the bottles
+that this takes. They're still at home, so they may nap, pump, be woken to nurse or step in. A night
+off is a wish, and it gives way in two cases. While everyone who is home has the night off, any of
+them may be on duty. And if the bottles can't cover all the nights off, those that don't fit are
+given up. The sheet lists each parent's nights off, and says who is needed after all, and why.
+
+[NOTES.md](NOTES.md) has the finer rules.
 
 ## Limits
 
@@ -97,11 +120,13 @@ other kind of break in a comment is refused, since it may look like a line of it
   earshot when the other leaves the house, the figures are too high.
 - Only a parent who is off duty at bedtime pumps before bed. So a partner may get a shift, and a
   bottle, whose only use is to allow that session.
-- The search tries every rota with up to two handovers, or with three if two are to a helper who
-  arrives or from one who leaves. It then improves on the best, and may miss a more restful one with
-  more handovers.
-- Settling shifts give the search more to try. Six adults with 60 whole-day logs can take about
-  two minutes.
+- The search tries every rota, which is one night's shifts, with up to two handovers, or with three
+  if two are to a helper who arrives or from one who leaves. It then improves on the best, and may
+  miss a more restful one with more handovers.
+- The example takes under a second, but long nights with many wakings are slow, and more so with a
+  `feeding takes` line. With that line, `night noon-noon` and ten wakings in each log, two parents
+  wait about 15 seconds for seven logs, and two minutes for 60. Six adults with 60 such logs wait
+  from one to five minutes. Nothing is printed meanwhile.
 
 ## How sure it is
 
@@ -159,25 +184,33 @@ too, unless it was given up.
   best sleep of each parent who is there.
 - The table has each person's own figures, in the order of the nights.
 
-**Only tested,** by examples and against a slow model. The model's made-up families have up to
-three adults and four logs, with any hours, first day, waking times, length of feeding, pumping
-routine, naps and nights off.
-- Reading the file, and putting its work, visits and deliveries together into who and what is home
-  each night. The proofs and the check take those as given.
-- The lines that say who may run out of bottles, and who may have to step in, and that no night is
+**Only tested.** The rest is tested by examples and against a slow model. The model's made-up
+families have up to three adults and four logs, with any hours, first day, waking times, length of
+feeding, pumping routine, naps and nights off. The tests check these things:
+- The file is read rightly, and its work, visits and deliveries are put together into who and what
+  is home each night. The proofs and the check on every run take those as given.
+- The sheet says rightly who may run out of bottles and who may have to step in, and no night is
   told to keep a bottle that it doesn't need.
-- That the printed sheet has all of the rows above, and shows no other shifts.
-- How times and lengths are written, the list of pumping times, the headings, and writing out the
-  reminders, including those about pumping and nights off.
-- That with the same shifts, a night off changes nothing on the sheet but its reminders.
-- That a run finishes, with a plan whenever a safe one exists, and the reason given when none does,
+- The printed sheet has all of the rows above, and shows no other shifts.
+- Times, lengths, pumping times, headings and reminders are written out rightly, including the
+  reminders about pumping and nights off.
+- With the same shifts, a night off changes nothing on the sheet but its reminders.
+- A run finishes, with a plan whenever a safe one exists. When none does it gives the right reason,
   which no night off changes.
-- That handovers fall only on the half hour or as someone comes or goes, and that no safe week with
-  such handovers and the same nights off has stepping in on fewer nights.
-- That two parents' shifts are swapped just when the rules in NOTES.md say.
+- Handovers fall only on the half hour or as someone comes or goes, and no safe week with such
+  handovers and the same nights off has stepping in on fewer nights.
+- Two parents' shifts are swapped just when the rules in NOTES.md say.
 
 **How restful the plan is** is only tested. On made-up families, tests try every rota that Limits
 says is tried, with and without stepping in and settling shifts, and every way to share the bottles
 among the week's best ones. They find nothing that scores better than the week before any swaps, and
 no night whose best rota would give the parents more rest if a helper had the whole of a visit. The
 score itself, and which naps are tried, are tested by examples alone.
+
+## Changing the program
+
+Start with src/week.stet, which calls each stage of the planning in turn, and src/safety.stet, which
+says what's safe. The tests in src/cases/ run the whole command, and src/model/ has the slow model.
+
+A change has to pass `stet prove --thorough` and `stet test --thorough --scripts`. The largest
+families take some minutes more, so run them with `stet build && sh slow/large.sh`.
