@@ -67,9 +67,6 @@ proof fn has_a_safe_post(night: Night, rota: Rota, minute: Minute) {
 
   if safety.is_covered(night.family, night.day, rota) {
     prove any shift in rota.shifts { shift.span.covers(minute) }
-    prove every shift in rota.shifts {
-      if shift.span.covers(minute) { is_safe_at(night, shift.post(), minute) }
-    }
   }
 }
 

@@ -174,6 +174,7 @@ proof fn keeping_decides_it(
   require also_keeps(family, week, tried, request)
   claim is_decided_before(family, tried, request.next())
 
+  // Keeping this one changes nothing before it, so each earlier reason stands.
   prove every index, each in tried {
     every parent in 0..family.people.size {
       if each.night.parents_giving_up.has(parent)
